@@ -1,0 +1,38 @@
+// The hall, and the planners' map of what's in it.
+import ./geometry { Area, Mm }
+import ./refusal { Refusal }
+
+pub const max_things = 2_000
+
+pub type Name = Text where is_name(it)
+
+const name_bytes = ascii_set_where(c => c is 'a'..='z' | 'A'..='Z' | '0'..='9' | '-' | '_')
+
+fn is_name(text: Str) -> Bool {
+  1 <= text.size <= 64 and text.bytes.all(b => name_bytes.has(b))
+}
+
+pub type Shape =
+  | obstacle(area: Area, height: Mm)
+  | occupied(area: Area)  // There are people here, so nothing may pass over it.
+
+pub data Thing { name: Name, shape: Shape }
+
+pub type Hall { pub readonly things: List<Thing> = [] }
+
+pub fn Hall.new() -> Hall { Hall {} }
+
+pub fn Hall.find(self, name: Str) -> read Thing? {
+  @things.first_where(thing => thing.name == name)
+}
+
+pub fn Hall.add(edit self, take thing: Thing) {
+  if @find(thing.name) is not none { fail Refusal.name_taken }
+  if @things.size >= max_things { fail Refusal.map_full }
+  @things.push(thing)
+}
+
+pub fn Hall.remove(edit self, name: Str) {
+  at = @things.find_where(thing => thing.name == name) else fail Refusal.unknown_name
+  _ = @things.remove(at)
+}

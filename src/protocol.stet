@@ -1,0 +1,29 @@
+// The lines that clients send. README.md describes them.
+import ./geometry { Area, Mm }
+import ./hall { Name, Shape, Thing }
+
+pub type Command = add(Thing) | remove(Name)
+
+// Returns none if the line isn't a command, or one of its numbers is out of range.
+pub fn parse_command(line: [u8]) -> Command? {
+  match (try line.utf8()).words().list() {
+    ["OBSTACLE", name, x1, y1, x2, y2, height] => {
+      add_command(name, :obstacle(try parse_area(x1, y1, x2, y2), try parse_mm(height)))
+    }
+    ["OCCUPIED", name, x1, y1, x2, y2] => {
+      add_command(name, :occupied(try parse_area(x1, y1, x2, y2)))
+    }
+    ["REMOVE", name] => :remove(try Name.of(name))
+    else => none
+  }
+}
+
+fn add_command(name: Str, shape: Shape) -> Command? {
+  :add(Thing { name: try Name.of(name), shape })
+}
+
+fn parse_area(x1: Str, y1: Str, x2: Str, y2: Str) -> Area? {
+  Area.between_corners(try parse_mm(x1), try parse_mm(y1), try parse_mm(x2), try parse_mm(y2))
+}
+
+fn parse_mm(word: Str) -> Mm? { Mm.of(try word.to_int()) }

@@ -1,0 +1,18 @@
+expect parse_command("OCCUPIED crew 9 2 1 8")
+  == :add(Thing { name: "crew", shape: :occupied(Area { min_x: 1, min_y: 2, max_x: 9, max_y: 8 }) })
+
+test "a line with a wrong word, name or number isn't a command" {
+  line = each(
+    "",
+    "OBSTACLE wall 0 0 1 1",
+    "OBSTACLE wall 0 0 1 1 -1",
+    "OBSTACLE wall 0 0 1000001 1 1",
+    "OBSTACLE wall 0 0 1.5 1 1",
+    "OCCUPIED a=b 0 0 1 1",
+    "REMOVE {"a".repeat(65)}",
+    "remove wall",
+  )
+  expect parse_command(line) is none
+}
+
+test "no line makes the parser panic" (line: List<u8>) { _ = parse_command(line) }
