@@ -10,3 +10,85 @@ pub data Area { min_x: Mm, min_y: Mm, max_x: Mm, max_y: Mm } where min_x <= max_
 pub fn Area.between_corners(x1: Mm, y1: Mm, x2: Mm, y2: Mm) -> Area {
   Area { min_x: min(x1, x2), min_y: min(y1, y2), max_x: max(x1, x2), max_y: max(y1, y2) }
 }
+
+pub data Point { x: Mm, y: Mm, z: Mm }
+
+// Whether this point is in the box that has `a` and `b` at opposite corners.
+pub spec fn Point.is_between(self, a: Point, b: Point) -> Bool {
+  min(a.x, b.x) <= @x <= max(a.x, b.x)
+    and min(a.y, b.y) <= @y <= max(a.y, b.y)
+    and min(a.z, b.z) <= @z <= max(a.z, b.z)
+}
+
+// A straight move of the hook. The crane never hoists while it travels, since it times its
+// accelerations to one length of rope.
+pub data Leg { from: Point, to: Point } where from.z == to.z or (from.x == to.x and from.y == to.y)
+
+pub fn Leg.is_vertical(self) -> Bool { @from.x == @to.x and @from.y == @to.y }
+
+// Whether `point` is on the leg, give or take the rounding to whole millimeters.
+pub spec fn Leg.passes(self, point: Point) -> Bool {
+  rounding = (@to.x - @from.x).abs() + (@to.y - @from.y).abs()
+  point.is_between(@from, @to) and -rounding <= @offset(point) <= rounding
+}
+
+// How far `point` is to the left of the leg's line, times the leg's length.
+pub spec fn Leg.offset(self, point: Point) -> Int {
+  (@to.x - @from.x) * (point.y - @from.y) - (@to.y - @from.y) * (point.x - @from.x)
+}
+
+// Whether `point` is on the part of the leg that's left when the hook is `at`.
+pub spec fn Leg.has_ahead(self, at: Point, point: Point) -> Bool {
+  @passes(point) and point.is_between(at, @to)
+}
+
+// Whether `point` is at least `margin` outside the area, along one axis or the other.
+pub spec fn Area.is_away_from(self, point: Point, margin: Int) -> Bool {
+  point.x + margin <= @min_x
+    or point.x - margin >= @max_x
+    or point.y + margin <= @min_y
+    or point.y - margin >= @max_y
+}
+
+// Whether the rest of the leg, from `at` on, stays `margin` outside the area when seen from above.
+pub fn Leg.misses(self, at: Point, area: Area, margin: Mm) -> Bool {
+  claim if result {
+    every point: Point {
+      if @has_ahead(at, point) { area.is_away_from(point, margin) }
+    }
+  }
+
+  min_x = area.min_x - margin
+  max_x = area.max_x + margin
+  min_y = area.min_y - margin
+  max_y = area.max_y + margin
+  if max(at.x, @to.x) <= min_x or min(at.x, @to.x) >= max_x { return true }
+  if max(at.y, @to.y) <= min_y or min(at.y, @to.y) >= max_y { return true }
+  if @is_vertical() { return false }
+
+  // A slanting leg also misses if all four corners are on one side of its line, and further from
+  // it than rounding can take the hook.
+  dx = @to.x - @from.x
+  dy = @to.y - @from.y
+  (least_y, most_y) = product_range(dx, min_y - @from.y, max_y - @from.y)
+  (least_x, most_x) = product_range(dy, min_x - @from.x, max_x - @from.x)
+  prove every point: Point {
+    if not area.is_away_from(point, margin) { least_y - most_x < @offset(point) < most_y - least_x }
+  }
+
+  rounding = dx.abs() + dy.abs()
+  least_y - most_x >= rounding or most_y - least_x <= -rounding
+}
+
+// Returns the least and the most that `factor * n` can be, for an n from `low` to `high`.
+fn product_range(factor: Int, low: Int, high: Int) -> (Int, Int) {
+  claim every n: Int {
+    if low <= n <= high { result.0 <= factor * n <= result.1 }
+  }
+
+  claim every n: Int {
+    if low < n < high and factor != 0 { result.0 < factor * n < result.1 }
+  }
+
+  if factor >= 0 { (factor * low, factor * high) } else { (factor * high, factor * low) }
+}

@@ -18,9 +18,33 @@ pub type Shape =
 
 pub data Thing { name: Name, shape: Shape }
 
-pub type Hall { pub readonly things: List<Thing> = [] }
+pub fn Shape.footprint(self) -> Area {
+  match self {
+    :obstacle(area, _) | :occupied(area) => area
+  }
+}
 
-pub fn Hall.new() -> Hall { Hall {} }
+// Returns none if nothing may pass over it.
+pub fn Shape.top(self) -> Mm? {
+  match self {
+    :obstacle(_, height) => height
+    :occupied(_) => none
+  }
+}
+
+pub type Span = Int where 1_000 <= it <= geometry.max_mm
+pub type BridgeHeight = Int where 2_000 <= it <= 50_000
+
+pub type Hall {
+  pub readonly length: Span,          // along x
+  pub readonly width: Span,           // along y
+  pub readonly height: BridgeHeight,  // of the trolley, where the rope hangs from
+  pub readonly things: List<Thing> = [],
+}
+
+pub fn Hall.new(length: Span, width: Span, height: BridgeHeight) -> Hall {
+  Hall { length, width, height }
+}
 
 pub fn Hall.find(self, name: Str) -> read Thing? {
   @things.first_where(thing => thing.name == name)

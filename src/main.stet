@@ -4,17 +4,20 @@ import net
 import shared_state
 import tasks
 import server/listener
-import ./hall { Hall }
+import ./hall { BridgeHeight, Hall, Span }
 import ./talk { Shared }
 
 data Options is cli.Cli {
-  listen: net.Address,  // where clients connect
+  listen: net.Address,           // where clients connect
+  length: Span = 60_000,         // of the hall along x, in mm
+  width: Span = 40_000,          // of the hall along y, in mm
+  height: BridgeHeight = 9_000,  // of the bridge above the floor, in mm
 }
 
 // The exit code is 2 for a bad option, and 1 for any other failure.
 fn main() {
-  Options { listen: address } = cli.read<Options>("crane")
-  with Shared = shared_state.new(Hall.new()) {
+  Options { listen: address, length, width, height } = cli.read<Options>("crane")
+  with Shared = shared_state.new(Hall.new(length, width, height)) {
     has_listened = listener.serve(
       address.host,
       address.port,

@@ -1,10 +1,20 @@
-// Why a command was refused. A client gets `ERR` and this text.
-pub type Refusal = name_taken | unknown_name | map_full
+import ./hall { Name }
 
+// Why a command was refused.
+pub type Refusal =
+  | name_taken
+  | unknown_name
+  | map_full
+  | out_of_reach   // The load would be too near the hall's walls, its floor or the bridge.
+  | blocked(Name)  // The load would be too near this thing.
+
+// What a client is told, after `ERR`.
 pub fn Refusal.words(self) -> Text {
   match self {
     :name_taken => "name_taken"
     :unknown_name => "unknown_name"
     :map_full => "map_full"
+    :out_of_reach => "out_of_reach"
+    :blocked(name) => "blocked {name}"
   }
 }

@@ -1,0 +1,90 @@
+// The rule for where a load may go.
+import ./geometry { Leg, Mm, Point }
+import ./hall { Hall, Shape }
+import ./refusal { Refusal }
+
+pub const swing_allowance = 300  // kept free on each side of the load
+pub const headroom = 200         // kept free under a load while it travels
+pub const shortest_rope = 1_000
+
+pub type Radius = Int where 0 <= it <= 25_000
+
+// The space that a load takes up below the hook. A hanging load can turn, so it has one radius.
+pub data Body { radius: Radius, height: Mm }
+
+pub const empty_hook = Body { radius: 0, height: 0 }
+
+// How far the hook has to stay from the side of anything.
+pub fn Body.reach(self) -> Mm { @radius + swing_allowance }
+
+// Whether a load that hangs from `hook` has its swing allowance free all around, and `gap` below.
+pub spec fn has_room(hall: Hall, body: Body, hook: Point, gap: Int) -> Bool {
+  is_inside(hall, body, hook, gap)
+    and every thing in hall.things { is_clear_of(thing.shape, body, hook, gap) }
+}
+
+pub spec fn is_inside(hall: Hall, body: Body, hook: Point, gap: Int) -> Bool {
+  reach = body.radius + swing_allowance
+  reach <= hook.x <= hall.length - reach
+    and reach <= hook.y <= hall.width - reach
+    and body.height + gap <= hook.z <= hall.height - shortest_rope
+}
+
+pub spec fn is_clear_of(shape: Shape, body: Body, hook: Point, gap: Int) -> Bool {
+  reach = body.radius + swing_allowance
+  match shape {
+    :obstacle(area, height) =>
+      area.is_away_from(hook, reach) or hook.z - body.height >= height + gap
+    :occupied(area) => area.is_away_from(hook, reach)
+  }
+}
+
+// Whether the load has room at every point that's left of the leg, when the hook is `at`.
+pub spec fn is_clear_ahead(hall: Hall, body: Body, leg: Leg, at: Point) -> Bool {
+  every point: Point {
+    if leg.has_ahead(at, point) { has_room(hall, body, point, gap_on(leg)) }
+  }
+}
+
+// A vertical leg needs no headroom, or nothing could be picked up or set down.
+pub fn gap_on(leg: Leg) -> Mm {
+  claim leg.is_vertical() or result == headroom
+
+  if leg.is_vertical() { 0 } else { headroom }
+}
+
+// Fails unless the load has room on the rest of the leg, from `at` on.
+pub fn check_ahead(hall: Hall, body: Body, leg: Leg, at: Point) fails Refusal {
+  claim if succeeds { is_clear_ahead(hall, body, leg, at) }
+
+  gap = gap_on(leg)
+  if not (is_in_reach(hall, body, at, gap) and is_in_reach(hall, body, leg.to, gap)) {
+    fail Refusal.out_of_reach
+  }
+
+  if hall.things.first_where(thing => not clears(thing.shape, body, leg, at)) is some(blocker) {
+    fail Refusal.blocked(blocker.name)
+  }
+}
+
+pub fn is_in_reach(hall: Hall, body: Body, hook: Point, gap: Mm) -> Bool {
+  claim result == is_inside(hall, body, hook, gap)
+
+  min(hook.x, hall.length - hook.x) >= body.reach()
+    and min(hook.y, hall.width - hook.y) >= body.reach()
+    and hook.z - body.height >= gap
+    and hall.height - hook.z >= shortest_rope
+}
+
+// Whether the load passes over or beside the shape on the rest of the leg, from `at` on.
+pub fn clears(shape: Shape, body: Body, leg: Leg, at: Point) -> Bool {
+  claim if result {
+    every point: Point {
+      if leg.has_ahead(at, point) { is_clear_of(shape, body, point, gap_on(leg)) }
+    }
+  }
+
+  underside = min(at.z, leg.to.z) - body.height
+  (shape.top() is some(top) and underside >= top + gap_on(leg))
+    or leg.misses(at, shape.footprint(), body.reach())
+}
