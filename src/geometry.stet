@@ -92,3 +92,81 @@ fn product_range(factor: Int, low: Int, high: Int) -> (Int, Int) {
 
   if factor >= 0 { (factor * low, factor * high) } else { (factor * high, factor * low) }
 }
+
+// In mm.
+pub fn Leg.length(self) -> F64 {
+  F64(@to.x - @from.x).hypot(F64(@to.y - @from.y)).hypot(F64(@to.z - @from.z))
+}
+
+// The point that's `done / total` of the way along.
+pub fn Leg.point_at(self, done: Int, total: Int) -> Point {
+  require 0 <= done <= total, total > 0
+  claim @passes(result) and @is_point_at(result, done, total)
+
+  proof stays_near_line(@to.x - @from.x, @to.y - @from.y, done, total)
+  Point {
+    x: part_way(@from.x, @to.x, done, total),
+    y: part_way(@from.y, @to.y, done, total),
+    z: part_way(@from.z, @to.z, done, total),
+  }
+}
+
+fn part_way(from: Mm, to: Mm, done: Int, total: Int) -> Mm {
+  require 0 <= done <= total, total > 0
+  claim result == from + share(to - from, done, total)
+  claim min(from, to) <= result <= max(from, to)
+
+  from + (to - from) * done / total
+}
+
+spec fn share(distance: Int, done: Int, total: Int) -> Int {
+  if total > 0 { distance * done / total } else { 0 }
+}
+
+pub spec fn Leg.is_point_at(self, point: Point, done: Int, total: Int) -> Bool {
+  point.x == @from.x + share(@to.x - @from.x, done, total)
+    and point.y == @from.y + share(@to.y - @from.y, done, total)
+    and point.z == @from.z + share(@to.z - @from.z, done, total)
+}
+
+// Rounding moves each coordinate by less than 1 mm.
+proof fn stays_near_line(dx: Int, dy: Int, done: Int, total: Int) {
+  require total > 0
+
+  spec offset = dx * share(dy, done, total) - dy * share(dx, done, total)
+  claim -(dx.abs() + dy.abs()) <= offset <= dx.abs() + dy.abs()
+
+  lost_x = dx * done - share(dx, done, total) * total
+  lost_y = dy * done - share(dy, done, total) * total
+  prove -total < lost_x < total and -total < lost_y < total
+  prove offset * total == dy * lost_x - dx * lost_y
+  prove -dy.abs() * total <= dy * lost_x <= dy.abs() * total
+  prove -dx.abs() * total <= dx * lost_y <= dx.abs() * total
+}
+
+// A point that's further along a leg lies between the earlier point and the leg's end.
+pub proof fn never_turns_back(
+  leg: Leg,
+  early: Point,
+  late: Point,
+  done: Int,
+  more: Int,
+  total: Int,
+) {
+  require 0 <= done <= more <= total
+  require leg.is_point_at(early, done, total), leg.is_point_at(late, more, total)
+  claim late.is_between(early, leg.to)
+
+  share_grows(leg.to.x - leg.from.x, done, more, total)
+  share_grows(leg.to.y - leg.from.y, done, more, total)
+  share_grows(leg.to.z - leg.from.z, done, more, total)
+}
+
+proof fn share_grows(distance: Int, done: Int, more: Int, total: Int) {
+  require 0 <= done <= more <= total
+  claim if distance >= 0 {
+    share(distance, done, total) <= share(distance, more, total) <= distance
+  } else {
+    share(distance, done, total) >= share(distance, more, total) >= distance
+  }
+}

@@ -1,0 +1,94 @@
+// Moves the hook along one leg, in a way that leaves the load hanging still.
+//
+// The trolley gets each change of speed in two equal pushes, half a swing apart, so the swing from
+// the second cancels the swing from the first. This is known as zero-vibration input shaping. It
+// holds for any start and stop, so a move that's cut short ends as still as one that arrives.
+import ./geometry { Leg, Point }
+import ./pendulum { RopeLength, tick }
+
+// Speeds are in mm/s.
+pub table Pace | travel_speed: F64 | hoist_speed: F64 {
+  full         | 800.0             | 250.0
+  jog          | 200.0             | 100.0
+}
+
+// The most that the load lags or leads the trolley between the two pushes, in mm. The rest of the
+// swing allowance is left for any swing that the load had before.
+const planned_sway = 200.0
+
+const push_time = 1.0  // seconds
+
+pub type Motion {
+  pub readonly leg: Leg,
+  pub readonly at: Point,
+  push_ticks: Size,   // how long one push lasts
+  delay_ticks: Size,  // from the start of the first push to the start of the second
+  run_ticks: Size,    // how long the whole leg would take at a steady speed
+  stop_tick: Size,    // when the first push to stop begins
+  elapsed: Size = 0,
+  progress: Size = 0,  // out of `2 * push_ticks * run_ticks`
+}
+  claim @leg.passes(@at) and @leg.is_point_at(@at, @progress, 2 * @push_ticks * @run_ticks)
+
+pub fn Motion.new(leg: Leg, rope: RopeLength, pace: Pace) -> Motion {
+  claim result.leg == leg and result.at == leg.from
+
+  // Hoisting starts no swing, so it needs no shaping and can stop at once.
+  (push, delay, speed) = if leg.is_vertical() {
+    (0.0, 0.0, pace.hoist_speed)
+  } else {
+    (push_time, pendulum.half_period(rope), travel_speed(rope, pace))
+  }
+
+  run_ticks = max(to_ticks(leg.length() / speed), 1)
+  Motion {
+    leg,
+    at: leg.from,
+    push_ticks: max(to_ticks(push), 1),
+    delay_ticks: to_ticks(delay),
+    run_ticks,
+    stop_tick: run_ticks,
+  }
+}
+
+// Each push adds half of the speed, and swings the load by that much over the frequency. So the
+// longer the rope is, the slower the trolley has to go.
+pub fn travel_speed(rope: RopeLength, pace: Pace) -> F64 {
+  min(pace.travel_speed, 2.0 * planned_sway * pendulum.frequency(rope))
+}
+
+fn to_ticks(seconds: F64) -> Size {
+  (seconds / tick.float_seconds()).round().to_int(0, 1 << 30) else panic("a leg takes too long")
+}
+
+// How long the motion takes from its start to its end, unless it's braked.
+pub fn Motion.duration(self) -> Duration { tick * @last_tick() }
+
+fn Motion.last_tick(self) -> Int { @stop_tick + @delay_ticks + @push_ticks - 1 }
+
+pub fn Motion.is_finished(self) -> Bool { @elapsed >= @last_tick() }
+
+// Begins to stop, short of the leg's end if need be.
+pub fn Motion.brake(edit self) {
+  claim @leg == old @leg and @at == old @at
+
+  @stop_tick = min(@stop_tick, @elapsed)
+}
+
+pub fn Motion.advance(edit self) {
+  // The hook never leaves the leg, overshoots it or turns back.
+  claim @leg == old @leg and @leg.has_ahead(old @at, @at)
+
+  now = @elapsed + 1
+  progress = @progress + @speed_from_push(now) + @speed_from_push(now - @delay_ticks)
+  total = 2 * @push_ticks * @run_ticks
+  at = @leg.point_at(progress, total)
+  proof geometry.never_turns_back(@leg, @at, at, @progress, progress, total)
+  self = Motion { ..self, at, elapsed: now, progress }
+}
+
+// One push's share of the speed, some ticks after it began. It rises to `push_ticks`, and falls
+// back to 0 from `stop_tick` on.
+fn Motion.speed_from_push(self, ticks: Int) -> Size {
+  ticks.clamp(0, @stop_tick) - (ticks - @push_ticks).clamp(0, @stop_tick)
+}
