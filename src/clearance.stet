@@ -1,6 +1,7 @@
 // The rule for where a load may go.
 import ./geometry { Leg, Mm, Point }
 import ./hall { Hall, Shape }
+import ./pendulum { RopeLength }
 import ./refusal { Refusal }
 
 pub const swing_allowance = 300  // kept free on each side of the load
@@ -16,6 +17,11 @@ pub const empty_hook = Body { radius: 0, height: 0 }
 
 // How far the hook has to stay from the side of anything.
 pub fn Body.reach(self) -> Mm { @radius + swing_allowance }
+
+// The load's center of mass is taken to be halfway up it.
+pub fn rope_length(hall: Hall, body: Body, hook: Point) -> RopeLength {
+  hall.height - hook.z + body.height / 2
+}
 
 // Whether a load that hangs from `hook` has its swing allowance free all around, and `gap` below.
 pub spec fn has_room(hall: Hall, body: Body, hook: Point, gap: Int) -> Bool {

@@ -68,9 +68,13 @@ fn Motion.last_tick(self) -> Int { @stop_tick + @delay_ticks + @push_ticks - 1 }
 
 pub fn Motion.is_finished(self) -> Bool { @elapsed >= @last_tick() }
 
+pub fn Motion.has_begun(self) -> Bool { @elapsed > 0 }
+
+pub spec fn Motion.is_stopping(self) -> Bool { @stop_tick <= @elapsed }
+
 // Begins to stop, short of the leg's end if need be.
 pub fn Motion.brake(edit self) {
-  claim @leg == old @leg and @at == old @at
+  claim @is_stopping() and @leg == old @leg and @at == old @at
 
   @stop_tick = min(@stop_tick, @elapsed)
 }
@@ -78,6 +82,7 @@ pub fn Motion.brake(edit self) {
 pub fn Motion.advance(edit self) {
   // The hook never leaves the leg, overshoots it or turns back.
   claim @leg == old @leg and @leg.has_ahead(old @at, @at)
+  claim if (old self).is_stopping() { @is_stopping() }
 
   now = @elapsed + 1
   progress = @progress + @speed_from_push(now) + @speed_from_push(now - @delay_ticks)

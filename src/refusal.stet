@@ -5,6 +5,7 @@ pub type Refusal =
   | name_taken
   | unknown_name
   | map_full
+  | busy
   | out_of_reach   // The load would be too near the hall's walls, its floor or the bridge.
   | blocked(Name)  // The load would be too near this thing.
 
@@ -14,6 +15,7 @@ pub fn Refusal.words(self) -> Text {
     :name_taken => "name_taken"
     :unknown_name => "unknown_name"
     :map_full => "map_full"
+    :busy => "busy"
     :out_of_reach => "out_of_reach"
     :blocked(name) => "blocked {name}"
   }

@@ -1,0 +1,71 @@
+// A route that the crane is following, one leg after another.
+import ./clearance { Body, is_clear_ahead }
+import ./geometry { Leg }
+import ./hall { Hall, Shape }
+import ./motion { Motion, Pace }
+import ./pendulum { RopeLength }
+
+// Why a job was cut short.
+pub type Halt = stopped | jog_timeout | blocked
+
+pub type Job {
+  pub readonly motion: Motion,
+  pub readonly later_legs: List<Leg>,
+  pub readonly halt: Halt? = none,
+
+  // Whether something was mapped in its way after it began. It may have been halted before that.
+  pub readonly is_obstructed: Bool = false,
+  pace: Pace,
+}
+  // A job that's halted is stopping, and has nothing more to do.
+  claim if @halt is not none { @motion.is_stopping() and @later_legs.size == 0 }
+  claim if @is_obstructed { @halt is not none }
+
+// Whether the load has room at every point that the job has still to reach.
+pub spec fn Job.is_clear(self, hall: Hall, body: Body) -> Bool {
+  is_clear_ahead(hall, body, @motion.leg, @motion.at)
+    and every leg in @later_legs { is_clear_ahead(hall, body, leg, leg.from) }
+}
+
+// Fails unless the whole route is clear.
+pub fn Job.new(hall: Hall, body: Body, route: [Leg], rope: RopeLength, pace: Pace) -> Job {
+  require route.size > 0, every i in 1..route.size { route[i].from == route[i - 1].to }
+  claim if succeeds {
+    result.is_clear(hall, body) and result.motion.at == route[0].from
+  }
+
+  claim if succeeds { result.halt is none }
+
+  for leg in route { clearance.check_ahead(hall, body, leg, leg.from) }
+  Job { motion: Motion.new(route[0], rope, pace), later_legs: copy route[1..], pace }
+}
+
+pub fn Job.is_finished(self) -> Bool { @motion.is_finished() and @later_legs.is_empty() }
+
+pub fn Job.brake(edit self, reason: Halt) {
+  claim @halt is not none
+
+  @motion.brake()
+  @later_legs.clear()
+  @halt = @halt else reason
+}
+
+// Brakes if a shape that has just been mapped is in the way.
+pub fn Job.watch_for(edit self, shape: Shape, body: Body) {
+  is_clear = clearance.clears(shape, body, @motion.leg, @motion.at)
+    and @later_legs.all(leg => clearance.clears(shape, body, leg, leg.from))
+  if not is_clear {
+    @brake(:blocked)
+    @is_obstructed = true
+  }
+}
+
+// Moves on by one tick. `rope` is the rope's length now, which the next leg is timed to.
+pub fn Job.advance(edit self, rope: RopeLength) {
+  if not @motion.is_finished() {
+    @motion.advance()
+  } else if not @later_legs.is_empty() {
+    if @later_legs[0].from != @motion.at { panic("a leg didn't end where the next one begins") }
+    @motion = Motion.new(@later_legs.remove(0), rope, @pace)
+  }
+}

@@ -1,0 +1,50 @@
+// Jogging moves the hook in one direction, for as long as the commands keep coming.
+import ./clearance { Body, headroom }
+import ./geometry { Leg, Mm, Point }
+import ./hall { Hall }
+import ./refusal { Refusal }
+
+pub const jog_timeout = 500ms
+
+pub table Direction | word: Str | x: Int | y: Int | z: Int {
+  plus_x            | "+x"      | 1      | 0      | 0
+  minus_x           | "-x"      | -1     | 0      | 0
+  plus_y            | "+y"      | 0      | 1      | 0
+  minus_y           | "-y"      | 0      | -1     | 0
+  up                | "+z"      | 0      | 0      | 1
+  down              | "-z"      | 0      | 0      | -1
+}
+
+// Returns the longest leg in this direction that's clear. A jog follows that, so it stops in time
+// even if its commands don't. Fails if the hook can't move at all.
+pub fn longest_leg(hall: Hall, body: Body, from: Point, direction: Direction) -> Leg {
+  claim if succeeds { result.from == from }
+
+  // A jog never sets a load down on anything.
+  padded = if direction is :down { Body { ..body, height: body.height + headroom } } else { body }
+  var longest = clear_leg(hall, padded, from, direction, 1)
+  var reached = 1, too_far = geometry.max_mm
+  while too_far - reached > 1 {
+    distance = (reached + too_far) / 2
+    longest = clear_leg(hall, padded, from, direction, distance) catch _ {
+      too_far = distance
+      continue
+    }
+
+    reached = distance
+  }
+
+  longest
+}
+
+fn clear_leg(hall: Hall, body: Body, from: Point, direction: Direction, distance: Int) -> Leg {
+  to = Point {
+    x: Mm.of(from.x + direction.x * distance) else fail Refusal.out_of_reach,
+    y: Mm.of(from.y + direction.y * distance) else fail Refusal.out_of_reach,
+    z: Mm.of(from.z + direction.z * distance) else fail Refusal.out_of_reach,
+  }
+
+  leg = Leg { from, to }
+  clearance.check_ahead(hall, body, leg, from)
+  leg
+}
