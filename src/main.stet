@@ -4,6 +4,7 @@ import net
 import shared_state
 import tasks
 import server/listener
+import ./crane { Crane }
 import ./hall { BridgeHeight, Hall, Span }
 import ./talk { Shared }
 
@@ -17,7 +18,8 @@ data Options is cli.Cli {
 // The exit code is 2 for a bad option, and 1 for any other failure.
 fn main() {
   Options { listen: address, length, width, height } = cli.read<Options>("crane")
-  with Shared = shared_state.new(Hall.new(length, width, height)) {
+  crane = Crane.new(Hall.new(length, width, height), Clock.monotonic())
+  with Shared = shared_state.new(crane) {
     has_listened = listener.serve(
       address.host,
       address.port,
@@ -25,6 +27,7 @@ fn main() {
       port => Console.line("listening on {address.line_with_port(port)}"),
       connection => talk.handle_connection(edit connection),
       talk.send_goodbye,
+      background: talk.keep_time,
     )
     if not has_listened { tasks.quit(1) }
   }

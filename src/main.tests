@@ -1,15 +1,75 @@
 // These tests run the real main on a simulated network and clock.
 import tasks
-import server/scenarios { checkpoint, send_sigterm, write_bytes, write_bytes_until }
+import server/scenarios { checkpoint, close, send_sigterm, wait, write_bytes, write_bytes_until }
 
 fn with_server(scenario: fn()) {
   scenarios.run(main, settings: ["--listen", "127.0.0.1:8090"], scenario)
 }
 
 // Sends one command on the named connection, which stays open, and returns the reply.
+// That takes about 100 ms of the scene's time.
 fn ask(connection: Str, command: Str) -> Text {
   reply = write_bytes_until(connection, "{command}\n", 5s, reply => reply.bytes().ends_with("\n"))
   reply.bytes().utf8_lossy().trim()
+}
+
+// Polls the crane, and returns one field of the reply.
+fn poll(field: Str) -> Text {
+  reply = ask("watcher", "POLL")
+  reply.words().filter_map(word => word.strip_prefix("{field}=")).first() else panic("no {field}")
+}
+
+fn poll_number(field: Str) -> Int { poll(field).to_int() else panic("{field} isn't a number") }
+
+test "a poll gives the hook's position, sway and clearance" with scenarios {
+  with_server(() => {
+    expect ask("a", "OBSTACLE booth 29000 19000 31000 21000 2500") == "OK"
+    expect ask("a", "POLL")
+      == "OK state=idle x=30000 y=20000 z=8000 sway_x=0 sway_y=0 clearance=5500 nearest=booth"
+        + " halt=none"
+  })
+}
+
+test "a jog stops when its client goes quiet or hangs up" with scenarios {
+  with_server(() => {
+    var sent_at = List<Int>()
+    for _ in 0..10 {
+      sent_at.push(checkpoint().at)
+      expect ask("a", "JOG -y") == "OK"
+      wait(200ms)
+    }
+
+    expect poll("state") == "traveling"
+    if each(true, false) { close("a") }
+    wait(200ms)
+    expect poll("state") == "braking"
+    wait(2s)
+    expect poll("state") == "idle" and poll("halt") == "jog_timeout"
+
+    // It ran at 200 mm/s until 500 ms after the last command, give or take a tick.
+    distance = (sent_at[9] + 500 - sent_at[0]) / 5
+    expect (20_000 - poll_number("y") - distance).abs() <= 3
+  })
+}
+
+test "the load lags as the trolley starts, and any client can stop it" with scenarios {
+  with_server(() => {
+    expect ask("a", "JOG +x") == "OK"
+    wait(200ms)
+    expect poll_number("sway_x") < 0
+    expect ask("b", "STOP") == "OK"
+    expect ask("a", "JOG +x") == "ERR busy"
+    wait(3s)
+    expect poll("halt") == "stopped" and poll("sway_x") == "0"
+  })
+}
+
+test "of the clients that jog different ways at once, just one moves the crane" with scenarios {
+  with_server(() => {
+    ways = ["+x", "-x", "-z"]
+    replies = simulate(only: [], () => tasks.map(ways, way => ask("client{way}", "JOG {way}")))
+    expect replies.sorted() == ["ERR busy", "ERR busy", "OK"]
+  })
 }
 
 test "clients share one map" with scenarios {

@@ -11,6 +11,7 @@ test "a line with a wrong word, name or number isn't a command" {
     "OCCUPIED a=b 0 0 1 1",
     "REMOVE {"a".repeat(65)}",
     "remove wall",
+    "JOG x",
   )
   expect parse_command(line) is none
 }

@@ -3,9 +3,10 @@ import net
 import shared_state { SharedState }
 import tasks
 import server/listener
-import ./hall { Hall }
+import ./crane { Crane }
 import ./protocol { Command }
 import ./refusal { Refusal }
+import ./status
 
 const max_line_size = 256
 
@@ -15,7 +16,7 @@ pub const options: listener.Options = listener.Options {
   files_per_connection: 0,
 }
 
-pub shared port Shared = SharedState<Hall>
+pub shared port Shared = SharedState<Crane>
 
 pub fn handle_connection(edit connection: listener.Connection) {
   loop {
@@ -32,11 +33,30 @@ pub fn handle_connection(edit connection: listener.Connection) {
 
 fn run_command(command: Command) -> Text {
   match command {
-    :add(thing) => shared_state.change(Shared, (hall, _) => hall.add(thing))
-    :remove(name) => shared_state.change(Shared, (hall, _) => hall.remove(name))
+    :add(thing) => operate(crane => crane.add(thing))
+    :remove(name) => operate(crane => crane.remove(name))
+    :jog(direction) => operate(crane => crane.jog_toward(direction))
+    :stop => operate(crane => crane.stop())
+    :poll => return "OK {operate(crane => status.describe(crane))}"
   }
 
   "OK"
+}
+
+// Brings the simulation up to the present, and then acts on the crane, all in one change. So a jog
+// ends on time however late any task runs.
+fn operate<R: Owned, E>(action: pure fn(edit Crane) -> R fails E) -> R fails E {
+  shared_state.change(Shared, (crane, _) => {
+    crane.advance_to(Clock.monotonic())
+    action(edit crane)
+  })
+}
+
+// Keeps the simulation from falling far behind while there are no commands.
+pub fn keep_time() {
+  while tasks.sleep(1s) is :woke {
+    operate(_ => {})
+  }
 }
 
 // The listener calls this whenever a connection ends, unless handle_connection returned normally.
