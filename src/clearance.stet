@@ -18,6 +18,8 @@ pub const empty_hook = Body { radius: 0, height: 0 }
 // How far the hook has to stay from the side of anything.
 pub fn Body.reach(self) -> Mm { @radius + swing_allowance }
 
+pub fn Body.with_headroom(self) -> Body { Body { ..self, height: @height + headroom } }
+
 // The load's center of mass is taken to be halfway up it.
 pub fn rope_length(hall: Hall, body: Body, hook: Point) -> RopeLength {
   hall.height - hook.z + body.height / 2

@@ -1,5 +1,5 @@
 // Jogging moves the hook in one direction, for as long as the commands keep coming.
-import ./clearance { Body, headroom }
+import ./clearance { Body }
 import ./geometry { Leg, Mm, Point }
 import ./hall { Hall }
 import ./refusal { Refusal }
@@ -21,7 +21,7 @@ pub fn longest_leg(hall: Hall, body: Body, from: Point, direction: Direction) ->
   claim if succeeds { result.from == from }
 
   // A jog never sets a load down on anything.
-  padded = if direction is :down { Body { ..body, height: body.height + headroom } } else { body }
+  padded = if direction is :down { body.with_headroom() } else { body }
   var longest = clear_leg(hall, padded, from, direction, 1)
   var reached = 1, too_far = geometry.max_mm
   while too_far - reached > 1 {

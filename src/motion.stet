@@ -53,7 +53,7 @@ pub fn Motion.new(leg: Leg, rope: RopeLength, pace: Pace) -> Motion {
 
 // Each push adds half of the speed, and swings the load by that much over the frequency. So the
 // longer the rope is, the slower the trolley has to go.
-pub fn travel_speed(rope: RopeLength, pace: Pace) -> F64 {
+fn travel_speed(rope: RopeLength, pace: Pace) -> F64 {
   min(pace.travel_speed, 2.0 * planned_sway * pendulum.frequency(rope))
 }
 
@@ -61,8 +61,10 @@ fn to_ticks(seconds: F64) -> Size {
   (seconds / tick.float_seconds()).round().to_int(0, 1 << 30) else panic("a leg takes too long")
 }
 
-// How long the motion takes from its start to its end, unless it's braked.
-pub fn Motion.duration(self) -> Duration { tick * @last_tick() }
+// How long a leg takes at full pace.
+pub fn time_for(leg: Leg, rope: RopeLength) -> Duration {
+  tick * Motion.new(leg, rope, :full).last_tick()
+}
 
 fn Motion.last_tick(self) -> Int { @stop_tick + @delay_ticks + @push_ticks - 1 }
 

@@ -78,7 +78,7 @@ test "a motion ends exactly at the end of its leg, when it said that it would" (
 ) {
   to = if is_level { Point { ..from, x, y } } else { Point { ..from, z: x } }
   var motion = Motion.new(Leg { from, to }, rope, :full), time = 0s
-  promised = motion.duration()
+  promised = time_for(motion.leg, rope)
   while not motion.is_finished() {
     motion.advance()
     time += tick

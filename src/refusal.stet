@@ -6,6 +6,7 @@ pub type Refusal =
   | unknown_name
   | map_full
   | busy
+  | no_route
   | out_of_reach   // The load would be too near the hall's walls, its floor or the bridge.
   | blocked(Name)  // The load would be too near this thing.
 
@@ -16,6 +17,7 @@ pub fn Refusal.words(self) -> Text {
     :unknown_name => "unknown_name"
     :map_full => "map_full"
     :busy => "busy"
+    :no_route => "no_route"
     :out_of_reach => "out_of_reach"
     :blocked(name) => "blocked {name}"
   }
