@@ -14,4 +14,4 @@ SPEC.md is a short brief. These are the readings that the program takes, for the
 4. The crane never lifts more than its capacity, or a sculpture that the hook isn't above.
 5. A suspected snag stops the hoist at once, and nothing starts again until someone resets it.
 6. If the map changes so that the rest of a route isn't clear, the crane brakes.
-7. A STOP from anyone stops the crane, and no earlier command starts it again.
+7. A STOP from anyone stops the crane, and a route that was still being planned doesn't start it again.

@@ -20,8 +20,9 @@ pub type Crane {
   pub readonly hook: Point,  // where it would be with no sway
   pub readonly swing: Pendulum,
   pub readonly job: Job? = none,
-  pub readonly halt: Halt? = none,  // why the last job was cut short
-  jog: Jog? = none,                 // set if the job is a jog
+  pub readonly halt: Halt? = none,   // why the last job was cut short
+  pub readonly stop_count: Int = 0,  // how many STOP commands there have been
+  jog: Jog? = none,                  // set if the job is a jog
 }
   claim if @job is some(job) { job.motion.at == @hook }
 
@@ -60,7 +61,21 @@ pub fn Crane.remove(edit self, name: Str) { @hall.remove(name) }
 
 // ## Commands
 
+// Follows a route that was planned from `seen`, an earlier copy of this crane.
+pub fn Crane.follow(edit self, route: [Leg], seen: Crane) {
+  require route.size > 0
+  claim if seen.stop_count != old @stop_count { fails }
+
+  if seen.stop_count != @stop_count or route[0].from != @hook or seen.body() != @body() {
+    fail Refusal.interrupted
+  }
+
+  @start(route, :full)
+}
+
 pub fn Crane.jog_toward(edit self, direction: Direction) {
+  claim if succeeds { @jog is some(jog) and jog.last_heard == @now }
+
   is_under_way = @job is some(job) and job.halt is none and @jog?.direction == direction
   if not is_under_way {
     @check_ready()
@@ -72,7 +87,9 @@ pub fn Crane.jog_toward(edit self, direction: Direction) {
 
 pub fn Crane.stop(edit self) {
   claim if @job is some(job) { job.halt is not none }
+  claim @stop_count > old @stop_count
 
+  @stop_count += 1
   if edit @job is some(job) { job.brake(:stopped) }
 }
 

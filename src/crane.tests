@@ -1,4 +1,5 @@
 import ./geometry { Area, Mm }
+import ./planner
 
 // The hook starts at (10000, 5000, 7000).
 fn new_crane() -> Crane {
@@ -20,6 +21,10 @@ fn Crane.hold(edit self, direction: Direction, time: Duration) {
     @jog_toward(direction)
     @wait(200ms)
   }
+}
+
+fn Crane.route_to(self, x: Mm, y: Mm) -> List<Leg> {
+  planner.plan(@hall, @body(), @hook, x, y).legs()
 }
 
 test "a jog goes on while its commands arrive, and brakes half a second after the last" {
@@ -89,4 +94,41 @@ test "a leg waits for a large swing to die down" {
   expect crane.is_settling() and crane.hook.x == 10_000
   crane.hold(:plus_x, 20s)
   expect crane.hook.x > 10_000
+}
+
+test "a route is refused if things changed while it was planned" {
+  seen = new_crane()
+  route = seen.route_to(18_000, 5_000)
+
+  var stopped = copy seen
+  stopped.stop()
+  expect stopped.follow(route, seen) fails :interrupted
+
+  var moved = copy seen
+  moved.jog_toward(:down)
+  expect moved.follow(route, seen) fails :busy
+  moved.run_to_end()
+  expect moved.follow(route, seen) fails :interrupted
+
+  var mapped = copy seen
+  mapped.add(Thing { name: "crew", shape: :occupied(across_hall(14_000, 15_000)) })
+  expect mapped.follow(route, seen) fails :blocked("crew")
+}
+
+test "an area that's mapped on a later leg brakes the crane" {
+  var crane = new_crane()
+  crane.add(Thing {
+    name: "crew",
+    shape: :occupied(Area.between_corners(14_000, 0, 15_000, 8_000)),
+  })
+
+  crane.follow(crane.route_to(18_000, 1_000), copy crane)
+  crane.wait(2s)
+  crane.add(Thing {
+    name: "cart",
+    shape: :occupied(Area.between_corners(17_900, 900, 18_000, 1_000)),
+  })
+
+  crane.run_to_end()
+  expect crane.halt == :blocked and crane.hook.x < 12_000
 }

@@ -72,6 +72,41 @@ test "of the clients that jog different ways at once, just one moves the crane" 
   })
 }
 
+test "a GOTO gives its route, and arrives when it said that it would" with scenarios {
+  with_server(() => {
+    expect ask("a", "OCCUPIED crew 34000 0 36000 22000") == "OK"
+    expect ask("a", "GOTO 35000 5000") == "ERR blocked crew"
+    expect ask("a", "GOTO 40000 20000")
+      == "OK z=8000 seconds=20.1 route=33699,22301;36301,22301;40000,20000"
+    expect ask("b", "GOTO 1000 1000") == "ERR busy"
+    wait(19.7s)
+    expect poll("state") == "traveling"
+    wait(200ms)
+    expect ask("a", "POLL").starts_with("OK state=idle x=40000 y=20000 z=8000 ")
+  })
+}
+
+test "of the clients that send a GOTO at once, just one gets its way" with scenarios {
+  with_server(() => {
+    xs = [27_000, 28_000, 29_000]
+    replies = simulate(only: [], () => tasks.map(xs, x => ask("client-{x}", "GOTO {x} 20000")))
+    expect replies.count(reply => reply == "ERR busy") == 2
+    winner = replies.find_where(reply => reply.starts_with("OK ")) else panic("nobody won")
+    wait(10s)
+    expect poll_number("x") == xs[winner]
+  })
+}
+
+test "an area that's mapped during a GOTO is never crossed" with scenarios {
+  with_server(() => {
+    commands = ["GOTO 40000 20000", "OCCUPIED crew 34000 0 36000 40000"]
+    replies = simulate(only: [], () => tasks.map_index(2, i => ask("client-{i}", commands[i])))
+    expect replies[1] == "OK"
+    wait(30s)
+    expect poll("state") == "idle" and poll_number("x") < 30_100
+  })
+}
+
 test "clients share one map" with scenarios {
   with_server(() => {
     expect ask("a", "OBSTACLE wall 0 0 100 3000 2500") == "OK"

@@ -3,7 +3,7 @@ import ./geometry { Area, Mm }
 import ./hall { Name, Shape, Thing }
 import ./jog { Direction }
 
-pub type Command = add(Thing) | remove(Name) | jog(Direction) | stop | poll
+pub type Command = add(Thing) | remove(Name) | go_to(x: Mm, y: Mm) | jog(Direction) | stop | poll
 
 // Returns none if the line isn't a command, or one of its numbers is out of range.
 pub fn parse_command(line: [u8]) -> Command? {
@@ -15,6 +15,7 @@ pub fn parse_command(line: [u8]) -> Command? {
       add_command(name, :occupied(try parse_area(x1, y1, x2, y2)))
     }
     ["REMOVE", name] => :remove(try Name.of(name))
+    ["GOTO", x, y] => :go_to(try parse_mm(x), try parse_mm(y))
     ["JOG", word] => :jog(try Direction.all.first_where(direction => direction.word == word))
     ["STOP"] => :stop
     ["POLL"] => :poll

@@ -7,6 +7,7 @@ pub type Refusal =
   | map_full
   | busy
   | no_route
+  | interrupted    // The crane was stopped or moved while the route was being planned.
   | out_of_reach   // The load would be too near the hall's walls, its floor or the bridge.
   | blocked(Name)  // The load would be too near this thing.
 
@@ -18,6 +19,7 @@ pub fn Refusal.words(self) -> Text {
     :map_full => "map_full"
     :busy => "busy"
     :no_route => "no_route"
+    :interrupted => "interrupted"
     :out_of_reach => "out_of_reach"
     :blocked(name) => "blocked {name}"
   }

@@ -1,9 +1,12 @@
 // Handles one connection: it reads each line, carries out the command, and sends the reply.
+import cores
 import net
 import shared_state { SharedState }
 import tasks
 import server/listener
 import ./crane { Crane }
+import ./geometry { Mm }
+import ./planner
 import ./protocol { Command }
 import ./refusal { Refusal }
 import ./status
@@ -26,6 +29,7 @@ pub fn handle_connection(edit connection: listener.Connection) {
     // A bad line closes the connection. The client may be speaking some other protocol, and the
     // commands after it may rely on a wall that it was meant to map.
     command = protocol.parse_command(line) else return connection.send("ERR bad_command\n")
+    if command is :go_to(_, _) { connection.flush() }  // Planning may take a while.
     reply = run_command(command) catch Refusal(refusal) { "ERR {refusal.words()}" }
     connection.send("{reply}\n")
   }
@@ -35,12 +39,29 @@ fn run_command(command: Command) -> Text {
   match command {
     :add(thing) => operate(crane => crane.add(thing))
     :remove(name) => operate(crane => crane.remove(name))
+    :go_to(x, y) => return "OK {go_to(x, y)}"
     :jog(direction) => operate(crane => crane.jog_toward(direction))
     :stop => operate(crane => crane.stop())
     :poll => return "OK {operate(crane => status.describe(crane))}"
   }
 
   "OK"
+}
+
+// Plans from a copy of the crane, on another thread, so that a STOP never waits for the planner.
+fn go_to(x: Mm, y: Mm) -> Text {
+  seen = operate(crane => {
+    crane.check_ready()
+    copy crane
+  })
+
+  plan = cores.compute(() => planner.plan(seen.hall, seen.body(), seen.hook, x, y))
+    else fail Refusal.interrupted
+  operate(crane => crane.follow(plan.legs(), seen))
+
+  seconds = plan.duration(seen.hall, seen.body()).float_seconds()
+  stops = plan.stops.map(((stop_x, stop_y)) => "{stop_x},{stop_y}")
+  "z={plan.height} seconds={seconds.to_fixed(1)} route={stops.join(";")}"
 }
 
 // Brings the simulation up to the present, and then acts on the crane, all in one change. So a jog
