@@ -37,7 +37,9 @@ pub fn find(
       return (try search.paths.path(goal)).nodes.map(node => turns[node].point)
     }
 
+    // What's near is likeliest to be in the way, so it's tested first.
     here = turns[at]
+    areas.sort_by_int(area => area.distance_to(here.point))
     for next, there in turns {
       // Whether a leg is clear costs the most to find out, so that's asked last.
       if not wraps_around(here, there) { continue }
@@ -85,9 +87,9 @@ fn wraps_around(a: Turn, b: Turn) -> Bool {
   a.slant == 0 or b.slant == 0 or (slope * a.slant <= 0 and slope * b.slant <= 0)
 }
 
-// An area that's in the way moves toward the front, since it's likely to block the next leg too.
+// An area that's in the way moves to the front, since it's likely to block the next leg too.
 fn misses_all(edit areas: List<Area>, leg: Leg, margin: Mm) -> Bool {
   at = areas.find_where(area => not leg.misses(leg.from, area, margin)) else return true
-  areas.insert(0, areas.remove(at))
+  areas.swap(0, at)
   false
 }

@@ -13,6 +13,11 @@ pub fn Area.between_corners(x1: Mm, y1: Mm, x2: Mm, y2: Mm) -> Area {
 
 pub data Point { x: Mm, y: Mm, z: Mm }
 
+// Along x or y, whichever is further.
+pub fn Area.distance_to(self, point: Point) -> Int {
+  max(max(@min_x - point.x, point.x - @max_x), max(@min_y - point.y, point.y - @max_y))
+}
+
 // Whether this point is in the box that has `a` and `b` at opposite corners.
 pub spec fn Point.is_between(self, a: Point, b: Point) -> Bool {
   min(a.x, b.x) <= @x <= max(a.x, b.x)

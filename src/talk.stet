@@ -15,7 +15,7 @@ const max_line_size = 256
 
 pub const options: listener.Options = listener.Options {
   shutdown_timeout: 4s,
-  limits: tasks.Limits { cpu: :per_slice(10s), memory: 16 << 20 },
+  limits: tasks.Limits { cpu: :per_slice(10s), memory: 128 << 20 },  // Planning counts too.
   files_per_connection: 0,
 }
 

@@ -1,35 +1,65 @@
 // Tries the built server on real sockets, with the largest map that it allows.
 import exec
 import net
+import random
 import settings
 import unix
 
-fn ask(client: net.Conn, command: Str) -> Text {
-  client.add("{command}\n".bytes)
-  var reply = List<u8>()
-  while not reply.ends_with("\n") {
-    reply.extend(client.next() else panic("no reply to {command}"))
-  }
+fn send(client: net.Conn, command: Str) { client.add("{command}\n".bytes) }
 
-  reply.utf8_lossy().trim()
+fn expect_reply(client: net.Conn, start: Str) {
+  var reply = List<u8>()
+  while not reply.ends_with("\n") { reply.extend(client.next() else panic("there was no reply")) }
+  if not reply.starts_with(start) { panic("expected {start}, and got {reply.utf8_lossy()}") }
 }
 
-fn check(client: net.Conn, command: Str, expected_start: Str) {
-  reply = ask(client, command)
-  if not reply.starts_with(expected_start) { panic("{command} got {reply}") }
+fn check(client: net.Conn, command: Str, reply_start: Str) {
+  send(client, command)
+  expect_reply(client, reply_start)
+}
+
+// Scatters walls that are too tall to cross, and shuts off the far corner with the last two.
+fn fill_map(planner: net.Conn) {
+  var rng = random.new(1)
+  for i in 0..1_998 {
+    (x, y) = (rng.below(960_000), rng.below(960_000))
+    (length, width) = if i % 2 == 0 { (20_000, 100) } else { (100, 20_000) }
+    check(planner, "OBSTACLE wall-{i} {x} {y} {x + length} {y + width} 9000", "OK")
+  }
+
+  check(planner, "OBSTACLE fence 990000 990000 1000000 990100 9000", "OK")
+  check(planner, "OBSTACLE gate 990000 990000 990100 1000000 9000", "OK")
+  check(planner, "OCCUPIED crew 0 0 1 1", "ERR map_full")
 }
 
 fn main() {
   program = Env.get("PROGRAM") else panic("PROGRAM isn't set")
   port = settings.port("PORT") else panic("PORT isn't set")
-  command = exec.any_program(program, ["--listen", "127.0.0.1:{port}"])
+  command = exec.any_program(program, [
+    "--listen",
+    "127.0.0.1:{port}",
+    "--length",
+    "1000000",
+    "--width",
+    "1000000",
+  ])
   :started(server) = exec.start(command, exec.Start { output: :pipe, error: :inherit })
     else panic("the server didn't start")
   if Exec.stream(server, :output)?.next() is none { panic("the server didn't start") }
 
   planner = net.connect("127.0.0.1", port)
-  for i in 0..2_000 { check(planner, "OBSTACLE wall-{i} {i} 0 {i} 100 2500", "OK") }
-  check(planner, "OCCUPIED crew 0 0 1 1", "ERR map_full")
+  fill_map(planner)
+
+  // Finding that there's no route takes the longest, and other clients are served meanwhile.
+  send(planner, "GOTO 995000 995000")
+  watchers = List.filled_by(100, _ => net.connect("127.0.0.1", port))
+  for watcher in watchers { send(watcher, "POLL") }
+  for watcher in watchers { expect_reply(watcher, "OK state=idle ") }
+  expect_reply(planner, "ERR no_route")
+
+  check(planner, "REMOVE gate", "OK")
+  check(planner, "GOTO 995000 995000", "OK z=8000 ")
+  check(watchers[0], "STOP", "OK")
 
   // On Windows, :term is a kill.
   stopped = exec.stop(server, :term, 10s)
