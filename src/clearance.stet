@@ -1,14 +1,12 @@
 // The rule for where a load may go.
 import ./geometry { Leg, Mm, Point }
-import ./hall { Hall, Shape }
+import ./hall { Hall, Radius, Shape }
 import ./pendulum { RopeLength }
 import ./refusal { Refusal }
 
 pub const swing_allowance = 300  // kept free on each side of the load
 pub const headroom = 200         // kept free under a load while it travels
 pub const shortest_rope = 1_000
-
-pub type Radius = Int where 0 <= it <= 25_000
 
 // The space that a load takes up below the hook. A hanging load can turn, so it has one radius.
 pub data Body { radius: Radius, height: Mm }
@@ -44,6 +42,10 @@ pub spec fn is_clear_of(shape: Shape, body: Body, hook: Point, gap: Int) -> Bool
     :obstacle(area, height) =>
       area.is_away_from(hook, reach) or hook.z - body.height >= height + gap
     :occupied(area) => area.is_away_from(hook, reach)
+    :sculpture(other) => {
+      max((hook.x - other.x).abs(), (hook.y - other.y).abs()) >= other.radius + reach
+        or hook.z - body.height >= other.height + gap
+    }
   }
 }
 

@@ -1,30 +1,35 @@
 // The crane and its controller. Nothing here waits or reads a clock.
 import ./clearance { Body, empty_hook, has_room, shortest_rope }
 import ./geometry { Leg, Point }
-import ./hall { Hall, Thing }
+import ./hall { Hall, Kg, Name, Thing }
 import ./job { Halt, Job }
 import ./jog { Direction, jog_timeout }
 import ./motion { Pace }
 import ./pendulum { Pendulum, RopeLength, tick }
 import ./refusal { Refusal }
+import ./rigging { Load, aim_tolerance, is_under }
 
 // A leg doesn't begin while the load swings by more than this, in mm. Each leg leaves a few
 // millimeters, which could otherwise build up past the allowance.
 const settled_sway = 50.0
 
-data Jog { direction: Direction, last_heard: MonotonicTime }
+// What a job is for.
+type Errand = move | jog(direction: Direction, last_heard: MonotonicTime) | pick_up(Name) | set_down
 
 pub type Crane {
   pub readonly hall: Hall,
+  pub readonly capacity: Kg,
   pub readonly now: MonotonicTime,
   pub readonly hook: Point,  // where it would be with no sway
   pub readonly swing: Pendulum,
+  pub readonly load: Load? = none,
   pub readonly job: Job? = none,
   pub readonly halt: Halt? = none,   // why the last job was cut short
   pub readonly stop_count: Int = 0,  // how many STOP commands there have been
-  jog: Jog? = none,                  // set if the job is a jog
+  errand: Errand = :move,
 }
   claim if @job is some(job) { job.motion.at == @hook }
+  claim if @load is some(load) { load.weight <= @capacity }
 
   // The load has room where it is and everywhere that it's going, unless something was mapped in
   // its way, and then it's braking.
@@ -32,17 +37,17 @@ pub type Crane {
   claim if @job is some(job) and not job.is_obstructed { has_room(@hall, @body(), @hook, 0) }
 
   // A jog is braking unless a command for it has arrived lately.
-  claim if @job is some(job) and job.halt is none and @jog is some(jog) {
-    @now - jog.last_heard < jog_timeout
+  claim if @job is some(job) and job.halt is none and @errand is :jog(_, last_heard) {
+    @now - last_heard < jog_timeout
   }
 
 // The hook starts at the top, in the middle of the hall.
-pub fn Crane.new(take hall: Hall, now: MonotonicTime) -> Crane {
+pub fn Crane.new(take hall: Hall, capacity: Kg, now: MonotonicTime) -> Crane {
   hook = Point { x: hall.length / 2, y: hall.width / 2, z: hall.height - shortest_rope }
-  Crane { hall, now, hook, swing: Pendulum.at_rest(hook) }
+  Crane { hall, capacity, now, hook, swing: Pendulum.at_rest(hook) }
 }
 
-pub fn Crane.body(self) -> Body { empty_hook }
+pub fn Crane.body(self) -> Body { @load?.body else empty_hook }
 
 pub fn Crane.rope(self) -> RopeLength { clearance.rope_length(@hall, @body(), @hook) }
 
@@ -51,6 +56,12 @@ pub fn Crane.rope(self) -> RopeLength { clearance.rope_length(@hall, @body(), @h
 // The map takes a thing even if it's in the crane's way, since it's there whether it's mapped or
 // not.
 pub fn Crane.add(edit self, take thing: Thing) {
+  // The load keeps its name and its place on the map, so that it can always be set down.
+  if @load is some(load) {
+    if thing.name == load.name { fail Refusal.name_taken }
+    if @hall.things.size + 1 >= hall.max_things { fail Refusal.map_full }
+  }
+
   body = @body()
   shape = thing.shape
   @hall.add(thing)
@@ -70,19 +81,43 @@ pub fn Crane.follow(edit self, route: [Leg], seen: Crane) {
     fail Refusal.interrupted
   }
 
-  @start(route, :full)
+  @start(route, :move)
 }
 
 pub fn Crane.jog_toward(edit self, direction: Direction) {
-  claim if succeeds { @jog is some(jog) and jog.last_heard == @now }
+  claim if succeeds { @errand == :jog(direction, @now) }
 
-  is_under_way = @job is some(job) and job.halt is none and @jog?.direction == direction
-  if not is_under_way {
+  errand = Errand.jog(direction, @now)
+  if @job is some(job)
+      and job.halt is none
+      and @errand is :jog(current, _)
+      and current == direction {
+    @errand = errand
+  } else {
     @check_ready()
-    @start([jog.longest_leg(@hall, @body(), @hook, direction)], :jog)
+    @start([jog.longest_leg(@hall, @body(), @hook, direction)], errand)
+  }
+}
+
+// Lowers the hook to a sculpture, and lifts that off the floor.
+pub fn Crane.lift(edit self, name: Name) {
+  claim if succeeds {
+    any weight: Kg {
+      weight <= @capacity and is_under(@hall, name, weight, @hook, aim_tolerance)
+    }
   }
 
-  @jog = Jog { direction, last_heard: @now }
+  @check_ready()
+  if @load is not none { fail Refusal.loaded }
+  lift = rigging.plan_lift(@hall, name, @hook, @capacity)
+  @start(lift.approach(@hook), :pick_up(name))
+}
+
+// Lowers the load to the floor, and lets go of it.
+pub fn Crane.lower(edit self) {
+  @check_ready()
+  load = @load else fail Refusal.not_loaded
+  @start([Leg { from: @hook, to: Point { ..@hook, z: load.body.height } }], :set_down)
 }
 
 pub fn Crane.stop(edit self) {
@@ -98,12 +133,14 @@ pub fn Crane.check_ready(self) {
 }
 
 // Every job begins here.
-fn Crane.start(edit self, route: [Leg], pace: Pace) {
+fn Crane.start(edit self, route: [Leg], take errand: Errand) {
   require route.size > 0, route[0].from == @hook
+  proved require if errand is :jog(_, last_heard) { last_heard == @now }
 
   @check_ready()
+  pace: Pace = if errand is :jog(_, _) { :jog } else { :full }
   job = Job.new(@hall, @body(), route, @rope(), pace)
-  self = Crane { ..self, job, halt: none, jog: none }
+  self = Crane { ..self, job, halt: none, errand }
 }
 
 // ## Time
@@ -114,7 +151,7 @@ pub fn Crane.advance_to(edit self, time: MonotonicTime) {
 
 fn Crane.advance(edit self) {
   now = @now + tick
-  if @jog is some(jog) and now - jog.last_heard >= jog_timeout and edit @job is some(job) {
+  if @errand is :jog(_, last_heard) and now - last_heard >= jog_timeout and edit @job is some(job) {
     job.brake(:jog_timeout)
   }
 
@@ -140,7 +177,35 @@ fn Crane.move_hook(edit self) {
 }
 
 fn Crane.finish_job(edit self) {
-  @halt = @job?.halt
-  @job = none
-  @jog = none
+  errand = @errand
+  self = Crane { ..self, halt: @job?.halt, job: none, errand: :move }
+  if @halt is not none { return }
+  match errand {
+    :move | :jog(_, _) => {}
+    :pick_up(name) => @pick_up(name) catch _ { @halt = :lift_refused }
+    :set_down => @set_down()
+  }
+}
+
+// The rules are asked again here, since the map may have changed since the command.
+fn Crane.pick_up(edit self, name: Name) {
+  proved require @job is none
+  claim if succeeds {
+    @load is some(load) and is_under(old @hall, name, load.weight, @hook, 0)
+  }
+
+  lift = rigging.plan_lift(@hall, name, @hook, @capacity)
+  if lift.grip != @hook { fail Refusal.not_above }
+  self = Crane { ..self, hall: lift.hall_after, load: lift.load, swing: Pendulum.at_rest(@hook) }
+  @start([lift.rise], :move) catch _ { panic("a lift was planned that isn't clear") }
+}
+
+fn Crane.set_down(edit self) {
+  proved require @job is none
+
+  load = @load else panic("there's no load to set down")
+  self = Crane { ..self, load: none, swing: Pendulum.at_rest(@hook) }
+  @hall.add(Thing { name: load.name, shape: :sculpture(load.standing_at(@hook)) }) catch _ {
+    panic("the load lost its place on the map")
+  }
 }

@@ -1,9 +1,10 @@
 import ./geometry { Area, Mm }
+import ./hall { Sculpture, Shape }
 import ./planner
 
 // The hook starts at (10000, 5000, 7000).
 fn new_crane() -> Crane {
-  Crane.new(Hall.new(20_000, 10_000, 8_000), Clock.monotonic())
+  Crane.new(Hall.new(20_000, 10_000, 8_000), 1_000, Clock.monotonic())
 }
 
 fn across_hall(x1: Mm, x2: Mm) -> Area { Area.between_corners(x1, 0, x2, 10_000) }
@@ -131,4 +132,93 @@ test "an area that's mapped on a later leg brakes the crane" {
 
   crane.run_to_end()
   expect crane.halt == :blocked and crane.hook.x < 12_000
+}
+
+const under_hook = Sculpture { x: 10_000, y: 5_000, radius: 500, height: 2_000, weight: 1_000 }
+
+fn crane_with(bull: Sculpture) -> Crane {
+  var crane = new_crane()
+  crane.add(Thing { name: "bull", shape: :sculpture(bull) })
+  crane
+}
+
+fn loaded_crane() -> Crane {
+  var crane = crane_with(under_hook)
+  crane.lift("bull")
+  crane.run_to_end()
+  crane
+}
+
+fn refusal_to_lift(bull: Sculpture) -> Refusal? {
+  var crane = crane_with(bull)
+  crane.lift("bull") catch refusal { return refusal }
+  none
+}
+
+test "a lift is refused if the load is too heavy, too tall or not under the hook" {
+  expect refusal_to_lift(under_hook) is none
+  expect refusal_to_lift(Sculpture { ..under_hook, weight: 1_001 }) == :too_heavy
+  expect refusal_to_lift(Sculpture { ..under_hook, x: 10_060, y: 5_081 }) == :not_above
+  expect refusal_to_lift(Sculpture { ..under_hook, height: 7_001 }) == :not_above
+  expect refusal_to_lift(Sculpture { ..under_hook, height: 6_801 }) == :out_of_reach
+}
+
+test "a hook that's a little off is centered before it lifts" {
+  var crane = crane_with(Sculpture { ..under_hook, x: 10_060, y: 5_080 })
+  crane.lift("bull")
+  crane.run_to_end()
+  expect crane.load?.name == "bull" and crane.hook == Point { x: 10_060, y: 5_080, z: 2_200 }
+  expect crane.hall.things.is_empty()
+}
+
+test "only a sculpture is lifted, and only one at a time" {
+  var crane = new_crane()
+  crane.add(Thing { name: "booth", shape: :obstacle(across_hall(9_000, 11_000), 2_500) })
+  expect crane.lift("booth") fails :not_a_sculpture
+  expect crane.lift("bull") fails :unknown_name
+  expect crane.lower() fails :not_loaded
+  crane = loaded_crane()
+  expect crane.lift("bull") fails :loaded
+}
+
+test "a sculpture isn't lifted with people in its allowance, even if they come late" {
+  var crane = crane_with(under_hook)
+  crane.lift("bull")
+  crane.add(Thing { name: "crew", shape: :occupied(across_hall(10_799, 11_000)) })
+  crane.run_to_end()
+  expect crane.load is none and crane.halt == :lift_refused
+  expect crane.lift("bull") fails :blocked("crew")
+}
+
+test "a sculpture that's changed on the map while the hook comes down isn't lifted" {
+  var crane = crane_with(under_hook)
+  crane.lift("bull")
+  crane.remove("bull")
+  changed = each(Sculpture { ..under_hook, weight: 1_001 }, Sculpture { ..under_hook, x: 10_050 })
+  crane.add(Thing { name: "bull", shape: :sculpture(changed) })
+  crane.run_to_end()
+  expect crane.load is none and crane.halt == :lift_refused
+}
+
+test "a load isn't set down on a booth, or let go of in the air" {
+  var crane = loaded_crane()
+  crane.add(Thing { name: "plinth", shape: :obstacle(across_hall(9_000, 11_000), 100) })
+  expect crane.lower() fails :blocked("plinth")
+  crane.remove("plinth")
+  crane.lower()
+  crane.wait(400ms)
+  crane.stop()
+  crane.run_to_end()
+  expect crane.load is not none and crane.hook.z == 2_100
+}
+
+test "a load keeps its name and its place on a full map" {
+  var crane = loaded_crane()
+  corner = Shape.occupied(Area.between_corners(0, 0, 1, 1))
+  expect crane.add(Thing { name: "bull", shape: corner }) fails :name_taken
+  for i in 0..1_999 { crane.add(Thing { name: "crew-{i}", shape: corner }) }
+  expect crane.add(Thing { name: "more", shape: corner }) fails :map_full
+  crane.lower()
+  crane.run_to_end()
+  expect crane.hall.find("bull")?.shape == :sculpture(under_hook)
 }

@@ -12,15 +12,34 @@ fn is_name(text: Str) -> Bool {
   1 <= text.size <= 64 and text.bytes.all(b => name_bytes.has(b))
 }
 
+pub type Kg = Int where 1 <= it <= 1_000_000
+pub type Radius = Int where 0 <= it <= 25_000
+
+// It stands on the floor, with its center at x and y.
+pub data Sculpture { x: Mm, y: Mm, radius: Radius, height: Mm, weight: Kg }
+  where radius <= min(x, y) and max(x, y) + radius <= geometry.max_mm
+
+// Returns none if part of it would be outside the range of coordinates.
+pub fn Sculpture.new(x: Mm, y: Mm, radius: Radius, height: Mm, weight: Kg) -> Sculpture? {
+  if min(x, y) < radius or max(x, y) + radius > geometry.max_mm { return none }
+  Sculpture { x, y, radius, height, weight }
+}
+
+pub fn Sculpture.footprint(self) -> Area {
+  Area { min_x: @x - @radius, min_y: @y - @radius, max_x: @x + @radius, max_y: @y + @radius }
+}
+
 pub type Shape =
   | obstacle(area: Area, height: Mm)
   | occupied(area: Area)  // There are people here, so nothing may pass over it.
+  | sculpture(Sculpture)
 
 pub data Thing { name: Name, shape: Shape }
 
 pub fn Shape.footprint(self) -> Area {
   match self {
     :obstacle(area, _) | :occupied(area) => area
+    :sculpture(sculpture) => sculpture.footprint()
   }
 }
 
@@ -29,6 +48,7 @@ pub fn Shape.top(self) -> Mm? {
   match self {
     :obstacle(_, height) => height
     :occupied(_) => none
+    :sculpture(sculpture) => sculpture.height
   }
 }
 

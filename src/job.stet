@@ -6,7 +6,11 @@ import ./motion { Motion, Pace }
 import ./pendulum { RopeLength }
 
 // Why a job was cut short.
-pub type Halt = stopped | jog_timeout | blocked
+pub type Halt =
+  | stopped
+  | jog_timeout
+  | blocked
+  | lift_refused  // The map changed while the hook was on its way down to a sculpture.
 
 pub type Job {
   pub readonly motion: Motion,

@@ -5,7 +5,7 @@ import shared_state
 import tasks
 import server/listener
 import ./crane { Crane }
-import ./hall { BridgeHeight, Hall, Span }
+import ./hall { BridgeHeight, Hall, Kg, Span }
 import ./talk { Shared }
 
 data Options is cli.Cli {
@@ -13,12 +13,13 @@ data Options is cli.Cli {
   length: Span = 60_000,         // of the hall along x, in mm
   width: Span = 40_000,          // of the hall along y, in mm
   height: BridgeHeight = 9_000,  // of the bridge above the floor, in mm
+  capacity: Kg = 5_000,          // the heaviest load, in kg
 }
 
 // The exit code is 2 for a bad option, and 1 for any other failure.
 fn main() {
-  Options { listen: address, length, width, height } = cli.read<Options>("crane")
-  crane = Crane.new(Hall.new(length, width, height), Clock.monotonic())
+  Options { listen: address, length, width, height, capacity } = cli.read<Options>("crane")
+  crane = Crane.new(Hall.new(length, width, height), capacity, Clock.monotonic())
   with Shared = shared_state.new(crane) {
     has_listened = listener.serve(
       address.host,

@@ -26,7 +26,7 @@ test "a poll gives the hook's position, sway and clearance" with scenarios {
     expect ask("a", "OBSTACLE booth 29000 19000 31000 21000 2500") == "OK"
     expect ask("a", "POLL")
       == "OK state=idle x=30000 y=20000 z=8000 sway_x=0 sway_y=0 clearance=5500 nearest=booth"
-        + " halt=none"
+        + " load=(none) halt=none"
   })
 }
 
@@ -104,6 +104,32 @@ test "an area that's mapped during a GOTO is never crossed" with scenarios {
     expect replies[1] == "OK"
     wait(30s)
     expect poll("state") == "idle" and poll_number("x") < 30_100
+  })
+}
+
+fn wait_until_idle() {
+  while poll("state") != "idle" { wait(1s) }
+}
+
+test "a sculpture is lifted, carried over a wall and set down" with scenarios {
+  with_server(() => {
+    expect ask("a", "OBSTACLE wall 34000 0 34100 40000 2500") == "OK"
+    expect ask("a", "SCULPTURE bull 28000 20000 600 1800 900") == "OK"
+    expect ask("a", "LIFT bull") == "ERR not_above"
+    expect ask("a", "GOTO 28000 20000").starts_with("OK ")
+    wait_until_idle()
+    expect ask("a", "LIFT bull") == "OK"
+    wait_until_idle()
+    expect poll("load") == "bull" and poll("z") == "2000" and poll("clearance") == "200"
+
+    expect ask("a", "GOTO 38000 22000").starts_with("OK z=4500 ")
+    while poll("state") != "idle" { expect poll_number("clearance") >= 200 }
+    expect poll_number("sway_x").abs() <= 3 and poll_number("sway_y").abs() <= 3
+    expect ask("a", "LOWER") == "OK"
+    wait_until_idle()
+    expect ask("a", "POLL")
+      == "OK state=idle x=38000 y=22000 z=1800 sway_x=0 sway_y=0 clearance=0 nearest=bull"
+        + " load=(none) halt=none"
   })
 }
 

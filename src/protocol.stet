@@ -1,9 +1,17 @@
 // The lines that clients send. README.md describes them.
 import ./geometry { Area, Mm }
-import ./hall { Name, Shape, Thing }
+import ./hall { Kg, Name, Radius, Sculpture, Shape, Thing }
 import ./jog { Direction }
 
-pub type Command = add(Thing) | remove(Name) | go_to(x: Mm, y: Mm) | jog(Direction) | stop | poll
+pub type Command =
+  | add(Thing)
+  | remove(Name)
+  | go_to(x: Mm, y: Mm)
+  | jog(Direction)
+  | lift(Name)
+  | lower
+  | stop
+  | poll
 
 // Returns none if the line isn't a command, or one of its numbers is out of range.
 pub fn parse_command(line: [u8]) -> Command? {
@@ -14,9 +22,14 @@ pub fn parse_command(line: [u8]) -> Command? {
     ["OCCUPIED", name, x1, y1, x2, y2] => {
       add_command(name, :occupied(try parse_area(x1, y1, x2, y2)))
     }
+    ["SCULPTURE", name, x, y, radius, height, weight] => {
+      add_command(name, :sculpture(try parse_sculpture(x, y, radius, height, weight)))
+    }
     ["REMOVE", name] => :remove(try Name.of(name))
     ["GOTO", x, y] => :go_to(try parse_mm(x), try parse_mm(y))
     ["JOG", word] => :jog(try Direction.all.first_where(direction => direction.word == word))
+    ["LIFT", name] => :lift(try Name.of(name))
+    ["LOWER"] => :lower
     ["STOP"] => :stop
     ["POLL"] => :poll
     else => none
@@ -29,6 +42,16 @@ fn add_command(name: Str, shape: Shape) -> Command? {
 
 fn parse_area(x1: Str, y1: Str, x2: Str, y2: Str) -> Area? {
   Area.between_corners(try parse_mm(x1), try parse_mm(y1), try parse_mm(x2), try parse_mm(y2))
+}
+
+fn parse_sculpture(x: Str, y: Str, radius: Str, height: Str, weight: Str) -> Sculpture? {
+  Sculpture.new(
+    try parse_mm(x),
+    try parse_mm(y),
+    try Radius.of(try radius.to_int()),
+    try parse_mm(height),
+    try Kg.of(try weight.to_int()),
+  )
 }
 
 fn parse_mm(word: Str) -> Mm? { Mm.of(try word.to_int()) }

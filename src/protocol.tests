@@ -12,6 +12,8 @@ test "a line with a wrong word, name or number isn't a command" {
     "REMOVE {"a".repeat(65)}",
     "remove wall",
     "JOG x",
+    "SCULPTURE bull 499 500 500 1000 900",
+    "SCULPTURE bull 500 500 500 1000 0",
   )
   expect parse_command(line) is none
 }

@@ -6,6 +6,11 @@ pub type Refusal =
   | unknown_name
   | map_full
   | busy
+  | not_a_sculpture
+  | too_heavy
+  | not_above
+  | loaded
+  | not_loaded
   | no_route
   | interrupted    // The crane was stopped or moved while the route was being planned.
   | out_of_reach   // The load would be too near the hall's walls, its floor or the bridge.
@@ -18,6 +23,11 @@ pub fn Refusal.words(self) -> Text {
     :unknown_name => "unknown_name"
     :map_full => "map_full"
     :busy => "busy"
+    :not_a_sculpture => "not_a_sculpture"
+    :too_heavy => "too_heavy"
+    :not_above => "not_above"
+    :loaded => "loaded"
+    :not_loaded => "not_loaded"
     :no_route => "no_route"
     :interrupted => "interrupted"
     :out_of_reach => "out_of_reach"

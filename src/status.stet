@@ -11,6 +11,7 @@ pub fn describe(crane: Crane) -> Text {
     "x={crane.hook.x} y={crane.hook.y} z={crane.hook.z}",
     "sway_x={whole_mm(sway_x)} sway_y={whole_mm(sway_y)}",
     "clearance={whole_mm(clearance)} nearest={nearest}",
+    "load={crane.load?.name else "(none)"}",
     "halt={halt?.name else "none"}",
   ]
 

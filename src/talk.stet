@@ -41,6 +41,8 @@ fn run_command(command: Command) -> Text {
     :remove(name) => operate(crane => crane.remove(name))
     :go_to(x, y) => return "OK {go_to(x, y)}"
     :jog(direction) => operate(crane => crane.jog_toward(direction))
+    :lift(name) => operate(crane => crane.lift(name))
+    :lower => operate(crane => crane.lower())
     :stop => operate(crane => crane.stop())
     :poll => return "OK {operate(crane => status.describe(crane))}"
   }

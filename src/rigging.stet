@@ -1,0 +1,75 @@
+// The rules for picking a sculpture up.
+import ./clearance { Body, headroom }
+import ./geometry { Leg, Point }
+import ./hall { Hall, Kg, Name, Sculpture }
+import ./refusal { Refusal }
+
+// How far off a sculpture's center the hook may be, in mm. The crane closes that gap before it
+// lowers the hook, so the sculpture is never pulled sideways.
+pub const aim_tolerance = 100
+
+// A sculpture that's on the hook, and so off the map.
+pub data Load { name: Name, body: Body, weight: Kg }
+
+pub data Lift {
+  load: Load,
+  grip: Point,  // where the hook takes hold
+  hall_after: Hall,
+  rise: Leg,  // takes the load off the floor
+}
+
+// Whether the map has a sculpture of this name and weight, with its top under the hook, and its
+// center within `tolerance`.
+pub spec fn is_under(hall: Hall, name: Str, weight: Kg, hook: Point, tolerance: Int) -> Bool {
+  any thing in hall.things {
+    thing.name == name
+      and thing.shape is :sculpture(sculpture)
+      and sculpture.weight == weight
+      and sculpture.height <= hook.z
+      and (hook.x - sculpture.x) * (hook.x - sculpture.x)
+          + (hook.y - sculpture.y) * (hook.y - sculpture.y)
+        <= tolerance * tolerance
+  }
+}
+
+// Fails unless the named sculpture may be lifted, with the hook where it is.
+pub fn plan_lift(hall: Hall, name: Str, hook: Point, capacity: Kg) -> Lift {
+  claim if succeeds {
+    result.load.weight <= capacity and result.rise.from == result.grip
+  }
+
+  claim if succeeds {
+    is_under(hall, name, result.load.weight, hook, aim_tolerance)
+  }
+
+  claim if succeeds { is_under(hall, name, result.load.weight, result.grip, 0) }
+
+  thing = hall.find(name) else fail Refusal.unknown_name
+  :sculpture(sculpture) = thing.shape else fail Refusal.not_a_sculpture
+  if sculpture.weight > capacity { fail Refusal.too_heavy }
+  if not is_above(hook, sculpture) { fail Refusal.not_above }
+
+  body = Body { radius: sculpture.radius, height: sculpture.height }
+  grip = Point { x: sculpture.x, y: sculpture.y, z: sculpture.height }
+  rise = Leg { from: grip, to: Point { ..grip, z: grip.z + headroom } }
+  var hall_after = copy hall
+  hall_after.remove(name)
+  clearance.check_ahead(hall_after, body, rise, grip)
+  Lift { load: Load { name: thing.name, body, weight: sculpture.weight }, grip, hall_after, rise }
+}
+
+fn is_above(hook: Point, sculpture: Sculpture) -> Bool {
+  (dx, dy) = (hook.x - sculpture.x, hook.y - sculpture.y)
+  dx * dx + dy * dy <= aim_tolerance * aim_tolerance and hook.z >= sculpture.height
+}
+
+// Centers the hook over the sculpture, and then lowers it.
+pub fn Lift.approach(self, hook: Point) -> List<Leg> {
+  centered = Point { ..@grip, z: hook.z }
+  [Leg { from: hook, to: centered }, Leg { from: centered, to: @grip }]
+}
+
+// What goes on the map when the load is set down under the hook.
+pub fn Load.standing_at(self, hook: Point) -> Sculpture {
+  Sculpture { x: hook.x, y: hook.y, radius: @body.radius, height: @body.height, weight: @weight }
+}
