@@ -13,6 +13,10 @@ import ./rigging { Load, aim_tolerance, is_under }
 // millimeters, which could otherwise build up past the allowance.
 const settled_sway = 50.0
 
+// A force on the hook from something other than its load, in kg. It's negative if it bears the
+// load up.
+pub type Pull = Int where -1_000_000 <= it <= 1_000_000
+
 // What a job is for.
 type Errand = move | jog(direction: Direction, last_heard: MonotonicTime) | pick_up(Name) | set_down
 
@@ -24,12 +28,15 @@ pub type Crane {
   pub readonly swing: Pendulum,
   pub readonly load: Load? = none,
   pub readonly job: Job? = none,
-  pub readonly halt: Halt? = none,   // why the last job was cut short
-  pub readonly stop_count: Int = 0,  // how many STOP commands there have been
+  pub readonly halt: Halt? = none,        // why the last job was cut short
+  pub readonly stop_count: Int = 0,       // how many STOP commands there have been
+  pub readonly is_snagged: Bool = false,  // from when a snag is suspected until it's reset
   errand: Errand = :move,
+  pull: Pull = 0,  // Part of the simulation. The controller sees only the load cell.
 }
   claim if @job is some(job) { job.motion.at == @hook }
   claim if @load is some(load) { load.weight <= @capacity }
+  claim if @is_snagged and @job is some(job) { job.halt is not none }
 
   // The load has room where it is and everywhere that it's going, unless something was mapped in
   // its way, and then it's braking.
@@ -129,6 +136,7 @@ pub fn Crane.stop(edit self) {
 }
 
 pub fn Crane.check_ready(self) {
+  if @is_snagged { fail Refusal.snagged }
   if @job is not none { fail Refusal.busy }
 }
 
@@ -143,13 +151,53 @@ fn Crane.start(edit self, route: [Leg], take errand: Errand) {
   self = Crane { ..self, job, halt: none, errand }
 }
 
+// ## Snags
+
+pub fn Crane.simulate_pull(edit self, pull: Pull) { @pull = pull }
+
+fn Crane.load_weight(self) -> Int { @load?.weight else 0 }
+
+// What the load cell reads, in kg.
+pub fn Crane.tension(self) -> Int { @load_weight() + @pull }
+
+// A load that catches as it rises seems heavier, and one that catches as it's lowered seems
+// lighter.
+fn Crane.suspects_snag(self) -> Bool {
+  tolerance = 5 + @load_weight() / 20
+  (@tension() - @load_weight()).abs() > tolerance or @tension() > @capacity
+}
+
+fn Crane.watch_for_snag(edit self) {
+  if not @suspects_snag() { return }
+  if edit @job is some(job) { job.brake(:snag) }
+  @is_snagged = true
+}
+
+pub fn Crane.reset(edit self) {
+  if @suspects_snag() { fail Refusal.snagged }
+  @is_snagged = false
+}
+
 // ## Time
 
 pub fn Crane.advance_to(edit self, time: MonotonicTime) {
-  while time - @now >= tick { @advance() }
+  claim if old @is_snagged or (old self).suspects_snag() { @hook.z == old @hook.z }
+  claim if old @is_snagged { @is_snagged }
+
+  while time - @now >= tick {
+    invariant if old @is_snagged { @is_snagged }
+    invariant if old @is_snagged or (old self).suspects_snag() {
+      @hook.z == old @hook.z and (@is_snagged or @suspects_snag())
+    }
+
+    @advance()
+  }
 }
 
 fn Crane.advance(edit self) {
+  claim if old @is_snagged or (old self).suspects_snag() { @is_snagged and @hook.z == old @hook.z }
+
+  @watch_for_snag()
   now = @now + tick
   if @errand is :jog(_, last_heard) and now - last_heard >= jog_timeout and edit @job is some(job) {
     job.brake(:jog_timeout)

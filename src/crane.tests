@@ -222,3 +222,38 @@ test "a load keeps its name and its place on a full map" {
   crane.run_to_end()
   expect crane.hall.find("bull")?.shape == :sculpture(under_hook)
 }
+
+test "a pull of over 5 kg and 5% of the load, either way, stops the hoist where it is" {
+  var crane = crane_with(Sculpture { ..under_hook, weight: 600 })
+  crane.lift("bull")
+  crane.run_to_end()
+  crane.jog_toward(:up)
+  sign = each(1, -1)
+  crane.simulate_pull(35 * sign)
+  crane.wait(100ms)
+  expect not crane.is_snagged and crane.hook.z == 2_210
+
+  crane.simulate_pull(36 * sign)
+  crane.wait(tick)
+  expect crane.is_snagged and crane.job is none and crane.hook.z == 2_210
+  expect crane.lower() fails :snagged
+}
+
+test "any pull that overloads the crane is a snag" {
+  var crane = loaded_crane()
+  crane.simulate_pull(1)
+  crane.wait(tick)
+  expect crane.is_snagged
+}
+
+test "a snag while traveling brakes the trolley, and a reset doesn't resume the route" {
+  var crane = loaded_crane()
+  crane.follow(crane.route_to(18_000, 5_000), copy crane)
+  crane.wait(2s)
+  crane.simulate_pull(-500)
+  crane.wait(tick)
+  crane.simulate_pull(0)
+  crane.reset()
+  crane.wait(1m)
+  expect crane.halt == :snag and crane.hook.x < 11_000
+}

@@ -10,6 +10,7 @@ pub type Halt =
   | stopped
   | jog_timeout
   | blocked
+  | snag
   | lift_refused  // The map changed while the hook was on its way down to a sculpture.
 
 pub type Job {
@@ -66,6 +67,8 @@ pub fn Job.watch_for(edit self, shape: Shape, body: Body) {
 
 // Moves on by one tick. `rope` is the rope's length now, which the next leg is timed to.
 pub fn Job.advance(edit self, rope: RopeLength) {
+  claim if old @halt is not none { @motion.at.z == old @motion.at.z }
+
   if not @motion.is_finished() {
     @motion.advance()
   } else if not @later_legs.is_empty() {

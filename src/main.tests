@@ -26,7 +26,7 @@ test "a poll gives the hook's position, sway and clearance" with scenarios {
     expect ask("a", "OBSTACLE booth 29000 19000 31000 21000 2500") == "OK"
     expect ask("a", "POLL")
       == "OK state=idle x=30000 y=20000 z=8000 sway_x=0 sway_y=0 clearance=5500 nearest=booth"
-        + " load=(none) halt=none"
+        + " load=(none) kg=0 halt=none"
   })
 }
 
@@ -129,7 +129,23 @@ test "a sculpture is lifted, carried over a wall and set down" with scenarios {
     wait_until_idle()
     expect ask("a", "POLL")
       == "OK state=idle x=38000 y=22000 z=1800 sway_x=0 sway_y=0 clearance=0 nearest=bull"
-        + " load=(none) halt=none"
+        + " load=(none) kg=0 halt=none"
+  })
+}
+
+test "a snag stops the hoist until it's freed and reset" with scenarios {
+  with_server(() => {
+    expect ask("a", "JOG -z") == "OK"
+    expect ask("b", "SNAG -40") == "OK"
+    z = poll("z")
+    expect poll("state") == "snagged" and poll("halt") == "snag" and poll("kg") == "-40"
+    expect ask("a", "RESET") == "ERR snagged"
+    expect ask("b", "SNAG 0") == "OK"
+    expect ask("a", "JOG -z") == "ERR snagged"
+    expect ask("a", "GOTO 1000 1000") == "ERR snagged"
+    expect ask("a", "RESET") == "OK"
+    expect poll("state") == "idle" and poll("z") == z
+    expect ask("a", "JOG -z") == "OK"
   })
 }
 

@@ -16,7 +16,7 @@ pub table Pace | travel_speed: F64 | hoist_speed: F64 {
 // swing allowance is left for any swing that the load had before.
 const planned_sway = 200.0
 
-const push_time = 1.0  // seconds
+const ticks_per_push = 100
 
 pub type Motion {
   pub readonly leg: Leg,
@@ -29,26 +29,20 @@ pub type Motion {
   progress: Size = 0,  // out of `2 * push_ticks * run_ticks`
 }
   claim @leg.passes(@at) and @leg.is_point_at(@at, @progress, 2 * @push_ticks * @run_ticks)
+  claim if @leg.is_vertical() { @push_ticks == 1 and @delay_ticks == 0 }
 
 pub fn Motion.new(leg: Leg, rope: RopeLength, pace: Pace) -> Motion {
   claim result.leg == leg and result.at == leg.from
 
   // Hoisting starts no swing, so it needs no shaping and can stop at once.
-  (push, delay, speed) = if leg.is_vertical() {
-    (0.0, 0.0, pace.hoist_speed)
+  (push_ticks, delay_ticks, speed) = if leg.is_vertical() {
+    (1, 0, pace.hoist_speed)
   } else {
-    (push_time, pendulum.half_period(rope), travel_speed(rope, pace))
+    (ticks_per_push, to_ticks(pendulum.half_period(rope)), travel_speed(rope, pace))
   }
 
   run_ticks = max(to_ticks(leg.length() / speed), 1)
-  Motion {
-    leg,
-    at: leg.from,
-    push_ticks: max(to_ticks(push), 1),
-    delay_ticks: to_ticks(delay),
-    run_ticks,
-    stop_tick: run_ticks,
-  }
+  Motion { leg, at: leg.from, push_ticks, delay_ticks, run_ticks, stop_tick: run_ticks }
 }
 
 // Each push adds half of the speed, and swings the load by that much over the frequency. So the

@@ -1,4 +1,5 @@
 // The lines that clients send. README.md describes them.
+import ./crane { Pull }
 import ./geometry { Area, Mm }
 import ./hall { Kg, Name, Radius, Sculpture, Shape, Thing }
 import ./jog { Direction }
@@ -11,6 +12,8 @@ pub type Command =
   | lift(Name)
   | lower
   | stop
+  | snag(Pull)
+  | reset
   | poll
 
 // Returns none if the line isn't a command, or one of its numbers is out of range.
@@ -31,6 +34,8 @@ pub fn parse_command(line: [u8]) -> Command? {
     ["LIFT", name] => :lift(try Name.of(name))
     ["LOWER"] => :lower
     ["STOP"] => :stop
+    ["SNAG", kg] => :snag(try Pull.of(try kg.to_int()))
+    ["RESET"] => :reset
     ["POLL"] => :poll
     else => none
   }

@@ -6,6 +6,7 @@ pub type Refusal =
   | unknown_name
   | map_full
   | busy
+  | snagged
   | not_a_sculpture
   | too_heavy
   | not_above
@@ -23,6 +24,7 @@ pub fn Refusal.words(self) -> Text {
     :unknown_name => "unknown_name"
     :map_full => "map_full"
     :busy => "busy"
+    :snagged => "snagged"
     :not_a_sculpture => "not_a_sculpture"
     :too_heavy => "too_heavy"
     :not_above => "not_above"

@@ -11,7 +11,7 @@ pub fn describe(crane: Crane) -> Text {
     "x={crane.hook.x} y={crane.hook.y} z={crane.hook.z}",
     "sway_x={whole_mm(sway_x)} sway_y={whole_mm(sway_y)}",
     "clearance={whole_mm(clearance)} nearest={nearest}",
-    "load={crane.load?.name else "(none)"}",
+    "load={crane.load?.name else "(none)"} kg={crane.tension()}",
     "halt={halt?.name else "none"}",
   ]
 
@@ -23,7 +23,7 @@ fn whole_mm(mm: F64) -> Int {
 }
 
 fn activity(crane: Crane) -> Text {
-  job = crane.job else return "idle"
+  job = crane.job else return if crane.is_snagged { "snagged" } else { "idle" }
   if job.halt is not none { return "braking" }
   if crane.is_settling() { return "settling" }
   if job.motion.leg.is_vertical() { "hoisting" } else { "traveling" }

@@ -44,6 +44,8 @@ fn run_command(command: Command) -> Text {
     :lift(name) => operate(crane => crane.lift(name))
     :lower => operate(crane => crane.lower())
     :stop => operate(crane => crane.stop())
+    :snag(pull) => operate(crane => crane.simulate_pull(pull))
+    :reset => operate(crane => crane.reset())
     :poll => return "OK {operate(crane => status.describe(crane))}"
   }
 
