@@ -257,3 +257,131 @@ test "a snag while traveling brakes the trolley, and a reset doesn't resume the 
   crane.wait(1m)
   expect crane.halt == :snag and crane.hook.x < 11_000
 }
+
+// ## Whole sessions
+
+// Few places, so that commands often meet. They're 2.5 m apart around the hook's start.
+type Place = Int where 0 <= it <= 8
+type Tenths = Int where 0 <= it <= 40
+
+type Exhibit = bull | horse
+
+type Step =
+  | build_wall(Place, height: Tenths)
+  | occupy(Place)
+  | clear(Place)
+  | go_to(Place)
+  | fetch(Exhibit)
+  | lower
+  | hold(Direction, seconds: Tenths)
+  | stop
+  | snag
+  | free
+  | wait(seconds: Tenths)
+  | finish
+
+fn spot(place: Place) -> (Mm, Mm) { (7_500 + place % 3 * 2_500, 2_500 + place / 3 * 2_500) }
+
+// Judges by where the load really is, sway and all, and uses none of the clearance module.
+fn Crane.is_touching(self, shape: Shape) -> Bool {
+  (sway_x, sway_y) = @swing.sway(@hook)
+  (x, y) = (F64(@hook.x) + sway_x, F64(@hook.y) + sway_y)
+  radius = F64(@body().radius)
+  area = shape.footprint()
+  x + radius > F64(area.min_x)
+    and x - radius < F64(area.max_x)
+    and y + radius > F64(area.min_y)
+    and y - radius < F64(area.max_y)
+    and @hook.z - @body().height < (shape.top() else 1_000_000)
+}
+
+fn Crane.wait_and_watch(edit self, time: Duration) {
+  end = @now + time
+  while @now < end {
+    before = @hook
+    @wait(tick)
+    (sway_x, sway_y) = @swing.sway(@hook)
+    expect sway_x.hypot(sway_y) < 300.0
+    expect Leg { from: Point { ..before, z: @hook.z }, to: @hook }.length() < 10.0
+    if @job is some(job) and not job.is_obstructed {
+      expect not @hall.things.any(thing => @is_touching(thing.shape))
+    }
+  }
+}
+
+fn Crane.finish_and_watch(edit self) {
+  deadline = @now + 5m
+  while @job is not none {
+    @wait_and_watch(100ms)
+    expect @now < deadline
+  }
+}
+
+fn Crane.go_to(edit self, x: Mm, y: Mm) {
+  @check_ready()
+  route = @route_to(x, y)
+  @follow(route, copy self) catch refusal { panic("a plan was {refusal.words()}") }
+}
+
+fn Crane.take_step(edit self, step: Step) {
+  match step {
+    :build_wall(place, height) => {
+      (x, y) = spot(place)
+      area = Area.between_corners(x + 1_200, y - 1_200, x + 1_300, y + 1_200)
+      @add(Thing { name: "thing-{place}", shape: :obstacle(area, height * 200) })
+    }
+    :occupy(place) => {
+      (x, y) = spot(place)
+      area = Area.between_corners(x - 400, y - 400, x + 400, y + 400)
+      @add(Thing { name: "thing-{place}", shape: :occupied(area) })
+    }
+    :clear(place) => @remove("thing-{place}")
+    :go_to(place) => @go_to(spot(place).0, spot(place).1)
+    :fetch(exhibit) => {
+      if @hall.find(exhibit.name)?.shape is some(:sculpture(found)) { @go_to(found.x, found.y) }
+      @finish_and_watch()
+      @lift(exhibit.name)
+    }
+    :lower => @lower()
+    :hold(direction, seconds) => for _ in 0..seconds {
+      @jog_toward(direction)
+      @wait_and_watch(100ms)
+    }
+    :stop => @stop()
+    :snag => @simulate_pull(200)
+    :free => {
+      @simulate_pull(0)
+      @reset()
+    }
+    :wait(seconds) => @wait_and_watch(100ms * seconds)
+    :finish => @finish_and_watch()
+  }
+}
+
+test "whatever clients send, the load touches nothing, ends still and is never lost" (
+  starts_loaded: Bool,
+  steps: List<Step>,
+) {
+  var crane = if starts_loaded { loaded_crane() } else { crane_with(under_hook) }
+  horse = Sculpture { x: 7_500, y: 7_500, radius: 800, height: 3_000, weight: 400 }
+  crane.add(Thing { name: "horse", shape: :sculpture(horse) })
+  for step in steps {
+    crane.take_step(step) catch _ {}  // Many steps are refused.
+    standing = crane.hall.things.count(thing => thing.shape is :sculpture(_))
+    expect standing == if crane.load is none { 2 } else { 1 }
+  }
+
+  crane.finish_and_watch()
+  expect crane.swing.amplitude(crane.hook, crane.rope()) < 25.0
+}
+
+test "jogs in time with the swing can't build it up" {
+  var crane = new_crane()
+  pause = each(0..20)
+  for round in 0..200 {
+    crane.jog_toward(if round % 2 == 0 { :plus_x } else { :minus_x })
+    crane.finish_and_watch()
+    crane.wait_and_watch(100ms * pause)
+    expect crane.swing.amplitude(crane.hook, crane.rope()) < settled_sway + 5.0
+  }
+}
