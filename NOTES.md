@@ -15,3 +15,16 @@ SPEC.md is a short brief. These are the readings that the program takes, for the
 5. A suspected snag stops the hoist at once, and nothing starts again until someone resets it.
 6. If the map changes so that the rest of a route isn't clear, the crane brakes.
 7. A STOP from anyone stops the crane, and a route that was still being planned doesn't start it again.
+
+## Other rules
+- A snag is suspected when the load cell is off the load's mapped weight by more than 5 kg plus 5%, or reads over the capacity. It's watched at all times, and brakes the trolley too.
+- The crane does one thing at a time. A new move is refused as busy until the last has come to rest, and a move that was cut short is never resumed.
+- A jog belongs to no connection, so the same JOG from any client keeps it going. A GOTO, LIFT or LOWER carries on if its client hangs up.
+- A jog brakes if something is mapped anywhere ahead of it, however far. Once it has stopped, it can be jogged on.
+- A jog never sets a load down, and a GOTO never lowers the hook.
+- The trolley stops at each turn, and never travels while hoisting. It travels at up to 800 mm/s, and slower on a long rope, to keep the sway near 200 mm. It hoists at 250 mm/s. A jog travels at up to 200 mm/s and hoists at 100 mm/s.
+- A leg waits to begin while the load swings by more than 50 mm.
+- The planner needs 1 mm to spare on each side where a route turns.
+- A sculpture counts as a square of its radius, since it can turn as it hangs. The empty hook counts as a point.
+- A sculpture that stands within the swing allowance of a wall or of people can't be lifted, and none is set down there. Nor is one set down on top of anything.
+- A load keeps its name while it's on the hook, and counts toward the map's limit.

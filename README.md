@@ -1,3 +1,83 @@
 # Exhibition hall overhead crane
 
-A simulated bridge crane that's driven over TCP. SPEC.md says what it's for.
+A simulated bridge crane that carries sculptures across a hall full of booths. Planners send it a map of heights over TCP, and then jog it or give it a destination. It chooses a lifting height and a route, and splits each change of speed into two pushes, half a swing apart, so that the load ends up hanging still.
+
+## Running it
+Build it with `stet build`, and start it:
+
+    tmp/main --listen 127.0.0.1:9000
+
+`--length`, `--width` and `--height` give the hall's size in mm (60000, 40000 and 9000 by default), and `--capacity` gives the heaviest load in kg (5000). The hook starts at the top, in the middle. The crane runs in real time and saves nothing. There's no sign-in, so listen only where every caller may drive it.
+
+Here's a session, with any line-based client. After each move, send POLL until it says `state=idle`.
+
+    > OBSTACLE wall 34000 0 34100 40000 2500
+    OK
+    > OCCUPIED crew 36000 18000 37000 21000
+    OK
+    > SCULPTURE bull 30000 20000 600 1800 900
+    OK
+    > LIFT bull
+    OK
+    > GOTO 40000 20000
+    OK z=4500 seconds=40.5 route=35099,21901;37901,21901;40000,20000
+    > LOWER
+    OK
+
+## The protocol
+A command is one line of words, and gets one line back: `OK …` or `ERR reason`. Lengths are whole millimeters from a corner of the floor, from 0 to 1000000. A name has up to 64 letters, digits, `-` and `_`. A refused command changes nothing. A line that isn't a command gets `ERR bad_command` and closes the connection, and a minute of silence closes it too.
+
+| Command | What it does |
+|-|-|
+| `OBSTACLE name x1 y1 x2 y2 height` | Maps a wall or a booth, by two opposite corners. |
+| `OCCUPIED name x1 y1 x2 y2` | Maps an area with people in it, which nothing passes over. |
+| `SCULPTURE name x y radius height kg` | Maps a sculpture that stands on the floor. It's an obstacle until it's lifted. |
+| `REMOVE name` | Takes something off the map. |
+| `GOTO x y` | Rises if it has to, and travels there. The reply has the hook's height, the time that it will take, and the end of each leg. |
+| `JOG +x` | Moves slowly along `+x`, `-x`, `+y`, `-y`, `+z` or `-z`. Repeat it within every 500 ms to keep going. It stops short of anything in its way. |
+| `LIFT name` | Lowers the hook, and lifts the sculpture 200 mm. The hook has to be within 100 mm of its center. |
+| `LOWER` | Sets the load on the floor, and puts it back on the map. |
+| `STOP` | Stops the hoist at once, and the trolley in half a swing plus a second. |
+| `SNAG kg` | Simulates something that pulls the hook down, or bears it up if `kg` is negative. `SNAG 0` frees it. |
+| `RESET` | Lets the crane move again once a snag has been freed. |
+| `POLL` | Reports on the crane. |
+
+    OK state=traveling x=34867 y=21814 z=4500 sway_x=164 sway_y=61 clearance=387 nearest=wall load=bull kg=900 halt=none
+
+- `state` is `idle`, `hoisting`, `traveling`, `settling` (waiting for a swing to die down), `braking` or `snagged`.
+- `x`, `y` and `z` are where the hook would be with no sway, and `sway_x` and `sway_y` are how far the load has swung from there.
+- `clearance` is the distance from the load, or the empty hook, to `nearest`, which is a name, `(floor)` or `(wall)`.
+- `load` is a name or `(none)`, and `kg` is what the load cell reads.
+- `halt` says why the latest move was cut short: `stopped`, `jog_timeout`, `blocked` (something was mapped in its way), `snag`, `lift_refused` (the map changed while the hook came down) or `none`.
+
+| `ERR` | Why |
+|-|-|
+| `blocked name` | The load would come within its 300 mm swing allowance of that thing, or travel less than 200 mm above it. |
+| `out_of_reach` | The same for the hall's walls and floor, or the rope would be shorter than 1 m. |
+| `no_route` | There's no way over or around. |
+| `too_heavy`, `not_above`, `not_a_sculpture` | It can't be lifted. |
+| `loaded`, `not_loaded` | The hook already has a load, or has none. |
+| `busy`, `snagged` | The crane is still moving, or needs a RESET. |
+| `interrupted` | The crane was stopped or moved while the route was being planned. |
+| `name_taken`, `unknown_name`, `map_full` | The map holds 2,000 things, each with its own name. |
+| `server_full` | There are too many connections. |
+
+## What's proved
+- Every move that's accepted keeps the load and its swing allowance clear of everything on the map, at every point on the way, and the hook stays on its leg. That remains true as the map changes, or else the crane is braking.
+- The hook never holds a sculpture whose mapped weight is over the capacity. A LIFT is accepted only with the hook above the sculpture, and it takes hold only with the hook on its center.
+- A jog is braking once 500 ms have passed since its last command.
+- Once the load cell suggests a snag, the hook's height doesn't change, and any move that's left is braking, until a reset.
+- After a STOP the crane is idle or braking, and a route that was planned before it is refused.
+
+These are about the controller, for calls that return. That each leg begins where the last one ended is checked at run time.
+
+## What's only tested
+- That the swing cancels and stays inside its allowance. It's compared with an exact pendulum, which sways under 205 mm during a move and under 5 mm after it.
+- That braking ends in a stop, that a move arrives, and that a safe move isn't refused.
+- That the planner finds a route when there is one, and its choice of height. It picks the quickest of up to eight tries, which may not be the quickest of all.
+- Which readings count as a snag, the numbers in a poll, the protocol, and that each command reaches the controller with the right time.
+
+The slowest of the full maps that were tried took about 3 s to plan. Other clients are served meanwhile.
+
+## The code
+In src/, `crane` is the controller, and `job` is the route that it's following. `clearance` and `rigging` have the rules for moving and lifting, over `hall` and `geometry`. `motion` shapes one leg, and `pendulum` simulates the swing. `planner`, `detour` and `jog` propose routes, which the controller checks. `talk`, `protocol` and `status` face the clients.
