@@ -385,3 +385,15 @@ test "jogs in time with the swing can't build it up" {
     expect crane.swing.amplitude(crane.hook, crane.rope()) < settled_sway + 5.0
   }
 }
+
+// Without the wait for settling, some of these pauses build the swing up past the limit.
+test "moves in time with the swing of a long rope can't build it up" {
+  var crane = loaded_crane()
+  pause = each(0..27)
+  for round in 0..100 {
+    crane.go_to(if round % 2 == 0 { 11_250 } else { 10_000 }, 5_000)
+    while crane.job is not none { crane.wait_and_watch(tick) }
+    crane.wait_and_watch(200ms * pause)
+    expect crane.swing.amplitude(crane.hook, crane.rope()) < settled_sway + 5.0
+  }
+}
