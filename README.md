@@ -64,6 +64,7 @@ A command is one line of words, and gets one line back: `OK …` or `ERR reason`
 
 ## What's proved
 - Every move that's accepted keeps the load and its swing allowance clear of everything on the map, at every point on the way, and the hook stays on its leg. That remains true as the map changes, or else the crane is braking.
+- Mapping a thing adds just that thing, and removing one leaves the others.
 - The hook never holds a sculpture whose mapped weight is over the capacity. A LIFT is accepted only with the hook above the sculpture, and it takes hold only with the hook on its center.
 - A jog is braking once 500 ms have passed since its last command.
 - Once the load cell suggests a snag, the hook's height doesn't change, and any move that's left is braking, until a reset.
@@ -73,6 +74,7 @@ These are about the controller, for calls that return. That each leg begins wher
 
 ## What's only tested
 - That the swing cancels and stays inside its allowance. It's compared with an exact pendulum, which sways under 205 mm during a move and under 5 mm after it.
+- That a load is on the floor when it's let go of, and goes back on the map.
 - That braking ends in a stop, that a move arrives, and that a safe move isn't refused.
 - That the planner finds a route when there is one, and its choice of height. It picks the quickest of up to eight tries, which may not be the quickest of all.
 - Which readings count as a snag, the numbers in a poll, the protocol, and that each command reaches the controller with the right time.

@@ -48,6 +48,14 @@ pub type Crane {
     @now - last_heard < jog_timeout
   }
 
+  // Only a reset ends a snag, and the hook keeps its height until then.
+  claim every method except [reset] {
+    if old @is_snagged { @is_snagged and @hook.z == old @hook.z }
+  }
+  claim every method {
+    @stop_count >= old @stop_count and @capacity == old @capacity
+  }
+
 // The hook starts at the top, in the middle of the hall.
 pub fn Crane.new(take hall: Hall, capacity: Kg, now: MonotonicTime) -> Crane {
   hook = Point { x: hall.length / 2, y: hall.width / 2, z: hall.height - shortest_rope }
@@ -63,6 +71,8 @@ pub fn Crane.rope(self) -> RopeLength { clearance.rope_length(@hall, @body(), @h
 // The map takes a thing even if it's in the crane's way, since it's there whether it's mapped or
 // not.
 pub fn Crane.add(edit self, take thing: Thing) {
+  claim if succeeds { @hall.things == old @hall.things + [old thing] }
+
   // The load keeps its name and its place on the map, so that it can always be set down.
   if @load is some(load) {
     if thing.name == load.name { fail Refusal.name_taken }
@@ -75,7 +85,11 @@ pub fn Crane.add(edit self, take thing: Thing) {
   if edit @job is some(job) { job.watch_for(shape, body) }
 }
 
-pub fn Crane.remove(edit self, name: Str) { @hall.remove(name) }
+pub fn Crane.remove(edit self, name: Str) {
+  claim every thing in old @hall.things { thing.name == name or @hall.things.has(thing) }
+
+  @hall.remove(name)
+}
 
 // ## Commands
 
@@ -109,8 +123,8 @@ pub fn Crane.jog_toward(edit self, direction: Direction) {
 // Lowers the hook to a sculpture, and lifts that off the floor.
 pub fn Crane.lift(edit self, name: Name) {
   claim if succeeds {
-    any weight: Kg {
-      weight <= @capacity and is_under(@hall, name, weight, @hook, aim_tolerance)
+    any load: Load {
+      load.name == name and load.weight <= @capacity and is_under(@hall, load, @hook, aim_tolerance)
     }
   }
 
@@ -182,9 +196,13 @@ pub fn Crane.reset(edit self) {
 
 pub fn Crane.advance_to(edit self, time: MonotonicTime) {
   claim if old @is_snagged or (old self).suspects_snag() { @hook.z == old @hook.z }
-  claim if old @is_snagged { @is_snagged }
+  claim time - @now < tick
+
+  // Time alone never renews a jog, or turns it into another kind of job.
+  claim if old @errand is :jog(_, _) and @job is not none { @errand == old @errand }
 
   while time - @now >= tick {
+    invariant if old @errand is :jog(_, _) and @job is not none { @errand == old @errand }
     invariant if old @is_snagged { @is_snagged }
     invariant if old @is_snagged or (old self).suspects_snag() {
       @hook.z == old @hook.z and (@is_snagged or @suspects_snag())
@@ -196,6 +214,7 @@ pub fn Crane.advance_to(edit self, time: MonotonicTime) {
 
 fn Crane.advance(edit self) {
   claim if old @is_snagged or (old self).suspects_snag() { @is_snagged and @hook.z == old @hook.z }
+  claim if old @load is none and @load is some(load) { is_under(old @hall, load, @hook, 0) }
 
   @watch_for_snag()
   now = @now + tick
@@ -238,9 +257,7 @@ fn Crane.finish_job(edit self) {
 // The rules are asked again here, since the map may have changed since the command.
 fn Crane.pick_up(edit self, name: Name) {
   proved require @job is none
-  claim if succeeds {
-    @load is some(load) and is_under(old @hall, name, load.weight, @hook, 0)
-  }
+  claim if succeeds { @load is some(load) and is_under(old @hall, load, @hook, 0) }
 
   lift = rigging.plan_lift(@hall, name, @hook, @capacity)
   if lift.grip != @hook { fail Refusal.not_above }

@@ -18,13 +18,15 @@ pub data Lift {
   rise: Leg,  // takes the load off the floor
 }
 
-// Whether the map has a sculpture of this name and weight, with its top under the hook, and its
-// center within `tolerance`.
-pub spec fn is_under(hall: Hall, name: Str, weight: Kg, hook: Point, tolerance: Int) -> Bool {
+// Whether the map has this load as a sculpture, with its top under the hook, and its center within
+// `tolerance`.
+pub spec fn is_under(hall: Hall, load: Load, hook: Point, tolerance: Int) -> Bool {
   any thing in hall.things {
-    thing.name == name
+    thing.name == load.name
       and thing.shape is :sculpture(sculpture)
-      and sculpture.weight == weight
+      and sculpture.weight == load.weight
+      and sculpture.radius == load.body.radius
+      and sculpture.height == load.body.height
       and sculpture.height <= hook.z
       and (hook.x - sculpture.x) * (hook.x - sculpture.x)
           + (hook.y - sculpture.y) * (hook.y - sculpture.y)
@@ -39,10 +41,10 @@ pub fn plan_lift(hall: Hall, name: Str, hook: Point, capacity: Kg) -> Lift {
   }
 
   claim if succeeds {
-    is_under(hall, name, result.load.weight, hook, aim_tolerance)
+    result.load.name == name and is_under(hall, result.load, hook, aim_tolerance)
   }
 
-  claim if succeeds { is_under(hall, name, result.load.weight, result.grip, 0) }
+  claim if succeeds { is_under(hall, result.load, result.grip, 0) }
 
   thing = hall.find(name) else fail Refusal.unknown_name
   :sculpture(sculpture) = thing.shape else fail Refusal.not_a_sculpture
