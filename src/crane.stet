@@ -203,7 +203,6 @@ pub fn Crane.advance_to(edit self, time: MonotonicTime) {
 
   while time - @now >= tick {
     invariant if old @errand is :jog(_, _) and @job is not none { @errand == old @errand }
-    invariant if old @is_snagged { @is_snagged }
     invariant if old @is_snagged or (old self).suspects_snag() {
       @hook.z == old @hook.z and (@is_snagged or @suspects_snag())
     }

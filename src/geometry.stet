@@ -144,9 +144,9 @@ proof fn stays_near_line(dx: Int, dy: Int, done: Int, total: Int) {
   lost_x = dx * done - share(dx, done, total) * total
   lost_y = dy * done - share(dy, done, total) * total
   prove -total < lost_x < total and -total < lost_y < total
+
+  // The exact point is on the line, so only what rounding lost is left in the offset.
   prove offset * total == dy * lost_x - dx * lost_y
-  prove -dy.abs() * total <= dy * lost_x <= dy.abs() * total
-  prove -dx.abs() * total <= dx * lost_y <= dx.abs() * total
 }
 
 // A point that's further along a leg lies between the earlier point and the leg's end.
