@@ -187,3 +187,40 @@ test "a shutdown doesn't wait for an idle client" with scenarios {
     expect checkpoint().at - since.at < 1000
   })
 }
+
+// ## A STOP while a jog is held
+
+// Sends a JOG every 100 ms, which is how long a command takes, and expects the same reply to each.
+fn hold(connection: Str, way: Str, time: Duration, reply: Str) {
+  end = checkpoint().at + time.ms()
+  while checkpoint().at < end { expect ask(connection, "JOG {way}") == reply }
+}
+
+// Client a holds a jog for 6 s, and b stops it after 1 s. Returns the hook's height.
+fn stop_held_hoist() -> Int {
+  hold("a", "-z", 1s, "OK")
+  expect ask("b", "STOP") == "OK"
+  z = poll_number("z")
+  hold("a", "-z", 5s, "ERR stopped")
+  z
+}
+
+test "a STOP keeps the hoist still while its jog is held" with scenarios {
+  with_server(() => {
+    z = stop_held_hoist()
+    expect poll("state") == "idle" and poll("halt") == "stopped" and poll_number("z") == z
+  })
+}
+
+test "a STOP brakes the trolley for good while its jog is held" with scenarios {
+  with_server(() => {
+    hold("a", "+x", 1s, "OK")
+    expect ask("b", "STOP") == "OK"
+    expect poll("state") == "braking"
+    hold("a", "+x", 3.8s, "ERR stopped")
+    x = poll("x")
+    expect poll("state") == "idle"
+    hold("a", "+x", 800ms, "ERR stopped")
+    expect poll("x") == x and poll("state") == "idle"
+  })
+}
