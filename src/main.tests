@@ -1,6 +1,7 @@
 // These tests run the real main on a simulated network and clock.
 import tasks
 import server/scenarios { checkpoint, close, send_sigterm, wait, write_bytes, write_bytes_until }
+import ./jog { Direction }
 
 fn with_server(scenario: fn()) {
   scenarios.run(main, settings: ["--listen", "127.0.0.1:8090"], scenario)
@@ -222,5 +223,86 @@ test "a STOP brakes the trolley for good while its jog is held" with scenarios {
     expect poll("state") == "idle"
     hold("a", "+x", 800ms, "ERR stopped")
     expect poll("x") == x and poll("state") == "idle"
+  })
+}
+
+// ## Any order of jogs and stops
+
+type Client = operator | spotter
+
+// A command takes 100 ms, so `almost` puts the next one 499 ms after it, and `enough` 500 ms.
+table Pause | time: Duration {
+  brief     | 3ms
+  half      | 200ms
+  almost    | 399ms
+  enough    | 400ms
+  long      | 3s
+}
+
+type Act = jog(Direction) | stop | pause(Pause) | hang_up | go_to | snag | free | reset
+
+// When each JOG and STOP was sent, in ms, and whether the crane needs a RESET.
+type Session { jogs: List<Int> = [], stops: List<Int> = [], is_snagged: Bool = false }
+
+// Whether there's a STOP after which jogging has never been let go of for 500 ms.
+fn Session.is_stopped(self, now: Int) -> Bool {
+  @stops.any(stop => {
+    moments = [stop] + @jogs.filter(jog => jog > stop) + [now]
+    moments.all(moment => @jogs.any(jog => jog < moment and moment - jog < 500))
+  })
+}
+
+// Sends a JOG between two polls, all at one moment, and judges its reply and what it did.
+fn Session.jog(edit self, client: Str, direction: Direction) {
+  now = checkpoint().at
+  commands = "POLL\nJOG {direction.word}\nPOLL\n"
+  replies = write_bytes(client, commands, 5s).bytes().utf8_lossy()
+  [before, reply, after] = replies.lines() else panic("there weren't three replies")
+  is_at_top = direction is :up and before.contains(" z=8000 ")
+  if @is_snagged {
+    expect reply == "ERR snagged"
+  } else if @is_stopped(now) {
+    expect reply == "ERR stopped"
+  } else if before.contains("state=idle") {
+    expect reply == if is_at_top { "ERR out_of_reach" } else { "OK" }
+  } else {
+    expect reply == "OK" or reply == "ERR busy"
+  }
+
+  expect reply == "OK" or after == before
+  @jogs.push(now)
+}
+
+fn Session.act(edit self, client: Str, act: Act) {
+  match act {
+    :jog(direction) => @jog(client, direction)
+    :stop => {
+      @stops.push(checkpoint().at)
+      expect ask(client, "STOP") == "OK"
+    }
+    :pause(pause) => wait(pause.time)
+    :hang_up => close(client)
+    :go_to => _ = ask(client, "GOTO 30100 20000")
+    :snag => {
+      expect ask(client, "SNAG 50") == "OK"
+      @is_snagged = true
+    }
+    :free => {
+      expect ask(client, "SNAG 0") == "OK" and ask(client, "RESET") == "OK"
+      @is_snagged = false
+    }
+    :reset => expect ask(client, "RESET") == if @is_snagged { "ERR snagged" } else { "OK" }
+  }
+}
+
+test "after a STOP no JOG is accepted until jogging is let go of, and then a safe one is" (
+  rounds: List<(List<(Client, Act)>, Client, Direction)>,
+) with scenarios {
+  with_server(() => {
+    var session = Session {}
+    for (acts, jogger, direction) in rounds {
+      for (client, act) in acts { session.act(client.name, act) }
+      session.jog(jogger.name, direction)
+    }
   })
 }
