@@ -4,6 +4,7 @@ import ./geometry { Leg, Point }
 import ./hall { Hall, Kg, Name, Thing }
 import ./job { Halt, Job }
 import ./jog { Direction, jog_timeout }
+import ./jog_lock { JogLock }
 import ./motion { Pace }
 import ./pendulum { Pendulum, RopeLength, tick }
 import ./refusal { Refusal }
@@ -26,6 +27,7 @@ pub type Crane {
   pub readonly now: MonotonicTime,
   pub readonly hook: Point,  // where it would be with no sway
   pub readonly swing: Pendulum,
+  pub readonly jog_lock: JogLock,
   pub readonly load: Load? = none,
   pub readonly job: Job? = none,
   pub readonly halt: Halt? = none,        // why the last job was cut short
@@ -48,6 +50,16 @@ pub type Crane {
     @now - last_heard < jog_timeout
   }
 
+  // No jog runs while jogging is locked. Only a STOP locks it, and only letting go unlocks it.
+  claim if @jog_lock.is_locked and @job is some(job) and @errand is :jog(_, _) {
+    job.halt is not none
+  }
+  claim every method except [stop] {
+    @jog_lock.is_locked == (old @jog_lock.is_locked and @jog_lock.is_held())
+  }
+  claim every method except [jog_toward] { @jog_lock.last_jog == old @jog_lock.last_jog }
+  claim every method except [advance_to] { @jog_lock.now == old @jog_lock.now }
+
   // Only a reset ends a snag, and the hook keeps its height until then.
   claim every method except [reset] {
     if old @is_snagged { @is_snagged and @hook.z == old @hook.z }
@@ -59,7 +71,7 @@ pub type Crane {
 // The hook starts at the top, in the middle of the hall.
 pub fn Crane.new(take hall: Hall, capacity: Kg, now: MonotonicTime) -> Crane {
   hook = Point { x: hall.length / 2, y: hall.width / 2, z: hall.height - shortest_rope }
-  Crane { hall, capacity, now, hook, swing: Pendulum.at_rest(hook) }
+  Crane { hall, capacity, now, hook, swing: Pendulum.at_rest(hook), jog_lock: JogLock.new(now) }
 }
 
 pub fn Crane.body(self) -> Body { @load?.body else empty_hook }
@@ -108,6 +120,22 @@ pub fn Crane.follow(edit self, route: [Leg], seen: Crane) {
 pub fn Crane.jog_toward(edit self, direction: Direction) {
   claim if succeeds { @errand == :jog(direction, @now) }
 
+  // Every JOG counts as holding, and that's all that a refused one changes.
+  claim @jog_lock.last_jog == @jog_lock.now
+  claim if fails { identical(self, Crane { ..old self, jog_lock: @jog_lock }) }
+
+  claim if @is_snagged { fails Refusal.snagged }
+  claim (fails Refusal.stopped) == (old @jog_lock.is_locked and not @is_snagged)
+
+  // Once jogging has been let go of, a crane that's ready refuses only for lack of room.
+  claim if not old @jog_lock.is_held() and old @job is none and not @is_snagged {
+    succeeds or fails Refusal.out_of_reach or fails Refusal.blocked(_)
+  }
+
+  @jog_lock.hear_jog()
+  if @is_snagged { fail Refusal.snagged }
+  if @jog_lock.is_locked { fail Refusal.stopped }
+
   errand = Errand.jog(direction, @now)
   if @job is some(job)
       and job.halt is none
@@ -144,9 +172,11 @@ pub fn Crane.lower(edit self) {
 pub fn Crane.stop(edit self) {
   claim if @job is some(job) { job.halt is not none }
   claim @stop_count > old @stop_count
+  claim @jog_lock.is_locked == old @jog_lock.is_held()
 
   @stop_count += 1
   if edit @job is some(job) { job.brake(:stopped) }
+  @jog_lock.hear_stop()
 }
 
 pub fn Crane.check_ready(self) {
@@ -157,7 +187,7 @@ pub fn Crane.check_ready(self) {
 // Every job begins here.
 fn Crane.start(edit self, route: [Leg], take errand: Errand) {
   require route.size > 0, route[0].from == @hook
-  proved require if errand is :jog(_, last_heard) { last_heard == @now }
+  proved require if errand is :jog(_, last_heard) { last_heard == @now and not @jog_lock.is_locked }
 
   @check_ready()
   pace: Pace = if errand is :jog(_, _) { :jog } else { :full }
@@ -196,7 +226,7 @@ pub fn Crane.reset(edit self) {
 
 pub fn Crane.advance_to(edit self, time: MonotonicTime) {
   claim if old @is_snagged or (old self).suspects_snag() { @hook.z == old @hook.z }
-  claim time - @now < tick
+  claim time - @now < tick and @jog_lock.now == time
 
   // Time alone never renews a jog, or turns it into another kind of job.
   claim if old @errand is :jog(_, _) and @job is not none { @errand == old @errand }
@@ -209,6 +239,8 @@ pub fn Crane.advance_to(edit self, time: MonotonicTime) {
 
     @advance()
   }
+
+  @jog_lock.advance_to(time)
 }
 
 fn Crane.advance(edit self) {

@@ -281,7 +281,10 @@ fn Session.act(edit self, client: Str, act: Act) {
       expect ask(client, "STOP") == "OK"
     }
     :pause(pause) => wait(pause.time)
-    :hang_up => close(client)
+    :hang_up => {
+      _ = ask(client, "POLL")  // Only a connection that's open can be closed.
+      close(client)
+    }
     :go_to => _ = ask(client, "GOTO 30100 20000")
     :snag => {
       expect ask(client, "SNAG 50") == "OK"

@@ -13,6 +13,7 @@ pub type Refusal =
   | loaded
   | not_loaded
   | no_route
+  | stopped        // A STOP came while a jog was held, and it hasn't been let go of since.
   | interrupted    // The crane was stopped or moved while the route was being planned.
   | out_of_reach   // The load would be too near the hall's walls, its floor or the bridge.
   | blocked(Name)  // The load would be too near this thing.
@@ -31,6 +32,7 @@ pub fn Refusal.words(self) -> Text {
     :loaded => "loaded"
     :not_loaded => "not_loaded"
     :no_route => "no_route"
+    :stopped => "stopped"
     :interrupted => "interrupted"
     :out_of_reach => "out_of_reach"
     :blocked(name) => "blocked {name}"

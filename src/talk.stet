@@ -6,6 +6,7 @@ import tasks
 import server/listener
 import ./crane { Crane }
 import ./geometry { Mm }
+import ./jog { Direction }
 import ./planner
 import ./protocol { Command }
 import ./refusal { Refusal }
@@ -40,7 +41,7 @@ fn run_command(command: Command) -> Text {
     :add(thing) => operate(crane => crane.add(thing))
     :remove(name) => operate(crane => crane.remove(name))
     :go_to(x, y) => return "OK {go_to(x, y)}"
-    :jog(direction) => operate(crane => crane.jog_toward(direction))
+    :jog(direction) => jog_toward(direction)
     :lift(name) => operate(crane => crane.lift(name))
     :lower => operate(crane => crane.lower())
     :stop => operate(crane => crane.stop())
@@ -50,6 +51,17 @@ fn run_command(command: Command) -> Text {
   }
 
   "OK"
+}
+
+// A refused JOG still counts as holding. A change that fails is dropped, so this one returns its
+// refusal instead.
+fn jog_toward(direction: Direction) {
+  outcome: Refusal? = operate(crane => {
+    crane.jog_toward(direction) catch refusal { return refusal }
+    none
+  })
+
+  if outcome is some(refusal) { fail refusal }
 }
 
 // Plans from a copy of the crane, on another thread, so that a STOP never waits for the planner.
