@@ -51,6 +51,21 @@ test "a command for another direction is refused, and doesn't keep a jog going" 
   expect crane.job?.halt == :jog_timeout
 }
 
+test "letting go takes a full 500 ms, wherever in a tick it begins" {
+  var crane = new_crane()
+  jogged_at = crane.now + 1ms * each(0..10)
+  crane.advance_to(jogged_at)
+  crane.jog_toward(:down)
+  crane.stop()
+
+  var let_go = copy crane
+  let_go.advance_to(jogged_at + 500ms)
+  let_go.jog_toward(:down)
+
+  crane.advance_to(jogged_at + 500ms - 1us)
+  expect crane.jog_toward(:down) fails :stopped
+}
+
 test "a jog that's held stops at the allowance, and can back away" {
   var crane = new_crane()
   crane.add(Thing { name: "crew", shape: :occupied(across_hall(12_000, 13_000)) })

@@ -226,6 +226,87 @@ test "a STOP brakes the trolley for good while its jog is held" with scenarios {
   })
 }
 
+test "a jog that has been let go of can be jogged again" with scenarios {
+  with_server(() => {
+    z = stop_held_hoist()
+    wait(500ms)
+    expect ask("a", "JOG -z") == "OK"
+    expect poll_number("z") < z
+  })
+}
+
+test "hanging up, another client's jog and a RESET don't end the lock" with scenarios {
+  with_server(() => {
+    _ = stop_held_hoist()
+    close("a")
+    hold("b", "+y", 1s, "ERR stopped")
+    expect ask("b", "RESET") == "OK"
+    hold("b", "+y", 1s, "ERR stopped")
+  })
+}
+
+test "a STOP with no jog held locks nothing" with scenarios {
+  with_server(() => {
+    expect ask("b", "STOP") == "OK"
+    expect ask("a", "JOG -z") == "OK"
+  })
+}
+
+test "a jog that's being refused is held too" with scenarios {
+  with_server(() => {
+    hold("a", "+z", 1s, "ERR out_of_reach")
+    expect ask("b", "STOP") == "OK"
+    hold("a", "-z", 1s, "ERR stopped")
+    hold("a", "+z", 1s, "ERR stopped")
+    expect poll("z") == "8000"
+  })
+}
+
+test "a GOTO arrives while jogging is locked, and doesn't end the lock" with scenarios {
+  with_server(() => {
+    _ = stop_held_hoist()
+    expect ask("b", "GOTO 32000 20000").starts_with("OK ")
+    hold("a", "-z", 10s, "ERR stopped")
+    expect ask("b", "POLL").starts_with("OK state=idle x=32000 y=20000 ")
+    hold("a", "-z", 1s, "ERR stopped")
+  })
+}
+
+test "a snag is reported before the lock, which outlasts it" with scenarios {
+  with_server(() => {
+    z = stop_held_hoist()
+    expect ask("b", "SNAG 50") == "OK"
+    hold("a", "-z", 1s, "ERR snagged")
+    expect ask("b", "SNAG 0") == "OK" and ask("b", "RESET") == "OK"
+    hold("a", "-z", 1s, "ERR stopped")
+    expect poll_number("z") == z
+  })
+}
+
+test "a sculpture is lifted and set down while jogging is locked" with scenarios {
+  with_server(() => {
+    expect ask("b", "SCULPTURE bull 30000 20000 600 7000 900") == "OK"
+    _ = stop_held_hoist()
+    expect ask("b", "LIFT bull") == "OK"
+    hold("a", "-z", 6s, "ERR stopped")
+    expect poll("load") == "bull" and ask("b", "LOWER") == "OK"
+    hold("a", "-z", 2s, "ERR stopped")
+    expect poll("load") == "(none)" and poll("z") == "7000"
+  })
+}
+
+test "however a STOP races with two clients' jogs, the hoist stays stopped" with scenarios {
+  with_server(() => {
+    hold("a", "-z", 1s, "OK")
+    commands = ["JOG -z", "STOP", "JOG -z"]
+    replies = simulate(only: [], () => tasks.map_index(3, i => ask("client-{i}", commands[i])))
+    expect replies[1] == "OK"
+    z = poll("z")
+    hold("a", "-z", 1s, "ERR stopped")
+    expect poll("z") == z
+  })
+}
+
 // ## Any order of jogs and stops
 
 type Client = operator | spotter
