@@ -3,13 +3,18 @@ import exec
 import net
 import random
 import settings
+import tasks
 import unix
 
 fn send(client: net.Conn, command: Str) { client.add("{command}\n".bytes) }
 
+// Reads as many lines as `start` has.
 fn expect_reply(client: net.Conn, start: Str) {
   var reply = List<u8>()
-  while not reply.ends_with("\n") { reply.extend(client.next() else panic("there was no reply")) }
+  while reply.count(byte => byte == '\n') < start.lines().size {
+    reply.extend(client.next() else panic("there was no reply"))
+  }
+
   if not reply.starts_with(start) { panic("expected {start}, and got {reply.utf8_lossy()}") }
 }
 
@@ -56,6 +61,15 @@ fn main() {
   for watcher in watchers { send(watcher, "POLL") }
   for watcher in watchers { expect_reply(watcher, "OK state=idle ") }
   expect_reply(planner, "ERR no_route")
+
+  // A jog that's held behind its own client's GOTO isn't let go of, however long the planning
+  // takes.
+  check(planner, "JOG +z", "ERR out_of_reach")
+  check(watchers[0], "STOP", "OK")
+  send(planner, "GOTO 995000 995000")
+  _ = tasks.sleep(50ms)
+  send(planner, "JOG -z")
+  expect_reply(planner, "ERR no_route\nERR stopped")
 
   check(planner, "REMOVE gate", "OK")
   check(planner, "GOTO 995000 995000", "OK z=8000 ")
