@@ -57,7 +57,7 @@ pub type Crane {
   claim every method except [stop] {
     @jog_lock.is_locked == (old @jog_lock.is_locked and @jog_lock.is_held())
   }
-  claim every method except [jog_toward] { @jog_lock.last_jog == old @jog_lock.last_jog }
+  claim every method except [jog_toward, hold_jog] { @jog_lock.last_jog == old @jog_lock.last_jog }
   claim every method except [advance_to] { @jog_lock.now == old @jog_lock.now }
 
   // Only a reset ends a snag, and the hook keeps its height until then.
@@ -146,6 +146,13 @@ pub fn Crane.jog_toward(edit self, direction: Direction) {
     @check_ready()
     @start([jog.longest_leg(@hall, @body(), @hook, direction)], errand)
   }
+}
+
+// Counts a JOG that has arrived as holding, though its turn hasn't come.
+pub fn Crane.hold_jog(edit self) {
+  claim @jog_lock.last_jog == @jog_lock.now
+
+  @jog_lock.hear_jog()
 }
 
 // Lowers the hook to a sculpture, and lifts that off the floor.

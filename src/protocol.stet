@@ -41,6 +41,12 @@ pub fn parse_command(line: [u8]) -> Command? {
   }
 }
 
+// Whether any whole line of the input is a JOG.
+pub fn has_jog(input: [u8]) -> Bool {
+  whole_lines = input[..input.find_last('\n') else 0]
+  whole_lines.split('\n').any(line => parse_command(line) is some(:jog(_)))
+}
+
 fn add_command(name: Str, shape: Shape) -> Command? {
   :add(Thing { name: try Name.of(name), shape })
 }

@@ -19,3 +19,6 @@ test "a line with a wrong word, name or number isn't a command" {
 }
 
 test "no line makes the parser panic" (line: List<u8>) { _ = parse_command(line) }
+
+expect has_jog("POLL\nJOG -z\r\nPOL")
+expect not has_jog("POLL\nJOG\nREMOVE JOG\nJOG -z") and not has_jog("")

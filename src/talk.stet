@@ -7,12 +7,14 @@ import server/listener
 import ./crane { Crane }
 import ./geometry { Mm }
 import ./jog { Direction }
+import ./pendulum { tick }
 import ./planner
 import ./protocol { Command }
 import ./refusal { Refusal }
 import ./status
 
 const max_line_size = 256
+const max_read_ahead = 64 << 10  // Any more input waits in the socket while a route is planned.
 
 pub const options: listener.Options = listener.Options {
   shutdown_timeout: 4s,
@@ -30,10 +32,41 @@ pub fn handle_connection(edit connection: listener.Connection) {
     // A bad line closes the connection. The client may be speaking some other protocol, and the
     // commands after it may rely on a wall that it was meant to map.
     command = protocol.parse_command(line) else return connection.send("ERR bad_command\n")
-    if command is :go_to(_, _) { connection.flush() }  // Planning may take a while.
-    reply = run_command(command) catch Refusal(refusal) { "ERR {refusal.words()}" }
+    reply = if command is :go_to(_, _) {
+      connection.flush()  // Planning may take a while.
+      tasks.cancel_when_with(
+        edit connection,
+        () => reply_to(command),
+        (edit waiting) => hold_waiting_jog(edit waiting),
+      )
+    } else {
+      reply_to(command)
+    }
+
     connection.send("{reply}\n")
   }
+}
+
+// Runs until it's canceled. A JOG that's waiting behind a GOTO counts as held until its turn, or
+// slow planning would pass for letting go.
+fn hold_waiting_jog(edit connection: listener.Connection) {
+  var has_jog = false
+  while tasks.sleep(tick) is :woke {
+    if not has_jog and connection.buffered_size() < max_read_ahead {
+      // This never waits, and it leaves the end of the connection for read_line to report.
+      if Net.peek(connection.socket) is :has_input {
+        connection.fill_buffer() catch _ {}
+      }
+
+      has_jog = protocol.has_jog(connection.buffered())
+    }
+
+    if has_jog { operate(crane => crane.hold_jog()) }
+  }
+}
+
+fn reply_to(command: Command) -> Text {
+  run_command(command) catch Refusal(refusal) { "ERR {refusal.words()}" }
 }
 
 fn run_command(command: Command) -> Text {

@@ -62,8 +62,7 @@ fn main() {
   for watcher in watchers { expect_reply(watcher, "OK state=idle ") }
   expect_reply(planner, "ERR no_route")
 
-  // A jog that's held behind its own client's GOTO isn't let go of, however long the planning
-  // takes.
+  // A jog that waits behind a GOTO is still held, however long the planning takes.
   check(planner, "JOG +z", "ERR out_of_reach")
   check(watchers[0], "STOP", "OK")
   send(planner, "GOTO 995000 995000")
