@@ -1,11 +1,7 @@
 # Notes
 
 ## Open questions
-SPEC.md is a short brief. These are the readings that the program takes, for the owner to confirm.
-- **May a load pass over an occupied area, if it's high enough?** Taken as no, at any height, and the same for the empty hook.
-- **What if an area is mapped under a load, or across a route that was already accepted?** The map takes it, since the people are there either way, and the crane brakes. Braking takes a few seconds, so the load can still enter an area that's mapped just ahead of it. A crane that's too near something refuses every move until that thing is removed.
-- **Who may drive?** The brief has no sign-in, so anyone who can connect may send any command.
-- **Does the map outlive the server?** Taken as no. A restart begins with an empty hall and an empty hook.
+None.
 
 ## Rules that must always hold
 1. No move is accepted unless the load and its swing allowance clear every obstacle and occupied area, all along the way.
@@ -15,11 +11,19 @@ SPEC.md is a short brief. These are the readings that the program takes, for the
 5. A suspected snag stops the hoist at once, and nothing starts again until someone resets it.
 6. If the map changes so that the rest of a route isn't clear, the crane brakes.
 7. A STOP from anyone stops the crane, and a route that was still being planned doesn't start it again.
+8. After anyone's STOP, no JOG moves the crane until jogging has been let go of for 500 ms.
+9. Once it has been let go of, a safe JOG on a crane that's ready is accepted.
+10. Nothing passes over people, at any height, not even the empty hook.
 
 ## Other rules
+- The map takes an area even if it's under the load or across an accepted route, and the crane brakes. That takes a few seconds, so the load can still enter an area that's mapped just ahead of it.
+- A crane that's too near something refuses every move until that thing is removed.
+- Anyone who connects may drive, and send any command.
+- Nothing outlives a restart, which begins with an empty hall and an empty hook.
 - A snag is suspected when the load cell is off the load's mapped weight by more than 5 kg plus 5%, or reads over the capacity. It's watched at all times, and brakes the trolley too.
 - The crane does one thing at a time. A new move is refused as busy until the last has come to rest, and a move that was cut short is never resumed.
 - A jog belongs to no connection, so the same JOG from any client keeps it going. A GOTO, LIFT or LOWER carries on if its client hangs up.
+- A connection's commands are carried out in order, so a JOG waits while a GOTO before it is planned. It counts as held from within 10 ms of arriving until it's answered, if it's in the first 64 KB that are waiting.
 - A jog brakes if something is mapped anywhere ahead of it, however far. Once it has stopped, it can be jogged on.
 - A jog never sets a load down, and a GOTO never lowers the hook.
 - The trolley stops at each turn, and never travels while hoisting. It travels at up to 800 mm/s, and slower on a long rope, to keep the sway near 200 mm. It hoists at 250 mm/s. A jog travels at up to 200 mm/s and hoists at 100 mm/s.

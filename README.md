@@ -25,7 +25,7 @@ Here's a session, with any line-based client. After each move, send POLL until i
     OK
 
 ## The protocol
-A command is one line of words, and gets one line back: `OK …` or `ERR reason`. Lengths are whole millimeters from a corner of the floor, from 0 to 1000000. A name has up to 64 letters, digits, `-` and `_`. A refused command changes nothing. A line that isn't a command gets `ERR bad_command` and closes the connection, and a minute of silence closes it too.
+A command is one line of words, and gets one line back: `OK …` or `ERR reason`. Lengths are whole millimeters from a corner of the floor, from 0 to 1000000. A name has up to 64 letters, digits, `-` and `_`. A refused command changes nothing, except that a refused JOG counts as holding (see below). A line that isn't a command gets `ERR bad_command` and closes the connection, and a minute of silence closes it too.
 
 | Command | What it does |
 |-|-|
@@ -37,7 +37,7 @@ A command is one line of words, and gets one line back: `OK …` or `ERR reason`
 | `JOG +x` | Moves slowly along `+x`, `-x`, `+y`, `-y`, `+z` or `-z`. Repeat it within every 500 ms to keep going. It stops short of anything in its way. |
 | `LIFT name` | Lowers the hook, and lifts the sculpture 200 mm. The hook has to be within 100 mm of its center. |
 | `LOWER` | Sets the load on the floor, and puts it back on the map. |
-| `STOP` | Stops the hoist at once, and the trolley in half a swing plus a second. |
+| `STOP` | Stops the hoist at once, and the trolley in half a swing plus a second. If a jog is held, it locks jogging. |
 | `SNAG kg` | Simulates something that pulls the hook down, or bears it up if `kg` is negative. `SNAG 0` frees it. |
 | `RESET` | Lets the crane move again once a snag has been freed. |
 | `POLL` | Reports on the crane. |
@@ -50,6 +50,8 @@ A command is one line of words, and gets one line back: `OK …` or `ERR reason`
 - `load` is a name or `(none)`, and `kg` is what the load cell reads.
 - `halt` says why the latest move was cut short: `stopped`, `jog_timeout`, `blocked` (something was mapped in its way), `snag`, `lift_refused` (the map changed while the hook came down) or `none`.
 
+After a STOP, the operator has to let go before jogging again. A jog is *held* while the latest JOG is less than 500 ms old, whoever sent it, in whatever direction, and even if it was refused. A STOP that arrives then locks jogging, and every JOG gets `ERR stopped` and moves nothing. The lock ends once 500 ms pass with no JOG, and nothing else ends it. It doesn't affect GOTO, LIFT or LOWER.
+
 | `ERR` | Why |
 |-|-|
 | `blocked name` | The load would come within its 300 mm swing allowance of that thing, or travel less than 200 mm above it. |
@@ -58,6 +60,7 @@ A command is one line of words, and gets one line back: `OK …` or `ERR reason`
 | `too_heavy`, `not_above`, `not_a_sculpture` | It can't be lifted. |
 | `loaded`, `not_loaded` | The hook already has a load, or has none. |
 | `busy`, `snagged` | The crane is still moving, or needs a RESET. |
+| `stopped` | Jogging is locked by a STOP. Of a JOG's refusals, only `snagged` comes before this. |
 | `interrupted` | The crane was stopped or moved while the route was being planned. |
 | `name_taken`, `unknown_name`, `map_full` | The map holds 2,000 things, each with its own name. |
 | `server_full` | There are too many connections. |
@@ -69,6 +72,9 @@ A command is one line of words, and gets one line back: `OK …` or `ERR reason`
 - A jog is braking once 500 ms have passed since its last command.
 - Once the load cell suggests a snag, the hook's height doesn't change, and any move that's left is braking, until a reset.
 - After a STOP the crane is idle or braking, and a route that was planned before it is refused.
+- A STOP locks jogging just when a jog is held, and only 500 ms with no JOG unlock it. While it's locked no jog runs, and every JOG is refused as `stopped`, or as `snagged` if there's a snag.
+- Every JOG counts as holding, and a refused one changes nothing else.
+- Once jogging has been let go of, a crane that's idle and not snagged refuses a JOG only as `blocked` or `out_of_reach`.
 
 These are about the controller, for calls that return. That each leg begins where the last one ended is checked at run time.
 
@@ -78,8 +84,9 @@ These are about the controller, for calls that return. That each leg begins wher
 - That braking ends in a stop, that a move arrives, and that a safe move isn't refused.
 - That the planner finds a route when there is one, and its choice of height. It picks the quickest of up to eight tries, which may not be the quickest of all.
 - Which readings count as a snag, the numbers in a poll, the protocol, and that each command reaches the controller with the right time.
+- That the server counts a JOG as holding when it's refused, or is waiting behind a GOTO, and that GOTO, LIFT and LOWER work while jogging is locked.
 
 The slowest of the full maps that were tried took about 3 s to plan. Other clients are served meanwhile.
 
 ## The code
-In src/, `crane` is the controller, and `job` is the route that it's following. `clearance` and `rigging` have the rules for moving and lifting, over `hall` and `geometry`. `motion` shapes one leg, and `pendulum` simulates the swing. `planner`, `detour` and `jog` propose routes, which the controller checks. `talk`, `protocol` and `status` face the clients.
+In src/, `crane` is the controller, and `job` is the route that it's following. `jog_lock` keeps a held jog from undoing a STOP. `clearance` and `rigging` have the rules for moving and lifting, over `hall` and `geometry`. `motion` shapes one leg, and `pendulum` simulates the swing. `planner`, `detour` and `jog` propose routes, which the controller checks. `talk`, `protocol` and `status` face the clients.
