@@ -323,7 +323,24 @@ table Pause | time: Duration {
 type Act = jog(Direction) | stop | pause(Pause) | hang_up | go_to | snag | free | reset
 
 // When each JOG and STOP was sent, in ms, and whether the crane needs a RESET.
-type Session { jogs: List<Int> = [], stops: List<Int> = [], is_snagged: Bool = false }
+type Session {
+  jogs: List<Int> = [],
+  stops: List<Int> = [],
+  is_snagged: Bool = false,
+  last_sent: Map<Text, Int> = Map(),  // by each client that's connected
+}
+
+fn Session.hang_up(edit self, client: Str) {
+  if @last_sent.swap_remove(client) is not none { close(client) }
+}
+
+// The server closes a connection after a minute of silence, so a client reconnects before that.
+fn Session.send(edit self, client: Str, commands: Str) -> Text {
+  now = checkpoint().at
+  if @last_sent.get(client) is some(time) and now - time > 59_000 { @hang_up(client) }
+  @last_sent[client] = now
+  write_bytes(client, "{commands}\n", 5s).bytes().utf8_lossy().trim()
+}
 
 // Whether there's a STOP after which jogging has never been let go of for 500 ms.
 fn Session.is_stopped(self, now: Int) -> Bool {
@@ -336,8 +353,7 @@ fn Session.is_stopped(self, now: Int) -> Bool {
 // Sends a JOG between two polls, all at one moment, and judges its reply and what it did.
 fn Session.jog(edit self, client: Str, direction: Direction) {
   now = checkpoint().at
-  commands = "POLL\nJOG {direction.word}\nPOLL\n"
-  replies = write_bytes(client, commands, 5s).bytes().utf8_lossy()
+  replies = @send(client, "POLL\nJOG {direction.word}\nPOLL")
   [before, reply, after] = replies.lines() else panic("there weren't three replies")
   is_at_top = direction is :up and before.contains(" z=8000 ")
   if @is_snagged {
@@ -359,23 +375,20 @@ fn Session.act(edit self, client: Str, act: Act) {
     :jog(direction) => @jog(client, direction)
     :stop => {
       @stops.push(checkpoint().at)
-      expect ask(client, "STOP") == "OK"
+      expect @send(client, "STOP") == "OK"
     }
     :pause(pause) => wait(pause.time)
-    :hang_up => {
-      _ = ask(client, "POLL")  // Only a connection that's open can be closed.
-      close(client)
-    }
-    :go_to => _ = ask(client, "GOTO 30100 20000")
+    :hang_up => @hang_up(client)
+    :go_to => _ = @send(client, "GOTO 30100 20000")
     :snag => {
-      expect ask(client, "SNAG 50") == "OK"
+      expect @send(client, "SNAG 50") == "OK"
       @is_snagged = true
     }
     :free => {
-      expect ask(client, "SNAG 0") == "OK" and ask(client, "RESET") == "OK"
+      expect @send(client, "SNAG 0") == "OK" and @send(client, "RESET") == "OK"
       @is_snagged = false
     }
-    :reset => expect ask(client, "RESET") == if @is_snagged { "ERR snagged" } else { "OK" }
+    :reset => expect @send(client, "RESET") == if @is_snagged { "ERR snagged" } else { "OK" }
   }
 }
 
@@ -388,5 +401,15 @@ test "after a STOP no JOG is accepted until jogging is let go of, and then a saf
       for (client, act) in acts { session.act(client.name, act) }
       session.jog(jogger.name, direction)
     }
+  })
+}
+
+test "a jog is accepted after a STOP and a long silence" with scenarios {
+  with_server(() => {
+    var session = Session {}
+    session.jog("operator", :plus_y)
+    session.act("spotter", :stop)
+    wait(1m)
+    session.jog("operator", :plus_y)
   })
 }
