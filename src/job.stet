@@ -1,6 +1,6 @@
 // A route that the crane is following, one leg after another.
 import ./clearance { Body, is_clear_ahead }
-import ./geometry { Leg }
+import ./geometry { Leg, Point }
 import ./hall { Hall, Shape }
 import ./motion { Motion, Pace }
 import ./pendulum { RopeLength }
@@ -26,6 +26,14 @@ pub type Job {
   claim if @halt is not none { @motion.is_stopping() and @later_legs.size == 0 }
   claim if @is_obstructed { @halt is not none }
 
+  // Otherwise it follows each leg to its end, which is where the next one begins.
+  claim if @halt is none { not @motion.is_cut_short() }
+  claim if @later_legs.size > 0 { @later_legs[0].from == @motion.leg.to }
+  claim every i in 1..@later_legs.size { @later_legs[i].from == @later_legs[i - 1].to }
+
+// Where it ends, unless it's halted.
+pub spec fn Job.destination(self) -> Point { (@later_legs.last() else @motion.leg).to }
+
 // Whether the load has room at every point that the job has still to reach.
 pub spec fn Job.is_clear(self, hall: Hall, body: Body) -> Bool {
   is_clear_ahead(hall, body, @motion.leg, @motion.at)
@@ -39,13 +47,19 @@ pub fn Job.new(hall: Hall, body: Body, route: [Leg], rope: RopeLength, pace: Pac
     result.is_clear(hall, body) and result.motion.at == route[0].from
   }
 
-  claim if succeeds { result.halt is none }
+  claim if succeeds {
+    result.halt is none and result.destination() == route[route.size - 1].to
+  }
 
   for leg in route { clearance.check_ahead(hall, body, leg, leg.from) }
   Job { motion: Motion.new(route[0], rope, pace), later_legs: copy route[1..], pace }
 }
 
-pub fn Job.is_finished(self) -> Bool { @motion.is_finished() and @later_legs.is_empty() }
+pub fn Job.is_finished(self) -> Bool {
+  claim if result and @halt is none { @motion.at == @destination() }
+
+  @motion.is_finished() and @later_legs.is_empty()
+}
 
 pub fn Job.brake(edit self, reason: Halt) {
   claim @halt is not none
@@ -68,11 +82,14 @@ pub fn Job.watch_for(edit self, shape: Shape, body: Body) {
 // Moves on by one tick. `rope` is the rope's length now, which the next leg is timed to.
 pub fn Job.advance(edit self, rope: RopeLength) {
   claim if old @halt is not none { @motion.at.z == old @motion.at.z }
+  claim @halt == old @halt and @destination() == (old self).destination()
+
+  // The hook never jumps from one leg to another.
+  claim (old @motion.leg).has_ahead(old @motion.at, @motion.at)
 
   if not @motion.is_finished() {
     @motion.advance()
   } else if not @later_legs.is_empty() {
-    if @later_legs[0].from != @motion.at { panic("a leg didn't end where the next one begins") }
     @motion = Motion.new(@later_legs.remove(0), rope, @pace)
   }
 }

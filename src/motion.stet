@@ -30,9 +30,24 @@ pub type Motion {
 }
   claim @leg.passes(@at) and @leg.is_point_at(@at, @progress, 2 * @push_ticks * @run_ticks)
   claim if @leg.is_vertical() { @push_ticks == 1 and @delay_ticks == 0 }
+  claim @push_ticks >= 1 and @run_ticks >= 1 and @stop_tick <= @run_ticks
+  claim 2 * @progress
+    == doubled_progress(@elapsed, @push_ticks, @stop_tick)
+      + doubled_progress(@elapsed - @delay_ticks, @push_ticks, @stop_tick)
+
+// Twice the sum of one push's speeds, over its first `ticks`.
+spec fn doubled_progress(ticks: Int, push_ticks: Int, stop_tick: Int) -> Int {
+  doubled_ramp(ticks, stop_tick) - doubled_ramp(ticks - push_ticks, stop_tick)
+}
+
+// Twice the sum of the first `ticks` of 1, 2, 3 and so on, which level off at `top`.
+spec fn doubled_ramp(ticks: Int, top: Int) -> Int {
+  if ticks <= 0 { return 0 }
+  if ticks <= top { ticks * (ticks + 1) } else { top * (2 * ticks - top + 1) }
+}
 
 pub fn Motion.new(leg: Leg, rope: RopeLength, pace: Pace) -> Motion {
-  claim result.leg == leg and result.at == leg.from
+  claim result.leg == leg and result.at == leg.from and not result.is_cut_short()
 
   // Hoisting starts no swing, so it needs no shaping and can stop at once.
   (push_ticks, delay_ticks, speed) = if leg.is_vertical() {
@@ -62,7 +77,13 @@ pub fn time_for(leg: Leg, rope: RopeLength) -> Duration {
 
 fn Motion.last_tick(self) -> Int { @stop_tick + @delay_ticks + @push_ticks - 1 }
 
-pub fn Motion.is_finished(self) -> Bool { @elapsed >= @last_tick() }
+pub fn Motion.is_finished(self) -> Bool {
+  claim if result and not @is_cut_short() { @at == @leg.to }
+
+  @elapsed >= @last_tick()
+}
+
+pub spec fn Motion.is_cut_short(self) -> Bool { @stop_tick < @run_ticks }
 
 pub fn Motion.has_begun(self) -> Bool { @elapsed > 0 }
 
@@ -79,6 +100,7 @@ pub fn Motion.advance(edit self) {
   // The hook never leaves the leg, overshoots it or turns back.
   claim @leg == old @leg and @leg.has_ahead(old @at, @at)
   claim if (old self).is_stopping() { @is_stopping() }
+  claim @is_cut_short() == (old self).is_cut_short()
 
   now = @elapsed + 1
   progress = @progress + @speed_from_push(now) + @speed_from_push(now - @delay_ticks)
