@@ -8,7 +8,7 @@ import ./jog_lock { JogLock }
 import ./motion { Pace }
 import ./pendulum { Pendulum, RopeLength, tick }
 import ./refusal { Refusal }
-import ./rigging { Load, aim_tolerance, is_under }
+import ./rigging { Load, aim_tolerance, is_set_down, is_taken_off, is_under }
 
 // A leg doesn't begin while the load swings by more than this, in mm. Each leg leaves a few
 // millimeters, which could otherwise build up past the allowance.
@@ -45,6 +45,21 @@ pub type Crane {
   claim if @job is some(job) and not job.is_obstructed { job.is_clear(@hall, @body()) }
   claim if @job is some(job) and not job.is_obstructed { has_room(@hall, @body(), @hook, 0) }
 
+  // A load keeps its name and its place on the map, so that it can always be set down.
+  claim if @load is some(load) {
+    not @hall.has_name(load.name) and @hall.things.size < hall.max_things
+  }
+
+  // A LOWER ends with the load on the floor, and a LIFT is for an empty hook.
+  claim if @job is some(job) and job.halt is none and @errand is :set_down {
+    @load is some(load) and job.destination().z == load.body.height
+  }
+  claim if @job is not none and @errand is :pick_up(_) { @load is none }
+
+  // Nothing drops a load, changes one or loses track of one.
+  claim every method except [add, remove] { @accounts_for_load(old self) }
+  claim every pub method except [advance_to] { @load == old @load }
+
   // A jog is braking unless a command for it has arrived lately.
   claim if @job is some(job) and job.halt is none and @errand is :jog(_, last_heard) {
     @now - last_heard < jog_timeout
@@ -68,6 +83,16 @@ pub type Crane {
     @stop_count >= old @stop_count and @capacity == old @capacity
   }
 
+// Whether the map and the load are as they were `earlier`, except that one sculpture may have been
+// lifted off the map, or set down on the floor and put back.
+spec fn Crane.accounts_for_load(self, earlier: Crane) -> Bool {
+  match (earlier.load, @load) {
+    (none, some(load)) => is_taken_off(@hall, load, earlier.hall)
+    (some(load), none) => is_set_down(@hall, load, @hook, earlier.hall) and @job is none
+    else => @load == earlier.load and @hall.things == earlier.hall.things
+  }
+}
+
 // The hook starts at the top, in the middle of the hall.
 pub fn Crane.new(take hall: Hall, capacity: Kg, now: MonotonicTime) -> Crane {
   hook = Point { x: hall.length / 2, y: hall.width / 2, z: hall.height - shortest_rope }
@@ -78,6 +103,10 @@ pub fn Crane.body(self) -> Body { @load?.body else empty_hook }
 
 pub fn Crane.rope(self) -> RopeLength { clearance.rope_length(@hall, @body(), @hook) }
 
+spec fn Crane.is_heading_for(self, point: Point) -> Bool {
+  @job is some(job) and job.halt is none and job.destination() == point
+}
+
 // ## The map
 
 // The map takes a thing even if it's in the crane's way, since it's there whether it's mapped or
@@ -85,7 +114,6 @@ pub fn Crane.rope(self) -> RopeLength { clearance.rope_length(@hall, @body(), @h
 pub fn Crane.add(edit self, take thing: Thing) {
   claim if succeeds { @hall.things == old @hall.things + [old thing] }
 
-  // The load keeps its name and its place on the map, so that it can always be set down.
   if @load is some(load) {
     if thing.name == load.name { fail Refusal.name_taken }
     if @hall.things.size + 1 >= hall.max_things { fail Refusal.map_full }
@@ -99,6 +127,7 @@ pub fn Crane.add(edit self, take thing: Thing) {
 
 pub fn Crane.remove(edit self, name: Str) {
   claim every thing in old @hall.things { thing.name == name or @hall.things.has(thing) }
+  claim if succeeds { @hall.is_without(name, old @hall) }
 
   @hall.remove(name)
 }
@@ -109,6 +138,9 @@ pub fn Crane.remove(edit self, name: Str) {
 pub fn Crane.follow(edit self, route: [Leg], seen: Crane) {
   require route.size > 0
   claim if seen.stop_count != old @stop_count { fails }
+  claim if succeeds {
+    @is_heading_for(route[route.size - 1].to) and @errand is :move
+  }
 
   if seen.stop_count != @stop_count or route[0].from != @hook or seen.body() != @body() {
     fail Refusal.interrupted
@@ -158,6 +190,10 @@ pub fn Crane.hold_jog(edit self) {
 // Lowers the hook to a sculpture, and lifts that off the floor.
 pub fn Crane.lift(edit self, name: Name) {
   claim if succeeds {
+    @errand == :pick_up(name) and @job is some(job) and job.halt is none
+  }
+
+  claim if succeeds {
     any load: Load {
       load.name == name and load.weight <= @capacity and is_under(@hall, load, @hook, aim_tolerance)
     }
@@ -171,6 +207,10 @@ pub fn Crane.lift(edit self, name: Name) {
 
 // Lowers the load to the floor, and lets go of it.
 pub fn Crane.lower(edit self) {
+  claim if succeeds {
+    @errand is :set_down and @is_heading_for(Point { ..@hook, z: @body().height })
+  }
+
   @check_ready()
   load = @load else fail Refusal.not_loaded
   @start([Leg { from: @hook, to: Point { ..@hook, z: load.body.height } }], :set_down)
@@ -195,6 +235,10 @@ pub fn Crane.check_ready(self) {
 fn Crane.start(edit self, route: [Leg], take errand: Errand) {
   require route.size > 0, route[0].from == @hook
   proved require if errand is :jog(_, last_heard) { last_heard == @now and not @jog_lock.is_locked }
+  proved require if errand is :pick_up(_) { @load is none }
+  proved require if errand is :set_down {
+    @load is some(load) and route[route.size - 1].to.z == load.body.height
+  }
 
   @check_ready()
   pace: Pace = if errand is :jog(_, _) { :jog } else { :full }
@@ -238,7 +282,13 @@ pub fn Crane.advance_to(edit self, time: MonotonicTime) {
   // Time alone never renews a jog, or turns it into another kind of job.
   claim if old @errand is :jog(_, _) and @job is not none { @errand == old @errand }
 
+  // A job that ends with no halt has done what it was for.
+  claim @keeps_errand(old self)
+
   while time - @now >= tick {
+    invariant @keeps_errand(old self)
+    invariant @accounts_for_load(old self)
+    invariant @load == old @load or @errand is :move
     invariant if old @errand is :jog(_, _) and @job is not none { @errand == old @errand }
     invariant if old @is_snagged or (old self).suspects_snag() {
       @hook.z == old @hook.z and (@is_snagged or @suspects_snag())
@@ -250,9 +300,25 @@ pub fn Crane.advance_to(edit self, time: MonotonicTime) {
   @jog_lock.advance_to(time)
 }
 
+// Whether the job that the crane had `earlier` is still going on, was halted or has been done.
+spec fn Crane.keeps_errand(self, earlier: Crane) -> Bool {
+  began = earlier.job else return true
+  if @job is some(job) and @errand == earlier.errand {
+    return job.halt is not none or job.destination() == began.destination()
+  }
+
+  if @job is none and @halt is not none { return true }
+  match earlier.errand {
+    :move | :jog(_, _) => @job is none and @hook == began.destination()
+    :pick_up(name) => @load is some(load) and load.name == name and @errand is :move
+    :set_down => @job is none and @load is none
+  }
+}
+
 fn Crane.advance(edit self) {
   claim if old @is_snagged or (old self).suspects_snag() { @is_snagged and @hook.z == old @hook.z }
   claim if old @load is none and @load is some(load) { is_under(old @hall, load, @hook, 0) }
+  claim @keeps_errand(old self)
 
   @watch_for_snag()
   now = @now + tick
@@ -282,6 +348,8 @@ fn Crane.move_hook(edit self) {
 }
 
 fn Crane.finish_job(edit self) {
+  proved require @job is some(job) and job.is_finished()
+
   errand = @errand
   self = Crane { ..self, halt: @job?.halt, job: none, errand: :move }
   if @halt is not none { return }
@@ -294,7 +362,7 @@ fn Crane.finish_job(edit self) {
 
 // The rules are asked again here, since the map may have changed since the command.
 fn Crane.pick_up(edit self, name: Name) {
-  proved require @job is none
+  proved require @job is none and @load is none
   claim if succeeds { @load is some(load) and is_under(old @hall, load, @hook, 0) }
 
   lift = rigging.plan_lift(@hall, name, @hook, @capacity)
@@ -305,6 +373,7 @@ fn Crane.pick_up(edit self, name: Name) {
 
 fn Crane.set_down(edit self) {
   proved require @job is none
+  proved require @load is some(held) and @hook.z == held.body.height
 
   load = @load else panic("there's no load to set down")
   self = Crane { ..self, load: none, swing: Pendulum.at_rest(@hook) }

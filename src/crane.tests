@@ -373,6 +373,17 @@ fn Crane.take_step(edit self, step: Step) {
   }
 }
 
+// The radius, height and weight of a sculpture, on the map or on the hook.
+fn Crane.measures_of(self, name: Str) -> (Int, Int, Int) {
+  if @load is some(load) and load.name == name {
+    return (load.body.radius, load.body.height, load.weight)
+  }
+
+  :sculpture(found) =
+    (@hall.find(name) else panic("{name} is lost")).shape else panic("{name} isn't a sculpture")
+  (found.radius, found.height, found.weight)
+}
+
 test "whatever clients send, the load touches nothing, ends still and is never lost" (
   starts_loaded: Bool,
   steps: List<Step>,
@@ -384,6 +395,8 @@ test "whatever clients send, the load touches nothing, ends still and is never l
     crane.take_step(step) catch _ {}  // Many steps are refused.
     standing = crane.hall.things.count(thing => thing.shape is :sculpture(_))
     expect standing == if crane.load is none { 2 } else { 1 }
+    expect crane.measures_of("bull") == (500, 2_000, 1_000)
+    expect crane.measures_of("horse") == (800, 3_000, 400)
   }
 
   crane.finish_and_watch()

@@ -61,6 +61,23 @@ pub type Hall {
   pub readonly height: BridgeHeight,  // of the trolley, where the rope hangs from
   pub readonly things: List<Thing> = [],
 }
+  claim @things.size <= max_things
+
+  // No two things share a name.
+  claim every j in 0..@things.size {
+    every i in 0..j { @things[i].name != @things[j].name }
+  }
+
+pub spec fn Hall.has_name(self, name: Str) -> Bool {
+  any thing in @things { thing.name == name }
+}
+
+// Whether this is the `earlier` map with the named thing taken off, and no other change.
+pub spec fn Hall.is_without(self, name: Str, earlier: Hall) -> Bool {
+  @things == earlier.things.filter(thing => thing.name != name)
+    and @things.size == earlier.things.size - 1
+    and not @has_name(name)
+}
 
 pub fn Hall.new(length: Span, width: Span, height: BridgeHeight) -> Hall {
   Hall { length, width, height }
@@ -71,12 +88,17 @@ pub fn Hall.find(self, name: Str) -> read Thing? {
 }
 
 pub fn Hall.add(edit self, take thing: Thing) {
+  claim fails == ((old self).has_name(old thing.name) or old @things.size == max_things)
+
   if @find(thing.name) is not none { fail Refusal.name_taken }
   if @things.size >= max_things { fail Refusal.map_full }
   @things.push(thing)
 }
 
 pub fn Hall.remove(edit self, name: Str) {
+  claim succeeds == (old self).has_name(name)
+  claim if succeeds { @is_without(name, old self) }
+
   at = @things.find_where(thing => thing.name == name) else fail Refusal.unknown_name
   _ = @things.remove(at)
 }

@@ -1,7 +1,7 @@
 // The rules for picking a sculpture up.
 import ./clearance { Body, headroom }
 import ./geometry { Leg, Point }
-import ./hall { Hall, Kg, Name, Sculpture }
+import ./hall { Hall, Kg, Name, Sculpture, Thing }
 import ./refusal { Refusal }
 
 // How far off a sculpture's center the hook may be, in mm. The crane closes that gap before it
@@ -18,20 +18,42 @@ pub data Lift {
   rise: Leg,  // takes the load off the floor
 }
 
+pub spec fn Load.is_mapped_as(self, thing: Thing) -> Bool {
+  thing.name == @name
+    and thing.shape is :sculpture(sculpture)
+    and sculpture.weight == @weight
+    and sculpture.radius == @body.radius
+    and sculpture.height == @body.height
+}
+
 // Whether the map has this load as a sculpture, with its top under the hook, and its center within
 // `tolerance`.
 pub spec fn is_under(hall: Hall, load: Load, hook: Point, tolerance: Int) -> Bool {
   any thing in hall.things {
-    thing.name == load.name
+    load.is_mapped_as(thing)
       and thing.shape is :sculpture(sculpture)
-      and sculpture.weight == load.weight
-      and sculpture.radius == load.body.radius
-      and sculpture.height == load.body.height
       and sculpture.height <= hook.z
       and (hook.x - sculpture.x) * (hook.x - sculpture.x)
           + (hook.y - sculpture.y) * (hook.y - sculpture.y)
         <= tolerance * tolerance
   }
+}
+
+// Whether the load was a sculpture of that size and weight on the `earlier` map, which has lost
+// nothing else.
+pub spec fn is_taken_off(hall: Hall, load: Load, earlier: Hall) -> Bool {
+  hall.is_without(load.name, earlier) and any thing in earlier.things { load.is_mapped_as(thing) }
+}
+
+// Whether the load stands on the floor under the hook, and is the last thing on the map, which
+// otherwise has just what it had `earlier`.
+pub spec fn is_set_down(hall: Hall, load: Load, hook: Point, earlier: Hall) -> Bool {
+  hook.z == load.body.height
+    and hall.things.last() is some(thing)
+    and hall.things == earlier.things + [thing]
+    and load.is_mapped_as(thing)
+    and thing.shape is :sculpture(sculpture)
+    and (sculpture.x, sculpture.y) == (hook.x, hook.y)
 }
 
 // Fails unless the named sculpture may be lifted, with the hook where it is.
@@ -45,6 +67,7 @@ pub fn plan_lift(hall: Hall, name: Str, hook: Point, capacity: Kg) -> Lift {
   }
 
   claim if succeeds { is_under(hall, result.load, result.grip, 0) }
+  claim if succeeds { is_taken_off(result.hall_after, result.load, hall) }
 
   thing = hall.find(name) else fail Refusal.unknown_name
   :sculpture(sculpture) = thing.shape else fail Refusal.not_a_sculpture
