@@ -75,6 +75,15 @@ pub type Crane {
   claim every method except [jog_toward, hold_jog] { @jog_lock.last_jog == old @jog_lock.last_jog }
   claim every method except [advance_to] { @jog_lock.now == old @jog_lock.now }
 
+  // Only a command to move starts a stopped crane, or the end of a LIFT that was never halted.
+  // And nothing resumes a move that was cut short.
+  claim every method except [follow, jog_toward, lift, lower, start, pick_up, set_down] {
+    if (old self).is_stopped() { @stays_stopped(old self) }
+  }
+  claim every method {
+    if (old self).is_braking() { @stays_stopped(old self) }
+  }
+
   // Only a reset ends a snag, and the hook keeps its height until then.
   claim every method except [reset] {
     if old @is_snagged { @is_snagged and @hook.z == old @hook.z }
@@ -91,6 +100,19 @@ spec fn Crane.accounts_for_load(self, earlier: Crane) -> Bool {
     (some(load), none) => is_set_down(@hall, load, @hook, earlier.hall) and @job is none
     else => @load == earlier.load and @hall.things == earlier.hall.things
   }
+}
+
+spec fn Crane.is_braking(self) -> Bool { @job is some(job) and job.halt is not none }
+
+spec fn Crane.is_stopped(self) -> Bool { @job is none or @is_braking() }
+
+// Whether the hoist has kept still since `earlier` and nothing was lifted or let go of, and the
+// trolley has at most gone on braking.
+spec fn Crane.stays_stopped(self, earlier: Crane) -> Bool {
+  @is_stopped()
+    and @hook.z == earlier.hook.z
+    and @load == earlier.load
+    and (earlier.job is not none or (@job is none and @hook == earlier.hook))
 }
 
 // The hook starts at the top, in the middle of the hall.
@@ -218,7 +240,7 @@ pub fn Crane.lower(edit self) {
 
 pub fn Crane.stop(edit self) {
   claim if @job is some(job) { job.halt is not none }
-  claim @stop_count > old @stop_count
+  claim @stop_count > old @stop_count and @hook == old @hook
   claim @jog_lock.is_locked == old @jog_lock.is_held()
 
   @stop_count += 1
@@ -288,6 +310,7 @@ pub fn Crane.advance_to(edit self, time: MonotonicTime) {
   while time - @now >= tick {
     invariant @keeps_errand(old self)
     invariant @accounts_for_load(old self)
+    invariant if (old self).is_stopped() { @stays_stopped(old self) }
     invariant @load == old @load or @errand is :move
     invariant if old @errand is :jog(_, _) and @job is not none { @errand == old @errand }
     invariant if old @is_snagged or (old self).suspects_snag() {

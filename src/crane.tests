@@ -227,6 +227,60 @@ test "a load isn't set down on a booth, or let go of in the air" {
   expect crane.load is not none and crane.hook.z == 2_100
 }
 
+type Interruption = stop | snag | people
+
+// Cuts the job short, and then takes away the cause.
+fn Crane.interrupt(edit self, interruption: Interruption) {
+  match interruption {
+    :stop => @stop()
+    :snag => {
+      @simulate_pull(-200)
+      @wait(tick)
+      @simulate_pull(0)
+      @reset()
+    }
+    :people => {
+      @add(Thing { name: "crew", shape: :occupied(across_hall(9_000, 11_000)) })
+      @remove("crew")
+    }
+  }
+}
+
+test "a LIFT or LOWER that's cut short in its last tick neither takes hold nor lets go" {
+  var crane = loaded_crane()
+  if each(true, false) {
+    crane = crane_with(Sculpture { ..under_hook, height: 6_000 })
+    crane.lift("bull")
+  } else {
+    crane.lower()
+  }
+
+  var ahead = copy crane
+  loop {
+    ahead.wait(tick)
+    if ahead.load != crane.load { break }
+    crane.wait(tick)
+  }
+
+  before = copy crane
+  crane.interrupt(each(Interruption.all))
+  crane.wait(1m)
+  expect crane.job is none and crane.halt is not none
+  expect crane.hook == before.hook and crane.load == before.load
+  expect crane.hall.things == before.hall.things
+}
+
+test "a LIFT that's stopped with the hook already on the sculpture doesn't take hold" {
+  var crane = loaded_crane()
+  crane.lower()
+  crane.run_to_end()
+  crane.lift("bull")
+  crane.wait(tick * each(0..3))
+  crane.stop()
+  crane.wait(1m)
+  expect crane.load is none and crane.hook.z == 2_000 and crane.halt == :stopped
+}
+
 test "a load keeps its name and its place on a full map" {
   var crane = loaded_crane()
   corner = Shape.occupied(Area.between_corners(0, 0, 1, 1))
