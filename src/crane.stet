@@ -5,7 +5,7 @@ import ./hall { Hall, Kg, Name, Thing }
 import ./job { Halt, Job }
 import ./jog { Direction, jog_timeout }
 import ./jog_lock { JogLock }
-import ./motion { Pace }
+import ./motion { Pace, is_within_half_swing }
 import ./pendulum { Pendulum, RopeLength, tick }
 import ./refusal { Refusal }
 import ./rigging { Load, aim_tolerance, is_set_down, is_taken_off, is_under }
@@ -45,6 +45,25 @@ pub type Crane {
   claim if @job is some(job) and not job.is_obstructed { job.is_clear(@hall, @body()) }
   claim if @job is some(job) and not job.is_obstructed { has_room(@hall, @body(), @hook, 0) }
 
+  // The trolley's pushes are timed to the rope as it is now, with the load that's on it.
+  claim if @job is some(job) and not job.motion.leg.is_vertical() {
+    job.motion.rope == @hall.height - @hook.z + @body().height / 2
+  }
+
+  // Braking takes one tick for the hoist, and at most half a swing plus a second for the trolley.
+  // Nothing puts its end off.
+  claim if @is_braking() { @braking_ticks() <= 810 }
+  claim if @is_braking() and @job is some(job) {
+    if job.motion.leg.is_vertical() {
+      @braking_ticks() == 1
+    } else {
+      is_within_half_swing(@braking_ticks() - 100, job.motion.rope)
+    }
+  }
+  claim every method {
+    if (old self).is_braking() { @brakes_on_time(old self) }
+  }
+
   // A load keeps its name and its place on the map, so that it can always be set down.
   claim if @load is some(load) {
     not @hall.has_name(load.name) and @hall.things.size < hall.max_things
@@ -63,6 +82,11 @@ pub type Crane {
   // A jog is braking unless a command for it has arrived lately.
   claim if @job is some(job) and job.halt is none and @errand is :jog(_, last_heard) {
     @now - last_heard < jog_timeout
+  }
+
+  // It's at rest within 8.6 s of its last command, even on the longest rope.
+  claim if @is_braking() and @errand is :jog(_, last_heard) {
+    (@now - last_heard).micros() + @braking_ticks() * 10_000 < 8_600_000
   }
 
   // No jog runs while jogging is locked. Only a STOP locks it, and only letting go unlocks it.
@@ -105,6 +129,17 @@ spec fn Crane.accounts_for_load(self, earlier: Crane) -> Bool {
 spec fn Crane.is_braking(self) -> Bool { @job is some(job) and job.halt is not none }
 
 spec fn Crane.is_stopped(self) -> Bool { @job is none or @is_braking() }
+
+// How long it is until a crane that's braking has come to rest.
+spec fn Crane.braking_ticks(self) -> Int {
+  if @job is some(job) { max(job.motion.ticks_left(), 1) } else { 0 }
+}
+
+// Whether it's at rest, or has only what's left of the time that it needed `earlier`.
+spec fn Crane.brakes_on_time(self, earlier: Crane) -> Bool {
+  @job is none
+    or (@now - earlier.now).micros() <= (earlier.braking_ticks() - @braking_ticks()) * 10_000
+}
 
 // Whether the hoist has kept still since `earlier` and nothing was lifted or let go of, and the
 // trolley has at most gone on braking.
@@ -304,12 +339,17 @@ pub fn Crane.advance_to(edit self, time: MonotonicTime) {
   // Time alone never renews a jog, or turns it into another kind of job.
   claim if old @errand is :jog(_, _) and @job is not none { @errand == old @errand }
 
+  // A crane that's braking comes to rest.
+  claim terminates
+  claim if (old self).is_braking() and time - old @now >= 8.1s { @job is none }
+
   // A job that ends with no halt has done what it was for.
   claim @keeps_errand(old self)
 
   while time - @now >= tick {
     invariant @keeps_errand(old self)
     invariant @accounts_for_load(old self)
+    invariant if (old self).is_braking() { @brakes_on_time(old self) }
     invariant if (old self).is_stopped() { @stays_stopped(old self) }
     invariant @load == old @load or @errand is :move
     invariant if old @errand is :jog(_, _) and @job is not none { @errand == old @errand }
@@ -349,10 +389,10 @@ fn Crane.advance(edit self) {
     job.brake(:jog_timeout)
   }
 
-  @now = now
   if not @is_settling() { @move_hook() }
   @swing.advance(@hook, @rope())
   if @job is some(job) and job.is_finished() { @finish_job() }
+  @now = now
 }
 
 // Whether the next leg is waiting for the swing to die down.
@@ -364,6 +404,14 @@ pub fn Crane.is_settling(self) -> Bool {
 }
 
 fn Crane.move_hook(edit self) {
+  claim if old @job is some(before) {
+    @job is some(job) and job.halt == before.halt and job.destination() == before.destination()
+  }
+
+  claim if (old self).is_braking() and @job is some(job) {
+    job.motion.ticks_left() < (old self).braking_ticks()
+  }
+
   rope = @rope()
   edit job = @job else return
   job.advance(rope)
@@ -372,6 +420,8 @@ fn Crane.move_hook(edit self) {
 
 fn Crane.finish_job(edit self) {
   proved require @job is some(job) and job.is_finished()
+  claim if (old self).is_braking() { @job is none and @halt is not none }
+  claim @keeps_errand(old self)
 
   errand = @errand
   self = Crane { ..self, halt: @job?.halt, job: none, errand: :move }

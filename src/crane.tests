@@ -66,6 +66,23 @@ test "letting go takes a full 500 ms, wherever in a tick it begins" {
   expect crane.jog_toward(:down) fails :stopped
 }
 
+// Half a swing is π √(rope / g): 1 s, 2.84 s and 7.09 s.
+test "the trolley is at rest half a swing and a second after a STOP, however many follow" {
+  (rope, time) = each((1_000, 1.99s), (8_000, 3.83s), (49_800, 8.07s))
+  var crane = Crane.new(Hall.new(20_000, 10_000, 50_000), 1_000, Clock.monotonic())
+  crane.follow([Leg { from: crane.hook, to: Point { ..crane.hook, z: 50_000 - rope } }], copy crane)
+  crane.run_to_end()
+  crane.hold(:plus_x, 10s)
+
+  stopped_at = crane.now
+  while crane.job is not none {
+    crane.stop()
+    crane.wait(tick)
+  }
+
+  expect crane.now - stopped_at == time
+}
+
 test "a jog that's held stops at the allowance, and can back away" {
   var crane = new_crane()
   crane.add(Thing { name: "crew", shape: :occupied(across_hall(12_000, 13_000)) })

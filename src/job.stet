@@ -44,7 +44,7 @@ pub spec fn Job.is_clear(self, hall: Hall, body: Body) -> Bool {
 pub fn Job.new(hall: Hall, body: Body, route: [Leg], rope: RopeLength, pace: Pace) -> Job {
   require route.size > 0, every i in 1..route.size { route[i].from == route[i - 1].to }
   claim if succeeds {
-    result.is_clear(hall, body) and result.motion.at == route[0].from
+    result.is_clear(hall, body) and result.motion.at == route[0].from and result.motion.rope == rope
   }
 
   claim if succeeds {

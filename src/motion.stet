@@ -21,10 +21,11 @@ const ticks_per_push = 100
 pub type Motion {
   pub readonly leg: Leg,
   pub readonly at: Point,
-  push_ticks: Size,   // how long one push lasts
+  pub readonly rope: ProofOnly<RopeLength>,  // that it's timed to
+  push_ticks: Size,  // how long one push lasts
   delay_ticks: Size,  // from the start of the first push to the start of the second
-  run_ticks: Size,    // how long the whole leg would take at a steady speed
-  stop_tick: Size,    // when the first push to stop begins
+  run_ticks: Size,  // how long the whole leg would take at a steady speed
+  stop_tick: Size,  // when the first push to stop begins
   elapsed: Size = 0,
   progress: Size = 0,  // out of `2 * push_ticks * run_ticks`
 }
@@ -34,6 +35,19 @@ pub type Motion {
   claim 2 * @progress
     == doubled_progress(@elapsed, @push_ticks, @stop_tick)
       + doubled_progress(@elapsed - @delay_ticks, @push_ticks, @stop_tick)
+
+  // The trolley's pushes last a second, and are half a swing apart.
+  claim if not @leg.is_vertical() { @push_ticks == 100 and is_half_swing(@delay_ticks, @rope) }
+
+// Half a swing takes π √(rope / g), and in ticks of 10 ms, π² / g is from 10.060 to 10.061 per mm.
+pub spec fn is_within_half_swing(ticks: Int, rope: Int) -> Bool {
+  ticks <= 0 or 1_000 * ticks * ticks <= 10_060 * rope
+}
+
+// Whether half a swing takes this many ticks, to within one.
+spec fn is_half_swing(ticks: Size, rope: Int) -> Bool {
+  is_within_half_swing(ticks - 1, rope) and 10_061 * rope <= 1_000 * (ticks + 1) * (ticks + 1)
+}
 
 // Twice the sum of one push's speeds, over its first `ticks`.
 spec fn doubled_progress(ticks: Int, push_ticks: Int, stop_tick: Int) -> Int {
@@ -48,16 +62,31 @@ spec fn doubled_ramp(ticks: Int, top: Int) -> Int {
 
 pub fn Motion.new(leg: Leg, rope: RopeLength, pace: Pace) -> Motion {
   claim result.leg == leg and result.at == leg.from and not result.is_cut_short()
+  claim result.rope == rope
 
   // Hoisting starts no swing, so it needs no shaping and can stop at once.
   (push_ticks, delay_ticks, speed) = if leg.is_vertical() {
     (1, 0, pace.hoist_speed)
   } else {
-    (ticks_per_push, to_ticks(pendulum.half_period(rope)), travel_speed(rope, pace))
+    (ticks_per_push, half_swing_ticks(rope), travel_speed(rope, pace))
   }
 
   run_ticks = max(to_ticks(leg.length() / speed), 1)
-  Motion { leg, at: leg.from, push_ticks, delay_ticks, run_ticks, stop_tick: run_ticks }
+  Motion {
+    leg,
+    at: leg.from,
+    rope: proof_only(rope),
+    push_ticks,
+    delay_ticks,
+    run_ticks,
+    stop_tick: run_ticks,
+  }
+}
+
+fn half_swing_ticks(rope: RopeLength) -> Size {
+  claim is_half_swing(result, rope)
+
+  to_ticks(pendulum.half_period(rope))
 }
 
 // Each push adds half of the speed, and swings the load by that much over the frequency. So the
@@ -78,9 +107,14 @@ pub fn time_for(leg: Leg, rope: RopeLength) -> Duration {
 fn Motion.last_tick(self) -> Int { @stop_tick + @delay_ticks + @push_ticks - 1 }
 
 pub fn Motion.is_finished(self) -> Bool {
+  claim result == (@ticks_left() <= 0)
   claim if result and not @is_cut_short() { @at == @leg.to }
 
   @elapsed >= @last_tick()
+}
+
+pub spec fn Motion.ticks_left(self) -> Int {
+  @stop_tick + @delay_ticks + @push_ticks - 1 - @elapsed
 }
 
 pub spec fn Motion.is_cut_short(self) -> Bool { @stop_tick < @run_ticks }
@@ -92,6 +126,7 @@ pub spec fn Motion.is_stopping(self) -> Bool { @stop_tick <= @elapsed }
 // Begins to stop, short of the leg's end if need be.
 pub fn Motion.brake(edit self) {
   claim @is_stopping() and @leg == old @leg and @at == old @at
+  claim if (old self).is_stopping() { @ticks_left() == (old self).ticks_left() }
 
   @stop_tick = min(@stop_tick, @elapsed)
 }
@@ -101,6 +136,7 @@ pub fn Motion.advance(edit self) {
   claim @leg == old @leg and @leg.has_ahead(old @at, @at)
   claim if (old self).is_stopping() { @is_stopping() }
   claim @is_cut_short() == (old self).is_cut_short()
+  claim @ticks_left() == (old self).ticks_left() - 1 and @rope == old @rope
 
   now = @elapsed + 1
   progress = @progress + @speed_from_push(now) + @speed_from_push(now - @delay_ticks)
