@@ -81,7 +81,14 @@ pub type Crane {
 
   // A jog is braking unless a command for it has arrived lately.
   claim if @job is some(job) and job.halt is none and @errand is :jog(_, last_heard) {
-    @now - last_heard < jog_timeout
+    @now - last_heard < 500ms
+  }
+
+  // Only a JOG that's carried out begins a jog or keeps one going.
+  claim every method except [jog_toward, start] {
+    if @job is not none and @errand is :jog(_, _) {
+      old @job is not none and @errand == old @errand
+    }
   }
 
   // It's at rest within 8.6 s of its last command, even on the longest rope.
@@ -209,6 +216,11 @@ pub fn Crane.follow(edit self, route: [Leg], seen: Crane) {
 pub fn Crane.jog_toward(edit self, direction: Direction) {
   claim if succeeds { @errand == :jog(direction, @now) }
 
+  // It doesn't take over another move, or steer a jog.
+  claim if succeeds and old @job is not none {
+    @job == old @job and old @errand is :jog(current, _) and current == direction
+  }
+
   // Every JOG counts as holding, and that's all that a refused one changes.
   claim @jog_lock.last_jog == @jog_lock.now
   claim if fails { identical(self, Crane { ..old self, jog_lock: @jog_lock }) }
@@ -240,6 +252,7 @@ pub fn Crane.jog_toward(edit self, direction: Direction) {
 // Counts a JOG that has arrived as holding, though its turn hasn't come.
 pub fn Crane.hold_jog(edit self) {
   claim @jog_lock.last_jog == @jog_lock.now
+  claim identical(self, Crane { ..old self, jog_lock: @jog_lock })
 
   @jog_lock.hear_jog()
 }

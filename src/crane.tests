@@ -51,6 +51,22 @@ test "a command for another direction is refused, and doesn't keep a jog going" 
   expect crane.job?.halt == :jog_timeout
 }
 
+test "no other command keeps a jog going, nor does a JOG that's only waiting" {
+  var crane = crane_with(Sculpture { ..under_hook, x: 2_000 })
+  crane.jog_toward(:plus_x)
+  crane.wait(400ms)
+  crane.hold_jog()
+  crane.remove("bull")
+  crane.add(Thing { name: "bull", shape: :sculpture(under_hook) })
+  crane.simulate_pull(1)
+  crane.reset()
+  expect crane.lift("bull") fails :busy
+  expect crane.lower() fails :busy
+  expect crane.follow(crane.route_to(18_000, 5_000), copy crane) fails :busy
+  crane.wait(100ms)
+  expect crane.job?.halt == :jog_timeout
+}
+
 test "letting go takes a full 500 ms, wherever in a tick it begins" {
   var crane = new_crane()
   jogged_at = crane.now + 1ms * each(0..10)

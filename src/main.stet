@@ -16,6 +16,10 @@ data Options is cli.Cli {
   capacity: Kg = 5_000,          // the heaviest load, in kg
 }
 
+// Nothing jogs the crane or resets it but a command whose turn has come.
+claim never uses Crane.jog_toward except [talk.run_command]
+claim never uses Crane.reset except [talk.run_command]
+
 // The exit code is 2 for a bad option, and 1 for any other failure.
 fn main() {
   Options { listen: address, length, width, height, capacity } = cli.read<Options>("crane")

@@ -50,6 +50,8 @@ pub fn handle_connection(edit connection: listener.Connection) {
 // Runs until it's canceled. A JOG that's waiting behind a GOTO counts as held until its turn, or
 // slow planning would pass for letting go.
 fn hold_waiting_jog(edit connection: listener.Connection) {
+  claim never uses Crane.jog_toward
+
   var has_jog = false
   while tasks.sleep(tick) is :woke {
     if not has_jog and connection.buffered_size() < max_read_ahead {
@@ -70,6 +72,13 @@ fn reply_to(command: Command) -> Text {
 }
 
 fn run_command(command: Command) -> Text {
+  // Only a JOG jogs, and only a RESET ends a snag.
+  claim before Crane.jog_toward(_, direction) { command == :jog(direction) }
+  claim before Crane.reset(_) { command is :reset }
+
+  // A STOP that's answered has reached the controller.
+  claim if command is :stop { succeeds and Crane.stop called }
+
   match command {
     :add(thing) => operate(crane => crane.add(thing))
     :remove(name) => operate(crane => crane.remove(name))
