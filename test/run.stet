@@ -71,6 +71,17 @@ fn main() {
   expect_reply(planner, "ERR no_route\nERR stopped")
 
   check(planner, "REMOVE gate", "OK")
+
+  // A STOP that comes while a route is planned keeps it from starting. Planning takes about 400 ms.
+  send(planner, "GOTO 995000 995000")
+  while Net.peek(planner) is :quiet {
+    check(watchers[0], "STOP", "OK")
+    _ = tasks.sleep(10ms)
+  }
+
+  expect_reply(planner, "ERR interrupted")
+  check(planner, "POLL", "OK state=idle x=500000 y=500000 z=8000 ")
+
   check(planner, "GOTO 995000 995000", "OK z=8000 ")
   check(watchers[0], "STOP", "OK")
 
