@@ -318,7 +318,11 @@ fn Crane.start(edit self, route: [Leg], take errand: Errand) {
 
 // ## Snags
 
-pub fn Crane.simulate_pull(edit self, pull: Pull) { @pull = pull }
+// A pull is noticed at once, or one that's freed before the next tick would stop nothing.
+pub fn Crane.simulate_pull(edit self, pull: Pull) {
+  @pull = pull
+  @watch_for_snag()
+}
 
 fn Crane.load_weight(self) -> Int { @load?.weight else 0 }
 

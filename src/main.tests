@@ -150,6 +150,15 @@ test "a snag stops the hoist until it's freed and reset" with scenarios {
   })
 }
 
+// The commands are sent together, so no tick comes between them.
+test "a snag counts from the moment that it happens, however soon it's freed" with scenarios {
+  with_server(() => {
+    expect ask("a", "JOG -z") == "OK"
+    expect ask("b", "SNAG 50\nJOG -z\nSNAG 0\nJOG -z") == "OK\nERR snagged\nOK\nERR snagged"
+    expect poll("state") == "snagged" and poll("halt") == "snag"
+  })
+}
+
 test "clients share one map" with scenarios {
   with_server(() => {
     expect ask("a", "OBSTACLE wall 0 0 100 3000 2500") == "OK"
