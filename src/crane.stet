@@ -119,6 +119,15 @@ pub type Crane {
   claim every method except [reset] {
     if old @is_snagged { @is_snagged and @hook.z == old @hook.z }
   }
+
+  // Only the load cell's reading begins one, and the controller can't make the pull go away.
+  claim every method {
+    if @is_snagged {
+      old @is_snagged or (old self).reads_as_snag() or @reads_as_snag()
+    }
+  }
+  claim every method except [simulate_pull] { @pull == old @pull }
+
   claim every method {
     @stop_count >= old @stop_count and @capacity == old @capacity
   }
@@ -318,8 +327,16 @@ fn Crane.start(edit self, route: [Leg], take errand: Errand) {
 
 // ## Snags
 
+// Whether the load cell is off the load's weight by more than 5 kg plus 5%, or over the capacity.
+spec fn Crane.reads_as_snag(self) -> Bool {
+  weight = if @load is some(load) { load.weight } else { 0 }
+  100 * @pull.abs() > 500 + 5 * weight or weight + @pull > @capacity
+}
+
 // A pull is noticed at once, or one that's freed before the next tick would stop nothing.
 pub fn Crane.simulate_pull(edit self, pull: Pull) {
+  claim @pull == pull and @is_snagged == (old @is_snagged or @reads_as_snag())
+
   @pull = pull
   @watch_for_snag()
 }
@@ -332,6 +349,8 @@ pub fn Crane.tension(self) -> Int { @load_weight() + @pull }
 // A load that catches as it rises seems heavier, and one that catches as it's lowered seems
 // lighter.
 fn Crane.suspects_snag(self) -> Bool {
+  claim result == @reads_as_snag()
+
   tolerance = 5 + @load_weight() / 20
   (@tension() - @load_weight()).abs() > tolerance or @tension() > @capacity
 }
@@ -343,6 +362,13 @@ fn Crane.watch_for_snag(edit self) {
 }
 
 pub fn Crane.reset(edit self) {
+  // It's refused until the snag is freed, and it changes nothing else.
+  claim if (old self).reads_as_snag() {
+    fails Refusal.snagged and identical(self, old self)
+  } else {
+    succeeds and identical(self, Crane { ..old self, is_snagged: false })
+  }
+
   if @suspects_snag() { fail Refusal.snagged }
   @is_snagged = false
 }
@@ -351,6 +377,7 @@ pub fn Crane.reset(edit self) {
 
 pub fn Crane.advance_to(edit self, time: MonotonicTime) {
   claim if old @is_snagged or (old self).suspects_snag() { @hook.z == old @hook.z }
+  claim if (old self).reads_as_snag() and time - old @now >= tick { @is_snagged }
   claim time - @now < tick and @jog_lock.now == time
 
   // Time alone never renews a jog, or turns it into another kind of job.
@@ -366,6 +393,11 @@ pub fn Crane.advance_to(edit self, time: MonotonicTime) {
   while time - @now >= tick {
     invariant @keeps_errand(old self)
     invariant @accounts_for_load(old self)
+    invariant if (old self).reads_as_snag() { @is_snagged or @now == old @now }
+    invariant if @is_snagged {
+      old @is_snagged or (old self).reads_as_snag() or @reads_as_snag()
+    }
+
     invariant if (old self).is_braking() { @brakes_on_time(old self) }
     invariant if (old self).is_stopped() { @stays_stopped(old self) }
     invariant @load == old @load or @errand is :move

@@ -348,6 +348,21 @@ test "any pull that overloads the crane is a snag" {
   expect crane.is_snagged
 }
 
+test "a pull that's too much for the new weight is a snag once a load is lifted or let go of" {
+  var crane = crane_with(under_hook)
+  crane.simulate_pull(3)
+  crane.lift("bull")
+  crane.run_to_end()
+  expect crane.is_snagged and crane.load is not none and crane.hook.z == 2_000
+
+  crane.simulate_pull(-30)
+  crane.reset()
+  crane.lower()
+  crane.wait(1s)
+  expect crane.is_snagged and crane.load is none
+  expect crane.reset() fails :snagged
+}
+
 test "a snag while traveling brakes the trolley, and a reset doesn't resume the route" {
   var crane = loaded_crane()
   crane.follow(crane.route_to(18_000, 5_000), copy crane)
