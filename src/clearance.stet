@@ -26,7 +26,7 @@ pub fn rope_length(hall: Hall, body: Body, hook: Point) -> RopeLength {
 // Whether a load that hangs from `hook` has its swing allowance free all around, and `gap` below.
 pub spec fn has_room(hall: Hall, body: Body, hook: Point, gap: Int) -> Bool {
   is_inside(hall, body, hook, gap)
-    and every thing in hall.things { is_clear_of(thing.shape, body, hook, gap) }
+    and every thing in hall.things { is_clear_of(thing.shape, body, hook, gap, 0) }
 }
 
 pub spec fn is_inside(hall: Hall, body: Body, hook: Point, gap: Int) -> Bool {
@@ -36,8 +36,8 @@ pub spec fn is_inside(hall: Hall, body: Body, hook: Point, gap: Int) -> Bool {
     and body.height + gap <= hook.z <= hall.height - shortest_rope
 }
 
-pub spec fn is_clear_of(shape: Shape, body: Body, hook: Point, gap: Int) -> Bool {
-  reach = body.radius + swing_allowance
+pub spec fn is_clear_of(shape: Shape, body: Body, hook: Point, gap: Int, spare: Int) -> Bool {
+  reach = body.radius + swing_allowance + spare
   match shape {
     :obstacle(area, height) =>
       area.is_away_from(hook, reach) or hook.z - body.height >= height + gap
@@ -56,9 +56,20 @@ pub spec fn is_clear_ahead(hall: Hall, body: Body, leg: Leg, at: Point) -> Bool 
   }
 }
 
+// Whether the load has room all along the leg, with 1 mm to spare beside each thing if it slants.
+pub spec fn is_safe(hall: Hall, body: Body, leg: Leg) -> Bool {
+  every point: Point {
+    if leg.passes(point) {
+      is_inside(hall, body, point, gap_on(leg)) and every thing in hall.things {
+        is_clear_of(thing.shape, body, point, gap_on(leg), leg.spare())
+      }
+    }
+  }
+}
+
 // A vertical leg needs no headroom, or nothing could be picked up or set down.
 pub fn gap_on(leg: Leg) -> Mm {
-  claim leg.is_vertical() or result == headroom
+  claim result == if leg.is_vertical() { 0 } else { 200 }
 
   if leg.is_vertical() { 0 } else { headroom }
 }
@@ -66,6 +77,7 @@ pub fn gap_on(leg: Leg) -> Mm {
 // Fails unless the load has room on the rest of the leg, from `at` on.
 pub fn check_ahead(hall: Hall, body: Body, leg: Leg, at: Point) fails Refusal {
   claim if succeeds { is_clear_ahead(hall, body, leg, at) }
+  claim if at == leg.from and is_safe(hall, body, leg) { succeeds }
 
   gap = gap_on(leg)
   if not (is_in_reach(hall, body, at, gap) and is_in_reach(hall, body, leg.to, gap)) {
@@ -90,7 +102,13 @@ pub fn is_in_reach(hall: Hall, body: Body, hook: Point, gap: Mm) -> Bool {
 pub fn clears(shape: Shape, body: Body, leg: Leg, at: Point) -> Bool {
   claim if result {
     every point: Point {
-      if leg.has_ahead(at, point) { is_clear_of(shape, body, point, gap_on(leg)) }
+      if leg.has_ahead(at, point) { is_clear_of(shape, body, point, gap_on(leg), 0) }
+    }
+  }
+
+  claim if not result and at == leg.from {
+    any point: Point {
+      leg.passes(point) and not is_clear_of(shape, body, point, gap_on(leg), leg.spare())
     }
   }
 

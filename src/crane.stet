@@ -1,5 +1,5 @@
 // The crane and its controller. Nothing here waits or reads a clock.
-import ./clearance { Body, empty_hook, has_room, shortest_rope }
+import ./clearance { Body, empty_hook, has_room, is_safe, shortest_rope }
 import ./geometry { Leg, Point }
 import ./hall { Hall, Kg, Name, Thing }
 import ./job { Halt, Job }
@@ -142,6 +142,8 @@ spec fn Crane.accounts_for_load(self, earlier: Crane) -> Bool {
   }
 }
 
+spec fn Crane.is_ready(self) -> Bool { @job is none and not @is_snagged }
+
 spec fn Crane.is_braking(self) -> Bool { @job is some(job) and job.halt is not none }
 
 spec fn Crane.is_stopped(self) -> Bool { @job is none or @is_braking() }
@@ -213,6 +215,15 @@ pub fn Crane.follow(edit self, route: [Leg], seen: Crane) {
   claim if seen.stop_count != old @stop_count { fails }
   claim if succeeds {
     @is_heading_for(route[route.size - 1].to) and @errand is :move
+  }
+
+  // A safe route is accepted, if nothing came between.
+  claim if (old self).is_ready()
+      and seen.stop_count == old @stop_count
+      and seen.load == old @load
+      and route[0].from == old @hook
+      and every leg in route { is_safe(old @hall, seen.body(), leg) } {
+    succeeds
   }
 
   if seen.stop_count != @stop_count or route[0].from != @hook or seen.body() != @body() {

@@ -31,6 +31,11 @@ pub data Leg { from: Point, to: Point } where from.z == to.z or (from.x == to.x 
 
 pub fn Leg.is_vertical(self) -> Bool { @from.x == @to.x and @from.y == @to.y }
 
+// A slanting leg is only followed to the nearest millimeter, so it needs that much more room.
+pub spec fn Leg.spare(self) -> Int {
+  if @from.x == @to.x or @from.y == @to.y { 0 } else { 1 }
+}
+
 // Whether `point` is on the leg, give or take the rounding to whole millimeters.
 pub spec fn Leg.passes(self, point: Point) -> Bool {
   rounding = (@to.x - @from.x).abs() + (@to.y - @from.y).abs()
@@ -55,6 +60,15 @@ pub spec fn Area.is_away_from(self, point: Point, margin: Int) -> Bool {
     or point.y - margin >= @max_y
 }
 
+// Whether the leg, at its lowest, comes too near the area to keep `margin` and its spare from it.
+pub spec fn Leg.comes_within(self, area: Area, margin: Int) -> Bool {
+  any point: Point {
+    @passes(point)
+      and point.z == min(@from.z, @to.z)
+      and not area.is_away_from(point, margin + @spare())
+  }
+}
+
 // Whether the rest of the leg, from `at` on, stays `margin` outside the area when seen from above.
 pub fn Leg.misses(self, at: Point, area: Area, margin: Mm) -> Bool {
   claim if result {
@@ -63,12 +77,18 @@ pub fn Leg.misses(self, at: Point, area: Area, margin: Mm) -> Bool {
     }
   }
 
+  claim if not result and at == @from and margin > 0 { @comes_within(area, margin) }
+
   min_x = area.min_x - margin
   max_x = area.max_x + margin
   min_y = area.min_y - margin
   max_y = area.max_y + margin
   if max(at.x, @to.x) <= min_x or min(at.x, @to.x) >= max_x { return true }
   if max(at.y, @to.y) <= min_y or min(at.y, @to.y) >= max_y { return true }
+  proof {
+    if at == @from { meets_area(self, area, margin) }
+  }
+
   if @is_vertical() { return false }
 
   // A slanting leg also misses if all four corners are on one side of its line, and further from
@@ -132,6 +152,74 @@ pub spec fn Leg.is_point_at(self, point: Point, done: Int, total: Int) -> Bool {
   point.x == @from.x + share(@to.x - @from.x, done, total)
     and point.y == @from.y + share(@to.y - @from.y, done, total)
     and point.z == @from.z + share(@to.z - @from.z, done, total)
+}
+
+// A leg comes near an area if its box does, and the area's corners aren't all well to one side.
+proof fn meets_area(leg: Leg, area: Area, margin: Mm) {
+  // These are measured from the leg's start.
+  spec dx = leg.to.x - leg.from.x
+  spec dy = leg.to.y - leg.from.y
+  spec min_x = area.min_x - margin - leg.from.x
+  spec max_x = area.max_x + margin - leg.from.x
+  spec min_y = area.min_y - margin - leg.from.y
+  spec max_y = area.max_y + margin - leg.from.y
+
+  require max(0, dx) > min_x, min(0, dx) < max_x, max(0, dy) > min_y, min(0, dy) < max_y
+
+  // The corners that are furthest to the leg's right, and to its left.
+  spec right_x = if dy >= 0 { max_x } else { min_x }
+  spec right_y = if dx >= 0 { min_y } else { max_y }
+  spec left_x = if dy >= 0 { min_x } else { max_x }
+  spec left_y = if dx >= 0 { max_y } else { min_y }
+  spec straddles = dx * right_y - dy * right_x < dx.abs() + dy.abs()
+    and dy * left_x - dx * left_y < dx.abs() + dy.abs()
+  claim if margin > 0 and (leg.spare() == 0 or straddles) { leg.comes_within(area, margin) }
+
+  if leg.spare() == 0 {
+    nearest = leg.clip(area.min_x - leg.from.x, area.min_y - leg.from.y)
+    prove leg.passes(nearest)
+  } else if straddles {
+    (right, left) = (leg.clip(right_x, right_y), leg.clip(left_x, left_y))
+    stays_right(dx, dy, right_x, right_y, right.x - leg.from.x, right.y - leg.from.y)
+    stays_right(dy, dx, left_y, left_x, left.y - leg.from.y, left.x - leg.from.x)
+    crosses(leg, right, left)
+  }
+}
+
+// The lowest point of the leg's box that's nearest to `x` and `y`, measured from the leg's start.
+spec fn Leg.clip(self, x: Int, y: Int) -> Point {
+  Point {
+    x: max(min(@from.x, @to.x), min(@from.x + x, max(@from.x, @to.x))),
+    y: max(min(@from.y, @to.y), min(@from.y + y, max(@from.y, @to.y))),
+    z: min(@from.z, @to.z),
+  }
+}
+
+// A point that's moved in to one of the two edges of a leg's box that are on the leg's right is
+// then on its right.
+proof fn stays_right(dx: Int, dy: Int, x: Int, y: Int, new_x: Int, new_y: Int) {
+  require min(0, dx) <= new_x <= max(0, dx), min(0, dy) <= new_y <= max(0, dy)
+  require new_x == x or new_x == if dy >= 0 { max(0, dx) } else { min(0, dx) }
+  require new_y == y or new_y == if dx >= 0 { min(0, dy) } else { max(0, dy) }
+  claim dx * new_y - dy * new_x <= max(0, dx * y - dy * x)
+}
+
+// A walk from one side of a leg to the other, a millimeter at a time, steps on the leg.
+proof fn crosses(leg: Leg, a: Point, b: Point) {
+  spec rounding = (leg.to.x - leg.from.x).abs() + (leg.to.y - leg.from.y).abs()
+
+  require a.is_between(leg.from, leg.to), b.is_between(leg.from, leg.to), a.z == b.z
+  require leg.offset(a) <= rounding, leg.offset(b) >= -rounding
+  decreases (a.x - b.x).abs() + (a.y - b.y).abs()
+
+  claim any point: Point { leg.passes(point) and point.is_between(a, b) }
+
+  if leg.passes(a) { return }
+  if a.x != b.x {
+    crosses(leg, Point { ..a, x: a.x + (b.x - a.x).sign() }, b)
+  } else {
+    crosses(leg, Point { ..a, y: a.y + (b.y - a.y).sign() }, b)
+  }
 }
 
 // Rounding moves each coordinate by less than 1 mm.

@@ -1,5 +1,5 @@
 // A route that the crane is following, one leg after another.
-import ./clearance { Body, is_clear_ahead }
+import ./clearance { Body, is_clear_ahead, is_safe }
 import ./geometry { Leg, Point }
 import ./hall { Hall, Shape }
 import ./motion { Motion, Pace }
@@ -50,6 +50,8 @@ pub fn Job.new(hall: Hall, body: Body, route: [Leg], rope: RopeLength, pace: Pac
   claim if succeeds {
     result.halt is none and result.destination() == route[route.size - 1].to
   }
+
+  claim if every leg in route { is_safe(hall, body, leg) } { succeeds }
 
   for leg in route { clearance.check_ahead(hall, body, leg, leg.from) }
   Job { motion: Motion.new(route[0], rope, pace), later_legs: copy route[1..], pace }
