@@ -3,12 +3,12 @@ import ./clearance { Body, empty_hook, has_room, is_safe, shortest_rope }
 import ./geometry { Leg, Point }
 import ./hall { Hall, Kg, Name, Thing }
 import ./job { Halt, Job }
-import ./jog { Direction, jog_timeout }
+import ./jog { Direction, can_jog, jog_timeout }
 import ./jog_lock { JogLock }
 import ./motion { Pace, is_within_half_swing }
 import ./pendulum { Pendulum, RopeLength, tick }
 import ./refusal { Refusal }
-import ./rigging { Load, aim_tolerance, is_set_down, is_taken_off, is_under }
+import ./rigging { Load, aim_tolerance, can_lift, is_set_down, is_taken_off, is_under }
 
 // A leg doesn't begin while the load swings by more than this, in mm. Each leg leaves a few
 // millimeters, which could otherwise build up past the allowance.
@@ -253,6 +253,17 @@ pub fn Crane.jog_toward(edit self, direction: Direction) {
     succeeds or fails Refusal.out_of_reach or fails Refusal.blocked(_)
   }
 
+  // That's just when it couldn't move a millimeter. Otherwise it sets off the way that it was told.
+  claim if not old @jog_lock.is_held() and (old self).is_ready() {
+    succeeds == can_jog(@hall, @body(), @hook, direction)
+  }
+
+  claim if succeeds and old @job is none {
+    @job is some(job) and job.halt is none and any distance in 1..=geometry.max_mm {
+      direction.leads(@hook, job.destination(), distance)
+    }
+  }
+
   @jog_lock.hear_jog()
   if @is_snagged { fail Refusal.snagged }
   if @jog_lock.is_locked { fail Refusal.stopped }
@@ -289,6 +300,11 @@ pub fn Crane.lift(edit self, name: Name) {
     }
   }
 
+  // A safe lift is accepted.
+  claim if (old self).is_ready() and @load is none and can_lift(@hall, name, @hook, @capacity) {
+    succeeds
+  }
+
   @check_ready()
   if @load is not none { fail Refusal.loaded }
   lift = rigging.plan_lift(@hall, name, @hook, @capacity)
@@ -297,6 +313,12 @@ pub fn Crane.lift(edit self, name: Name) {
 
 // Lowers the load to the floor, and lets go of it.
 pub fn Crane.lower(edit self) {
+  // It's accepted just when the load has room here and on the floor below.
+  claim succeeds
+    == ((old self).is_ready()
+      and @load is some(load)
+      and has_room(@hall, load.body, @hook, 0)
+      and has_room(@hall, load.body, Point { ..@hook, z: load.body.height }, 0))
   claim if succeeds {
     @errand is :set_down and @is_heading_for(Point { ..@hook, z: @body().height })
   }

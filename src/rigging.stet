@@ -1,5 +1,5 @@
 // The rules for picking a sculpture up.
-import ./clearance { Body, headroom }
+import ./clearance { Body, empty_hook, headroom, is_clear_of, is_inside, is_safe }
 import ./geometry { Leg, Point }
 import ./hall { Hall, Kg, Name, Sculpture, Thing }
 import ./refusal { Refusal }
@@ -56,6 +56,32 @@ pub spec fn is_set_down(hall: Hall, load: Load, hook: Point, earlier: Hall) -> B
     and (sculpture.x, sculpture.y) == (hook.x, hook.y)
 }
 
+// Whether the map has a sculpture of this name that's light enough and under the hook, and there's
+// room for the hook to center itself and come down, and for the sculpture to rise.
+pub spec fn can_lift(hall: Hall, name: Str, hook: Point, capacity: Kg) -> Bool {
+  any thing in hall.things {
+    thing.name == name
+      and thing.shape is :sculpture(sculpture)
+      and sculpture.weight <= capacity
+      and sculpture.height <= hook.z
+      and (hook.x - sculpture.x) * (hook.x - sculpture.x)
+          + (hook.y - sculpture.y) * (hook.y - sculpture.y)
+        <= 100 * 100
+      and has_room_to_lift(hall, name, sculpture, hook)
+  }
+}
+
+spec fn has_room_to_lift(hall: Hall, name: Str, sculpture: Sculpture, hook: Point) -> Bool {
+  body = Body { radius: sculpture.radius, height: sculpture.height }
+  grip = Point { x: sculpture.x, y: sculpture.y, z: sculpture.height }
+  is_safe(hall, empty_hook, Leg { from: hook, to: Point { ..grip, z: hook.z } })
+    and is_inside(hall, body, grip, 0)
+    and grip.z + 200 <= hall.height - clearance.shortest_rope
+    and every other in hall.things {
+      other.name == name or is_clear_of(other.shape, body, grip, 0, 0)
+    }
+}
+
 // Fails unless the named sculpture may be lifted, with the hook where it is.
 pub fn plan_lift(hall: Hall, name: Str, hook: Point, capacity: Kg) -> Lift {
   claim if succeeds {
@@ -68,6 +94,10 @@ pub fn plan_lift(hall: Hall, name: Str, hook: Point, capacity: Kg) -> Lift {
 
   claim if succeeds { is_under(hall, result.load, result.grip, 0) }
   claim if succeeds { is_taken_off(result.hall_after, result.load, hall) }
+
+  claim if can_lift(hall, name, hook, capacity) {
+    succeeds and every leg in result.approach(hook) { is_safe(hall, empty_hook, leg) }
+  }
 
   thing = hall.find(name) else fail Refusal.unknown_name
   :sculpture(sculpture) = thing.shape else fail Refusal.not_a_sculpture
