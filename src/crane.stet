@@ -45,6 +45,20 @@ pub type Crane {
   claim if @job is some(job) and not job.is_obstructed { job.is_clear(@hall, @body()) }
   claim if @job is some(job) and not job.is_obstructed { has_room(@hall, @body(), @hook, 0) }
 
+  // Only mapping a thing can obstruct a job.
+  claim every method except [add] {
+    if @job is some(job) and job.is_obstructed { old @job is some(was) and was.is_obstructed }
+  }
+
+  // The hook moves only to where the load has room, even in a job's last tick, and so never to
+  // within 300 mm of people. The exception is braking for something that was mapped in its way.
+  claim every method except [advance_to] {
+    @hook == old @hook
+      or (old @job is some(job) and job.is_obstructed)
+      or (has_room(old @hall, (old self).body(), @hook, 0)
+        and (old self).is_away_from_people(@hook))
+  }
+
   // The trolley's pushes are timed to the rope as it is now, with the load that's on it.
   claim if @job is some(job) and not job.motion.leg.is_vertical() {
     job.motion.rope == @hall.height - @hook.z + @body().height / 2
@@ -142,6 +156,16 @@ spec fn Crane.accounts_for_load(self, earlier: Crane) -> Bool {
   }
 }
 
+spec fn Crane.is_away_from_people(self, hook: Point) -> Bool {
+  reach = 300 + if @load is some(load) { load.body.radius } else { 0 }
+  every thing in @hall.things {
+    if thing.shape is :occupied(area) {
+      not (area.min_x - reach < hook.x < area.max_x + reach
+        and area.min_y - reach < hook.y < area.max_y + reach)
+    }
+  }
+}
+
 spec fn Crane.is_ready(self) -> Bool { @job is none and not @is_snagged }
 
 spec fn Crane.is_braking(self) -> Bool { @job is some(job) and job.halt is not none }
@@ -188,6 +212,7 @@ spec fn Crane.is_heading_for(self, point: Point) -> Bool {
 // not.
 pub fn Crane.add(edit self, take thing: Thing) {
   claim if succeeds { @hall.things == old @hall.things + [old thing] }
+  claim if fails { identical(self, old self) }
 
   if @load is some(load) {
     if thing.name == load.name { fail Refusal.name_taken }
