@@ -1,5 +1,5 @@
 // The crane and its controller. Nothing here waits or reads a clock.
-import ./clearance { Body, empty_hook, has_room, is_safe, shortest_rope }
+import ./clearance { Body, empty_hook, has_room, is_inside, is_safe, shortest_rope }
 import ./geometry { Leg, Point }
 import ./hall { Hall, Kg, Name, Thing }
 import ./job { Halt, Job }
@@ -44,6 +44,10 @@ pub type Crane {
   // its way, and then it's braking.
   claim if @job is some(job) and not job.is_obstructed { job.is_clear(@hall, @body()) }
   claim if @job is some(job) and not job.is_obstructed { has_room(@hall, @body(), @hook, 0) }
+
+  // Whatever is mapped, it stays clear of the hall's walls, its floor and the bridge.
+  claim is_inside(@hall, @body(), @hook, 0)
+  claim if @job is some(job) { is_inside(@hall, @body(), job.motion.leg.to, 0) }
 
   // Only mapping a thing can obstruct a job.
   claim every method except [add] {
@@ -236,7 +240,8 @@ pub fn Crane.remove(edit self, name: Str) {
 
 // Follows a route that was planned from `seen`, an earlier copy of this crane.
 pub fn Crane.follow(edit self, route: [Leg], seen: Crane) {
-  require route.size > 0
+  require route.size > 0, every i in 1..route.size { route[i].from == route[i - 1].to }
+  claim never panics
   claim if seen.stop_count != old @stop_count { fails }
   claim if succeeds {
     @is_heading_for(route[route.size - 1].to) and @errand is :move
@@ -259,6 +264,7 @@ pub fn Crane.follow(edit self, route: [Leg], seen: Crane) {
 }
 
 pub fn Crane.jog_toward(edit self, direction: Direction) {
+  claim never panics
   claim if succeeds { @errand == :jog(direction, @now) }
 
   // It doesn't take over another move, or steer a jog.
@@ -315,6 +321,7 @@ pub fn Crane.hold_jog(edit self) {
 
 // Lowers the hook to a sculpture, and lifts that off the floor.
 pub fn Crane.lift(edit self, name: Name) {
+  claim never panics
   claim if succeeds {
     @errand == :pick_up(name) and @job is some(job) and job.halt is none
   }
@@ -338,6 +345,8 @@ pub fn Crane.lift(edit self, name: Name) {
 
 // Lowers the load to the floor, and lets go of it.
 pub fn Crane.lower(edit self) {
+  claim never panics
+
   // It's accepted just when the load has room here and on the floor below.
   claim succeeds
     == ((old self).is_ready()
@@ -434,6 +443,9 @@ pub fn Crane.reset(edit self) {
 // ## Time
 
 pub fn Crane.advance_to(edit self, time: MonotonicTime) {
+  // Every command begins with this, so a tick that panicked would fail them all, for good.
+  claim never panics
+
   claim if old @is_snagged or (old self).suspects_snag() { @hook.z == old @hook.z }
   claim if (old self).reads_as_snag() and time - old @now >= tick { @is_snagged }
   claim time - @now < tick and @jog_lock.now == time
@@ -542,7 +554,7 @@ fn Crane.finish_job(edit self) {
 
 // The rules are asked again here, since the map may have changed since the command.
 fn Crane.pick_up(edit self, name: Name) {
-  proved require @job is none and @load is none
+  proved require @job is none and @load is none and not @is_snagged
   claim if succeeds { @load is some(load) and is_under(old @hall, load, @hook, 0) }
 
   lift = rigging.plan_lift(@hall, name, @hook, @capacity)

@@ -120,7 +120,10 @@ fn product_range(factor: Int, low: Int, high: Int) -> (Int, Int) {
 
 // In mm.
 pub fn Leg.length(self) -> F64 {
-  F64(@to.x - @from.x).hypot(F64(@to.y - @from.y)).hypot(F64(@to.z - @from.z))
+  claim 0.0 <= result <= 2e6
+
+  (dx, dy, dz) = (@to.x - @from.x, @to.y - @from.y, @to.z - @from.z)
+  F64(dx * dx + dy * dy + dz * dz).sqrt()
 }
 
 // The point that's `done / total` of the way along.

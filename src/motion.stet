@@ -31,13 +31,19 @@ pub type Motion {
 }
   claim @leg.passes(@at) and @leg.is_point_at(@at, @progress, 2 * @push_ticks * @run_ticks)
   claim if @leg.is_vertical() { @push_ticks == 1 and @delay_ticks == 0 }
-  claim @push_ticks >= 1 and @run_ticks >= 1 and @stop_tick <= @run_ticks
+  claim @push_ticks >= 1 and 1 <= @run_ticks <= 1 << 30 and @stop_tick <= @run_ticks
   claim 2 * @progress
     == doubled_progress(@elapsed, @push_ticks, @stop_tick)
       + doubled_progress(@elapsed - @delay_ticks, @push_ticks, @stop_tick)
 
   // The trolley's pushes last a second, and are half a swing apart.
   claim if not @leg.is_vertical() { @push_ticks == 100 and is_half_swing(@delay_ticks, @rope) }
+
+// One push never covers more than its half of the leg.
+proof fn stays_within_leg(ticks: Int, push_ticks: Int, stop_tick: Int, run_ticks: Int) {
+  require push_ticks >= 1, 0 <= stop_tick <= run_ticks
+  claim doubled_progress(ticks, push_ticks, stop_tick) <= 2 * push_ticks * run_ticks
+}
 
 // Half a swing takes π √(rope / g), and in ticks of 10 ms, π² / g is from 10.060 to 10.061 per mm.
 pub spec fn is_within_half_swing(ticks: Int, rope: Int) -> Bool {
@@ -63,6 +69,7 @@ spec fn doubled_ramp(ticks: Int, top: Int) -> Int {
 pub fn Motion.new(leg: Leg, rope: RopeLength, pace: Pace) -> Motion {
   claim result.leg == leg and result.at == leg.from and not result.is_cut_short()
   claim result.rope == rope
+  claim never panics
 
   // Hoisting starts no swing, so it needs no shaping and can stop at once.
   (push_ticks, delay_ticks, speed) = if leg.is_vertical() {
@@ -85,6 +92,7 @@ pub fn Motion.new(leg: Leg, rope: RopeLength, pace: Pace) -> Motion {
 
 fn half_swing_ticks(rope: RopeLength) -> Size {
   claim is_half_swing(result, rope)
+  claim never panics
 
   to_ticks(pendulum.half_period(rope))
 }
@@ -92,10 +100,15 @@ fn half_swing_ticks(rope: RopeLength) -> Size {
 // Each push adds half of the speed, and swings the load by that much over the frequency. So the
 // longer the rope is, the slower the trolley has to go.
 fn travel_speed(rope: RopeLength, pace: Pace) -> F64 {
+  claim 100.0 <= result <= 800.0
+
   min(pace.travel_speed, 2.0 * planned_sway * pendulum.frequency(rope))
 }
 
 fn to_ticks(seconds: F64) -> Size {
+  require 0.0 <= seconds <= 1e6
+  claim never panics
+
   (seconds / tick.float_seconds()).round().to_int(0, 1 << 30) else panic("a leg takes too long")
 }
 
@@ -132,6 +145,9 @@ pub fn Motion.brake(edit self) {
 }
 
 pub fn Motion.advance(edit self) {
+  proved require @ticks_left() > 0
+  claim never panics
+
   // The hook never leaves the leg, overshoots it or turns back.
   claim @leg == old @leg and @leg.has_ahead(old @at, @at)
   claim if (old self).is_stopping() { @is_stopping() }
@@ -141,6 +157,12 @@ pub fn Motion.advance(edit self) {
   now = @elapsed + 1
   progress = @progress + @speed_from_push(now) + @speed_from_push(now - @delay_ticks)
   total = 2 * @push_ticks * @run_ticks
+  proof stays_within_leg(now, @push_ticks, @stop_tick, @run_ticks)
+  proof stays_within_leg(now - @delay_ticks, @push_ticks, @stop_tick, @run_ticks)
+  prove 2 * progress
+    == doubled_progress(now, @push_ticks, @stop_tick)
+      + doubled_progress(now - @delay_ticks, @push_ticks, @stop_tick)
+  prove progress <= total <= 200 << 30
   at = @leg.point_at(progress, total)
   proof geometry.never_turns_back(@leg, @at, at, @progress, progress, total)
   self = Motion { ..self, at, elapsed: now, progress }

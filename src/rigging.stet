@@ -95,6 +95,7 @@ pub fn plan_lift(hall: Hall, name: Str, hook: Point, capacity: Kg) -> Lift {
   claim if succeeds { is_under(hall, result.load, result.grip, 0) }
   claim if succeeds { is_taken_off(result.hall_after, result.load, hall) }
 
+  claim if succeeds { is_safe(result.hall_after, result.load.body, result.rise) }
   claim if can_lift(hall, name, hook, capacity) {
     succeeds and every leg in result.approach(hook) { is_safe(hall, empty_hook, leg) }
   }
