@@ -134,6 +134,44 @@ test "a sculpture is lifted, carried over a wall and set down" with scenarios {
   })
 }
 
+test "a refused LIFT or LOWER says why, and moves nothing" with scenarios {
+  with_server(() => {
+    expect ask("a", "OBSTACLE booth 0 0 100 100 2500") == "OK"
+    expect ask("a", "SCULPTURE bull 30000 20000 600 7000 5001") == "OK"
+    before = ask("a", "POLL")
+    expect ask("a", "LIFT bull") == "ERR too_heavy"
+    expect ask("a", "LIFT booth") == "ERR not_a_sculpture"
+    expect ask("a", "LOWER") == "ERR not_loaded"
+    expect ask("a", "POLL") == before
+
+    expect ask("a", "REMOVE bull") == "OK"
+    expect ask("a", "SCULPTURE bull 30000 20000 600 7000 5000") == "OK"
+    expect ask("a", "LIFT bull") == "OK"
+    wait_until_idle()
+    expect poll("kg") == "5000" and ask("a", "LIFT bull") == "ERR loaded"
+  })
+}
+
+test "however a STOP races with a LOWER, the load is on the hook or on the floor" with scenarios {
+  with_server(() => {
+    expect ask("a", "SCULPTURE bull 30000 20000 600 7000 900") == "OK"
+    expect ask("a", "LIFT bull") == "OK"
+    wait_until_idle()
+    expect ask("a", "LOWER") == "OK"
+    wait(each(680ms, 690ms, 700ms))  // A LOWER takes 800 ms, and its command took 100.
+    commands = ["STOP", "SCULPTURE bull 1000 1000 1 1 1", "POLL"]
+    replies = simulate(only: [], () => tasks.map_index(3, i => ask("client-{i}", commands[i])))
+    expect replies[0] == "OK" and replies[1] == "ERR name_taken"
+
+    wait(5s)
+    if poll("load") == "bull" {
+      expect poll("halt") == "stopped" and poll_number("z") > 7_000
+    } else {
+      expect poll("halt") == "none" and poll("z") == "7000" and poll("nearest") == "bull"
+    }
+  })
+}
+
 test "a snag stops the hoist until it's freed and reset" with scenarios {
   with_server(() => {
     expect ask("a", "JOG -z") == "OK"
