@@ -109,6 +109,13 @@ pub type Crane {
     }
   }
 
+  // Nor can it turn into a move that needs no commands.
+  claim every method {
+    if old @job is not none and old @errand is :jog(_, _) and @job is not none {
+      @errand is :jog(_, _)
+    }
+  }
+
   // It's at rest within 8.6 s of its last command, even on the longest rope.
   claim if @is_braking() and @errand is :jog(_, last_heard) {
     (@now - last_heard).micros() + @braking_ticks() * 10_000 < 8_600_000
