@@ -95,7 +95,15 @@ pub type Crane {
 
   // Nothing drops a load, changes one or loses track of one.
   claim every method except [add, remove] { @accounts_for_load(old self) }
-  claim every pub method except [advance_to] { @load == old @load }
+
+  // A command moves nothing by itself, and a refused one starts nothing.
+  claim every pub method except [advance_to] { @load == old @load and @hook == old @hook }
+  claim every pub method except [jog_toward] {
+    if fails { identical(self, old self) }
+  }
+
+  // A job that ends with no halt has done what it was for.
+  claim every pub method except [jog_toward] { @keeps_errand(old self) }
 
   // A jog is braking unless a command for it has arrived lately.
   claim if @job is some(job) and job.halt is none and @errand is :jog(_, last_heard) {
@@ -223,7 +231,6 @@ spec fn Crane.is_heading_for(self, point: Point) -> Bool {
 // not.
 pub fn Crane.add(edit self, take thing: Thing) {
   claim if succeeds { @hall.things == old @hall.things + [old thing] }
-  claim if fails { identical(self, old self) }
 
   if @load is some(load) {
     if thing.name == load.name { fail Refusal.name_taken }
@@ -464,9 +471,6 @@ pub fn Crane.advance_to(edit self, time: MonotonicTime) {
   claim terminates
   claim if (old self).is_braking() and time - old @now >= 8.1s { @job is none }
 
-  // A job that ends with no halt has done what it was for.
-  claim @keeps_errand(old self)
-
   while time - @now >= tick {
     invariant @keeps_errand(old self)
     invariant @accounts_for_load(old self)
@@ -508,6 +512,8 @@ fn Crane.advance(edit self) {
   claim if old @is_snagged or (old self).suspects_snag() { @is_snagged and @hook.z == old @hook.z }
   claim if old @load is none and @load is some(load) { is_under(old @hall, load, @hook, 0) }
   claim @keeps_errand(old self)
+  claim @is_snagged == (old @is_snagged or (old self).reads_as_snag())
+  claim if @is_snagged { @reads_as_snag() == (old self).reads_as_snag() }
 
   @watch_for_snag()
   now = @now + tick
