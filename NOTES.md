@@ -14,16 +14,18 @@ None.
 8. After anyone's STOP, no JOG moves the crane until jogging has been let go of for 500 ms.
 9. Once it has been let go of, a safe JOG on a crane that's ready is accepted.
 10. Nothing passes over people, at any height, not even the empty hook.
+11. A load is let go of only on the floor, and goes back on the map with the size and weight that it had.
+12. A braking crane comes to rest, and only a new command to move starts it again.
 
 ## Other rules
 - The map takes an area even if it's under the load or across an accepted route, and the crane brakes. That takes a few seconds, so the load can still enter an area that's mapped just ahead of it.
 - A crane that's too near something refuses every move until that thing is removed.
 - Anyone who connects may drive, and send any command.
 - Nothing outlives a restart, which begins with an empty hall and an empty hook.
-- A snag is suspected when the load cell is off the load's mapped weight by more than 5 kg plus 5%, or reads over the capacity. It's watched at all times, and brakes the trolley too.
+- A snag is suspected when the load cell is off the load's mapped weight by more than 5 kg plus 5%, or reads over the capacity. It's watched at all times, so a snag needs a RESET however soon it's freed. It brakes the trolley too.
 - The crane does one thing at a time. A new move is refused as busy until the last has come to rest, and a move that was cut short is never resumed.
 - A jog belongs to no connection, so the same JOG from any client keeps it going. A GOTO, LIFT or LOWER carries on if its client hangs up.
-- A connection's commands are carried out in order, so a JOG waits while a GOTO before it is planned. It counts as held from within 10 ms of arriving until it's answered, if it's in the first 64 KB that are waiting.
+- A connection's commands are carried out in order, so a JOG or a STOP waits while a GOTO before it is planned. The JOG counts as held from within 10 ms of arriving until it's answered, if it's in the first 64 KB that are waiting.
 - A jog brakes if something is mapped anywhere ahead of it, however far. Once it has stopped, it can be jogged on.
 - A jog never sets a load down, and a GOTO never lowers the hook.
 - The trolley stops at each turn, and never travels while hoisting. It travels at up to 800 mm/s, and slower on a long rope, to keep the sway near 200 mm. It hoists at 250 mm/s. A jog travels at up to 200 mm/s and hoists at 100 mm/s.

@@ -66,25 +66,49 @@ After a STOP, the operator has to let go before jogging again. A jog is *held* w
 | `server_full` | There are too many connections. |
 
 ## What's proved
+These are about the controller, in any order of commands. Its times are counted in ticks of 10 ms, apart from the jog lock's.
+
+**Clearance**
 - Every move that's accepted keeps the load and its swing allowance clear of everything on the map, at every point on the way, and the hook stays on its leg. That remains true as the map changes, or else the crane is braking.
-- Mapping a thing adds just that thing, and removing one leaves the others.
+- So the load, or the empty hook, never moves to within 300 mm of people, not counting its sway, unless it's braking for something that was mapped in its way. Even then it stays inside the hall.
+- Each leg's two pushes are half a swing apart, to within a tick, for the rope and the load as they are.
+
+**Loads and the map**
+- Mapping a thing adds just that thing, and removing one takes off just that one. Nothing else changes the map, but lifting a sculpture or setting it down.
 - The hook never holds a sculpture whose mapped weight is over the capacity. A LIFT is accepted only with the hook above the sculpture, and it takes hold only with the hook on its center.
-- A jog is braking once 500 ms have passed since its last command.
-- Once the load cell suggests a snag, the hook's height doesn't change, and any move that's left is braking, until a reset.
-- After a STOP the crane is idle or braking, and a route that was planned before it is refused.
+- A load is let go of only on the floor. It goes back on the map under the hook, with the name, size and weight that it was lifted with.
+- A move that ends with `halt=none` has done its job: the hook is exactly at the end of the route, the sculpture is on the hook, or the load has been let go of.
+
+**Stopping**
+- A jog is braking once 500 ms have passed since its last command, and at rest within 8.6 s of that command. Only a JOG that's carried out keeps it going, and not any other command, or a JOG that's refused or waiting.
+- After a STOP the crane is idle or braking, and a route that was planned from the crane as it was before is refused.
+- Braking holds the hoist at once, and brings the trolley to rest in half a swing plus a second, which is 8.1 s on the longest rope. No command puts that off or resumes the move, and nothing is lifted or let go of meanwhile.
+- A crane that's idle stays where it is until a GOTO, JOG, LIFT or LOWER is accepted.
 - A STOP locks jogging just when a jog is held, and only 500 ms with no JOG unlock it. While it's locked no jog runs, and every JOG is refused as `stopped`, or as `snagged` if there's a snag.
 - Every JOG counts as holding, and a refused one changes nothing else.
-- Once jogging has been let go of, a crane that's idle and not snagged refuses a JOG only as `blocked` or `out_of_reach`.
 
-These are about the controller, for calls that return. That each leg begins where the last one ended is checked at run time.
+**Snags**
+- A snag is suspected just when the load cell is off the load's weight by more than 5 kg plus 5%, or reads over the capacity. That's at once for a SNAG, and by the next tick if lifting or letting go changed the weight.
+- From then on the hook's height doesn't change, and any move that's left is braking, until a RESET. A RESET is refused just while the load cell still reads that way, and it changes nothing else.
+
+**Safe moves are accepted** by a crane that's idle and not snagged:
+- a JOG, once jogging has been let go of, just when the load has room to move 1 mm that way. It sets off in that direction, and is otherwise refused as `blocked` or `out_of_reach`.
+- a LOWER, just when there's a load, with room from where it is down to the floor.
+- a LIFT with an empty hook, if the sculpture is light enough and under the hook, and there's room to reach it and raise it.
+- a route from the planner, if it has room all the way, and since its planning began there has been no STOP, and the hook and the load are as they were.
+
+A slanting leg needs 1 mm more room than the allowance. No tick of the controller panics, and nor does a JOG, LIFT or LOWER, or following a route. The other claims are for calls that return.
+
+Of the server, it's proved that only a JOG whose turn has come jogs the crane, that only a RESET resets it, and that each STOP that's carried out calls the controller. That a planned route's legs join up is checked at run time.
 
 ## What's only tested
 - That the swing cancels and stays inside its allowance. It's compared with an exact pendulum, which sways under 205 mm during a move and under 5 mm after it.
-- That a load is on the floor when it's let go of, and goes back on the map.
-- That braking ends in a stop, that a move arrives, and that a safe move isn't refused.
-- That the planner finds a route when there is one, and its choice of height. It picks the quickest of up to eight tries, which may not be the quickest of all.
-- Which readings count as a snag, the numbers in a poll, the protocol, and that each command reaches the controller with the right time.
-- That the server counts a JOG as holding when it's refused, or is waiting behind a GOTO, and that GOTO, LIFT and LOWER work while jogging is locked.
+- That a move that isn't halted comes to an end, when its reply said, and that a jog goes as far as there's room.
+- That the crane brakes only for cause, and not, say, for a thing that's mapped behind it.
+- That the planner finds a route when there is one, that the route ends where it was asked to, and its choice of height. It picks the quickest of up to eight tries, which may not be the quickest of all.
+- The numbers in a poll, the protocol, and that each command reaches the controller with the right time, and its change is kept.
+- That the server plans from a copy of the crane that was taken before the planning, which is how a STOP during it is noticed.
+- That the server counts a JOG as holding when it's refused, or is waiting behind a GOTO, and that GOTO, LIFT and LOWER reach the controller while jogging is locked.
 
 The slowest of the full maps that were tried took about 3 s to plan. Other clients are served meanwhile.
 
