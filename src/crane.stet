@@ -437,6 +437,8 @@ fn Crane.suspects_snag(self) -> Bool {
 }
 
 fn Crane.watch_for_snag(edit self) {
+  claim @is_snagged == (old @is_snagged or (old self).reads_as_snag())
+
   if not @suspects_snag() { return }
   if edit @job is some(job) { job.brake(:snag) }
   @is_snagged = true
@@ -472,6 +474,8 @@ pub fn Crane.advance_to(edit self, time: MonotonicTime) {
   claim if (old self).is_braking() and time - old @now >= 8.1s { @job is none }
 
   while time - @now >= tick {
+    // Each tick brings the clock nearer.
+    decreases (time - @now).micros()
     invariant @keeps_errand(old self)
     invariant @accounts_for_load(old self)
     invariant if (old self).reads_as_snag() { @is_snagged or @now == old @now }
@@ -511,7 +515,7 @@ spec fn Crane.keeps_errand(self, earlier: Crane) -> Bool {
 fn Crane.advance(edit self) {
   claim if old @is_snagged or (old self).suspects_snag() { @is_snagged and @hook.z == old @hook.z }
   claim if old @load is none and @load is some(load) { is_under(old @hall, load, @hook, 0) }
-  claim @keeps_errand(old self)
+  claim @keeps_errand(old self) and @now == old @now + tick
   claim @is_snagged == (old @is_snagged or (old self).reads_as_snag())
   claim if @is_snagged { @reads_as_snag() == (old self).reads_as_snag() }
 
@@ -553,6 +557,7 @@ fn Crane.move_hook(edit self) {
 fn Crane.finish_job(edit self) {
   proved require @job is some(job) and job.is_finished()
   claim if (old self).is_braking() { @job is none and @halt is not none }
+  claim @is_snagged == old @is_snagged
   claim @keeps_errand(old self)
 
   errand = @errand
