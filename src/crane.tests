@@ -117,6 +117,20 @@ test "a jog down keeps its headroom, and a jog up stops under the bridge" {
   expect crane.hook.z == 7_000
 }
 
+test "a jog down keeps its headroom over something that's mapped after it began" {
+  var crane = loaded_crane()
+  crane.hold(:up, 10s)
+  crane.run_to_end()
+  crane.jog_toward(:down)
+  crane.add(Thing { name: "plinth", shape: :obstacle(across_hall(9_000, 11_000), 200) })
+  for _ in 0..100 {
+    crane.jog_toward(:down) catch _ {}
+    crane.wait(200ms)
+  }
+
+  expect crane.hook.z - crane.body().height == 400
+}
+
 test "an area that's mapped ahead brakes the crane, and one that's behind it doesn't" {
   var crane = new_crane()
   crane.hold(:plus_x, 10s)
