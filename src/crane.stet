@@ -45,6 +45,14 @@ pub type Crane {
   claim if @job is some(job) and not job.is_obstructed { job.is_clear(@hall, @body()) }
   claim if @job is some(job) and not job.is_obstructed { has_room(@hall, @body(), @hook, 0) }
 
+  // A jog never lands the load on anything, whenever that was mapped.
+  claim if @job is some(job) and not job.is_obstructed and @errand is :jog(:down, _) {
+    has_room(@hall, @body(), job.motion.leg.to, 200)
+      and job.motion.leg.is_vertical()
+      and job.motion.leg.to.z <= @hook.z
+      and job.later_legs.is_empty()
+  }
+
   // Whatever is mapped, it stays clear of the hall's walls, its floor and the bridge.
   claim is_inside(@hall, @body(), @hook, 0)
   claim if @job is some(job) { is_inside(@hall, @body(), job.motion.leg.to, 0) }
@@ -395,6 +403,13 @@ pub fn Crane.check_ready(self) {
 fn Crane.start(edit self, route: [Leg], take errand: Errand) {
   require route.size > 0, route[0].from == @hook
   proved require if errand is :jog(_, last_heard) { last_heard == @now and not @jog_lock.is_locked }
+  proved require if errand is :jog(:down, _) {
+    route.size == 1
+      and route[0].is_vertical()
+      and route[0].to.z <= @hook.z
+      and has_room(@hall, @body(), route[0].to, 200)
+  }
+
   proved require if errand is :pick_up(_) { @load is none }
   proved require if errand is :set_down {
     @load is some(load) and route[route.size - 1].to.z == load.body.height

@@ -45,6 +45,8 @@ pub fn longest_leg(hall: Hall, body: Body, from: Point, direction: Direction) ->
   }
 
   // A jog never sets a load down on anything.
+  claim if succeeds and direction is :down { has_room(hall, body, result.to, 200) }
+
   padded = if direction is :down { body.with_headroom() } else { body }
   var longest = clear_leg(hall, padded, from, direction, 1)
   var reached = 1, too_far = geometry.max_mm
