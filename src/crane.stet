@@ -245,7 +245,7 @@ pub fn Crane.add(edit self, take thing: Thing) {
     if @hall.things.size + 1 >= hall.max_things { fail Refusal.map_full }
   }
 
-  body = @body()
+  body = if @errand is :jog(direction, _) { direction.pad(@body()) } else { @body() }
   shape = thing.shape
   @hall.add(thing)
   if edit @job is some(job) { job.watch_for(shape, body) }

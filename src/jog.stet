@@ -35,6 +35,11 @@ pub spec fn can_jog(hall: Hall, body: Body, from: Point, direction: Direction) -
   }
 }
 
+// The space that a jog has to keep clear. A vertical leg has no headroom of its own.
+pub fn Direction.pad(self, body: Body) -> Body {
+  if self is :down { body.with_headroom() } else { body }
+}
+
 // Returns the longest leg in this direction that's clear. A jog follows that, so it stops in time
 // even if its commands don't. Fails if the hook can't move at all.
 pub fn longest_leg(hall: Hall, body: Body, from: Point, direction: Direction) -> Leg {
@@ -47,7 +52,7 @@ pub fn longest_leg(hall: Hall, body: Body, from: Point, direction: Direction) ->
   // A jog never sets a load down on anything.
   claim if succeeds and direction is :down { has_room(hall, body, result.to, 200) }
 
-  padded = if direction is :down { body.with_headroom() } else { body }
+  padded = direction.pad(body)
   var longest = clear_leg(hall, padded, from, direction, 1)
   var reached = 1, too_far = geometry.max_mm
   while too_far - reached > 1 {
