@@ -1,7 +1,10 @@
 // These tests run the real main on a simulated network and clock.
 import tasks
 import server/scenarios { checkpoint, close, send_sigterm, wait, write_bytes, write_bytes_until }
+import ./geometry { Mm }
 import ./jog { Direction }
+import ./planner
+import ./talk { Planning }
 
 fn with_server(scenario: fn()) {
   scenarios.run(main, settings: ["--listen", "127.0.0.1:8090"], scenario)
@@ -458,5 +461,41 @@ test "a jog is accepted after a STOP and a long silence" with scenarios {
     session.act("spotter", :stop)
     wait(1m)
     session.jog("operator", :plus_y)
+  })
+}
+
+// ## Slow planning
+
+// Work takes no time in a scene, so this stands in for a full map. It takes 1 s for each 10 m of y.
+data SlowPlanning {}
+
+SlowPlanning is Planning {
+  fn plan(self, crane: Crane, x: Mm, y: Mm) -> Planning.plan {
+    if tasks.sleep(100us * y) is not :woke { return :canceled }
+    :found(planner.plan(crane.hall, crane.body(), crane.hook, x, y) catch refusal {
+      return :refused(refusal)
+    })
+  }
+}
+
+// Sends commands without waiting for their replies, and returns what arrived in the next 100 ms.
+fn send(connection: Str, commands: Str) -> Text {
+  write_bytes(connection, "{commands}\n", 0s).bytes().utf8_lossy()
+}
+
+// Returns the replies that are still to come.
+fn replies_to(connection: Str, count: Int) -> List<Text> {
+  reply =
+    write_bytes_until(connection, "", 30s, reply => reply.bytes().count(b => b == '\n') >= count)
+  reply.bytes().utf8_lossy().lines().map(line => Text(line))
+}
+
+test "a STOP during planning keeps the route from starting"
+    with scenarios, Planning = SlowPlanning {} {
+  with_server(() => {
+    expect send("a", "GOTO 40000 20000") == ""
+    expect ask("b", "STOP") == "OK"
+    expect replies_to("a", 1) == ["ERR interrupted"]
+    expect poll("state") == "idle" and poll("x") == "30000"
   })
 }

@@ -8,7 +8,7 @@ import ./crane { Crane }
 import ./geometry { Mm }
 import ./jog { Direction }
 import ./pendulum { tick }
-import ./planner
+import ./planner { Plan }
 import ./protocol { Command }
 import ./refusal { Refusal }
 import ./status
@@ -23,6 +23,27 @@ pub const options: listener.Options = listener.Options {
 }
 
 pub shared port Shared = SharedState<Crane>
+
+// Planning can take seconds on a full map.
+pub port Planning {
+  plan(crane: Crane, x: Mm, y: Mm) within forever -> found(Plan) | refused(Refusal)
+}
+
+default Planning = OtherThread {}
+
+data OtherThread {}
+
+OtherThread is Planning {
+  fn plan(self, crane: Crane, x: Mm, y: Mm) -> Planning.plan {
+    plan = cores.compute(
+      () => planner.plan(crane.hall, crane.body(), crane.hook, x, y)
+    ) catch refusal {
+      return :refused(refusal)
+    }
+
+    :found(plan else return :canceled)
+  }
+}
 
 pub fn handle_connection(edit connection: listener.Connection) {
   loop {
@@ -113,8 +134,12 @@ fn go_to(x: Mm, y: Mm) -> Text {
     copy crane
   })
 
-  plan = cores.compute(() => planner.plan(seen.hall, seen.body(), seen.hook, x, y))
-    else fail Refusal.interrupted
+  plan = match Planning.plan(seen, x, y) {
+    :found(plan) => plan
+    :refused(refusal) => fail refusal
+    :canceled | :timed_out | :malformed => fail Refusal.interrupted
+  }
+
   operate(crane => crane.follow(plan.legs(), seen))
 
   seconds = plan.duration(seen.hall, seen.body()).float_seconds()
