@@ -499,3 +499,22 @@ test "a STOP during planning keeps the route from starting"
     expect poll("state") == "idle" and poll("x") == "30000"
   })
 }
+
+test "a move that was waiting when someone else's STOP came is refused"
+    with scenarios, Planning = SlowPlanning {} {
+  with_server(() => {
+    move = each("GOTO 20000 20000", "LIFT bull", "LOWER")
+    expect ask("a", "SCULPTURE bull 30000 20000 600 7000 900") == "OK"
+    if move == "LOWER" {
+      expect ask("a", "LIFT bull") == "OK"
+      wait_until_idle()
+    }
+
+    before = ask("b", "POLL")
+    expect send("a", "GOTO 40000 20000\n{move}") == ""
+    expect ask("b", "STOP") == "OK"
+    expect replies_to("a", 2) == ["ERR interrupted", "ERR interrupted"]
+    expect ask("b", "POLL") == before
+    expect ask("a", move).starts_with("OK")
+  })
+}
