@@ -17,11 +17,12 @@ fn ask(connection: Str, command: Str) -> Text {
   reply.bytes().utf8_lossy().trim()
 }
 
-// Polls the crane, and returns one field of the reply.
-fn poll(field: Str) -> Text {
-  reply = ask("watcher", "POLL")
+fn field_of(reply: Str, field: Str) -> Text {
   reply.words().filter_map(word => word.strip_prefix("{field}=")).first() else panic("no {field}")
 }
+
+// Polls the crane, and returns one field of the reply.
+fn poll(field: Str) -> Text { field_of(ask("watcher", "POLL"), field) }
 
 fn poll_number(field: Str) -> Int { poll(field).to_int() else panic("{field} isn't a number") }
 
@@ -478,9 +479,9 @@ SlowPlanning is Planning {
   }
 }
 
-// Sends commands without waiting for their replies, and returns what arrived in the next 100 ms.
+// Sends commands, and returns what's answered within 1 ms. That takes 100 ms more if anything is.
 fn send(connection: Str, commands: Str) -> Text {
-  write_bytes(connection, "{commands}\n", 0s).bytes().utf8_lossy()
+  write_bytes(connection, "{commands}\n", 1ms).bytes().utf8_lossy()
 }
 
 // Returns the replies that are still to come.
@@ -516,5 +517,66 @@ test "a move that was waiting when someone else's STOP came is refused"
     expect replies_to("a", 2) == ["ERR interrupted", "ERR interrupted"]
     expect ask("b", "POLL") == before
     expect ask("a", move).starts_with("OK")
+  })
+}
+
+// ## Any commands, sent without waiting for replies
+
+table Order     | lines: Str {
+  travel        | "GOTO 30050 20000"
+  travel_soon   | "GOTO 30000 500"
+  slow_refusal  | "GOTO 0 20000"
+  quick_refusal | "GOTO 0 50"
+  jog_down      | "JOG -z"
+  jog_along     | "JOG +y"
+  lift          | "LIFT bull"
+  lower         | "LOWER"
+  poll          | "POLL"
+}
+
+type Burst = List<Order> where 1 <= it.size <= 4
+type Bursts = List<Burst> where it.size <= 8
+
+// Client a sends a burst every 100 or 200 ms.
+fn send_bursts(starts_loaded: Bool, bursts: Bursts) {
+  expect ask("a", "SCULPTURE bull 30000 20000 600 7000 900") == "OK"
+  if starts_loaded {
+    expect ask("a", "LIFT bull") == "OK"
+    wait_until_idle()
+  }
+
+  for burst in bursts {
+    wait(100ms)
+    _ = send("a", burst.map(order => order.lines).join("\n"))
+  }
+}
+
+// Waits until all of client a's commands have been answered, and returns a poll.
+fn catch_up() -> Text {
+  last = "ERR unknown_name\n"
+  reply = write_bytes_until("a", "REMOVE nothing\n", 2m, reply => reply.bytes().ends_with(last))
+  expect reply.bytes().ends_with(last)
+  ask("a", "POLL")
+}
+
+// Expects that the crane is stopped now, and that no command that's waiting starts it.
+fn expect_to_stay_stopped() {
+  before = ask("b", "POLL")
+  after = catch_up()
+  for reply in [before, after] { expect field_of(reply, "state") is "idle" | "braking" }
+  for field in ["z", "load", "halt"] { expect field_of(after, field) == field_of(before, field) }
+  if field_of(before, "state") == "idle" {
+    for field in ["state", "x", "y"] { expect field_of(after, field) == field_of(before, field) }
+  }
+}
+
+test "nothing that was sent before a STOP starts the crane after it" (
+  starts_loaded: Bool,
+  bursts: Bursts,
+) with scenarios, Planning = SlowPlanning {} {
+  with_server(() => {
+    send_bursts(starts_loaded, bursts)
+    expect ask("b", "STOP") == "OK"
+    expect_to_stay_stopped()
   })
 }
