@@ -318,8 +318,7 @@ pub fn Crane.jog_toward(edit self, direction: Direction) {
   }
 
   @jog_lock.hear_jog()
-  if @is_snagged { fail Refusal.snagged }
-  if @jog_lock.is_locked { fail Refusal.stopped }
+  @check_may_jog()
 
   errand = Errand.jog(direction, @now)
   if @job is some(job)
@@ -331,6 +330,12 @@ pub fn Crane.jog_toward(edit self, direction: Direction) {
     @check_ready()
     @start([jog.longest_leg(@hall, @body(), @hook, direction)], errand)
   }
+}
+
+// These come before a JOG's other refusals.
+pub fn Crane.check_may_jog(self) {
+  if @is_snagged { fail Refusal.snagged }
+  if @jog_lock.is_locked { fail Refusal.stopped }
 }
 
 // Counts a JOG that has arrived as holding, though its turn hasn't come.

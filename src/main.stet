@@ -16,8 +16,11 @@ data Options is cli.Cli {
   capacity: Kg = 5_000,          // the heaviest load, in kg
 }
 
-// Nothing jogs the crane or resets it but a command whose turn has come.
+// Nothing starts the crane or resets it but a command whose turn has come.
+claim never uses Crane.follow except [talk.run_command]
 claim never uses Crane.jog_toward except [talk.run_command]
+claim never uses Crane.lift except [talk.run_command]
+claim never uses Crane.lower except [talk.run_command]
 claim never uses Crane.reset except [talk.run_command]
 
 // The exit code is 2 for a bad option, and 1 for any other failure.

@@ -14,7 +14,7 @@ pub type Refusal =
   | not_loaded
   | no_route
   | stopped        // A STOP came while a jog was held, and it hasn't been let go of since.
-  | interrupted    // The crane was stopped or moved while the route was being planned.
+  | interrupted    // A STOP came since it was sent, or the crane moved while it was planned.
   | out_of_reach   // The load would be too near the hall's walls, its floor or the bridge.
   | blocked(Name)  // The load would be too near this thing.
 

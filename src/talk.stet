@@ -4,6 +4,7 @@ import net
 import shared_state { SharedState }
 import tasks
 import server/listener
+import ./backlog { Backlog, Stamp, has_unread, is_caught_up }
 import ./crane { Crane }
 import ./geometry { Mm }
 import ./jog { Direction }
@@ -46,38 +47,48 @@ OtherThread is Planning {
 }
 
 pub fn handle_connection(edit connection: listener.Connection) {
+  var backlog = Backlog.new(stamp_now())
   loop {
     connection.mark_idle()  // A shutdown doesn't wait for a connection that is between requests.
+    is_fresh = is_caught_up(connection)  // Then the next line is read just as it arrives.
     line = connection.read_line(max_line_size)
+    if is_fresh { backlog = Backlog.new(stamp_now()) }
+    sent = backlog.buffered
 
     // A bad line closes the connection. The client may be speaking some other protocol, and the
     // commands after it may rely on a wall that it was meant to map.
     command = protocol.parse_command(line) else return connection.send("ERR bad_command\n")
     reply = if command is :go_to(_, _) {
       connection.flush()  // Planning may take a while.
-      tasks.cancel_when_with(
-        edit connection,
-        () => reply_to(command),
-        (edit waiting) => hold_waiting_jog(edit waiting),
-      )
+      tasks.race(
+        () => watch_backlog(edit connection, edit backlog),
+        () => reply_to(command, sent),
+      ).1
     } else {
-      reply_to(command)
+      reply_to(command, sent)
     }
 
+    if command is :stop { backlog.count_own_stop() }
+    backlog.update(connection, stamp_now())
     connection.send("{reply}\n")
   }
 }
 
+fn stamp_now() -> Stamp {
+  Stamp { stop_count: shared_state.read(Shared, crane => crane.stop_count) }
+}
+
 // Runs until it's canceled. A JOG that's waiting behind a GOTO counts as held until its turn, or
 // slow planning would pass for letting go.
-fn hold_waiting_jog(edit connection: listener.Connection) {
+fn watch_backlog(edit connection: listener.Connection, edit backlog: Backlog) {
   claim never uses Crane.jog_toward
 
   var has_jog = false
   while tasks.sleep(tick) is :woke {
+    backlog.update(connection, stamp_now())
     if not has_jog and connection.buffered_size() < max_read_ahead {
       // This never waits, and it leaves the end of the connection for read_line to report.
-      if Net.peek(connection.socket) is :has_input {
+      if has_unread(connection) {
         connection.fill_buffer() catch _ {}
       }
 
@@ -88,11 +99,11 @@ fn hold_waiting_jog(edit connection: listener.Connection) {
   }
 }
 
-fn reply_to(command: Command) -> Text {
-  run_command(command) catch Refusal(refusal) { "ERR {refusal.words()}" }
+fn reply_to(command: Command, sent: Stamp) -> Text {
+  run_command(command, sent) catch Refusal(refusal) { "ERR {refusal.words()}" }
 }
 
-fn run_command(command: Command) -> Text {
+fn run_command(command: Command, sent: Stamp) -> Text {
   // Only a JOG jogs, and only a RESET ends a snag.
   claim before Crane.jog_toward(_, direction) { command == :jog(direction) }
   claim before Crane.reset(_) { command is :reset }
@@ -100,13 +111,25 @@ fn run_command(command: Command) -> Text {
   // A STOP that's answered has reached the controller.
   claim if command is :stop { succeeds and Crane.stop called }
 
+  // Nothing that was sent before a STOP starts the crane after it.
+  claim before Crane.jog_toward(crane, _) { crane.stop_count == sent.stop_count }
+  claim before Crane.lift(crane, _) { crane.stop_count == sent.stop_count }
+  claim before Crane.lower(crane) { crane.stop_count == sent.stop_count }
+  claim before Crane.follow(_, _, seen) { seen.stop_count == sent.stop_count }
+
   match command {
     :add(thing) => operate(crane => crane.add(thing))
     :remove(name) => operate(crane => crane.remove(name))
-    :go_to(x, y) => return "OK {go_to(x, y)}"
-    :jog(direction) => jog_toward(direction)
-    :lift(name) => operate(crane => crane.lift(name))
-    :lower => operate(crane => crane.lower())
+    :go_to(x, y) => return "OK {go_to(x, y, sent)}"
+    :jog(direction) => jog_toward(direction, sent)
+    :lift(name) => operate(crane => {
+      check_no_stop_since(sent, crane)
+      crane.lift(name)
+    })
+    :lower => operate(crane => {
+      check_no_stop_since(sent, crane)
+      crane.lower()
+    })
     :stop => operate(crane => crane.stop())
     :snag(pull) => operate(crane => crane.simulate_pull(pull))
     :reset => operate(crane => crane.reset())
@@ -116,11 +139,23 @@ fn run_command(command: Command) -> Text {
   "OK"
 }
 
+fn check_no_stop_since(sent: Stamp, crane: Crane) {
+  if crane.stop_count != sent.stop_count { fail Refusal.interrupted }
+}
+
 // A refused JOG still counts as holding. A change that fails is dropped, so this one returns its
 // refusal instead.
-fn jog_toward(direction: Direction) {
+fn jog_toward(direction: Direction, sent: Stamp) {
   outcome: Refusal? = operate(crane => {
-    crane.jog_toward(direction) catch refusal { return refusal }
+    crane.hold_jog()
+    {
+      crane.check_may_jog()
+      check_no_stop_since(sent, crane)
+      crane.jog_toward(direction)
+    } catch refusal {
+      return refusal
+    }
+
     none
   })
 
@@ -128,8 +163,9 @@ fn jog_toward(direction: Direction) {
 }
 
 // Plans from a copy of the crane, on another thread, so that a STOP never waits for the planner.
-fn go_to(x: Mm, y: Mm) -> Text {
+fn go_to(x: Mm, y: Mm, sent: Stamp) -> Text {
   seen = operate(crane => {
+    check_no_stop_since(sent, crane)
     crane.check_ready()
     copy crane
   })
