@@ -520,6 +520,27 @@ test "a move that was waiting when someone else's STOP came is refused"
   })
 }
 
+test "a STOP doesn't wait for its own client's GOTO" with scenarios, Planning = SlowPlanning {} {
+  with_server(() => {
+    expect ask("b", "SCULPTURE bull 30000 20000 600 1800 900") == "OK"
+    expect send("a", "GOTO 0 20000") == ""
+    expect ask("b", "LIFT bull") == "OK"
+    expect send("a", "STOP") == ""
+    wait(10ms)
+    expect poll("state") == "idle" and poll("halt") == "stopped"
+    expect replies_to("a", 2) == ["ERR interrupted", "OK"]
+  })
+}
+
+test "a client can take back a GOTO, and send another at once"
+    with scenarios, Planning = SlowPlanning {} {
+  with_server(() => {
+    expect send("a", "GOTO 40000 20000\nSTOP\nGOTO 20000 20000") == ""
+    expect replies_to("a", 3)
+      == ["ERR interrupted", "OK", "OK z=8000 seconds=14.5 route=20000,20000"]
+  })
+}
+
 // ## Any commands, sent without waiting for replies
 
 table Order     | lines: Str {
