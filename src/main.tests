@@ -601,3 +601,17 @@ test "nothing that was sent before a STOP starts the crane after it" (
     expect_to_stay_stopped()
   })
 }
+
+test "a STOP takes effect within a tick, whatever its own client sent before it" (
+  starts_loaded: Bool,
+  bursts: Bursts,
+  others: Burst,
+) with scenarios, Planning = SlowPlanning {} {
+  with_server(() => {
+    send_bursts(starts_loaded, bursts)
+    _ = send("c", others.map(order => order.lines).join("\n"))
+    _ = send("a", "STOP")
+    wait(10ms)
+    expect_to_stay_stopped()
+  })
+}
