@@ -2,24 +2,40 @@
 // keeps track of the input that's waiting, and of how long ago it may have been sent.
 import net
 import server/listener { Connection }
+import ./protocol
+
+const max_line_size = 256
+const max_read_ahead = 64 << 10  // Any more input waits in the socket.
 
 // A moment, by how many STOP commands there had been.
 pub data Stamp { stop_count: Int }
 
 // Nothing says just when input arrived, so each stamp is the last moment at which it hadn't.
 pub type Backlog {
-  pub readonly buffered: Stamp,  // for the lines that have been read from the socket
-  unread: Stamp,                 // for what's still in the socket
+  buffered: Stamp,                     // for the lines that have been read from the socket
+  unread: Stamp,                       // for what's still in the socket
+  pub readonly has_jog: Bool = false,  // when it last looked ahead
+  pub readonly has_stop: Bool = false,
+  is_scanned: Bool = false,  // whether those two are about just what's buffered now
 }
 
 pub fn Backlog.new(now: Stamp) -> Backlog { Backlog { buffered: now, unread: now } }
 
 fn has_line(connection: Connection) -> Bool { connection.buffered().has('\n') }
 
-pub fn has_unread(connection: Connection) -> Bool { Net.peek(connection.socket) is :has_input }
+fn has_unread(connection: Connection) -> Bool { Net.peek(connection.socket) is :has_input }
 
-pub fn is_caught_up(connection: Connection) -> Bool {
-  not has_line(connection) and not has_unread(connection)
+// Returns the next line, and the earliest that it can have been sent.
+pub fn Backlog.read_line(
+  edit self,
+  edit connection: Connection,
+  now: fn() -> Stamp,
+) -> (List<u8>, Stamp) {
+  is_caught_up = not has_line(connection) and not has_unread(connection)
+  line = connection.read_line(max_line_size)
+  if is_caught_up { self = Backlog.new(now()) }
+  @is_scanned = false
+  (line, @buffered)
 }
 
 pub fn Backlog.update(edit self, connection: Connection, now: Stamp) {
@@ -27,8 +43,23 @@ pub fn Backlog.update(edit self, connection: Connection, now: Stamp) {
   if not has_line(connection) { @buffered = @unread }
 }
 
+// Looks for a JOG or a STOP in what has arrived. It consumes nothing, and never waits for more.
+pub fn Backlog.look_ahead(edit self, edit connection: Connection, now: Stamp) {
+  @update(connection, now)
+  size = connection.buffered_size()
+  if size < max_read_ahead and has_unread(connection) {
+    connection.fill_buffer() catch _ {}  // The end of the connection is for read_line to report.
+  }
+
+  if @is_scanned and connection.buffered_size() == size { return }
+  @has_jog = protocol.has_jog(connection.buffered())
+  @has_stop = protocol.has_stop(connection.buffered())
+  @is_scanned = true
+}
+
 // Whatever is behind a client's own STOP was sent after it.
 pub fn Backlog.count_own_stop(edit self) {
+  @has_stop = false
   @buffered.stop_count += 1
   @unread.stop_count += 1
 }

@@ -42,9 +42,13 @@ pub fn parse_command(line: [u8]) -> Command? {
 }
 
 // Whether any whole line of the input is a JOG.
-pub fn has_jog(input: [u8]) -> Bool {
+pub fn has_jog(input: [u8]) -> Bool { has_command(input, command => command is :jog(_)) }
+
+pub fn has_stop(input: [u8]) -> Bool { has_command(input, command => command is :stop) }
+
+fn has_command(input: [u8], is_wanted: fn(Command) -> Bool) -> Bool {
   whole_lines = input[..input.find_last('\n') else 0]
-  whole_lines.split('\n').any(line => parse_command(line) is some(:jog(_)))
+  whole_lines.split('\n').any(line => parse_command(line) is some(command) and is_wanted(command))
 }
 
 fn add_command(name: Str, shape: Shape) -> Command? {

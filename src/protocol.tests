@@ -22,3 +22,4 @@ test "no line makes the parser panic" (line: List<u8>) { _ = parse_command(line)
 
 expect has_jog("POLL\nJOG -z\r\nPOL")
 expect not has_jog("POLL\nJOG\nREMOVE JOG\nJOG -z") and not has_jog("")
+expect has_stop("JOG -z\nSTOP\r\n") and not has_stop("REMOVE STOP\nSTOP")

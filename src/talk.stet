@@ -4,7 +4,7 @@ import net
 import shared_state { SharedState }
 import tasks
 import server/listener
-import ./backlog { Backlog, Stamp, has_unread, is_caught_up }
+import ./backlog { Backlog, Stamp }
 import ./crane { Crane }
 import ./geometry { Mm }
 import ./jog { Direction }
@@ -13,9 +13,6 @@ import ./planner { Plan }
 import ./protocol { Command }
 import ./refusal { Refusal }
 import ./status
-
-const max_line_size = 256
-const max_read_ahead = 64 << 10  // Any more input waits in the socket while a route is planned.
 
 pub const options: listener.Options = listener.Options {
   shutdown_timeout: 4s,
@@ -50,22 +47,22 @@ pub fn handle_connection(edit connection: listener.Connection) {
   var backlog = Backlog.new(stamp_now())
   loop {
     connection.mark_idle()  // A shutdown doesn't wait for a connection that is between requests.
-    is_fresh = is_caught_up(connection)  // Then the next line is read just as it arrives.
-    line = connection.read_line(max_line_size)
-    if is_fresh { backlog = Backlog.new(stamp_now()) }
-    sent = backlog.buffered
+    (line, sent) = backlog.read_line(edit connection, stamp_now)
 
     // A bad line closes the connection. The client may be speaking some other protocol, and the
     // commands after it may rely on a wall that it was meant to map.
     command = protocol.parse_command(line) else return connection.send("ERR bad_command\n")
-    reply = if command is :go_to(_, _) {
-      connection.flush()  // Planning may take a while.
-      tasks.race(
-        () => watch_backlog(edit connection, edit backlog),
-        () => reply_to(command, sent),
-      ).1
-    } else {
-      reply_to(command, sent)
+    reply = match command {
+      :go_to(_, _) if backlog.has_stop => refuse(:interrupted)
+      :go_to(_, _) => {
+        connection.flush()  // Planning may take a while.
+        (_, planned) = tasks.race(
+          () => watch_backlog(edit connection, edit backlog),
+          () => reply_to(command, sent),
+        )
+        planned
+      }
+      else => reply_to(command, sent)
     }
 
     if command is :stop { backlog.count_own_stop() }
@@ -78,29 +75,21 @@ fn stamp_now() -> Stamp {
   Stamp { stop_count: shared_state.read(Shared, crane => crane.stop_count) }
 }
 
-// Runs until it's canceled. A JOG that's waiting behind a GOTO counts as held until its turn, or
-// slow planning would pass for letting go.
+// Runs beside the planning, and cancels it by returning if a STOP is waiting. A JOG that's waiting
+// counts as held until its turn, or slow planning would pass for letting go.
 fn watch_backlog(edit connection: listener.Connection, edit backlog: Backlog) {
   claim never uses Crane.jog_toward
 
-  var has_jog = false
-  while tasks.sleep(tick) is :woke {
-    backlog.update(connection, stamp_now())
-    if not has_jog and connection.buffered_size() < max_read_ahead {
-      // This never waits, and it leaves the end of the connection for read_line to report.
-      if has_unread(connection) {
-        connection.fill_buffer() catch _ {}
-      }
-
-      has_jog = protocol.has_jog(connection.buffered())
-    }
-
-    if has_jog { operate(crane => crane.hold_jog()) }
+  while not backlog.has_stop and tasks.sleep(tick) is :woke {
+    backlog.look_ahead(edit connection, stamp_now())
+    if backlog.has_jog { operate(crane => crane.hold_jog()) }
   }
 }
 
+fn refuse(refusal: Refusal) -> Text { "ERR {refusal.words()}" }
+
 fn reply_to(command: Command, sent: Stamp) -> Text {
-  run_command(command, sent) catch Refusal(refusal) { "ERR {refusal.words()}" }
+  run_command(command, sent) catch Refusal(refusal) { refuse(refusal) }
 }
 
 fn run_command(command: Command, sent: Stamp) -> Text {

@@ -70,6 +70,9 @@ fn main() {
   send(planner, "JOG -z")
   expect_reply(planner, "ERR no_route\nERR stopped")
 
+  // A STOP doesn't wait for its own client's GOTO to be refused.
+  check(planner, "GOTO 995000 995000\nSTOP", "ERR interrupted\nOK")
+
   check(planner, "REMOVE gate", "OK")
 
   // A STOP that comes while a route is planned keeps it from starting. Planning takes about 400 ms.
