@@ -520,6 +520,16 @@ test "a move that was waiting when someone else's STOP came is refused"
   })
 }
 
+test "anyone's STOP ends the planning, and a move that's sent after it is accepted"
+    with scenarios, Planning = SlowPlanning {} {
+  with_server(() => {
+    expect ask("a", "SCULPTURE bull 30000 20000 600 7000 900") == "OK"
+    expect send("a", "GOTO 0 20000\nLOWER") == ""
+    expect ask("b", "STOP") == "OK"
+    expect ask("a", "LIFT bull") == "ERR interrupted\nERR interrupted\nOK"
+  })
+}
+
 test "a STOP doesn't wait for its own client's GOTO" with scenarios, Planning = SlowPlanning {} {
   with_server(() => {
     expect ask("b", "SCULPTURE bull 30000 20000 600 1800 900") == "OK"

@@ -57,7 +57,7 @@ pub fn handle_connection(edit connection: listener.Connection) {
       :go_to(_, _) => {
         connection.flush()  // Planning may take a while.
         (_, planned) = tasks.race(
-          () => watch_backlog(edit connection, edit backlog),
+          () => watch_backlog(edit connection, edit backlog, sent),
           () => reply_to(command, sent),
         )
         planned
@@ -75,14 +75,16 @@ fn stamp_now() -> Stamp {
   Stamp { stop_count: shared_state.read(Shared, crane => crane.stop_count) }
 }
 
-// Runs beside the planning, and cancels it by returning if a STOP is waiting. A JOG that's waiting
-// counts as held until its turn, or slow planning would pass for letting go.
-fn watch_backlog(edit connection: listener.Connection, edit backlog: Backlog) {
+// Runs beside the planning, and cancels it by returning once a STOP has come or is waiting. A JOG
+// that's waiting counts as held until its turn, or slow planning would pass for letting go.
+fn watch_backlog(edit connection: listener.Connection, edit backlog: Backlog, sent: Stamp) {
   claim never uses Crane.jog_toward
 
   while not backlog.has_stop and tasks.sleep(tick) is :woke {
-    backlog.look_ahead(edit connection, stamp_now())
+    now = stamp_now()
+    backlog.look_ahead(edit connection, now)
     if backlog.has_jog { operate(crane => crane.hold_jog()) }
+    if now.stop_count != sent.stop_count { return }
   }
 }
 
