@@ -637,3 +637,20 @@ test "a STOP takes effect within a tick, whatever its own client sent before it"
     expect_to_stay_stopped()
   })
 }
+
+test "no jog runs later than 500 ms after the last JOG was sent" (bursts: Bursts)
+    with scenarios, Planning = SlowPlanning {} {
+  with_server(() => {
+    // Nothing but a JOG may move the crane here.
+    send_bursts(
+      false,
+      bursts.map(burst => burst.map(order => if order is :travel | :travel_soon | :lift {
+        Order.slow_refusal
+      } else {
+        order
+      })),
+    )
+    wait(510ms)
+    expect_to_stay_stopped()
+  })
+}
