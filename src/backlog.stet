@@ -7,8 +7,8 @@ import ./protocol
 const max_line_size = 256
 const max_read_ahead = 64 << 10  // Any more input waits in the socket.
 
-// A moment, by how many STOP commands there had been.
-pub data Stamp { stop_count: Int }
+// A moment, and how many STOP commands there had been by then.
+pub data Stamp { time: MonotonicTime, stop_count: Int }
 
 // Nothing says just when input arrived, so each stamp is the last moment at which it hadn't.
 pub type Backlog {

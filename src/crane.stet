@@ -285,9 +285,18 @@ pub fn Crane.follow(edit self, route: [Leg], seen: Crane) {
   @start(route, :move)
 }
 
-pub fn Crane.jog_toward(edit self, direction: Direction) {
+// A jog's 500 ms count from when its latest command was `sent`, however long that waited.
+pub fn Crane.jog_toward(edit self, direction: Direction, sent: MonotonicTime) {
+  spec is_in_time = old @now - sent < 500ms
+
   claim never panics
-  claim if succeeds { @errand == :jog(direction, @now) }
+  claim if succeeds {
+    is_in_time
+      and @errand is :jog(current, last_heard)
+      and current == direction
+      and (last_heard == min(sent, @now) or (old @job is not none and @errand == old @errand))
+      and last_heard >= min(sent, @now)
+  }
 
   // It doesn't take over another move, or steer a jog.
   claim if succeeds and old @job is not none {
@@ -302,12 +311,12 @@ pub fn Crane.jog_toward(edit self, direction: Direction) {
   claim (fails Refusal.stopped) == (old @jog_lock.is_locked and not @is_snagged)
 
   // Once jogging has been let go of, a crane that's ready refuses only for lack of room.
-  claim if not old @jog_lock.is_held() and old @job is none and not @is_snagged {
+  claim if not old @jog_lock.is_held() and (old self).is_ready() and is_in_time {
     succeeds or fails Refusal.out_of_reach or fails Refusal.blocked(_)
   }
 
   // That's just when it couldn't move a millimeter. Otherwise it sets off the way that it was told.
-  claim if not old @jog_lock.is_held() and (old self).is_ready() {
+  claim if not old @jog_lock.is_held() and (old self).is_ready() and is_in_time {
     succeeds == can_jog(@hall, @body(), @hook, direction)
   }
 
@@ -319,16 +328,17 @@ pub fn Crane.jog_toward(edit self, direction: Direction) {
 
   @jog_lock.hear_jog()
   @check_may_jog()
+  if @now - sent >= jog_timeout { fail Refusal.too_late }
 
-  errand = Errand.jog(direction, @now)
+  heard = min(sent, @now)  // The crane's clock is rounded down to a tick.
   if @job is some(job)
       and job.halt is none
-      and @errand is :jog(current, _)
+      and @errand is :jog(current, last_heard)
       and current == direction {
-    @errand = errand
+    @errand = :jog(direction, max(last_heard, heard))
   } else {
     @check_ready()
-    @start([jog.longest_leg(@hall, @body(), @hook, direction)], errand)
+    @start([jog.longest_leg(@hall, @body(), @hook, direction)], :jog(direction, heard))
   }
 }
 
@@ -407,7 +417,10 @@ pub fn Crane.check_ready(self) {
 // Every job begins here.
 fn Crane.start(edit self, route: [Leg], take errand: Errand) {
   require route.size > 0, route[0].from == @hook
-  proved require if errand is :jog(_, last_heard) { last_heard == @now and not @jog_lock.is_locked }
+  proved require if errand is :jog(_, last_heard) {
+    @now - last_heard < 500ms and not @jog_lock.is_locked
+  }
+
   proved require if errand is :jog(:down, _) {
     route.size == 1
       and route[0].is_vertical()

@@ -15,11 +15,13 @@ fn Crane.run_to_end(edit self) {
   while @job is not none { @wait(tick) }
 }
 
+fn Crane.jog_now(edit self, direction: Direction) { @jog_toward(direction, @now) }
+
 // Sends a jog command every 200 ms, until the time is up or one is refused.
 fn Crane.hold(edit self, direction: Direction, time: Duration) {
   end = @now + time
   while @now < end {
-    @jog_toward(direction)
+    @jog_now(direction)
     @wait(200ms)
   }
 }
@@ -35,7 +37,7 @@ test "a jog goes on while its commands arrive, and brakes half a second after th
   expect crane.job is some(job) and job.halt is none
   crane.wait(10ms)
   expect crane.job?.halt == :jog_timeout
-  expect crane.jog_toward(:plus_x) fails :busy
+  expect crane.jog_now(:plus_x) fails :busy
 
   crane.wait(2s)
   expect crane.job is none and crane.halt == :jog_timeout
@@ -44,16 +46,16 @@ test "a jog goes on while its commands arrive, and brakes half a second after th
 
 test "a command for another direction is refused, and doesn't keep a jog going" {
   var crane = new_crane()
-  crane.jog_toward(:plus_x)
+  crane.jog_now(:plus_x)
   crane.wait(400ms)
-  expect crane.jog_toward(:plus_y) fails :busy
+  expect crane.jog_now(:plus_y) fails :busy
   crane.wait(100ms)
   expect crane.job?.halt == :jog_timeout
 }
 
 test "no other command keeps a jog going, nor does a JOG that's only waiting" {
   var crane = crane_with(Sculpture { ..under_hook, x: 2_000 })
-  crane.jog_toward(:plus_x)
+  crane.jog_now(:plus_x)
   crane.wait(400ms)
   crane.hold_jog()
   crane.remove("bull")
@@ -67,19 +69,31 @@ test "no other command keeps a jog going, nor does a JOG that's only waiting" {
   expect crane.job?.halt == :jog_timeout
 }
 
+test "an older JOG doesn't cut short a jog that a newer one keeps going" {
+  var crane = new_crane()
+  sent = crane.now
+  crane.wait(490ms)
+  crane.jog_now(:down)
+  crane.jog_toward(:down, sent)
+  crane.wait(10ms)
+  expect crane.jog_toward(:down, sent) fails :too_late
+  crane.wait(480ms)
+  expect crane.job is some(job) and job.halt is none
+}
+
 test "letting go takes a full 500 ms, wherever in a tick it begins" {
   var crane = new_crane()
   jogged_at = crane.now + 1ms * each(0..10)
   crane.advance_to(jogged_at)
-  crane.jog_toward(:down)
+  crane.jog_now(:down)
   crane.stop()
 
   var let_go = copy crane
   let_go.advance_to(jogged_at + 500ms)
-  let_go.jog_toward(:down)
+  let_go.jog_now(:down)
 
   crane.advance_to(jogged_at + 500ms - 1us)
-  expect crane.jog_toward(:down) fails :stopped
+  expect crane.jog_now(:down) fails :stopped
 }
 
 // Half a swing is π √(rope / g): 1 s, 2.84 s and 7.09 s.
@@ -121,10 +135,10 @@ test "a jog down keeps its headroom over something that's mapped after it began"
   var crane = loaded_crane()
   crane.hold(:up, 10s)
   crane.run_to_end()
-  crane.jog_toward(:down)
+  crane.jog_now(:down)
   crane.add(Thing { name: "plinth", shape: :obstacle(across_hall(9_000, 11_000), 200) })
   for _ in 0..100 {
-    crane.jog_toward(:down) catch _ {}
+    crane.jog_now(:down) catch _ {}
     crane.wait(200ms)
   }
 
@@ -145,9 +159,9 @@ test "a crane that's over an occupied area doesn't move until the area is remove
   var crane = new_crane()
   direction = each(Direction.all.filter(direction => direction is not :up))
   crane.add(Thing { name: "crew", shape: :occupied(across_hall(9_000, 11_000)) })
-  expect crane.jog_toward(direction) fails :blocked("crew")
+  expect crane.jog_now(direction) fails :blocked("crew")
   crane.remove("crew")
-  crane.jog_toward(direction)
+  crane.jog_now(direction)
 }
 
 test "a leg waits for a large swing to die down" {
@@ -168,7 +182,7 @@ test "a route is refused if things changed while it was planned" {
   expect stopped.follow(route, seen) fails :interrupted
 
   var moved = copy seen
-  moved.jog_toward(:down)
+  moved.jog_now(:down)
   expect moved.follow(route, seen) fails :busy
   moved.run_to_end()
   expect moved.follow(route, seen) fails :interrupted
@@ -343,7 +357,7 @@ test "a pull of over 5 kg and 5% of the load, either way, stops the hoist where 
   var crane = crane_with(Sculpture { ..under_hook, weight: 600 })
   crane.lift("bull")
   crane.run_to_end()
-  crane.jog_toward(:up)
+  crane.jog_now(:up)
   sign = each(1, -1)
   crane.simulate_pull(35 * sign)
   crane.wait(100ms)
@@ -475,7 +489,7 @@ fn Crane.take_step(edit self, step: Step) {
     }
     :lower => @lower()
     :hold(direction, seconds) => for _ in 0..seconds {
-      @jog_toward(direction)
+      @jog_now(direction)
       @wait_and_watch(100ms)
     }
     :stop => @stop()
@@ -523,7 +537,7 @@ test "jogs in time with the swing can't build it up" {
   var crane = new_crane()
   pause = each(0..20)
   for round in 0..200 {
-    crane.jog_toward(if round % 2 == 0 { :plus_x } else { :minus_x })
+    crane.jog_now(if round % 2 == 0 { :plus_x } else { :minus_x })
     crane.finish_and_watch()
     crane.wait_and_watch(100ms * pause)
     expect crane.swing.amplitude(crane.hook, crane.rope()) < settled_sway + 5.0

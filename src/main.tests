@@ -555,7 +555,7 @@ test "a JOG that waits behind a GOTO has only what's left of its 500 ms"
     with scenarios, Planning = SlowPlanning {} {
   with_server(() => {
     // Planning takes 2 s or 300 ms, and a jog hoists at 100 mm/s.
-    (y, reply, z) = each((20_000, "ERR too_late", 8_000), (3_000, "OK", 7_981))
+    (y, reply, z) = each((20_000, "ERR too_late", 8_000), (3_000, "OK", 7_980))
     expect send("a", "GOTO 0 {y}\nJOG -z") == ""
     expect replies_to("a", 2) == ["ERR out_of_reach", reply]
     wait(1s)

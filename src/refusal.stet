@@ -14,6 +14,7 @@ pub type Refusal =
   | not_loaded
   | no_route
   | stopped        // A STOP came while a jog was held, and it hasn't been let go of since.
+  | too_late       // A JOG waited 500 ms for its turn.
   | interrupted    // A STOP came since it was sent, or the crane moved while it was planned.
   | out_of_reach   // The load would be too near the hall's walls, its floor or the bridge.
   | blocked(Name)  // The load would be too near this thing.
@@ -33,6 +34,7 @@ pub fn Refusal.words(self) -> Text {
     :not_loaded => "not_loaded"
     :no_route => "no_route"
     :stopped => "stopped"
+    :too_late => "too_late"
     :interrupted => "interrupted"
     :out_of_reach => "out_of_reach"
     :blocked(name) => "blocked {name}"

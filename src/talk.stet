@@ -72,7 +72,10 @@ pub fn handle_connection(edit connection: listener.Connection) {
 }
 
 fn stamp_now() -> Stamp {
-  Stamp { stop_count: shared_state.read(Shared, crane => crane.stop_count) }
+  Stamp {
+    time: Clock.monotonic(),
+    stop_count: shared_state.read(Shared, crane => crane.stop_count),
+  }
 }
 
 // Runs beside the planning, and cancels it by returning once a STOP has come or is waiting. A JOG
@@ -95,15 +98,18 @@ fn reply_to(command: Command, sent: Stamp) -> Text {
 }
 
 fn run_command(command: Command, sent: Stamp) -> Text {
-  // Only a JOG jogs, and only a RESET ends a snag.
-  claim before Crane.jog_toward(_, direction) { command == :jog(direction) }
+  // Only a JOG jogs, from when it was sent, and only a RESET ends a snag.
+  claim before Crane.jog_toward(_, direction, time) {
+    command == :jog(direction) and time == sent.time
+  }
+
   claim before Crane.reset(_) { command is :reset }
 
   // A STOP that's answered has reached the controller.
   claim if command is :stop { succeeds and Crane.stop called }
 
   // Nothing that was sent before a STOP starts the crane after it.
-  claim before Crane.jog_toward(crane, _) { crane.stop_count == sent.stop_count }
+  claim before Crane.jog_toward(crane, _, _) { crane.stop_count == sent.stop_count }
   claim before Crane.lift(crane, _) { crane.stop_count == sent.stop_count }
   claim before Crane.lower(crane) { crane.stop_count == sent.stop_count }
   claim before Crane.follow(_, _, seen) { seen.stop_count == sent.stop_count }
@@ -142,7 +148,7 @@ fn jog_toward(direction: Direction, sent: Stamp) {
     {
       crane.check_may_jog()
       check_no_stop_since(sent, crane)
-      crane.jog_toward(direction)
+      crane.jog_toward(direction, sent.time)
     } catch refusal {
       return refusal
     }
