@@ -310,14 +310,21 @@ pub fn Crane.jog_toward(edit self, direction: Direction, sent: MonotonicTime) {
   claim if @is_snagged { fails Refusal.snagged }
   claim (fails Refusal.stopped) == (old @jog_lock.is_locked and not @is_snagged)
 
-  // Once jogging has been let go of, a crane that's ready refuses only for lack of room.
-  claim if not old @jog_lock.is_held() and (old self).is_ready() and is_in_time {
+  // Unless jogging is locked, a crane that's ready refuses only for lack of room.
+  claim if not old @jog_lock.is_locked and (old self).is_ready() and is_in_time {
     succeeds or fails Refusal.out_of_reach or fails Refusal.blocked(_)
   }
 
   // That's just when it couldn't move a millimeter. Otherwise it sets off the way that it was told.
-  claim if not old @jog_lock.is_held() and (old self).is_ready() and is_in_time {
+  claim if not old @jog_lock.is_locked and (old self).is_ready() and is_in_time {
     succeeds == can_jog(@hall, @body(), @hook, direction)
+  }
+
+  // A jog that's running can be kept going.
+  claim if not (old self).is_stopped()
+      and old @errand is :jog(current, _)
+      and current == direction {
+    succeeds == is_in_time
   }
 
   claim if succeeds and old @job is none {
