@@ -563,6 +563,17 @@ test "a JOG that waits behind a GOTO has only what's left of its 500 ms"
   })
 }
 
+test "a JOG that waits behind many quick GOTOs is held" with scenarios, Planning = SlowPlanning {} {
+  with_server(() => {
+    expect ask("a", "JOG -z") == "OK"
+    expect ask("b", "STOP") == "OK"
+
+    // Each takes 5 ms.
+    expect ask("a", "{"GOTO 0 50\n".repeat(200)}JOG -z").ends_with("ERR stopped")
+    expect ask("a", "JOG -z") == "ERR stopped"
+  })
+}
+
 // ## Any commands, sent without waiting for replies
 
 table Order     | lines: Str {
