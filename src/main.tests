@@ -576,16 +576,30 @@ test "a JOG that waits behind many quick GOTOs is held" with scenarios, Planning
 
 // ## Any commands, sent without waiting for replies
 
-table Order     | lines: Str {
-  travel        | "GOTO 30050 20000"
-  travel_soon   | "GOTO 30000 500"
-  slow_refusal  | "GOTO 0 20000"
-  quick_refusal | "GOTO 0 50"
-  jog_down      | "JOG -z"
-  jog_along     | "JOG +y"
-  lift          | "LIFT bull"
-  lower         | "LOWER"
-  poll          | "POLL"
+table Order     | line: Str          | times: Size {
+  travel        | "GOTO 30050 20000" | 1
+  travel_soon   | "GOTO 30000 500"   | 1
+  slow_refusal  | "GOTO 0 20000"     | 1
+  quick_refusal | "GOTO 0 50"        | 1
+  many_refusals | "GOTO 0 50"        | 150
+  jog_down      | "JOG -z"           | 1
+  jog_along     | "JOG +y"           | 1
+  lift          | "LIFT bull"        | 1
+  lower         | "LOWER"            | 1
+  poll          | "POLL"             | 1
+}
+
+fn lines_of(orders: [Order]) -> Text {
+  orders.map(order => "{order.line}\n".repeat(order.times)).join("").trim()
+}
+
+// Leaves nothing but a JOG that can move a crane with an empty hook.
+fn only_jogs_move(burst: Burst) -> Burst {
+  burst.map(order => if order is :travel | :travel_soon | :lift {
+    Order.slow_refusal
+  } else {
+    order
+  })
 }
 
 type Burst = List<Order> where 1 <= it.size <= 4
@@ -601,7 +615,7 @@ fn send_bursts(starts_loaded: Bool, bursts: Bursts) {
 
   for burst in bursts {
     wait(100ms)
-    _ = send("a", burst.map(order => order.lines).join("\n"))
+    _ = send("a", lines_of(burst))
   }
 }
 
@@ -642,7 +656,7 @@ test "a STOP takes effect within a tick, whatever its own client sent before it"
 ) with scenarios, Planning = SlowPlanning {} {
   with_server(() => {
     send_bursts(starts_loaded, bursts)
-    _ = send("c", others.map(order => order.lines).join("\n"))
+    _ = send("c", lines_of(others))
     _ = send("a", "STOP")
     wait(10ms)
     expect_to_stay_stopped()
@@ -652,16 +666,23 @@ test "a STOP takes effect within a tick, whatever its own client sent before it"
 test "no jog runs later than 500 ms after the last JOG was sent" (bursts: Bursts)
     with scenarios, Planning = SlowPlanning {} {
   with_server(() => {
-    // Nothing but a JOG may move the crane here.
-    send_bursts(
-      false,
-      bursts.map(burst => burst.map(order => if order is :travel | :travel_soon | :lift {
-        Order.slow_refusal
-      } else {
-        order
-      })),
-    )
+    send_bursts(false, bursts.map(only_jogs_move))
     wait(510ms)
     expect_to_stay_stopped()
+  })
+}
+
+test "jogging stays locked while it's held, whatever each JOG waits behind" (bursts: Bursts)
+    with scenarios, Planning = SlowPlanning {} {
+  with_server(() => {
+    expect ask("a", "JOG +z") == "ERR out_of_reach"
+    expect ask("b", "STOP") == "OK"
+    for burst in bursts {
+      _ = send("a", lines_of(only_jogs_move(burst) + [Order.jog_down]))
+      wait(100ms)
+    }
+
+    expect catch_up().starts_with("OK state=idle x=30000 y=20000 z=8000 ")
+    expect ask("a", "JOG -z") == "ERR stopped"
   })
 }
