@@ -2,6 +2,7 @@
 // keeps track of the input that's waiting, and of how long ago it may have been sent.
 import net
 import server/listener { Connection }
+import ./pendulum { tick }
 import ./protocol
 
 const max_line_size = 256
@@ -12,14 +13,17 @@ pub data Stamp { time: MonotonicTime, stop_count: Int }
 
 // Nothing says just when input arrived, so each stamp is the last moment at which it hadn't.
 pub type Backlog {
-  buffered: Stamp,                     // for the lines that have been read from the socket
-  unread: Stamp,                       // for what's still in the socket
+  buffered: Stamp,  // for the lines that have been read from the socket
+  unread: Stamp,    // for what's still in the socket
+  pub readonly next_look: MonotonicTime,
   pub readonly has_jog: Bool = false,  // when it last looked ahead
   pub readonly has_stop: Bool = false,
   is_scanned: Bool = false,  // whether those two are about just what's buffered now
 }
 
-pub fn Backlog.new(now: Stamp) -> Backlog { Backlog { buffered: now, unread: now } }
+pub fn Backlog.new(now: Stamp) -> Backlog {
+  Backlog { buffered: now, unread: now, next_look: now.time + tick }
+}
 
 fn has_line(connection: Connection) -> Bool { connection.buffered().has('\n') }
 
@@ -45,6 +49,7 @@ pub fn Backlog.update(edit self, connection: Connection, now: Stamp) {
 
 // Looks for a JOG or a STOP in what has arrived. It consumes nothing, and never waits for more.
 pub fn Backlog.look_ahead(edit self, edit connection: Connection, now: Stamp) {
+  @next_look = now.time + tick
   @update(connection, now)
   size = connection.buffered_size()
   if size < max_read_ahead and has_unread(connection) {

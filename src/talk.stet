@@ -8,7 +8,6 @@ import ./backlog { Backlog, Stamp }
 import ./crane { Crane }
 import ./geometry { Mm }
 import ./jog { Direction }
-import ./pendulum { tick }
 import ./planner { Plan }
 import ./protocol { Command }
 import ./refusal { Refusal }
@@ -48,6 +47,7 @@ pub fn handle_connection(edit connection: listener.Connection) {
   loop {
     connection.mark_idle()  // A shutdown doesn't wait for a connection that is between requests.
     (line, sent) = backlog.read_line(edit connection, stamp_now)
+    if Clock.monotonic() >= backlog.next_look { look_ahead(edit connection, edit backlog) }
 
     // A bad line closes the connection. The client may be speaking some other protocol, and the
     // commands after it may rely on a wall that it was meant to map.
@@ -78,16 +78,22 @@ fn stamp_now() -> Stamp {
   }
 }
 
-// Runs beside the planning, and cancels it by returning once a STOP has come or is waiting. A JOG
-// that's waiting counts as held until its turn, or slow planning would pass for letting go.
+// This is done every tick while a connection is behind, be it with one slow command or many quick
+// ones. A JOG that's waiting counts as held until its turn, or the wait would pass for letting go.
+fn look_ahead(edit connection: listener.Connection, edit backlog: Backlog) {
+  claim never uses Crane.jog_toward
+
+  backlog.look_ahead(edit connection, stamp_now())
+  if backlog.has_jog { operate(crane => crane.hold_jog()) }
+}
+
+// Runs beside the planning, and cancels it by returning once a STOP has come or is waiting.
 fn watch_backlog(edit connection: listener.Connection, edit backlog: Backlog, sent: Stamp) {
   claim never uses Crane.jog_toward
 
-  while not backlog.has_stop and tasks.sleep(tick) is :woke {
-    now = stamp_now()
-    backlog.look_ahead(edit connection, now)
-    if backlog.has_jog { operate(crane => crane.hold_jog()) }
-    if now.stop_count != sent.stop_count { return }
+  while tasks.sleep(backlog.next_look - Clock.monotonic()) is :woke {
+    look_ahead(edit connection, edit backlog)
+    if backlog.has_stop or stamp_now().stop_count != sent.stop_count { return }
   }
 }
 
