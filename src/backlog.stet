@@ -11,23 +11,26 @@ const max_read_ahead = 64 << 10  // Any more input waits in the socket.
 // A moment, and how many STOP commands there had been by then.
 pub data Stamp { time: MonotonicTime, stop_count: Int }
 
-// Nothing says just when input arrived, so each stamp is the last moment at which it hadn't.
+// Nothing says just when input arrived, so each stamp is the last moment at which it hadn't. The
+// stamps that are kept here leave out this client's own STOPs, since what's behind one of those was
+// sent after it.
 pub type Backlog {
-  buffered: Stamp,  // for the lines that have been read from the socket
-  unread: Stamp,    // for what's still in the socket
+  lines: Deque<Stamp> = Deque(),  // for each whole line that has been read from the socket
+  unread: Stamp,                  // for what's still in the socket
+  own_stops: Int = 0,
   pub readonly next_look: MonotonicTime,
   pub readonly has_jog: Bool = false,  // when it last looked ahead
   pub readonly has_stop: Bool = false,
   is_scanned: Bool = false,  // whether those two are about just what's buffered now
 }
 
-pub fn Backlog.new(now: Stamp) -> Backlog {
-  Backlog { buffered: now, unread: now, next_look: now.time + tick }
-}
-
-fn has_line(connection: Connection) -> Bool { connection.buffered().has('\n') }
+pub fn Backlog.new(now: Stamp) -> Backlog { Backlog { unread: now, next_look: now.time + tick } }
 
 fn has_unread(connection: Connection) -> Bool { Net.peek(connection.socket) is :has_input }
+
+fn Backlog.stamp_lines(edit self, input: [u8]) {
+  for _ in 0..input.count(byte => byte == '\n') { @lines.push_back(@unread) }
+}
 
 // Returns the next line, and the earliest that it can have been sent.
 pub fn Backlog.read_line(
@@ -35,36 +38,42 @@ pub fn Backlog.read_line(
   edit connection: Connection,
   now: fn() -> Stamp,
 ) -> (List<u8>, Stamp) {
-  is_caught_up = not has_line(connection) and not has_unread(connection)
+  is_caught_up = @lines.is_empty() and not has_unread(connection)
   line = connection.read_line(max_line_size)
   if is_caught_up { self = Backlog.new(now()) }
   @is_scanned = false
-  (line, @buffered)
+  sent = @lines.pop_front() else {
+    @stamp_lines(connection.buffered())  // These came from the socket with it.
+    @unread
+  }
+
+  (line, Stamp { ..sent, stop_count: sent.stop_count + @own_stops })
 }
 
-pub fn Backlog.update(edit self, connection: Connection, now: Stamp) {
-  if not has_unread(connection) { @unread = now }
-  if not has_line(connection) { @buffered = @unread }
+// If the socket is empty, whatever comes from it was sent after now.
+pub fn Backlog.check_socket(edit self, connection: Connection, now: Stamp) {
+  if not has_unread(connection) {
+    @unread = Stamp { ..now, stop_count: now.stop_count - @own_stops }
+  }
 }
 
 // Looks for a JOG or a STOP in what has arrived. It consumes nothing, and never waits for more.
 pub fn Backlog.look_ahead(edit self, edit connection: Connection, now: Stamp) {
   @next_look = now.time + tick
-  @update(connection, now)
   size = connection.buffered_size()
   if size < max_read_ahead and has_unread(connection) {
     connection.fill_buffer() catch _ {}  // The end of the connection is for read_line to report.
+    @stamp_lines(connection.buffered()[size..])
   }
 
+  @check_socket(connection, now)
   if @is_scanned and connection.buffered_size() == size { return }
   @has_jog = protocol.has_jog(connection.buffered())
   @has_stop = protocol.has_stop(connection.buffered())
   @is_scanned = true
 }
 
-// Whatever is behind a client's own STOP was sent after it.
 pub fn Backlog.count_own_stop(edit self) {
   @has_stop = false
-  @buffered.stop_count += 1
-  @unread.stop_count += 1
+  @own_stops += 1
 }

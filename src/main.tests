@@ -563,6 +563,27 @@ test "a JOG that waits behind a GOTO has only what's left of its 500 ms"
   })
 }
 
+test "a JOG isn't taken to be as old as the commands before it"
+    with scenarios, Planning = SlowPlanning {} {
+  with_server(() => {
+    expect send("a", "GOTO 0 20000\nJOG -z") == ""
+    wait(1.8s)
+    expect ask("a", "JOG -z") == "ERR out_of_reach\nERR too_late\nOK"
+  })
+}
+
+test "a client that stops reading can't move the crane later with what it sent meanwhile"
+    with scenarios {
+  with_server(() => {
+    (move, reply) = each(("JOG -z", "ERR too_late"), ("GOTO 20000 20000", "ERR interrupted"))
+    _ = write_bytes("a", "{"POLL\n".repeat(5_000)}{move}\n", 0s)
+    wait(1s)
+    if move != "JOG -z" { expect ask("b", "STOP") == "OK" }
+    expect replies_to("a", 5_001).last() == reply
+    expect poll("state") == "idle" and poll("z") == "8000"
+  })
+}
+
 test "a JOG that waits behind many quick GOTOs is held" with scenarios, Planning = SlowPlanning {} {
   with_server(() => {
     expect ask("a", "JOG -z") == "OK"

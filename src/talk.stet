@@ -66,7 +66,7 @@ pub fn handle_connection(edit connection: listener.Connection) {
     }
 
     if command is :stop { backlog.count_own_stop() }
-    backlog.update(connection, stamp_now())
+    backlog.check_socket(connection, stamp_now())
     connection.send("{reply}\n")
   }
 }
