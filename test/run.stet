@@ -8,10 +8,9 @@ import unix
 
 fn send(client: net.Conn, command: Str) { client.add("{command}\n".bytes) }
 
-// Reads as many lines as `start` has.
-fn expect_reply(client: net.Conn, start: Str) {
+fn expect_reply(client: net.Conn, start: Str, lines: Int = 1) {
   var reply = List<u8>()
-  while reply.count(byte => byte == '\n') < start.lines().size {
+  while reply.count(byte => byte == '\n') < lines {
     reply.extend(client.next() else panic("there was no reply"))
   }
 
@@ -20,7 +19,7 @@ fn expect_reply(client: net.Conn, start: Str) {
 
 fn check(client: net.Conn, command: Str, reply_start: Str) {
   send(client, command)
-  expect_reply(client, reply_start)
+  expect_reply(client, reply_start, command.lines().size)
 }
 
 // Scatters walls that are too tall to cross, and shuts off the far corner with the last two.
@@ -68,10 +67,21 @@ fn main() {
   send(planner, "GOTO 995000 995000")
   _ = tasks.sleep(50ms)
   send(planner, "JOG -z")
-  expect_reply(planner, "ERR no_route\nERR stopped")
+  expect_reply(planner, "ERR no_route\nERR stopped", lines: 2)
 
   // A STOP doesn't wait for its own client's GOTO to be refused.
   check(planner, "GOTO 995000 995000\nSTOP", "ERR interrupted\nOK")
+
+  // A STOP also counts against clients that have only just connected, on a server that's been busy.
+  for _ in 0..10 {
+    check(planner, "POLL\n".repeat(1_000).trim(), "OK state=idle ")
+  }
+
+  newcomers = List.filled_by(100, _ => net.connect("127.0.0.1", port))
+  for newcomer in newcomers { send(newcomer, "GOTO 995000 995000") }
+  _ = tasks.sleep(100ms)
+  check(net.connect("127.0.0.1", port), "STOP", "OK")
+  for newcomer in newcomers { expect_reply(newcomer, "ERR interrupted") }
 
   check(planner, "REMOVE gate", "OK")
 
