@@ -17,6 +17,7 @@ pub const options: listener.Options = listener.Options {
   shutdown_timeout: 4s,
   limits: tasks.Limits { cpu: :per_slice(10s), memory: 128 << 20 },  // Planning counts too.
   files_per_connection: 0,
+  queues_new_callers: false,  // A command that waited unread would pass for one sent after a STOP.
 }
 
 pub shared port Shared = SharedState<Crane>
