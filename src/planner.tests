@@ -111,3 +111,57 @@ test "each plan is clear, and there is one whenever a flood fill finds a way" (c
   for leg in route.legs() { clearance.check_ahead(hall, crate, leg, leg.from) }
   expect route.stops.last() == (18_000, 10_000)
 }
+
+// A coordinate that's within 2 mm of letting the crate just fit between two areas, or by a wall.
+fn tight_spot() -> Mm { 1_602 * Sim.below(13) + Sim.below(3) }
+
+// Whether the crate can get across with 1 mm to spare, along the lines that bound where it may be.
+fn has_way_along_edges(areas: [Area]) -> Bool {
+  xs = (areas.flat_map(area => [area.min_x - 801, area.max_x + 801]) + [2_000, 18_000]).sorted()
+  ys = (areas.flat_map(area => [area.min_y - 801, area.max_y + 801]) + [10_000]).sorted()
+  var seen = Set<(Int, Int)>()
+  var waiting: List<(Int, Int)> = [
+    (xs.find(2_000) else panic("no x"), ys.find(10_000) else panic("no y")),
+  ]
+  while waiting.pop() is some((i, j)) {
+    if not seen.add((i, j)) { continue }
+    if (xs[i], ys[j]) == (18_000, 10_000) { return true }
+    for (next_i, next_j) in [(i + 1, j), (i - 1, j), (i, j + 1), (i, j - 1)] {
+      (x, y) = (xs.get(next_i) else continue, ys.get(next_j) else continue)
+      is_blocked = areas.any(
+        area => max(x, xs[i]) > area.min_x - 801
+          and min(x, xs[i]) < area.max_x + 801
+          and max(y, ys[j]) > area.min_y - 801
+          and min(y, ys[j]) < area.max_y + 801
+      )
+      if not is_blocked and 800 <= min(x, y) and max(x, y) <= 19_200 {
+        waiting.push((next_i, next_j))
+      }
+    }
+  }
+
+  false
+}
+
+test "there is a route whenever the gaps leave 1 mm to spare" (count: ShapeCount) {
+  areas = List.filled_by(count, _ => {
+    (x, y) = (tight_spot(), tight_spot())
+    if Sim.below(2) == 0 {
+      Area.between_corners(x, y, x, tight_spot())
+    } else {
+      Area.between_corners(x, y, tight_spot(), y)
+    }
+  })
+
+  shapes = areas.map(area => Shape.occupied(area))
+  route = cross(shapes) catch _ {
+    expect not has_way_along_edges(areas)
+    return
+  }
+
+  for leg in route.legs() {
+    clearance.check_ahead(hall_with(shapes), crate, leg, leg.from)
+  }
+
+  expect route.stops.last() == (18_000, 10_000)
+}
