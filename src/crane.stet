@@ -8,7 +8,7 @@ import ./jog_lock { JogLock }
 import ./motion { Pace, is_within_half_swing }
 import ./pendulum { Pendulum, RopeLength, tick }
 import ./refusal { Refusal }
-import ./rigging { Load, aim_tolerance, can_lift, is_set_down, is_taken_off, is_under }
+import ./rigging { Load, can_lift, is_set_down, is_taken_off, is_under }
 
 // A leg doesn't begin while the load swings by more than this, in mm. Each leg leaves a few
 // millimeters, which could otherwise build up past the allowance.
@@ -372,7 +372,7 @@ pub fn Crane.lift(edit self, name: Name) {
 
   claim if succeeds {
     any load: Load {
-      load.name == name and load.weight <= @capacity and is_under(@hall, load, @hook, aim_tolerance)
+      load.name == name and load.weight <= @capacity and is_under(@hall, load, @hook, 100)
     }
   }
 
