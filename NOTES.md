@@ -1,7 +1,11 @@
 # Notes
 
 ## Open questions
-None.
+1. **Should a tall load get more swing allowance?** The load is simulated as a point, halfway up it, so its foot is taken to swing as far as its middle. A 6 m sculpture with the hook at the top sways 178 mm. If it tilted with the rope, its foot would swing about 310 mm, which is past the 300 mm allowance. The alternative is to travel more slowly with a tall load.
+2. **Should a silent connection stay open?** It's closed after a minute, so a spotter who only sends STOP has to reconnect first, or else keep polling. Keeping it open would let dead clients hold their places.
+3. **Should people who are mapped just ahead of the load be told apart from any other halt?** The crane needs about 800 mm to stop from full speed, or more on a long rope, so it can end up over them, against rule 10. A poll then says just `halt=blocked` and `clearance=0`. The alternatives are a slower crane, or a refusal or warning in the reply to OCCUPIED.
+4. **What should happen to a client that's far behind?** The server doesn't see past the first 64 KB that are waiting on a connection, or read from a client that has stopped reading its replies. A STOP there waits its turn, and a JOG there isn't held, so the jog lock can end though the operator never let go. The alternative is to close such a connection, which would also cut off a planner that sends a whole map behind a GOTO.
+5. **Should a RESET count if it was sent before the snag?** It does, if it waited behind a GOTO while the snag came and was freed, and a move behind it then starts. It could be refused, as a move that was sent before a STOP is.
 
 ## Rules that must always hold
 1. No move is accepted unless the load and its swing allowance clear every obstacle and occupied area, all along the way.
@@ -10,7 +14,7 @@ None.
 4. The crane never lifts more than its capacity, or a sculpture that the hook isn't above.
 5. A suspected snag stops the hoist at once, and nothing starts again until someone resets it.
 6. If the map changes so that the rest of a route isn't clear, the crane brakes.
-7. A STOP from anyone stops the crane, and a route that was still being planned doesn't start it again.
+7. A STOP from anyone stops the crane, and a route that was still being planned doesn't start it again. Nor does any command that was sent before it.
 8. After anyone's STOP, no JOG moves the crane until jogging has been let go of for 500 ms.
 9. Once it has been let go of, a safe JOG on a crane that's ready is accepted.
 10. Nothing passes over people, at any height, not even the empty hook.
@@ -25,12 +29,14 @@ None.
 - A snag is suspected when the load cell is off the load's mapped weight by more than 5 kg plus 5%, or reads over the capacity. It's watched at all times, so a snag needs a RESET however soon it's freed. It brakes the trolley too.
 - The crane does one thing at a time. A new move is refused as busy until the last has come to rest, and a move that was cut short is never resumed.
 - A jog belongs to no connection, so the same JOG from any client keeps it going. A GOTO, LIFT or LOWER carries on if its client hangs up.
-- A connection's commands are carried out in order, so a JOG or a STOP waits while a GOTO before it is planned. The JOG counts as held from within 10 ms of arriving until it's answered, if it's in the first 64 KB that are waiting.
-- A jog brakes if something is mapped anywhere ahead of it, however far. Once it has stopped, it can be jogged on.
+- A JOG that's waiting for its turn counts as held from within 10 ms of arriving until it's answered.
+- A command that had to wait may be taken to be up to 10 ms older than it is, or more if it was behind 64 KB of others.
+- A jog brakes if something is mapped anywhere ahead of it, however far, or less than 200 mm below where it would end. Once it has stopped, it can be jogged on.
 - A jog never sets a load down, and a GOTO never lowers the hook.
 - The trolley stops at each turn, and never travels while hoisting. It travels at up to 800 mm/s, and slower on a long rope, to keep the sway near 200 mm. It hoists at 250 mm/s. A jog travels at up to 200 mm/s and hoists at 100 mm/s.
 - A leg waits to begin while the load swings by more than 50 mm.
 - The planner needs 1 mm to spare on each side where a route turns.
+- A SCULPTURE is a bad command if its radius is over 25 m, or reaches outside the range of coordinates.
 - A sculpture counts as a square of its radius, since it can turn as it hangs. The empty hook counts as a point.
 - A sculpture that stands within the swing allowance of a wall or of people can't be lifted, and none is set down there. Nor is one set down on top of anything.
 - A load keeps its name while it's on the hook, and counts toward the map's limit.

@@ -34,7 +34,7 @@ A command is one line of words, and gets one line back: `OK …` or `ERR reason`
 | `SCULPTURE name x y radius height kg` | Maps a sculpture that stands on the floor. It's an obstacle until it's lifted. |
 | `REMOVE name` | Takes something off the map. |
 | `GOTO x y` | Rises if it has to, and travels there. The reply has the hook's height, the time that it will take, and the end of each leg. |
-| `JOG +x` | Moves slowly along `+x`, `-x`, `+y`, `-y`, `+z` or `-z`. Repeat it within every 500 ms to keep going. It stops short of anything in its way. |
+| `JOG +x` | Moves slowly along `+x`, `-x`, `+y`, `-y`, `+z` or `-z`. It lasts from 490 to 500 ms, so repeat it sooner than that to keep going. It stops short of anything in its way. |
 | `LIFT name` | Lowers the hook, and lifts the sculpture 200 mm. The hook has to be within 100 mm of its center. |
 | `LOWER` | Sets the load on the floor, and puts it back on the map. |
 | `STOP` | Stops the hoist at once, and the trolley in half a swing plus a second. If a jog is held, it locks jogging. |
@@ -50,6 +50,8 @@ A command is one line of words, and gets one line back: `OK …` or `ERR reason`
 - `load` is a name or `(none)`, and `kg` is what the load cell reads.
 - `halt` says why the latest move was cut short: `stopped`, `jog_timeout`, `blocked` (something was mapped in its way), `snag`, `lift_refused` (the map changed while the hook came down) or `none`.
 
+A client may send commands without waiting, and they're carried out in order. So they wait while a GOTO before them is planned, which can take seconds. A STOP ends all planning within 10 ms, even if it's waiting behind that GOTO itself. A move that was sent before someone else's STOP is refused when its turn comes, and a JOG's 500 ms count from when it arrived.
+
 After a STOP, the operator has to let go before jogging again. A jog is *held* while the latest JOG is less than 500 ms old, whoever sent it, in whatever direction, and even if it was refused. A STOP that arrives then locks jogging, and every JOG gets `ERR stopped` and moves nothing. The lock ends once 500 ms pass with no JOG, and nothing else ends it. It doesn't affect GOTO, LIFT or LOWER.
 
 | `ERR` | Why |
@@ -61,7 +63,8 @@ After a STOP, the operator has to let go before jogging again. A jog is *held* w
 | `loaded`, `not_loaded` | The hook already has a load, or has none. |
 | `busy`, `snagged` | The crane is still moving, or needs a RESET. |
 | `stopped` | Jogging is locked by a STOP. Of a JOG's refusals, only `snagged` comes before this. |
-| `interrupted` | The crane was stopped or moved while the route was being planned. |
+| `interrupted` | A STOP came after the move was sent, or the crane was moved while the route was being planned. |
+| `too_late` | A JOG waited 500 ms for its turn. |
 | `name_taken`, `unknown_name`, `map_full` | The map holds 2,000 things, each with its own name. |
 | `server_full` | There are too many connections. |
 
@@ -71,11 +74,12 @@ These are about the controller, in any order of commands. Its times are counted 
 **Clearance**
 - Every move that's accepted keeps the load and its swing allowance clear of everything on the map, at every point on the way, and the hook stays on its leg. That remains true as the map changes, or else the crane is braking.
 - So the load, or the empty hook, never moves to within 300 mm of people, not counting its sway, unless it's braking for something that was mapped in its way. Even then it stays inside the hall.
+- A jog down is headed for a place with 200 mm free under the load, whenever a thing was mapped, or else it's braking.
 - Each leg's two pushes are half a swing apart, to within a tick, for the rope and the load as they are.
 
 **Loads and the map**
 - Mapping a thing adds just that thing, and removing one takes off just that one. Nothing else changes the map, but lifting a sculpture or setting it down.
-- The hook never holds a sculpture whose mapped weight is over the capacity. A LIFT is accepted only with the hook above the sculpture, and it takes hold only with the hook on its center.
+- The hook never holds a sculpture whose mapped weight is over the capacity. A LIFT is accepted only with the hook above the sculpture and within 100 mm of its center, and it takes hold only with the hook on its center.
 - A load is let go of only on the floor. It goes back on the map under the hook, with the name, size and weight that it was lifted with.
 - A move that ends with `halt=none` has done its job: the hook is exactly at the end of the route, the sculpture is on the hook, or the load has been let go of.
 
@@ -92,14 +96,14 @@ These are about the controller, in any order of commands. Its times are counted 
 - From then on the hook's height doesn't change, and any move that's left is braking, until a RESET. A RESET is refused just while the load cell still reads that way, and it changes nothing else.
 
 **Safe moves are accepted** by a crane that's idle and not snagged:
-- a JOG, once jogging has been let go of, just when the load has room to move 1 mm that way. It sets off in that direction, and is otherwise refused as `blocked` or `out_of_reach`.
+- a JOG that isn't too late, unless jogging is locked, just when the load has room to move 1 mm that way. It sets off in that direction, and is otherwise refused as `blocked` or `out_of_reach`. The same JOG keeps a running jog going.
 - a LOWER, just when there's a load, with room from where it is down to the floor.
 - a LIFT with an empty hook, if the sculpture is light enough and under the hook, and there's room to reach it and raise it.
 - a route from the planner, if it has room all the way, and since its planning began there has been no STOP, and the hook and the load are as they were.
 
 A slanting leg needs 1 mm more room than the allowance. No tick of the controller panics, and nor does a JOG, LIFT or LOWER, or following a route. The other claims are for calls that return.
 
-Of the server, it's proved that only a JOG whose turn has come jogs the crane, that only a RESET resets it, and that each STOP that's carried out calls the controller. That a planned route's legs join up is checked at run time.
+Of the server, it's proved that only a JOG whose turn has come jogs the crane, that only a RESET resets it, and that each STOP that's carried out calls the controller. Each command is stamped with when it was sent. It's proved that no move starts if a STOP has been carried out since its stamp, and that a JOG is timed from its stamp. That the stamps are right is only tested. That a planned route's legs join up is checked at run time.
 
 ## What's only tested
 - That the swing cancels and stays inside its allowance. It's compared with an exact pendulum, which sways under 205 mm during a move and under 5 mm after it.
@@ -107,10 +111,10 @@ Of the server, it's proved that only a JOG whose turn has come jogs the crane, t
 - That the crane brakes only for cause, and not, say, for a thing that's mapped behind it.
 - That the planner finds a route when there is one, that the route ends where it was asked to, and its choice of height. It picks the quickest of up to eight tries, which may not be the quickest of all.
 - The numbers in a poll, the protocol, and that each command reaches the controller with the right time, and its change is kept.
-- That the server plans from a copy of the crane that was taken before the planning, which is how a STOP during it is noticed.
-- That the server counts a JOG as holding when it's refused, or is waiting behind a GOTO, and that GOTO, LIFT and LOWER reach the controller while jogging is locked.
+- That a STOP ends the planning, and doesn't wait for its own client's GOTO.
+- That the server counts a JOG as holding when it's refused, or is waiting behind other commands, and that GOTO, LIFT and LOWER reach the controller while jogging is locked.
 
 The slowest of the full maps that were tried took about 3 s to plan. Other clients are served meanwhile.
 
 ## The code
-In src/, `crane` is the controller, and `job` is the route that it's following. `jog_lock` keeps a held jog from undoing a STOP. `clearance` and `rigging` have the rules for moving and lifting, over `hall` and `geometry`. `motion` shapes one leg, and `pendulum` simulates the swing. `planner`, `detour` and `jog` propose routes, which the controller checks. `talk`, `protocol` and `status` face the clients.
+In src/, `crane` is the controller, and `job` is the route that it's following. `jog_lock` keeps a held jog from undoing a STOP. `clearance` and `rigging` have the rules for moving and lifting, over `hall` and `geometry`. `motion` shapes one leg, and `pendulum` simulates the swing. `planner`, `detour` and `jog` propose routes, which the controller checks. `talk`, `protocol` and `status` face the clients, and `backlog` keeps track of the commands that are waiting on a connection.
