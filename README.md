@@ -50,7 +50,7 @@ A command is one line of words, and gets one line back: `OK …` or `ERR reason`
 - `load` is a name or `(none)`, and `kg` is what the load cell reads.
 - `halt` says why the latest move was cut short: `stopped`, `jog_timeout`, `blocked` (something was mapped in its way), `snag`, `lift_refused` (the map changed while the hook came down) or `none`.
 
-A client may send commands without waiting, and they're carried out in order. So they wait while a GOTO before them is planned, which can take seconds. A STOP ends all planning within 10 ms, even if it's waiting behind that GOTO itself. A move that was sent before someone else's STOP is refused when its turn comes, and a JOG's 500 ms count from when it arrived.
+A client may send commands without waiting, and they're carried out in order. So they wait while a GOTO before them is planned, which can take seconds. A STOP ends any planning. One that's in the first 64 KB behind its own client's GOTO does so within about 10 ms, and then waits only for the other commands before it. A move that was sent before someone else's STOP is refused when its turn comes, and a JOG's 500 ms count from when it arrived.
 
 After a STOP, the operator has to let go before jogging again. A jog is *held* while the latest JOG is less than 500 ms old, whoever sent it, in whatever direction, and even if it was refused. A STOP that arrives then locks jogging, and every JOG gets `ERR stopped` and moves nothing. The lock ends once 500 ms pass with no JOG, and nothing else ends it. It doesn't affect GOTO, LIFT or LOWER.
 
