@@ -707,3 +707,25 @@ test "jogging stays locked while it's held, whatever each JOG waits behind" (bur
     expect ask("a", "JOG -z") == "ERR stopped"
   })
 }
+
+// ## Silent clients
+
+fn connect(connection: Str) { _ = write_bytes(connection, "", 1ms) }
+
+fn is_open(connection: Str) -> Bool { not write_bytes(connection, "", 1ms).is_closed() }
+
+test "a spotter's STOP stops the crane after 11 hours of silence" with scenarios {
+  with_server(() => {
+    connect("a")
+    connect("b")
+    wait(11h)
+    expect ask("a", "GOTO 59000 20000").starts_with("OK ")
+    wait(5s)
+    expect ask("b", "STOP") == "OK"
+    wait(5s)
+    expect poll("state") == "idle" and poll("halt") == "stopped"
+
+    wait(12h)
+    expect not is_open("a") and not is_open("b")
+  })
+}
