@@ -729,3 +729,18 @@ test "a spotter's STOP stops the crane after 11 hours of silence" with scenarios
     expect not is_open("a") and not is_open("b")
   })
 }
+
+test "a client may be silent for 12 hours between commands, and for a minute in the middle of one"
+    with scenarios, Planning = SlowPlanning {} {
+  with_server(() => {
+    commands = each("", "POLL\n", "JOG -z\nLOWER\n", "GOTO 0 20000\n")
+    (begun, rest, limit) = each(("", "STOP", 12h), ("ST", "OP", 1m))
+    for client in ["a", "b"] { _ = write_bytes(client, "{commands}{begun}", 3s) }
+    wait(limit - 10s)
+    expect is_open("b") and ask("a", rest) == "OK"
+
+    // Each command begins the time again.
+    wait(20s)
+    expect is_open("a") and not is_open("b")
+  })
+}
