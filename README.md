@@ -25,7 +25,9 @@ Here's a session, with any line-based client. After each move, send POLL until i
     OK
 
 ## The protocol
-A command is one line of words, and gets one line back: `OK …` or `ERR reason`. Lengths are whole millimeters from a corner of the floor, from 0 to 1000000. A name has up to 64 letters, digits, `-` and `_`. A refused command changes nothing, except that a refused JOG counts as holding (see below). A line that isn't a command gets `ERR bad_command` and closes the connection, and a minute of silence closes it too.
+A command is one line of words, and gets one line back: `OK …` or `ERR reason`. Lengths are whole millimeters from a corner of the floor, from 0 to 1000000. A name has up to 64 letters, digits, `-` and `_`. A refused command changes nothing, except that a refused JOG counts as holding (see below). A line that isn't a command gets `ERR bad_command` and closes the connection.
+
+A connection may be silent between commands for 12 hours, whether or not it has sent one yet, and keeps its place even if the server is full. It's closed after that, or after a minute of silence in the middle of a line.
 
 | Command | What it does |
 |-|-|
@@ -110,7 +112,7 @@ Of the server, it's proved that only a JOG whose turn has come jogs the crane, t
 - That a move that isn't halted comes to an end, when its reply said, and that a jog goes as far as there's room.
 - That the crane brakes only for cause, and not, say, for a thing that's mapped behind it.
 - That the planner finds a route when there is one, that the route ends where it was asked to, and its choice of height. It picks the quickest of up to eight tries, which may not be the quickest of all.
-- The numbers in a poll, the protocol, and that each command reaches the controller with the right time, and its change is kept.
+- The numbers in a poll, the protocol, how long a connection may be silent, and that each command reaches the controller with the right time, and its change is kept.
 - That a STOP ends the planning, and doesn't wait for its own client's GOTO.
 - That the server counts a JOG as holding when it's refused, or is waiting behind other commands, and that GOTO, LIFT and LOWER reach the controller while jogging is locked.
 

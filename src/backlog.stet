@@ -28,6 +28,14 @@ pub fn Backlog.new(now: Stamp) -> Backlog { Backlog { unread: now, next_look: no
 
 fn has_unread(connection: Connection) -> Bool { Net.peek(connection.socket) is :has_input }
 
+// A full server would otherwise give away the place of a spotter who hasn't sent anything yet. It
+// may still end a connection that stalls once a line has begun.
+fn wait_for_command(edit connection: Connection) {
+  policy = replace(edit connection.evict_when_full, :never)
+  connection.fill_buffer()
+  connection.evict_when_full = policy
+}
+
 fn Backlog.stamp_lines(edit self, input: [u8]) {
   for _ in 0..input.count(byte => byte == '\n') { @lines.push_back(@unread) }
 }
@@ -39,6 +47,7 @@ pub fn Backlog.read_line(
   now: fn() -> Stamp,
 ) -> (List<u8>, Stamp) {
   is_caught_up = @lines.is_empty() and not has_unread(connection)
+  if connection.buffered_size() == 0 { wait_for_command(edit connection) }
   line = connection.read_line(max_line_size)
   if is_caught_up { self = Backlog.new(now()) }
   @is_scanned = false

@@ -378,18 +378,15 @@ type Session {
   jogs: List<Int> = [],
   stops: List<Int> = [],
   is_snagged: Bool = false,
-  last_sent: Map<Text, Int> = Map(),  // by each client that's connected
+  connected: Set<Text> = Set(),
 }
 
 fn Session.hang_up(edit self, client: Str) {
-  if @last_sent.swap_remove(client) is not none { close(client) }
+  if @connected.swap_remove(client) { close(client) }
 }
 
-// The server closes a connection after a minute of silence, so a client reconnects before that.
 fn Session.send(edit self, client: Str, commands: Str) -> Text {
-  now = checkpoint().at
-  if @last_sent.get(client) is some(time) and now - time > 59_000 { @hang_up(client) }
-  @last_sent[client] = now
+  @connected.add(client)
   write_bytes(client, "{commands}\n", 5s).bytes().utf8_lossy().trim()
 }
 

@@ -14,6 +14,8 @@ import ./refusal { Refusal }
 import ./status
 
 pub const options: listener.Options = listener.Options {
+  idle_timeout: 12h,  // Spotters mostly just watch.
+  read_timeout: 1m,   // This is for silence in the middle of a line.
   shutdown_timeout: 4s,
   limits: tasks.Limits { cpu: :per_slice(10s), memory: 128 << 20 },  // Planning counts too.
   files_per_connection: 0,
