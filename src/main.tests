@@ -592,6 +592,31 @@ test "a JOG that waits behind many quick GOTOs is held" with scenarios, Planning
   })
 }
 
+// ## A RESET that waits
+
+test "a RESET that was sent before a snag was freed doesn't end it"
+    with scenarios, Planning = SlowPlanning {} {
+  with_server(() => {
+    (before_snag, during_snag) =
+      each(("RESET\nGOTO 30500 20000\n", ""), ("", "RESET\nGOTO 30500 20000\n"))
+    _ = write_bytes("a", "GOTO 0 20000\n{before_snag}", 1ms)
+    expect ask("b", "SNAG 50") == "OK"
+    _ = write_bytes("a", during_snag, 1ms)
+    expect ask("b", "SNAG 0") == "OK"
+    expect replies_to("a", 3) == ["ERR out_of_reach", "ERR snagged", "ERR snagged"]
+    expect ask("b", "POLL").starts_with("OK state=snagged x=30000 ")
+    expect ask("a", "RESET") == "OK" and poll("state") == "idle"
+  })
+}
+
+test "a RESET behind its own client's SNAG 0 counts" with scenarios, Planning = SlowPlanning {} {
+  with_server(() => {
+    expect send("a", "GOTO 0 20000\nSNAG 50\nSNAG 0\nRESET\nGOTO 30500 20000") == ""
+    expect replies_to("a", 5)
+      == ["ERR out_of_reach", "OK", "OK", "OK", "OK z=8000 seconds=2.6 route=30500,20000"]
+  })
+}
+
 // ## Any commands, sent without waiting for replies
 
 table Order     | line: Str          | times: Size {

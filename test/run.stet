@@ -69,6 +69,24 @@ fn main() {
   send(planner, "JOG -z")
   expect_reply(planner, "ERR no_route\nERR stopped", lines: 2)
 
+  // A RESET that waits behind a GOTO doesn't end a snag that was freed meanwhile.
+  send(planner, "GOTO 995000 995000\nRESET\nGOTO 500500 500000")
+  _ = tasks.sleep(50ms)
+  check(watchers[0], "SNAG 50\nSNAG 0", "OK\nOK")
+  expect_reply(planner, "ERR no_route\nERR snagged\nERR snagged", lines: 3)
+  check(planner, "POLL", "OK state=snagged x=500000 ")
+  check(planner, "RESET", "OK")
+
+  // It does end one that its own client freed just before it.
+  check(
+    planner,
+    "GOTO 995000 995000\nSNAG 50\nSNAG 0\nRESET\nGOTO 500500 500000",
+    "ERR no_route\nOK\nOK\nOK\nOK z=8000 seconds=2.6 route=500500,500000",
+  )
+  _ = tasks.sleep(3s)
+  check(planner, "GOTO 500000 500000", "OK ")
+  _ = tasks.sleep(3s)
+
   // A STOP doesn't wait for its own client's GOTO to be refused.
   check(planner, "GOTO 995000 995000\nSTOP", "ERR interrupted\nOK")
 
