@@ -617,6 +617,63 @@ test "a RESET behind its own client's SNAG 0 counts" with scenarios, Planning = 
   })
 }
 
+// With the empty hook, a pull of 5 kg or less is no snag.
+table SnagCommand | line: Str  | is_caught: Bool? {
+  pull            | "SNAG 50"  | true
+  bear_up         | "SNAG -50" | true
+  free            | "SNAG 0"   | false
+  ease            | "SNAG 3"   | false
+  reset           | "RESET"    | none
+}
+
+type SnagModel {
+  is_caught: Bool = false,
+  is_snagged: Bool = false,
+  freed_by: Int = 0,  // the `order` of the command that last freed it
+}
+
+// Carries out a command, whose `order` is its place among all that were sent.
+fn SnagModel.reply(edit self, command: SnagCommand, order: Int) -> Text {
+  if command.is_caught is some(is_caught) {
+    if @is_caught and not is_caught { @freed_by = order }
+    @is_caught = is_caught
+    @is_snagged = @is_snagged or is_caught
+  } else if @is_caught or (@is_snagged and order < @freed_by) {
+    return "ERR snagged"
+  } else {
+    @is_snagged = false
+  }
+
+  "OK"
+}
+
+type SnagCommands = List<(Client, SnagCommand)> where it.size <= 20
+
+test "a RESET ends a snag just when it was sent after that was last freed" (commands: SnagCommands)
+    with scenarios, Planning = SlowPlanning {} {
+  with_server(() => {
+    // The spotter's commands are carried out at once, and all of the operator's wait.
+    var model = SnagModel {}
+    expect send("operator", "GOTO 0 40000") == ""
+    for order, (client, command) in commands {
+      if client is :spotter {
+        expect ask("spotter", command.line) == model.reply(command, order)
+      } else {
+        expect send("operator", command.line) == ""
+        wait(20ms)
+      }
+    }
+
+    var expected: List<Text> = ["ERR out_of_reach"]
+    for order, (client, command) in commands {
+      if client is :operator { expected.push(model.reply(command, order)) }
+    }
+
+    expect replies_to("operator", expected.size) == expected
+    expect poll("state") == if model.is_snagged { "snagged" } else { "idle" }
+  })
+}
+
 // ## Any commands, sent without waiting for replies
 
 table Order     | line: Str          | times: Size {
