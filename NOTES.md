@@ -4,15 +4,14 @@
 1. **Should a tall load get more swing allowance?** The load is simulated as a point, halfway up it, so its foot is taken to swing as far as its middle. A 6 m sculpture with the hook at the top sways 178 mm. If it tilted with the rope, its foot would swing about 310 mm, which is past the 300 mm allowance. The alternative is to travel more slowly with a tall load.
 2. **Should people who are mapped just ahead of the load be told apart from any other halt?** The crane needs about 800 mm to stop from full speed, or more on a long rope, so it can end up over them, against rule 10. A poll then says just `halt=blocked` and `clearance=0`. The alternatives are a slower crane, or a refusal or warning in the reply to OCCUPIED.
 3. **What should happen to a client that's far behind?** The server doesn't see past the first 64 KB that are waiting on a connection, or read from a client that has stopped reading its replies. A STOP there waits its turn, and a JOG there isn't held, so the jog lock can end though the operator never let go. The alternative is to close such a connection, which would also cut off a planner that sends a whole map behind a GOTO.
-4. **Should a RESET count if it was sent before the snag?** It does, if it waited behind a GOTO while the snag came and was freed, and a move behind it then starts. It could be refused, as a move that was sent before a STOP is.
-5. **Should a full server make room for a new client?** It used to close a connection that hadn't sent a command in its first 5 s. That could be a spotter's, so it now refuses the newcomer, who could be a spotter too. Clients that died without hanging up hold their places for 12 hours, and there are thousands of places if the system allows that many open files.
+4. **Should a full server make room for a new client?** It used to close a connection that hadn't sent a command in its first 5 s. That could be a spotter's, so it now refuses the newcomer, who could be a spotter too. Clients that died without hanging up hold their places for 12 hours, and there are thousands of places if the system allows that many open files.
 
 ## Rules that must always hold
 1. No move is accepted unless the load and its swing allowance clear every obstacle and occupied area, all along the way.
 2. A move ends with the load hanging still, and on the way it never swings past its allowance.
 3. When my jog commands stop arriving, the crane stops.
 4. The crane never lifts more than its capacity, or a sculpture that the hook isn't above.
-5. A suspected snag stops the hoist at once, and nothing starts again until someone resets it.
+5. A suspected snag stops the hoist at once, and nothing starts again until someone sends a RESET after it has been freed.
 6. If the map changes so that the rest of a route isn't clear, the crane brakes.
 7. A STOP from anyone stops the crane, even after hours of silence, and a route that was still being planned doesn't start it again. Nor does any command that was sent before it.
 8. After anyone's STOP, no JOG moves the crane until jogging has been let go of for 500 ms.
@@ -28,6 +27,7 @@
 - A full server may give a new client the place of one that has stalled in the middle of a line.
 - Nothing outlives a restart, which begins with an empty hall and an empty hook.
 - A snag is suspected when the load cell is off the load's mapped weight by more than 5 kg plus 5%, or reads over the capacity. It's watched at all times, so a snag needs a RESET however soon it's freed. It brakes the trolley too.
+- A snag is freed by the SNAG that brings the load cell back within those limits. A `SNAG 0` whose turn comes after that frees nothing, so it neither helps the RESET behind it nor spoils an earlier one.
 - The crane does one thing at a time. A new move is refused as busy until the last has come to rest, and a move that was cut short is never resumed.
 - A jog belongs to no connection, so the same JOG from any client keeps it going. A GOTO, LIFT or LOWER carries on if its client hangs up.
 - A JOG that's waiting for its turn counts as held from within 10 ms of arriving until it's answered.

@@ -41,7 +41,7 @@ A connection may be silent between commands for 12 hours, whether or not it has 
 | `LOWER` | Sets the load on the floor, and puts it back on the map. |
 | `STOP` | Stops the hoist at once, and the trolley in half a swing plus a second. If a jog is held, it locks jogging. |
 | `SNAG kg` | Simulates something that pulls the hook down, or bears it up if `kg` is negative. `SNAG 0` frees it. |
-| `RESET` | Lets the crane move again once a snag has been freed. |
+| `RESET` | Lets the crane move again after a snag, if it was sent after that was last freed. Otherwise it gets `ERR snagged`. With no snag, it gets `OK`. |
 | `POLL` | Reports on the crane. |
 
     OK state=traveling x=34867 y=21814 z=4500 sway_x=164 sway_y=61 clearance=387 nearest=wall load=bull kg=900 halt=none
@@ -52,7 +52,7 @@ A connection may be silent between commands for 12 hours, whether or not it has 
 - `load` is a name or `(none)`, and `kg` is what the load cell reads.
 - `halt` says why the latest move was cut short: `stopped`, `jog_timeout`, `blocked` (something was mapped in its way), `snag`, `lift_refused` (the map changed while the hook came down) or `none`.
 
-A client may send commands without waiting, and they're carried out in order. So they wait while a GOTO before them is planned, which can take seconds. A STOP ends any planning. One that's in the first 64 KB behind its own client's GOTO does so within about 10 ms, and then waits only for the other commands before it. A move that was sent before someone else's STOP is refused when its turn comes, and a JOG's 500 ms count from when it arrived.
+A client may send commands without waiting, and they're carried out in order. So they wait while a GOTO before them is planned, which can take seconds. A STOP ends any planning. One that's in the first 64 KB behind its own client's GOTO does so within about 10 ms, and then waits only for the other commands before it. A move that was sent before someone else's STOP is refused when its turn comes, and so is a RESET that was sent before someone else freed the snag. One that's behind its own client's `SNAG 0` counts. A JOG's 500 ms count from when it arrived.
 
 After a STOP, the operator has to let go before jogging again. A jog is *held* while the latest JOG is less than 500 ms old, whoever sent it, in whatever direction, and even if it was refused. A STOP that arrives then locks jogging, and every JOG gets `ERR stopped` and moves nothing. The lock ends once 500 ms pass with no JOG, and nothing else ends it. It doesn't affect GOTO, LIFT or LOWER.
 
@@ -95,7 +95,7 @@ These are about the controller, in any order of commands. Its times are counted 
 
 **Snags**
 - A snag is suspected just when the load cell is off the load's weight by more than 5 kg plus 5%, or reads over the capacity. That's at once for a SNAG, and by the next tick if lifting or letting go changed the weight.
-- From then on the hook's height doesn't change, and any move that's left is braking, until a RESET. A RESET is refused just while the load cell still reads that way, and it changes nothing else.
+- From then on the hook's height doesn't change, and any move that's left is braking, until a RESET. A RESET is refused just while the load cell still reads that way, or if the crane is snagged and was last freed after the RESET's stamp (see below). It changes nothing else.
 
 **Safe moves are accepted** by a crane that's idle and not snagged:
 - a JOG that isn't too late, unless jogging is locked, just when the load has room to move 1 mm that way. It sets off in that direction, and is otherwise refused as `blocked` or `out_of_reach`. The same JOG keeps a running jog going.
@@ -105,7 +105,7 @@ These are about the controller, in any order of commands. Its times are counted 
 
 A slanting leg needs 1 mm more room than the allowance. No tick of the controller panics, and nor does a JOG, LIFT or LOWER, or following a route. The other claims are for calls that return.
 
-Of the server, it's proved that only a JOG whose turn has come jogs the crane, that only a RESET resets it, and that each STOP that's carried out calls the controller. Each command is stamped with when it was sent. It's proved that no move starts if a STOP has been carried out since its stamp, and that a JOG is timed from its stamp. That the stamps are right is only tested. That a planned route's legs join up is checked at run time.
+Of the server, it's proved that only a JOG whose turn has come jogs the crane, that only a RESET resets it, and that each STOP that's carried out calls the controller. Each command is stamped with when it was sent. It's proved that no move starts if a STOP has been carried out since its stamp, and that a JOG is timed, and a RESET judged, by its stamp. That the stamps are right is only tested. That a planned route's legs join up is checked at run time.
 
 ## What's only tested
 - That the swing cancels and stays inside its allowance. It's compared with an exact pendulum, which sways under 205 mm during a move and under 5 mm after it.

@@ -8,8 +8,8 @@ import ./protocol
 const max_line_size = 256
 const max_read_ahead = 64 << 10  // Any more input waits in the socket.
 
-// A moment, and how many STOP commands there had been by then.
-pub data Stamp { time: MonotonicTime, stop_count: Int }
+// A moment, and how many STOP commands there had been by then, and how many snags had been freed.
+pub data Stamp { time: MonotonicTime, stop_count: Int, free_count: Int }
 
 // Nothing says just when input arrived, so each stamp is the last moment at which it hadn't. The
 // stamps that are kept here leave out this client's own STOPs, since what's behind one of those was
@@ -18,6 +18,7 @@ pub type Backlog {
   lines: Deque<Stamp> = Deque(),  // for each whole line that has been read from the socket
   unread: Stamp,                  // for what's still in the socket
   own_stops: Int = 0,
+  own_free_count: Int = 0,  // the count just after this client last freed a snag
   pub readonly next_look: MonotonicTime,
   pub readonly has_jog: Bool = false,  // when it last looked ahead
   pub readonly has_stop: Bool = false,
@@ -56,7 +57,8 @@ pub fn Backlog.read_line(
     @unread
   }
 
-  (line, Stamp { ..sent, stop_count: sent.stop_count + @own_stops })
+  stop_count = sent.stop_count + @own_stops
+  (line, Stamp { ..sent, stop_count, free_count: max(sent.free_count, @own_free_count) })
 }
 
 // If the socket is empty, whatever comes from it was sent after now.
@@ -86,3 +88,6 @@ pub fn Backlog.count_own_stop(edit self) {
   @has_stop = false
   @own_stops += 1
 }
+
+// What's behind the command that freed a snag counts as sent after that, however long both waited.
+pub fn Backlog.count_own_freeing(edit self, now: Stamp) { @own_free_count = now.free_count }

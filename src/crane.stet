@@ -32,6 +32,7 @@ pub type Crane {
   pub readonly job: Job? = none,
   pub readonly halt: Halt? = none,        // why the last job was cut short
   pub readonly stop_count: Int = 0,       // how many STOP commands there have been
+  pub readonly free_count: Int = 0,       // how many times a snag has been freed
   pub readonly is_snagged: Bool = false,  // from when a snag is suspected until it's reset
   errand: Errand = :move,
   pull: Pull = 0,  // Part of the simulation. The controller sees only the load cell.
@@ -168,6 +169,12 @@ pub type Crane {
     }
   }
   claim every method except [simulate_pull] { @pull == old @pull }
+
+  // Each time that a snag is freed is counted, and nothing else is.
+  claim every method {
+    @free_count
+      == old @free_count + if (old self).is_caught() and not @reads_as_snag() { 1 } else { 0 }
+  }
 
   claim every method {
     @stop_count >= old @stop_count and @capacity == old @capacity
@@ -454,12 +461,17 @@ spec fn Crane.reads_as_snag(self) -> Bool {
   100 * @pull.abs() > 500 + 5 * weight or weight + @pull > @capacity
 }
 
+// Whether there's a snag that hasn't been freed.
+spec fn Crane.is_caught(self) -> Bool { @is_snagged and @reads_as_snag() }
+
 // A pull is noticed at once, or one that's freed before the next tick would stop nothing.
 pub fn Crane.simulate_pull(edit self, pull: Pull) {
   claim @pull == pull and @is_snagged == (old @is_snagged or @reads_as_snag())
 
+  was_caught = @is_snagged and @suspects_snag()
   @pull = pull
   @watch_for_snag()
+  if was_caught and not @suspects_snag() { @free_count += 1 }
 }
 
 fn Crane.load_weight(self) -> Int { @load?.weight else 0 }
@@ -484,15 +496,16 @@ fn Crane.watch_for_snag(edit self) {
   @is_snagged = true
 }
 
-pub fn Crane.reset(edit self) {
-  // It's refused until the snag is freed, and it changes nothing else.
-  claim if (old self).reads_as_snag() {
+// `freed_before` is what `free_count` was when the RESET was sent.
+pub fn Crane.reset(edit self, freed_before: Int) {
+  // It's refused unless it was sent after the snag was last freed, and it changes nothing else.
+  claim if (old self).reads_as_snag() or (old @is_snagged and freed_before < old @free_count) {
     fails Refusal.snagged and identical(self, old self)
   } else {
     succeeds and identical(self, Crane { ..old self, is_snagged: false })
   }
 
-  if @suspects_snag() { fail Refusal.snagged }
+  if @suspects_snag() or (@is_snagged and freed_before < @free_count) { fail Refusal.snagged }
   @is_snagged = false
 }
 
@@ -622,7 +635,7 @@ fn Crane.pick_up(edit self, name: Name) {
 }
 
 fn Crane.set_down(edit self) {
-  proved require @job is none
+  proved require @job is none and not @is_snagged
   proved require @load is some(held) and @hook.z == held.body.height
 
   load = @load else panic("there's no load to set down")

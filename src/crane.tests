@@ -17,6 +17,8 @@ fn Crane.run_to_end(edit self) {
 
 fn Crane.jog_now(edit self, direction: Direction) { @jog_toward(direction, @now) }
 
+fn Crane.reset_now(edit self) { @reset(@free_count) }
+
 // Sends a jog command every 200 ms, until the time is up or one is refused.
 fn Crane.hold(edit self, direction: Direction, time: Duration) {
   end = @now + time
@@ -61,7 +63,7 @@ test "no other command keeps a jog going, nor does a JOG that's only waiting" {
   crane.remove("bull")
   crane.add(Thing { name: "bull", shape: :sculpture(under_hook) })
   crane.simulate_pull(1)
-  crane.reset()
+  crane.reset_now()
   expect crane.lift("bull") fails :busy
   expect crane.lower() fails :busy
   expect crane.follow(crane.route_to(18_000, 5_000), copy crane) fails :busy
@@ -298,7 +300,7 @@ fn Crane.interrupt(edit self, interruption: Interruption) {
       @simulate_pull(-200)
       @wait(tick)
       @simulate_pull(0)
-      @reset()
+      @reset_now()
     }
     :people => {
       @add(Thing { name: "crew", shape: :occupied(across_hall(9_000, 11_000)) })
@@ -384,11 +386,11 @@ test "a pull that's too much for the new weight is a snag once a load is lifted 
   expect crane.is_snagged and crane.load is not none and crane.hook.z == 2_000
 
   crane.simulate_pull(-30)
-  crane.reset()
+  crane.reset_now()
   crane.lower()
   crane.wait(1s)
   expect crane.is_snagged and crane.load is none
-  expect crane.reset() fails :snagged
+  expect crane.reset_now() fails :snagged
 }
 
 test "a snag while traveling brakes the trolley, and a reset doesn't resume the route" {
@@ -398,7 +400,7 @@ test "a snag while traveling brakes the trolley, and a reset doesn't resume the 
   crane.simulate_pull(-500)
   crane.wait(tick)
   crane.simulate_pull(0)
-  crane.reset()
+  crane.reset_now()
   crane.wait(1m)
   expect crane.halt == :snag and crane.hook.x < 11_000
 }
@@ -496,7 +498,7 @@ fn Crane.take_step(edit self, step: Step) {
     :snag => @simulate_pull(200)
     :free => {
       @simulate_pull(0)
-      @reset()
+      @reset_now()
     }
     :wait(seconds) => @wait_and_watch(100ms * seconds)
     :finish => @finish_and_watch()

@@ -65,6 +65,12 @@ pub fn handle_connection(edit connection: listener.Connection) {
         )
         planned
       }
+      :snag(_) => {
+        before = stamp_now()
+        answer = reply_to(command, sent)  // This never waits, so any change is its own.
+        if stamp_now().free_count > before.free_count { backlog.count_own_freeing(stamp_now()) }
+        answer
+      }
       else => reply_to(command, sent)
     }
 
@@ -75,10 +81,9 @@ pub fn handle_connection(edit connection: listener.Connection) {
 }
 
 fn stamp_now() -> Stamp {
-  Stamp {
-    time: Clock.monotonic(),
-    stop_count: shared_state.read(Shared, crane => crane.stop_count),
-  }
+  (stop_count, free_count) =
+    shared_state.read(Shared, crane => (crane.stop_count, crane.free_count))
+  Stamp { time: Clock.monotonic(), stop_count, free_count }
 }
 
 // This is done every tick while a connection is behind, be it with one slow command or many quick
@@ -107,12 +112,14 @@ fn reply_to(command: Command, sent: Stamp) -> Text {
 }
 
 fn run_command(command: Command, sent: Stamp) -> Text {
-  // Only a JOG jogs, from when it was sent, and only a RESET ends a snag.
+  // Only a JOG jogs and only a RESET ends a snag, and each counts from when it was sent.
   claim before Crane.jog_toward(_, direction, time) {
     command == :jog(direction) and time == sent.time
   }
 
-  claim before Crane.reset(_) { command is :reset }
+  claim before Crane.reset(_, freed_before) {
+    command is :reset and freed_before == sent.free_count
+  }
 
   // A STOP that's answered has reached the controller.
   claim if command is :stop { succeeds and Crane.stop called }
@@ -138,7 +145,7 @@ fn run_command(command: Command, sent: Stamp) -> Text {
     })
     :stop => operate(crane => crane.stop())
     :snag(pull) => operate(crane => crane.simulate_pull(pull))
-    :reset => operate(crane => crane.reset())
+    :reset => operate(crane => crane.reset(sent.free_count))
     :poll => return "OK {operate(crane => status.describe(crane))}"
   }
 
