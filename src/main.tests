@@ -138,6 +138,41 @@ test "a sculpture is lifted, carried over a wall and set down" with scenarios {
   })
 }
 
+// Lifts a totem, and sends it over a wall. Returns the reply to that GOTO.
+fn carry_totem(height: Int, wall_height: Int) -> Text {
+  expect ask("a", "SCULPTURE totem 30000 20000 400 {height} 900") == "OK"
+  expect ask("a", "LIFT totem") == "OK"
+  wait_until_idle()
+  expect ask("a", "OBSTACLE wall 34000 0 34100 40000 {wall_height}") == "OK"
+  ask("a", "GOTO 40000 20000")
+}
+
+test "a load that's 2 m tall isn't slowed for its height" with scenarios {
+  with_server(() => {
+    expect carry_totem(2_000, 5_300) == "OK z=7500 seconds=36.4 route=40000,20000"
+  })
+}
+
+test "a tall load's foot stays within its allowance, and it arrives on time" with scenarios {
+  with_server(() => {
+    reply = carry_totem(6_000, 1_800)
+    began = checkpoint().at - 100
+    seconds = field_of(reply, "seconds").to_float() else panic("the time isn't a number")
+    expect reply.starts_with("OK z=8000 ") and reply.ends_with(" route=40000,20000")
+    expect seconds <= 43.0
+
+    loop {
+      elapsed = F64(checkpoint().at - began) / 1_000.0
+      status = ask("a", "POLL")
+      expect field_of(status, "sway_x").to_int() is some(sway) and sway.abs() <= 171
+      if field_of(status, "state") == "idle" {
+        expect (elapsed - seconds).abs() < 0.2 and field_of(status, "x") == "40000"
+        break
+      }
+    }
+  })
+}
+
 test "a refused LIFT or LOWER says why, and moves nothing" with scenarios {
   with_server(() => {
     expect ask("a", "OBSTACLE booth 0 0 100 100 2500") == "OK"
