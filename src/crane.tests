@@ -1,5 +1,5 @@
 import ./geometry { Area, Mm }
-import ./hall { Sculpture, Shape }
+import ./hall { BridgeHeight, Sculpture, Shape }
 import ./planner
 
 // The hook starts at (10000, 5000, 7000).
@@ -429,9 +429,17 @@ type Step =
 
 fn spot(place: Place) -> (Mm, Mm) { (7_500 + place % 3 * 2_500, 2_500 + place / 3 * 2_500) }
 
+// The load hangs in line with the rope, so no part of it swings further than its foot.
+fn Crane.sway_at_foot(self) -> (F64, F64) {
+  (sway_x, sway_y) = @swing.sway(@hook)
+  (rope, height) = (F64(@hall.height - @hook.z), F64(@body().height))
+  scale = (rope + height) / (rope + height / 2.0)
+  (sway_x * scale, sway_y * scale)
+}
+
 // Judges by where the load really is, sway and all, and uses none of the clearance module.
 fn Crane.is_touching(self, shape: Shape) -> Bool {
-  (sway_x, sway_y) = @swing.sway(@hook)
+  (sway_x, sway_y) = @sway_at_foot()
   (x, y) = (F64(@hook.x) + sway_x, F64(@hook.y) + sway_y)
   radius = F64(@body().radius)
   area = shape.footprint()
@@ -447,7 +455,7 @@ fn Crane.wait_and_watch(edit self, time: Duration) {
   while @now < end {
     before = @hook
     @wait(tick)
-    (sway_x, sway_y) = @swing.sway(@hook)
+    (sway_x, sway_y) = @sway_at_foot()
     expect sway_x.hypot(sway_y) < 300.0
     expect Leg { from: Point { ..before, z: @hook.z }, to: @hook }.length() < 10.0
     if @job is some(job) and not job.is_obstructed {
@@ -555,5 +563,94 @@ test "moves in time with the swing of a long rope can't build it up" {
     while crane.job is not none { crane.wait_and_watch(tick) }
     crane.wait_and_watch(200ms * pause)
     expect crane.swing.amplitude(crane.hook, crane.rope()) < settled_sway + 5.0
+  }
+}
+
+// ## Any load in any hall
+
+// Hangs a load from `rope` mm of rope, in the middle of the hall.
+fn crane_carrying(hall_height: BridgeHeight, height: Mm, rope: Mm) -> Crane {
+  var crane = Crane.new(Hall.new(40_000, 40_000, hall_height), 1_000, Clock.monotonic())
+  statue = Sculpture { x: 20_000, y: 20_000, radius: 500, height, weight: 900 }
+  crane.add(Thing { name: "statue", shape: :sculpture(statue) })
+  crane.lift("statue")
+  crane.run_to_end()
+  crane.hoist_to(hall_height - rope)
+  crane.run_to_end()
+  crane
+}
+
+fn Crane.hoist_to(edit self, z: Mm) {
+  @follow([Leg { from: @hook, to: Point { ..@hook, z } }], copy self)
+}
+
+// Sets the load swinging, by as much as earlier moves could have left.
+fn Crane.disturb(edit self, sway: LeftOver) {
+  @swing = Pendulum.at_rest(Point { ..@hook, x: @hook.x + sway })
+}
+
+type LeftOver = Int where -55 <= it <= 55
+type Percent = Int where 0 <= it <= 100
+type Offset = Int where -9_000 <= it <= 9_000
+
+type Move = travel(x: Offset, y: Offset) | jog(Direction) | hoist(Percent)
+
+// A move is stopped this long after the hook sets off, unless it has ended by then.
+data Trip { left_over: LeftOver, pause: Tenths, move: Move, stop_after: Percent? }
+
+fn Crane.make_trip(edit self, trip: Trip) {
+  @disturb(trip.left_over)
+  @wait_and_watch(200ms * trip.pause)
+  lowest = @body().height + 200
+  match trip.move {
+    :travel(x, y) => @go_to(20_000 + x, 20_000 + y)
+    :jog(direction) => @jog_now(direction) catch :out_of_reach {}
+    :hoist(percent) => @hoist_to(lowest + (@hall.height - 1_000 - lowest) * percent / 100)
+  }
+
+  var time_left = if trip.stop_after is some(tenths) { 100ms * tenths } else { 1h }
+  if trip.move is :jog(_) { time_left = min(time_left, 20s) }
+  while @job is not none {
+    if trip.move is :jog(direction) {
+      @jog_now(direction) catch _ {}
+    }
+
+    if not @is_settling() { time_left -= tick }
+    if time_left < 0s { @stop() }
+    @wait_and_watch(tick)
+  }
+
+  @wait_and_watch(15s)
+}
+
+type Trips = List<Trip> where it.size <= 4
+
+test "no part of any load swings past its allowance, whatever swing it had before" (
+  hall_height: BridgeHeight,
+  tallness: Percent,
+  slack: Percent,
+  trips: Trips,
+) {
+  room = hall_height - 1_200
+  height = room * tallness / 100
+  var crane = crane_carrying(hall_height, height, 1_000 + (room - height) * slack / 100)
+  for trip in trips { crane.make_trip(trip) }
+}
+
+// Drawn cases seldom begin a move just as the old swing adds most to the new one.
+test "nor does it when an old swing is at its worst" {
+  (hall_height, height, rope) = each(
+    (9_000, 2_000, 1_450),
+    (9_000, 2_001, 1_450),
+    (9_000, 7_800, 1_000),
+    (50_000, 48_800, 1_000),
+  )
+  start = crane_carrying(hall_height, height, rope)
+  move = each(Move.travel(9_000, 0), Move.jog(:plus_x))
+  for left_over in [-50, -36, -25, 25, 36, 50] {
+    for pause in 0..=25 {
+      var crane = copy start
+      crane.make_trip(Trip { left_over, pause, move, stop_after: 80 })
+    }
   }
 }
