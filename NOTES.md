@@ -1,14 +1,13 @@
 # Notes
 
 ## Open questions
-1. **Should a tall load get more swing allowance?** The load is simulated as a point, halfway up it, so its foot is taken to swing as far as its middle. A 6 m sculpture with the hook at the top sways 178 mm. If it tilted with the rope, its foot would swing about 310 mm, which is past the 300 mm allowance. The alternative is to travel more slowly with a tall load.
-2. **Should people who are mapped just ahead of the load be told apart from any other halt?** The crane needs about 800 mm to stop from full speed, or more on a long rope, so it can end up over them, against rule 10. A poll then says just `halt=blocked` and `clearance=0`. The alternatives are a slower crane, or a refusal or warning in the reply to OCCUPIED.
-3. **What should happen to a client that's far behind?** The server doesn't see past the first 64 KB that are waiting on a connection, or read from a client that has stopped reading its replies. A STOP there waits its turn, and a JOG there isn't held, so the jog lock can end though the operator never let go. The alternative is to close such a connection, which would also cut off a planner that sends a whole map behind a GOTO.
-4. **Should a full server make room for a new client?** It used to close a connection that hadn't sent a command in its first 5 s. That could be a spotter's, so it now refuses the newcomer, who could be a spotter too. Clients that died without hanging up hold their places for 12 hours, and there are thousands of places if the system allows that many open files.
+1. **Should people who are mapped just ahead of the load be told apart from any other halt?** The crane needs about 800 mm to stop from full speed, or more on a long rope, so it can end up over them, against rule 10. A poll then says just `halt=blocked` and `clearance=0`. The alternatives are a slower crane, or a refusal or warning in the reply to OCCUPIED.
+2. **What should happen to a client that's far behind?** The server doesn't see past the first 64 KB that are waiting on a connection, or read from a client that has stopped reading its replies. A STOP there waits its turn, and a JOG there isn't held, so the jog lock can end though the operator never let go. The alternative is to close such a connection, which would also cut off a planner that sends a whole map behind a GOTO.
+3. **Should a full server make room for a new client?** It used to close a connection that hadn't sent a command in its first 5 s. That could be a spotter's, so it now refuses the newcomer, who could be a spotter too. Clients that died without hanging up hold their places for 12 hours, and there are thousands of places if the system allows that many open files.
 
 ## Rules that must always hold
 1. No move is accepted unless the load and its swing allowance clear every obstacle and occupied area, all along the way.
-2. A move ends with the load hanging still, and on the way it never swings past its allowance.
+2. A move ends with the load hanging still, and on the way no part of it swings past its allowance, counting any swing that was left from before.
 3. When my jog commands stop arriving, the crane stops.
 4. The crane never lifts more than its capacity, or a sculpture that the hook isn't above.
 5. A suspected snag stops the hoist at once, and nothing starts again until someone sends a RESET after it has been freed.
@@ -34,8 +33,8 @@
 - A command that had to wait may be taken to be up to 10 ms older than it is, or more if it was behind 64 KB of others.
 - A jog brakes if something is mapped anywhere ahead of it, however far, or less than 200 mm below where it would end. Once it has stopped, it can be jogged on.
 - A jog never sets a load down, and a GOTO never lowers the hook.
-- The trolley stops at each turn, and never travels while hoisting. It travels at up to 800 mm/s, and slower on a long rope, to keep the sway near 200 mm. It hoists at 250 mm/s. A jog travels at up to 200 mm/s and hoists at 100 mm/s.
-- A leg waits to begin while the load swings by more than 50 mm.
+- The trolley stops at each turn, and never travels while hoisting. It travels at up to 800 mm/s, and slower on a long rope, to keep the sway near 200 mm. A load over 2 m tall is slowed further, in jogs too, where that leaves its foot room for 50 mm of earlier swing, but by less than half. It hoists at 250 mm/s. A jog travels at up to 200 mm/s and hoists at 100 mm/s.
+- A leg waits to begin while the load swings by more than 50 mm at its middle. That limit falls, though never to 30 mm, where the foot needs it and the load can't be slowed: one of nearly 2 m on a short rope, or a very tall one.
 - The planner needs 1 mm to spare on each side where a route turns.
 - A SCULPTURE is a bad command if its radius is over 25 m, or reaches outside the range of coordinates.
 - A sculpture counts as a square of its radius, since it can turn as it hangs. The empty hook counts as a point.

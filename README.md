@@ -47,8 +47,8 @@ A connection may be silent between commands for 12 hours, whether or not it has 
     OK state=traveling x=34867 y=21814 z=4500 sway_x=164 sway_y=61 clearance=387 nearest=wall load=bull kg=900 halt=none
 
 - `state` is `idle`, `hoisting`, `traveling`, `settling` (waiting for a swing to die down), `braking` or `snagged`.
-- `x`, `y` and `z` are where the hook would be with no sway, and `sway_x` and `sway_y` are how far the load has swung from there.
-- `clearance` is the distance from the load, or the empty hook, to `nearest`, which is a name, `(floor)` or `(wall)`.
+- `x`, `y` and `z` are where the hook would be with no sway, and `sway_x` and `sway_y` are how far the load's middle has swung from there. The load hangs in line with the rope, so its foot swings (rope + height) / (rope + height / 2) times as far, where rope is the hall's height less `z`. The foot stays within the 300 mm allowance, and a load that's over 2 m tall may travel more slowly for that.
+- `clearance` is the distance from the load, or the empty hook, to `nearest`, which is a name, `(floor)` or `(wall)`. It goes by the sway of the load's middle too, so a tall load's foot can be nearer than that.
 - `load` is a name or `(none)`, and `kg` is what the load cell reads.
 - `halt` says why the latest move was cut short: `stopped`, `jog_timeout`, `blocked` (something was mapped in its way), `snag`, `lift_refused` (the map changed while the hook came down) or `none`.
 
@@ -78,6 +78,7 @@ These are about the controller, in any order of commands. Its times are counted 
 - So the load, or the empty hook, never moves to within 300 mm of people, not counting its sway, unless it's braking for something that was mapped in its way. Even then it stays inside the hall.
 - A jog down is headed for a place with 200 mm free under the load, whenever a thing was mapped, or else it's braking.
 - Each leg's two pushes are half a swing apart, to within a tick, for the rope and the load as they are.
+- The speed that's chosen for a leg is the same for a load up to 2 m tall as for an empty hook whose rope reaches as far as its middle, and at least half of that for a taller one.
 
 **Loads and the map**
 - Mapping a thing adds just that thing, and removing one takes off just that one. Nothing else changes the map, but lifting a sculpture or setting it down.
@@ -108,7 +109,7 @@ A slanting leg needs 1 mm more room than the allowance. No tick of the controlle
 Of the server, it's proved that only a JOG whose turn has come jogs the crane, that only a RESET resets it, and that each STOP that's carried out calls the controller. Each command is stamped with when it was sent. It's proved that no move starts if a STOP has been carried out since its stamp, and that a JOG is timed, and a RESET judged, by its stamp. That the stamps are right is only tested. That a planned route's legs join up is checked at run time.
 
 ## What's only tested
-- That the swing cancels and stays inside its allowance. It's compared with an exact pendulum, which sways under 205 mm during a move and under 5 mm after it.
+- That the swing cancels, and that the load's foot stays inside its allowance, for loads and halls of any height and with a swing left from before. The load's middle is compared with an exact pendulum, which sways under 205 mm during a move and under 5 mm after it.
 - That a move that isn't halted comes to an end, when its reply said, and that a jog goes as far as there's room.
 - That the crane brakes only for cause, and not, say, for a thing that's mapped behind it.
 - That the planner finds a route when there is one, that the route ends where it was asked to, and its choice of height. It picks the quickest of up to eight tries, which may not be the quickest of all.

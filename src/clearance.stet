@@ -1,7 +1,7 @@
 // The rule for where a load may go.
 import ./geometry { Leg, Mm, Point }
 import ./hall { Hall, Radius, Shape }
-import ./pendulum { RopeLength }
+import ./pendulum { Rig }
 import ./refusal { Refusal }
 
 pub const swing_allowance = 300  // kept free on each side of the load
@@ -19,8 +19,8 @@ pub fn Body.reach(self) -> Mm { @radius + swing_allowance }
 pub fn Body.with_headroom(self) -> Body { Body { ..self, height: @height + headroom } }
 
 // The load's center of mass is taken to be halfway up it.
-pub fn rope_length(hall: Hall, body: Body, hook: Point) -> RopeLength {
-  hall.height - hook.z + body.height / 2
+pub fn rig(hall: Hall, body: Body, hook: Point) -> Rig {
+  Rig { rope: hall.height - hook.z + body.height / 2, load_height: body.height }
 }
 
 // Whether a load that hangs from `hook` has its swing allowance free all around, and `gap` below.

@@ -6,13 +6,9 @@ import ./job { Halt, Job }
 import ./jog { Direction, can_jog, jog_timeout }
 import ./jog_lock { JogLock }
 import ./motion { Pace, is_within_half_swing }
-import ./pendulum { Pendulum, RopeLength, tick }
+import ./pendulum { Pendulum, Rig, RopeLength, tick }
 import ./refusal { Refusal }
 import ./rigging { Load, can_lift, is_set_down, is_taken_off, is_under }
-
-// A leg doesn't begin while the load swings by more than this, in mm. Each leg leaves a few
-// millimeters, which could otherwise build up past the allowance.
-const settled_sway = 50.0
 
 // A force on the hook from something other than its load, in kg. It's negative if it bears the
 // load up.
@@ -74,7 +70,8 @@ pub type Crane {
 
   // The trolley's pushes are timed to the rope as it is now, with the load that's on it.
   claim if @job is some(job) and not job.motion.leg.is_vertical() {
-    job.motion.rope == @hall.height - @hook.z + @body().height / 2
+    job.motion.rig.rope == @hall.height - @hook.z + @body().height / 2
+      and job.motion.rig.load_height == @body().height
   }
 
   // Braking takes one tick for the hoist, and at most half a swing plus a second for the trolley.
@@ -84,7 +81,7 @@ pub type Crane {
     if job.motion.leg.is_vertical() {
       @braking_ticks() == 1
     } else {
-      is_within_half_swing(@braking_ticks() - 100, job.motion.rope)
+      is_within_half_swing(@braking_ticks() - 100, job.motion.rig.rope)
     }
   }
   claim every method {
@@ -234,7 +231,9 @@ pub fn Crane.new(take hall: Hall, capacity: Kg, now: MonotonicTime) -> Crane {
 
 pub fn Crane.body(self) -> Body { @load?.body else empty_hook }
 
-pub fn Crane.rope(self) -> RopeLength { clearance.rope_length(@hall, @body(), @hook) }
+fn Crane.rig(self) -> Rig { clearance.rig(@hall, @body(), @hook) }
+
+pub fn Crane.rope(self) -> RopeLength { @rig().rope }
 
 spec fn Crane.is_heading_for(self, point: Point) -> Bool {
   @job is some(job) and job.halt is none and job.destination() == point
@@ -449,7 +448,7 @@ fn Crane.start(edit self, route: [Leg], take errand: Errand) {
 
   @check_ready()
   pace: Pace = if errand is :jog(_, _) { :jog } else { :full }
-  job = Job.new(@hall, @body(), route, @rope(), pace)
+  job = Job.new(@hall, @body(), route, @rig(), pace)
   self = Crane { ..self, job, halt: none, errand }
 }
 
@@ -589,7 +588,7 @@ pub fn Crane.is_settling(self) -> Bool {
   @job is some(job)
     and job.halt is none
     and not job.motion.has_begun()
-    and @swing.amplitude(@hook, @rope()) > settled_sway
+    and @swing.amplitude(@hook, @rope()) > job.max_swing_before_leg(@rig())
 }
 
 fn Crane.move_hook(edit self) {
@@ -601,9 +600,9 @@ fn Crane.move_hook(edit self) {
     job.motion.ticks_left() < (old self).braking_ticks()
   }
 
-  rope = @rope()
+  rig = @rig()
   edit job = @job else return
-  job.advance(rope)
+  job.advance(rig)
   @hook = job.motion.at
 }
 

@@ -1,5 +1,6 @@
 import ./geometry { Area, Mm }
 import ./hall { BridgeHeight, Sculpture, Shape }
+import ./motion { settled_sway }
 import ./planner
 
 // The hook starts at (10000, 5000, 7000).

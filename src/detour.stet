@@ -4,7 +4,7 @@ import ./clearance { Body, headroom }
 import ./geometry { Area, Leg, Mm, Point }
 import ./hall { Hall }
 import ./motion
-import ./pendulum { RopeLength }
+import ./pendulum { Rig }
 
 // A place to turn. For a corner, `slant` is 1 if it points along x = y or straight against that,
 // and otherwise -1. It's 0 for the two ends of the route.
@@ -25,10 +25,10 @@ pub fn find(
 ) -> List<Point>? {
   require from.z == to.z
 
-  rope = clearance.rope_length(hall, body, from)
+  rig = clearance.rig(hall, body, from)
   turns = [Turn { point: from, slant: 0 }, Turn { point: to, slant: 0 }]
     + corners(hall, body, areas, from.z)
-  time_left = turns.map(turn => travel_ms(turn.point, to, rope))
+  time_left = turns.map(turn => travel_ms(turn.point, to, rig))
 
   var search = graph.Search.new(turns.size)
   search.start([graph.Step { to: start, cost: 0 }])
@@ -45,7 +45,7 @@ pub fn find(
       if not wraps_around(here, there) { continue }
       best = search.paths.cost(next) else limit.ms() - time_left[next]
       if time_so_far >= best { continue }
-      time = travel_ms(here.point, there.point, rope)
+      time = travel_ms(here.point, there.point, rig)
       if time_so_far + time >= best { continue }
       if misses_all(edit areas, Leg { from: here.point, to: there.point }, body.reach()) {
         _ = search.relax(graph.Step { to: next, cost: time, heuristic: time_left[next] })
@@ -56,8 +56,8 @@ pub fn find(
   none
 }
 
-fn travel_ms(from: Point, to: Point, rope: RopeLength) -> u32 {
-  if from == to { 0 } else { u32(motion.time_for(Leg { from, to }, rope).ms()) }
+fn travel_ms(from: Point, to: Point, rig: Rig) -> u32 {
+  if from == to { 0 } else { u32(motion.time_for(Leg { from, to }, rig).ms()) }
 }
 
 // Returns the places just outside the corners of the areas, where the load has room to turn.

@@ -3,7 +3,7 @@ import ./clearance { Body, is_clear_ahead, is_safe }
 import ./geometry { Leg, Point }
 import ./hall { Hall, Shape }
 import ./motion { Motion, Pace }
-import ./pendulum { RopeLength }
+import ./pendulum { Rig }
 
 // Why a job was cut short.
 pub type Halt =
@@ -41,10 +41,10 @@ pub spec fn Job.is_clear(self, hall: Hall, body: Body) -> Bool {
 }
 
 // Fails unless the whole route is clear.
-pub fn Job.new(hall: Hall, body: Body, route: [Leg], rope: RopeLength, pace: Pace) -> Job {
+pub fn Job.new(hall: Hall, body: Body, route: [Leg], rig: Rig, pace: Pace) -> Job {
   require route.size > 0, every i in 1..route.size { route[i].from == route[i - 1].to }
   claim if succeeds {
-    result.is_clear(hall, body) and result.motion.at == route[0].from and result.motion.rope == rope
+    result.is_clear(hall, body) and result.motion.at == route[0].from and result.motion.rig == rig
   }
 
   claim if succeeds {
@@ -54,13 +54,17 @@ pub fn Job.new(hall: Hall, body: Body, route: [Leg], rope: RopeLength, pace: Pac
   claim if every leg in route { is_safe(hall, body, leg) } { succeeds }
 
   for leg in route { clearance.check_ahead(hall, body, leg, leg.from) }
-  Job { motion: Motion.new(route[0], rope, pace), later_legs: copy route[1..], pace }
+  Job { motion: Motion.new(route[0], rig, pace), later_legs: copy route[1..], pace }
 }
 
 pub fn Job.is_finished(self) -> Bool {
   claim if result and @halt is none { @motion.at == @destination() }
 
   @motion.is_finished() and @later_legs.is_empty()
+}
+
+pub fn Job.max_swing_before_leg(self, rig: Rig) -> F64 {
+  motion.max_swing_before(@motion.leg, rig, @pace)
 }
 
 pub fn Job.brake(edit self, reason: Halt) {
@@ -81,8 +85,8 @@ pub fn Job.watch_for(edit self, shape: Shape, body: Body) {
   }
 }
 
-// Moves on by one tick. `rope` is the rope's length now, which the next leg is timed to.
-pub fn Job.advance(edit self, rope: RopeLength) {
+// Moves on by one tick. `rig` is how the load hangs now, which the next leg is timed to.
+pub fn Job.advance(edit self, rig: Rig) {
   claim if old @halt is not none { @motion.at.z == old @motion.at.z }
   claim @halt == old @halt and @destination() == (old self).destination()
 
@@ -92,6 +96,6 @@ pub fn Job.advance(edit self, rope: RopeLength) {
   if not @motion.is_finished() {
     @motion.advance()
   } else if not @later_legs.is_empty() {
-    @motion = Motion.new(@later_legs.remove(0), rope, @pace)
+    @motion = Motion.new(@later_legs.remove(0), rig, @pace)
   }
 }

@@ -3,8 +3,9 @@
 // The trolley gets each change of speed in two equal pushes, half a swing apart, so the swing from
 // the second cancels the swing from the first. This is known as zero-vibration input shaping. It
 // holds for any start and stop, so a move that's cut short ends as still as one that arrives.
+import ./clearance { swing_allowance }
 import ./geometry { Leg, Point }
-import ./pendulum { RopeLength, tick }
+import ./pendulum { Rig, RopeLength, tick }
 
 // Speeds are in mm/s.
 pub table Pace | travel_speed: F64 | hoist_speed: F64 {
@@ -12,20 +13,32 @@ pub table Pace | travel_speed: F64 | hoist_speed: F64 {
   jog          | 200.0             | 100.0
 }
 
-// The most that the load lags or leads the trolley between the two pushes, in mm. The rest of the
-// swing allowance is left for any swing that the load had before.
+// The most that the load's middle lags or leads the trolley between the two pushes, in mm. The rest
+// of the swing allowance is left for any swing that the load had before.
 const planned_sway = 200.0
+
+// A load that's over this tall may be planned to sway less, and so travel more slowly, down to a
+// little over half.
+const tall_load = 2_000
+const least_planned_sway = 105.0
+
+// Drag, and rounding to ticks and millimeters, can add this much to a leg's sway.
+const stray_sway = 8.0
+
+// A leg doesn't begin while the load swings by more than this, in mm. Each leg leaves a few
+// millimeters, which could otherwise build up past the allowance.
+pub const settled_sway = 50.0
 
 const ticks_per_push = 100
 
 pub type Motion {
   pub readonly leg: Leg,
   pub readonly at: Point,
-  pub readonly rope: ProofOnly<RopeLength>,  // that it's timed to
-  push_ticks: Size,  // how long one push lasts
-  delay_ticks: Size,  // from the start of the first push to the start of the second
-  run_ticks: Size,  // how long the whole leg would take at a steady speed
-  stop_tick: Size,  // when the first push to stop begins
+  pub readonly rig: ProofOnly<Rig>,  // that it's timed to
+  push_ticks: Size,                  // how long one push lasts
+  delay_ticks: Size,                 // from the start of the first push to the start of the second
+  run_ticks: Size,                   // how long the whole leg would take at a steady speed
+  stop_tick: Size,                   // when the first push to stop begins
   elapsed: Size = 0,
   progress: Size = 0,  // out of `2 * push_ticks * run_ticks`
 }
@@ -37,7 +50,9 @@ pub type Motion {
       + doubled_progress(@elapsed - @delay_ticks, @push_ticks, @stop_tick)
 
   // The trolley's pushes last a second, and are half a swing apart.
-  claim if not @leg.is_vertical() { @push_ticks == 100 and is_half_swing(@delay_ticks, @rope) }
+  claim if not @leg.is_vertical() {
+    @push_ticks == 100 and is_half_swing(@delay_ticks, @rig.rope)
+  }
 
 // One push never covers more than its half of the leg.
 proof fn stays_within_leg(ticks: Int, push_ticks: Int, stop_tick: Int, run_ticks: Int) {
@@ -66,23 +81,23 @@ spec fn doubled_ramp(ticks: Int, top: Int) -> Int {
   if ticks <= top { ticks * (ticks + 1) } else { top * (2 * ticks - top + 1) }
 }
 
-pub fn Motion.new(leg: Leg, rope: RopeLength, pace: Pace) -> Motion {
+pub fn Motion.new(leg: Leg, rig: Rig, pace: Pace) -> Motion {
   claim result.leg == leg and result.at == leg.from and not result.is_cut_short()
-  claim result.rope == rope
+  claim result.rig == rig
   claim never panics
 
   // Hoisting starts no swing, so it needs no shaping and can stop at once.
   (push_ticks, delay_ticks, speed) = if leg.is_vertical() {
     (1, 0, pace.hoist_speed)
   } else {
-    (ticks_per_push, half_swing_ticks(rope), travel_speed(rope, pace))
+    (ticks_per_push, half_swing_ticks(rig.rope), travel_speed(rig, pace))
   }
 
   run_ticks = max(to_ticks(leg.length() / speed), 1)
   Motion {
     leg,
     at: leg.from,
-    rope: proof_only(rope),
+    rig: proof_only(rig),
     push_ticks,
     delay_ticks,
     run_ticks,
@@ -98,11 +113,41 @@ fn half_swing_ticks(rope: RopeLength) -> Size {
 }
 
 // Each push adds half of the speed, and swings the load by that much over the frequency. So the
-// longer the rope is, the slower the trolley has to go.
-fn travel_speed(rope: RopeLength, pace: Pace) -> F64 {
+// longer the rope is, or the further the foot swings, the slower the trolley has to go.
+fn travel_speed(rig: Rig, pace: Pace) -> F64 {
+  spec usual = min(pace.travel_speed, 400.0 * pendulum.frequency(rig.rope))
+
   claim 100.0 <= result <= 800.0
 
-  min(pace.travel_speed, 2.0 * planned_sway * pendulum.frequency(rope))
+  // A load's height costs it no more than half of its speed, and none up to 2 m.
+  claim if rig.load_height <= 2_000 { result == usual } else { result >= usual / 2.0 }
+
+  sway = if rig.load_height <= tall_load {
+    planned_sway
+  } else {
+    ((sway_room(rig) - settled_sway) * softening(rig.rope)).clamp(least_planned_sway, planned_sway)
+  }
+
+  min(pace.travel_speed, 2.0 * sway * pendulum.frequency(rig.rope))
+}
+
+// How far the load's middle may be planned to swing, for its foot to stay within the allowance.
+fn sway_room(rig: Rig) -> F64 { F64(swing_allowance) / rig.foot_ratio() - stray_sway }
+
+// A push that's spread over a second swings the load less than a sudden one, by at least this
+// factor. It's the start of the series for x / sin x, where x is half of the frequency.
+fn softening(rope: RopeLength) -> F64 {
+  claim 1.0 <= result <= 1.5
+
+  1.0 + pendulum.gravity / F64(24 * rope)
+}
+
+// The most that the load may be swinging when this leg begins, in mm. That's under `settled_sway`
+// for a load that can't be slowed enough to leave room for it.
+pub fn max_swing_before(leg: Leg, rig: Rig, pace: Pace) -> F64 {
+  speed = if leg.is_vertical() { 0.0 } else { travel_speed(rig, pace) }
+  own_sway = speed / (2.0 * pendulum.frequency(rig.rope) * softening(rig.rope))
+  min(settled_sway, sway_room(rig) - own_sway)
 }
 
 fn to_ticks(seconds: F64) -> Size {
@@ -113,9 +158,7 @@ fn to_ticks(seconds: F64) -> Size {
 }
 
 // How long a leg takes at full pace.
-pub fn time_for(leg: Leg, rope: RopeLength) -> Duration {
-  tick * Motion.new(leg, rope, :full).last_tick()
-}
+pub fn time_for(leg: Leg, rig: Rig) -> Duration { tick * Motion.new(leg, rig, :full).last_tick() }
 
 fn Motion.last_tick(self) -> Int { @stop_tick + @delay_ticks + @push_ticks - 1 }
 
@@ -152,7 +195,7 @@ pub fn Motion.advance(edit self) {
   claim @leg == old @leg and @leg.has_ahead(old @at, @at)
   claim if (old self).is_stopping() { @is_stopping() }
   claim @is_cut_short() == (old self).is_cut_short()
-  claim @ticks_left() == (old self).ticks_left() - 1 and @rope == old @rope
+  claim @ticks_left() == (old self).ticks_left() - 1 and @rig == old @rig
 
   now = @elapsed + 1
   progress = @progress + @speed_from_push(now) + @speed_from_push(now - @delay_ticks)

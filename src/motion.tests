@@ -5,6 +5,8 @@ fn along_x(distance: Mm) -> Leg {
   Leg { from: Point { x: 0, y: 0, z: 0 }, to: Point { x: distance, y: 0, z: 0 } }
 }
 
+fn bare(rope: RopeLength) -> Rig { Rig { rope, load_height: 0 } }
+
 // A mass on a taut rope, with no damping and no assumption that the angle is small. It shares
 // nothing with the server's pendulum, so a wrong period can't hide by being in both.
 type ExactLoad { rope: F64, x: F64 = 0.0, z: F64, speed_x: F64 = 0.0, speed_z: F64 = 0.0 }
@@ -48,18 +50,47 @@ test "a move sways within its plan and ends still, even if it's cut short" (
   pace: Pace,
   brake_at: BrakeTick?,
 ) {
-  (during, after) = sway_of(Motion.new(along_x(distance), rope, pace), rope, brake_at)
+  (during, after) = sway_of(Motion.new(along_x(distance), bare(rope), pace), rope, brake_at)
   expect during < 205.0
   expect after < 5.0
 }
 
+// The tallest load that hangs from this much rope, up to `limit`.
+fn tallest(rope: RopeLength, limit: Mm) -> Rig {
+  Rig { rope, load_height: min(2 * min(rope - 1_000, 50_000 - rope) + 1, limit) }
+}
+
+test "a move leaves the foot room for the swing that it may begin with" (
+  distance: Distance,
+  rope: RopeLength,
+  height: Mm,
+  pace: Pace,
+  brake_at: BrakeTick?,
+) {
+  rig = tallest(rope, height)
+  (during, after) = sway_of(Motion.new(along_x(distance), rig, pace), rope, brake_at)
+  before = max_swing_before(along_x(distance), rig, pace)
+  expect (before + during) * F64(rope + rig.load_height / 2) / F64(rope) <= 300.0
+  expect before > 30.0 and after < 5.0
+}
+
+test "no load up to 2 m tall is slowed for its height, and no other by more than half" {
+  pace = each(Pace.all)
+  for rope in 1_000..=50_000 {
+    usual = min(pace.travel_speed, 400.0 * (9_810.0 / F64(rope)).sqrt())
+    expect travel_speed(bare(rope), pace) == usual
+    expect travel_speed(tallest(rope, 2_000), pace) == usual
+    expect travel_speed(tallest(rope, 100_000), pace) >= usual / 2.0
+  }
+}
+
 test "a move that's timed for another rope leaves the load swinging" {
-  expect sway_of(Motion.new(along_x(3_000), 2_000, :full), 8_000).1 > 300.0
+  expect sway_of(Motion.new(along_x(3_000), bare(2_000), :full), 8_000).1 > 300.0
 }
 
 test "the server's pendulum agrees with the exact one" {
   rope: RopeLength = each(1_000, 6_000, 50_000)
-  var motion = Motion.new(along_x(4_000), rope, :full), load = Pendulum.at_rest(motion.at)
+  var motion = Motion.new(along_x(4_000), bare(rope), :full), load = Pendulum.at_rest(motion.at)
   var exact = ExactLoad { rope: F64(rope), z: -F64(rope) }
   while not motion.is_finished() {
     from = motion.at.x
@@ -77,8 +108,8 @@ test "a motion ends exactly at the end of its leg, when it said that it would" (
   rope: RopeLength,
 ) {
   to = if is_level { Point { ..from, x, y } } else { Point { ..from, z: x } }
-  var motion = Motion.new(Leg { from, to }, rope, :full), time = 0s
-  promised = time_for(motion.leg, rope)
+  var motion = Motion.new(Leg { from, to }, bare(rope), :full), time = 0s
+  promised = time_for(motion.leg, bare(rope))
   while not motion.is_finished() {
     motion.advance()
     time += tick
@@ -90,7 +121,7 @@ test "a motion ends exactly at the end of its leg, when it said that it would" (
 
 test "a hoist stops at once" {
   leg = Leg { from: Point { x: 0, y: 0, z: 0 }, to: Point { x: 0, y: 0, z: 1_000 } }
-  var motion = Motion.new(leg, 5_000, :full)
+  var motion = Motion.new(leg, bare(5_000), :full)
   for _ in 0..100 { motion.advance() }
   motion.brake()
   expect motion.is_finished() and motion.at.z == 250

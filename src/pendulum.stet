@@ -1,14 +1,26 @@
 // The simulated swing of whatever hangs from the trolley: a point mass on a rope, at small angles.
 import math { pi }
-import ./geometry { Point }
+import ./geometry { Mm, Point }
 
 pub const tick = 10ms  // The simulation and the controller both advance by this much at a time.
 
-const gravity = 9_810.0  // mm/s²
+pub const gravity = 9_810.0  // mm/s²
 const damping_ratio = 0.002
 
 // From the trolley to the load's center of mass, in mm.
 pub type RopeLength = Int where 1_000 <= it <= 50_000
+
+// How a load hangs. The rope is measured to its middle, so its top and its foot are half of its
+// height from there.
+pub data Rig { rope: RopeLength, load_height: Mm }
+  where rope - load_height / 2 >= 1_000 and rope + load_height / 2 <= 50_000
+
+// The load hangs in line with the rope, so its foot swings this many times as far as its middle.
+pub fn Rig.foot_ratio(self) -> F64 {
+  claim 1.0 <= result <= 2.0
+
+  1.0 + F64(@load_height) / F64(2 * @rope)
+}
 
 // In radians a second.
 pub fn frequency(rope: RopeLength) -> F64 { (gravity / F64(rope)).sqrt() }

@@ -28,7 +28,7 @@ pub fn Plan.legs(self) -> List<Leg> {
 pub fn Plan.duration(self, hall: Hall, body: Body) -> Duration {
   var total = 0s
   for leg in @legs() {
-    total += motion.time_for(leg, clearance.rope_length(hall, body, leg.from))
+    total += motion.time_for(leg, clearance.rig(hall, body, leg.from))
   }
 
   total
@@ -63,8 +63,8 @@ fn check_ends(hall: Hall, body: Body, from: Point, to: Point) {
 
 // The hoist counts twice, since the load will have to come down again.
 fn cost(plan: Plan, hall: Hall, body: Body) -> Duration {
-  rope = clearance.rope_length(hall, body, plan.from)
-  plan.duration(hall, body) + motion.time_for(plan.legs()[0], rope)
+  rig = clearance.rig(hall, body, plan.from)
+  plan.duration(hall, body) + motion.time_for(plan.legs()[0], rig)
 }
 
 // Plans a route that goes no higher than `to`, and no higher than it has to.
