@@ -571,8 +571,8 @@ test "moves in time with the swing of a long rope can't build it up" {
 
 // Hangs a load from `rope` mm of rope, in the middle of the hall.
 fn crane_carrying(hall_height: BridgeHeight, height: Mm, rope: Mm) -> Crane {
-  var crane = Crane.new(Hall.new(40_000, 40_000, hall_height), 1_000, Clock.monotonic())
-  statue = Sculpture { x: 20_000, y: 20_000, radius: 500, height, weight: 900 }
+  var crane = Crane.new(Hall.new(1_000_000, 1_000_000, hall_height), 1_000, Clock.monotonic())
+  statue = Sculpture { x: 500_000, y: 500_000, radius: 500, height, weight: 900 }
   crane.add(Thing { name: "statue", shape: :sculpture(statue) })
   crane.lift("statue")
   crane.run_to_end()
@@ -604,7 +604,7 @@ fn Crane.make_trip(edit self, trip: Trip) {
   @wait_and_watch(200ms * trip.pause)
   lowest = @body().height + 200
   match trip.move {
-    :travel(x, y) => @go_to(20_000 + x, 20_000 + y)
+    :travel(x, y) => @go_to(500_000 + x, 500_000 + y)
     :jog(direction) => @jog_now(direction) catch :out_of_reach {}
     :hoist(percent) => @hoist_to(lowest + (@hall.height - 1_000 - lowest) * percent / 100)
   }
@@ -654,4 +654,11 @@ test "nor does it when an old swing is at its worst" {
       crane.make_trip(Trip { left_over, pause, move, stop_after: 80 })
     }
   }
+}
+
+// Along x, this leg gains one millimeter in each swing on a steady 3 mm a tick.
+test "nor does it on a long leg whose whole millimeters fall in time with the swing" {
+  var crane = crane_carrying(9_000, 7_800, 1_000)
+  crane.go_to(920_315, 705_942)
+  while crane.job is not none { crane.wait_and_watch(1s) }
 }
