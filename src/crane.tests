@@ -662,3 +662,24 @@ test "nor does it on a long leg whose whole millimeters fall in time with the sw
   crane.go_to(920_315, 705_942)
   while crane.job is not none { crane.wait_and_watch(1s) }
 }
+
+type Length = Int where 1_000 <= it <= 200_000
+type Beats = Int where 1 <= it <= 3
+
+// Anything that's rounded along y comes round once in one, two or three swings, which is how a
+// small push builds up the most.
+test "a leg of any length leaves the load still, even if it drifts in time with the swing" (
+  hall_height: BridgeHeight,
+  tallness: Percent,
+  length: Length,
+  beats: Beats,
+) {
+  var crane = crane_carrying(hall_height, (hall_height - 1_200) * tallness / 100, 1_000)
+  straight = Leg { from: crane.hook, to: Point { ..crane.hook, x: crane.hook.x + length } }
+  half_period = pendulum.half_period(crane.rope())
+  swings =
+    (motion.time_for(straight, crane.rig()).float_seconds() - half_period - 1.0) / half_period / 2.0
+  crane.go_to(straight.to.x, straight.to.y + (swings / F64(beats)).round().to_int_clamped(0, 1_000))
+  while crane.job is not none { crane.wait_and_watch(1s) }
+  expect crane.swing.amplitude(crane.hook, crane.rope()) < 8.0
+}
