@@ -578,9 +578,13 @@ fn Crane.advance(edit self) {
   }
 
   if not @is_settling() { @move_hook() }
-  @swing.advance(@hook, @rope())
+  @swing.advance(@trolley(), @rope())
   if @job is some(job) and job.is_finished() { @finish_job() }
   @now = now
+}
+
+fn Crane.trolley(self) -> (F64, F64) {
+  if @job is some(job) { job.motion.trolley() } else { (F64(@hook.x), F64(@hook.y)) }
 }
 
 // Whether the next leg is waiting for the swing to die down.

@@ -175,6 +175,13 @@ pub spec fn Motion.ticks_left(self) -> Int {
 
 pub spec fn Motion.is_cut_short(self) -> Bool { @stop_tick < @run_ticks }
 
+// Where the trolley is on the floor plan, before that's rounded to whole millimeters.
+pub fn Motion.trolley(self) -> (F64, F64) {
+  part = F64(@progress) / (2.0 * F64(@push_ticks) * F64(@run_ticks))
+  Leg { from, to } = @leg
+  (F64(from.x) + F64(to.x - from.x) * part, F64(from.y) + F64(to.y - from.y) * part)
+}
+
 pub fn Motion.has_begun(self) -> Bool { @elapsed > 0 }
 
 pub spec fn Motion.is_stopping(self) -> Bool { @stop_tick <= @elapsed }

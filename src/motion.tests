@@ -12,9 +12,9 @@ fn bare(rope: RopeLength) -> Rig { Rig { rope, load_height: 0 } }
 type ExactLoad { rope: F64, x: F64 = 0.0, z: F64, speed_x: F64 = 0.0, speed_z: F64 = 0.0 }
 
 // Follows the trolley for 10 ms, and returns the sway.
-fn ExactLoad.follow(edit self, from: Mm, to: Mm) -> F64 {
+fn ExactLoad.follow(edit self, from: F64, to: F64) -> F64 {
   for step in 1..=10 {
-    trolley = F64(from) + F64(to - from) * F64(step) / 10.0
+    trolley = from + (to - from) * F64(step) / 10.0
     free_x = @x + @speed_x * 0.001 - trolley
     free_z = @z + (@speed_z - 9.81) * 0.001
     pull = @rope / free_x.hypot(free_z)
@@ -24,7 +24,7 @@ fn ExactLoad.follow(edit self, from: Mm, to: Mm) -> F64 {
     @z = free_z * pull
   }
 
-  (@x - F64(to)).abs()
+  (@x - to).abs()
 }
 
 // Runs the motion, and returns the largest sway during it and in the 15 s after it.
@@ -32,12 +32,13 @@ fn sway_of(take motion: Motion, rope: RopeLength, brake_at: Int? = none) -> (F64
   var load = ExactLoad { rope: F64(rope), z: -F64(rope) }, during = 0.0, after = 0.0
   while not motion.is_finished() {
     if motion.elapsed == brake_at { motion.brake() }
-    from = motion.at.x
+    from = motion.trolley().0
     motion.advance()
-    during = max(during, load.follow(from, motion.at.x))
+    during = max(during, load.follow(from, motion.trolley().0))
   }
 
-  for _ in 0..1_500 { after = max(after, load.follow(motion.at.x, motion.at.x)) }
+  end = motion.trolley().0
+  for _ in 0..1_500 { after = max(after, load.follow(end, end)) }
   (during, after)
 }
 
@@ -93,10 +94,10 @@ test "the server's pendulum agrees with the exact one" {
   var motion = Motion.new(along_x(4_000), bare(rope), :full), load = Pendulum.at_rest(motion.at)
   var exact = ExactLoad { rope: F64(rope), z: -F64(rope) }
   while not motion.is_finished() {
-    from = motion.at.x
+    from = motion.trolley().0
     motion.advance()
-    load.advance(motion.at, rope)
-    expect (exact.follow(from, motion.at.x) - load.sway(motion.at).0.abs()).abs() < 10.0
+    load.advance(motion.trolley(), rope)
+    expect (exact.follow(from, motion.trolley().0) - load.sway(motion.at).0.abs()).abs() < 10.0
   }
 }
 
@@ -113,6 +114,8 @@ test "a motion ends exactly at the end of its leg, when it said that it would" (
   while not motion.is_finished() {
     motion.advance()
     time += tick
+    (trolley_x, trolley_y) = motion.trolley()
+    expect max((trolley_x - F64(motion.at.x)).abs(), (trolley_y - F64(motion.at.y)).abs()) < 1.001
   }
 
   expect motion.at == to

@@ -33,11 +33,13 @@ pub type Pendulum { x: F64, y: F64, speed_x: F64 = 0.0, speed_y: F64 = 0.0 }
 
 pub fn Pendulum.at_rest(under: Point) -> Pendulum { Pendulum { x: F64(under.x), y: F64(under.y) } }
 
-pub fn Pendulum.advance(edit self, trolley: Point, rope: RopeLength) {
+// The trolley's place mustn't be rounded. At some speeds the error would come and go in time with
+// the swing, and build it up by several centimeters.
+pub fn Pendulum.advance(edit self, trolley: (F64, F64), rope: RopeLength) {
   seconds = tick.float_seconds()
   stiffness = gravity / F64(rope)
   drag = 2.0 * damping_ratio * frequency(rope)
-  (sway_x, sway_y) = @sway(trolley)
+  (sway_x, sway_y) = (@x - trolley.0, @y - trolley.1)
 
   // The speed has to change before the place does, or the swing would gain energy at every tick.
   @speed_x -= (stiffness * sway_x + drag * @speed_x) * seconds
