@@ -275,6 +275,37 @@ test "a shutdown doesn't wait for an idle client" with scenarios {
   })
 }
 
+// ## People just ahead
+
+test "people who are mapped within the allowance are warned of" with scenarios {
+  with_server(() => {
+    expect ask("a", "OCCUPIED a 30300 19000 31000 21000") == "OK"
+    expect ask("a", "OCCUPIED b 30299 19000 31000 21000") == "OK too_close"
+    expect ask("a", "OCCUPIED b 30299 19000 31000 21000") == "ERR name_taken"
+    expect ask("a", "OBSTACLE c 29000 19000 31000 21000 9000") == "OK"
+    expect ask("a", "SCULPTURE d 30000 20000 500 8500 900") == "OK"
+  })
+}
+
+fn lift_bull() {
+  expect ask("a", "SCULPTURE bull 30000 20000 500 1500 900") == "OK"
+  expect ask("a", "LIFT bull") == "OK"
+  wait_until_idle()
+}
+
+test "so are people that the crane can't stop short of" with scenarios {
+  with_server(() => {
+    (ahead, reply) = each((1_500, "OK too_close"), (2_500, "OK"))
+    lift_bull()
+    expect ask("a", "GOTO 55000 20000").starts_with("OK ")
+    wait(7s)
+    x = poll_number("x") + ahead
+    expect ask("a", "OCCUPIED crew {x} 19000 {x + 1_000} 21000") == reply
+    wait_until_idle()
+    expect poll("halt") == "blocked"
+  })
+}
+
 // ## A STOP while a jog is held
 
 // Sends a JOG every 100 ms, which is how long a command takes, and expects the same reply to each.
