@@ -24,7 +24,11 @@ fn field_of(reply: Str, field: Str) -> Text {
 // Polls the crane, and returns one field of the reply.
 fn poll(field: Str) -> Text { field_of(ask("watcher", "POLL"), field) }
 
-fn poll_number(field: Str) -> Int { poll(field).to_int() else panic("{field} isn't a number") }
+fn number_in(reply: Str, field: Str) -> Int {
+  field_of(reply, field).to_int() else panic("{field} isn't a number")
+}
+
+fn poll_number(field: Str) -> Int { number_in(ask("watcher", "POLL"), field) }
 
 test "a poll gives the hook's position, sway and clearance" with scenarios {
   with_server(() => {
@@ -164,7 +168,7 @@ test "a tall load's foot stays within its allowance, and it arrives on time" wit
     loop {
       elapsed = F64(checkpoint().at - began) / 1_000.0
       status = ask("a", "POLL")
-      expect field_of(status, "sway_x").to_int() is some(sway) and sway.abs() <= 171
+      expect number_in(status, "sway_x").abs() <= 171
       if field_of(status, "state") == "idle" {
         expect (elapsed - seconds).abs() < 0.2 and field_of(status, "x") == "40000"
         break
@@ -303,6 +307,53 @@ test "so are people that the crane can't stop short of" with scenarios {
     expect ask("a", "OCCUPIED crew {x} 19000 {x + 1_000} 21000") == reply
     wait_until_idle()
     expect poll("halt") == "blocked"
+  })
+}
+
+table Heading | command: Str {
+  east        | "GOTO 34000 20000"
+  south       | "GOTO 30000 10000"
+  slanting    | "GOTO 24000 24000"
+  jog         | "JOG +y"
+  down        | "JOG -z"
+  nowhere     | "POLL"
+}
+
+type Tenths = Int where 0 <= it <= 70
+type Steps = Int where -15 <= it <= 15
+
+fn position_in(status: Str) -> (Int, Int) { (number_in(status, "x"), number_in(status, "y")) }
+
+// It's judged by polls alone, from the moment of mapping to where the hook comes to rest.
+test "OCCUPIED warns just when the load is or will be within its allowance of the people" (
+  is_loaded: Bool,
+  heading: Heading,
+  tenths: Tenths,
+  is_stopped: Bool,
+  offset: (Steps, Steps),
+) with scenarios {
+  with_server(() => {
+    if is_loaded { lift_bull() }
+    _ = ask("a", heading.command)
+    wait(100ms * tenths)
+    if is_stopped { expect ask("b", "STOP") == "OK" }
+    x = poll_number("x") + 130 * offset.0
+    y = poll_number("y") + 130 * offset.1
+    replies = ask("b", "POLL\nOCCUPIED crew {x - 200} {y - 200} {x + 200} {y + 200}")
+    [status, reply] = replies.lines() else panic("there weren't two replies")
+    wait_until_idle()
+
+    (from, to) = (position_in(status), position_in(ask("b", "POLL")))
+    gaps = List.filled_by(20_001, i => {
+      along_x = from.0 + (to.0 - from.0) * i / 20_000
+      along_y = from.1 + (to.1 - from.1) * i / 20_000
+      max((along_x - x).abs(), (along_y - y).abs()) - 200 - if is_loaded { 500 } else { 0 }
+    })
+
+    // The polls and this line between them are each rounded, which shows on a slant.
+    doubt = if heading is :slanting { 3 } else { 0 }
+    if gaps.any(gap => gap < 300 - doubt) { expect reply == "OK too_close" }
+    if gaps.all(gap => gap >= 300 + doubt) { expect reply == "OK" }
   })
 }
 
