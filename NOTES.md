@@ -1,9 +1,8 @@
 # Notes
 
 ## Open questions
-1. **Should people who are mapped just ahead of the load be told apart from any other halt?** The crane needs about 800 mm to stop from full speed, or more on a long rope, so it can end up over them, against rule 10. A poll then says just `halt=blocked` and `clearance=0`. The alternatives are a slower crane, or a refusal or warning in the reply to OCCUPIED.
-2. **What should happen to a client that's far behind?** The server doesn't see past the first 64 KB that are waiting on a connection, or read from a client that has stopped reading its replies. A STOP there waits its turn, and a JOG there isn't held, so the jog lock can end though the operator never let go. The alternative is to close such a connection, which would also cut off a planner that sends a whole map behind a GOTO.
-3. **Should a full server make room for a new client?** It used to close a connection that hadn't sent a command in its first 5 s. That could be a spotter's, so it now refuses the newcomer, who could be a spotter too. Clients that died without hanging up hold their places for 12 hours, and there are thousands of places if the system allows that many open files.
+1. **What should happen to a client that's far behind?** The server doesn't see past the first 64 KB that are waiting on a connection, or read from a client that has stopped reading its replies. A STOP there waits its turn, and a JOG there isn't held, so the jog lock can end though the operator never let go. The alternative is to close such a connection, which would also cut off a planner that sends a whole map behind a GOTO.
+2. **Should a full server make room for a new client?** It used to close a connection that hadn't sent a command in its first 5 s. That could be a spotter's, so it now refuses the newcomer, who could be a spotter too. Clients that died without hanging up hold their places for 12 hours, and there are thousands of places if the system allows that many open files.
 
 ## Rules that must always hold
 1. No move is accepted unless the load and its swing allowance clear every obstacle and occupied area, all along the way.
@@ -15,7 +14,7 @@
 7. A STOP from anyone stops the crane, even after hours of silence, and a route that was still being planned doesn't start it again. Nor does any command that was sent before it.
 8. After anyone's STOP, no JOG moves the crane until jogging has been let go of for 500 ms.
 9. Once it has been let go of, a safe JOG on a crane that's ready is accepted.
-10. Nothing passes over people, at any height, not even the empty hook.
+10. Nothing passes over people, at any height, not even the empty hook. If they're mapped too late for that, whoever maps them is warned.
 11. A load is let go of only on the floor, and goes back on the map with the size and weight that it had.
 12. A braking crane comes to rest, and only a new command to move starts it again.
 

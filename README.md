@@ -32,7 +32,7 @@ A connection may be silent between commands for 12 hours, whether or not it has 
 | Command | What it does |
 |-|-|
 | `OBSTACLE name x1 y1 x2 y2 height` | Maps a wall or a booth, by two opposite corners. |
-| `OCCUPIED name x1 y1 x2 y2` | Maps an area with people in it, which nothing passes over. |
+| `OCCUPIED name x1 y1 x2 y2` | Maps an area with people in it, which nothing passes over. The reply is `OK too_close` if the load, or the empty hook, is within 300 mm of it, or will be before it comes to rest. That's measured with no sway, and a slanting leg may warn 1 mm early. |
 | `SCULPTURE name x y radius height kg` | Maps a sculpture that stands on the floor. It's an obstacle until it's lifted. |
 | `REMOVE name` | Takes something off the map. |
 | `GOTO x y` | Rises if it has to, and travels there. The reply has the hook's height, the time that it will take, and the end of each leg. |
@@ -76,6 +76,7 @@ These are about the controller, in any order of commands. Its times are counted 
 **Clearance**
 - Every move that's accepted keeps the load and its swing allowance clear of everything on the map, at every point on the way, and the hook stays on its leg. That remains true as the map changes, or else the crane is braking.
 - So the load, or the empty hook, never moves to within 300 mm of people, not counting its sway, unless it's braking for something that was mapped in its way. Even then it stays inside the hall.
+- The controller finds people too close if the load is within 300 mm of them, or will be before it next stops, and otherwise doesn't, apart from 1 mm on a slanting leg. A crane that's braking keeps to the path that this went by, and stops at its end.
 - A jog down is headed for a place with 200 mm free under the load, whenever a thing was mapped, or else it's braking.
 - Each leg's two pushes are half a swing apart, to within a tick, for the rope and the load as they are.
 - The speed that's chosen for a leg is the same for a load up to 2 m tall as for an empty hook whose rope reaches as far as its middle, and at least half of that for a taller one.
@@ -111,6 +112,7 @@ Of the server, it's proved that only a JOG whose turn has come jogs the crane, t
 ## What's only tested
 - That the swing cancels, and that the load's foot stays inside its allowance, for loads and halls of any height and with a swing left from before. The load's middle is compared with an exact pendulum, which sways under 205 mm during a move and under 5 mm after it.
 - That a move that isn't halted comes to an end, when its reply said, and that a jog goes as far as there's room.
+- That the reply to OCCUPIED passes on the controller's warning, and that no other reply has one.
 - That the crane brakes only for cause, and not, say, for a thing that's mapped behind it.
 - That the planner finds a route when there is one, that the route ends where it was asked to, and its choice of height. It picks the quickest of up to eight tries, which may not be the quickest of all.
 - The numbers in a poll, the protocol, how long a connection may be silent, and that each command reaches the controller with the right time, and its change is kept.

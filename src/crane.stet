@@ -1,6 +1,6 @@
 // The crane and its controller. Nothing here waits or reads a clock.
 import ./clearance { Body, empty_hook, has_room, is_inside, is_safe, shortest_rope }
-import ./geometry { Leg, Point }
+import ./geometry { Area, Leg, Point }
 import ./hall { Hall, Kg, Name, Thing }
 import ./job { Halt, Job }
 import ./jog { Direction, can_jog, jog_timeout }
@@ -86,6 +86,11 @@ pub type Crane {
   }
   claim every method {
     if (old self).is_braking() { @brakes_on_time(old self) }
+  }
+
+  // It goes only where it was going to, so the people who weren't warned of stay clear.
+  claim every method {
+    if (old self).is_braking() { @brakes_in_place(old self) }
   }
 
   // A load keeps its name and its place on the map, so that it can always be set down.
@@ -214,6 +219,13 @@ spec fn Crane.brakes_on_time(self, earlier: Crane) -> Bool {
     or (@now - earlier.now).micros() <= (earlier.braking_ticks() - @braking_ticks()) * 10_000
 }
 
+// Whether it's on the way that it had left `earlier`, and will stop at the same point, or has.
+spec fn Crane.brakes_in_place(self, earlier: Crane) -> Bool {
+  was = earlier.job else return true
+  job = @job else return @hook == was.motion.end
+  earlier.will_pass(@hook) and job.motion.leg == was.motion.leg and job.motion.end == was.motion.end
+}
+
 // Whether the hoist has kept still since `earlier` and nothing was lifted or let go of, and the
 // trolley has at most gone on braking.
 spec fn Crane.stays_stopped(self, earlier: Crane) -> Bool {
@@ -255,6 +267,32 @@ pub fn Crane.add(edit self, take thing: Thing) {
   shape = thing.shape
   @hall.add(thing)
   if edit @job is some(job) { job.watch_for(shape, body) }
+}
+
+// Whether the load is within its allowance of the area, or will be before the hook next stops. No
+// later leg can be, once the area has been mapped as occupied.
+pub fn Crane.is_too_close_to(self, area: Area) -> Bool {
+  spec reach = 300 + @body().radius
+  spec spare = if @job is some(job) { job.motion.leg.spare() } else { 0 }
+
+  claim if result {
+    any point: Point {
+      @will_pass(point) and not area.is_away_from(point, reach + spare)
+    }
+  } else {
+    every point: Point {
+      if @will_pass(point) { area.is_away_from(point, reach) }
+    }
+  }
+
+  job = @job else return area.distance_to(@hook) < @body().reach()
+  not job.motion.leg.misses_between(@hook, job.motion.end, area, @body().reach())
+}
+
+// Whether the hook is at this point, or will be before it next stops.
+spec fn Crane.will_pass(self, point: Point) -> Bool {
+  job = @job else return point == @hook
+  job.motion.leg.passes(point) and point.is_between(@hook, job.motion.end)
 }
 
 pub fn Crane.remove(edit self, name: Str) {
@@ -535,7 +573,10 @@ pub fn Crane.advance_to(edit self, time: MonotonicTime) {
       old @is_snagged or (old self).reads_as_snag() or @reads_as_snag()
     }
 
-    invariant if (old self).is_braking() { @brakes_on_time(old self) }
+    invariant if (old self).is_braking() {
+      @brakes_on_time(old self) and @brakes_in_place(old self)
+    }
+
     invariant if (old self).is_stopped() { @stays_stopped(old self) }
     invariant @load == old @load or @errand is :move
     invariant if old @errand is :jog(_, _) and @job is not none { @errand == old @errand }

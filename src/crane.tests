@@ -158,6 +158,35 @@ test "an area that's mapped ahead brakes the crane, and one that's behind it doe
   expect crane.halt == :blocked and crane.hook.x == 12_000
 }
 
+test "people are too close by the last millimeter of braking, and not by what's behind the hook" {
+  var crane = loaded_crane()
+  crane.go_to(18_000, 5_000)
+  crane.wait(each(0s, 10ms, 500ms, 2s, 9s))
+  crane.stop()
+  crane.wait(each(0s, 1s, 1m))
+  var at_rest = copy crane
+  at_rest.run_to_end()
+
+  (behind, ahead) = (crane.hook.x - 800, at_rest.hook.x + 800)
+  expect crane.is_too_close_to(across_hall(ahead - 1, 20_000))
+  expect not crane.is_too_close_to(across_hall(ahead, 20_000))
+  expect crane.is_too_close_to(across_hall(0, behind + 1))
+  expect not crane.is_too_close_to(across_hall(0, behind))
+}
+
+test "people are too close if the braking hook cuts their corner, though both its ends are clear" {
+  var crane = new_crane()
+  crane.go_to(14_000, 9_000)
+  crane.wait(3s)
+  (x, y) = (crane.hook.x + 500, crane.hook.y - 100)
+  (shift, is_too_close) = each((-1, true), (3, false))
+  area = Area.between_corners(x + shift, 0, 20_000, y)
+  crane.stop()
+  expect crane.is_too_close_to(area) == is_too_close
+  crane.run_to_end()
+  expect not crane.is_too_close_to(area)
+}
+
 test "a crane that's over an occupied area doesn't move until the area is removed" {
   var crane = new_crane()
   direction = each(Direction.all.filter(direction => direction is not :up))

@@ -60,11 +60,13 @@ pub spec fn Area.is_away_from(self, point: Point, margin: Int) -> Bool {
     or point.y - margin >= @max_y
 }
 
-// Whether the leg, at its lowest, comes too near the area to keep `margin` and its spare from it.
-pub spec fn Leg.comes_within(self, area: Area, margin: Int) -> Bool {
+// Whether the leg between two of its points, at its lowest, comes too near the area to keep
+// `margin` and its spare from it.
+pub spec fn Leg.comes_within(self, at: Point, end: Point, area: Area, margin: Int) -> Bool {
   any point: Point {
     @passes(point)
-      and point.z == min(@from.z, @to.z)
+      and point.is_between(at, end)
+      and point.z == min(at.z, end.z)
       and not area.is_away_from(point, margin + @spare())
   }
 }
@@ -77,16 +79,31 @@ pub fn Leg.misses(self, at: Point, area: Area, margin: Mm) -> Bool {
     }
   }
 
-  claim if not result and at == @from and margin > 0 { @comes_within(area, margin) }
+  claim if not result and at == @from and margin > 0 { @comes_within(@from, @to, area, margin) }
+
+  @misses_between(at, @to, area, margin)
+}
+
+// The same, for a hook that may stop short of the leg's end.
+pub fn Leg.misses_between(self, at: Point, end: Point, area: Area, margin: Mm) -> Bool {
+  spec is_stretch = @passes(at) and @has_ahead(at, end)
+
+  claim if result {
+    every point: Point {
+      if @passes(point) and point.is_between(at, end) { area.is_away_from(point, margin) }
+    }
+  }
+
+  claim if not result and is_stretch and margin > 0 { @comes_within(at, end, area, margin) }
 
   min_x = area.min_x - margin
   max_x = area.max_x + margin
   min_y = area.min_y - margin
   max_y = area.max_y + margin
-  if max(at.x, @to.x) <= min_x or min(at.x, @to.x) >= max_x { return true }
-  if max(at.y, @to.y) <= min_y or min(at.y, @to.y) >= max_y { return true }
+  if max(at.x, end.x) <= min_x or min(at.x, end.x) >= max_x { return true }
+  if max(at.y, end.y) <= min_y or min(at.y, end.y) >= max_y { return true }
   proof {
-    if at == @from { meets_area(self, area, margin) }
+    if is_stretch { meets_area(self, at, end, area, margin) }
   }
 
   if @is_vertical() { return false }
@@ -157,54 +174,67 @@ pub spec fn Leg.is_point_at(self, point: Point, done: Int, total: Int) -> Bool {
     and point.z == @from.z + share(@to.z - @from.z, done, total)
 }
 
-// A leg comes near an area if its box does, and the area's corners aren't all well to one side.
-proof fn meets_area(leg: Leg, area: Area, margin: Mm) {
-  // These are measured from the leg's start.
+// A stretch of a leg comes near an area if its box does, and the area's corners aren't all well to
+// one side.
+proof fn meets_area(leg: Leg, at: Point, end: Point, area: Area, margin: Mm) {
   spec dx = leg.to.x - leg.from.x
   spec dy = leg.to.y - leg.from.y
-  spec min_x = area.min_x - margin - leg.from.x
-  spec max_x = area.max_x + margin - leg.from.x
-  spec min_y = area.min_y - margin - leg.from.y
-  spec max_y = area.max_y + margin - leg.from.y
+  spec min_x = area.min_x - margin
+  spec max_x = area.max_x + margin
+  spec min_y = area.min_y - margin
+  spec max_y = area.max_y + margin
 
-  require max(0, dx) > min_x, min(0, dx) < max_x, max(0, dy) > min_y, min(0, dy) < max_y
+  require leg.passes(at), leg.has_ahead(at, end)
+  require max(at.x, end.x) > min_x, min(at.x, end.x) < max_x
+  require max(at.y, end.y) > min_y, min(at.y, end.y) < max_y
 
   // The corners that are furthest to the leg's right, and to its left.
   spec right_x = if dy >= 0 { max_x } else { min_x }
   spec right_y = if dx >= 0 { min_y } else { max_y }
   spec left_x = if dy >= 0 { min_x } else { max_x }
   spec left_y = if dx >= 0 { max_y } else { min_y }
-  spec straddles = dx * right_y - dy * right_x < dx.abs() + dy.abs()
-    and dy * left_x - dx * left_y < dx.abs() + dy.abs()
-  claim if margin > 0 and (leg.spare() == 0 or straddles) { leg.comes_within(area, margin) }
+  spec straddles = dx * (right_y - leg.from.y) - dy * (right_x - leg.from.x) < dx.abs() + dy.abs()
+    and dy * (left_x - leg.from.x) - dx * (left_y - leg.from.y) < dx.abs() + dy.abs()
+  claim if margin > 0 and (leg.spare() == 0 or straddles) {
+    leg.comes_within(at, end, area, margin)
+  }
 
   if leg.spare() == 0 {
-    nearest = leg.clip(area.min_x - leg.from.x, area.min_y - leg.from.y)
-    prove leg.passes(nearest)
+    prove leg.passes(clip(at, end, area.min_x, area.min_y))
   } else if straddles {
-    (right, left) = (leg.clip(right_x, right_y), leg.clip(left_x, left_y))
-    stays_right(dx, dy, right_x, right_y, right.x - leg.from.x, right.y - leg.from.y)
-    stays_right(dy, dx, left_y, left_x, left.y - leg.from.y, left.x - leg.from.x)
+    (right, left) = (clip(at, end, right_x, right_y), clip(at, end, left_x, left_y))
+    stays_right(dx, dy, (at.x, at.y), (end.x, end.y), (right_x, right_y), (right.x, right.y))
+    stays_right(dy, dx, (at.y, at.x), (end.y, end.x), (left_y, left_x), (left.y, left.x))
     crosses(leg, right, left)
   }
 }
 
-// The lowest point of the leg's box that's nearest to `x` and `y`, measured from the leg's start.
-spec fn Leg.clip(self, x: Int, y: Int) -> Point {
+// The lowest point of the box between `a` and `b` that's nearest to `x` and `y`.
+spec fn clip(a: Point, b: Point, x: Int, y: Int) -> Point {
   Point {
-    x: max(min(@from.x, @to.x), min(@from.x + x, max(@from.x, @to.x))),
-    y: max(min(@from.y, @to.y), min(@from.y + y, max(@from.y, @to.y))),
-    z: min(@from.z, @to.z),
+    x: max(min(a.x, b.x), min(x, max(a.x, b.x))),
+    y: max(min(a.y, b.y), min(y, max(a.y, b.y))),
+    z: min(a.z, b.z),
   }
 }
 
-// A point that's moved in to one of the two edges of a leg's box that are on the leg's right is
-// then on its right.
-proof fn stays_right(dx: Int, dy: Int, x: Int, y: Int, new_x: Int, new_y: Int) {
-  require min(0, dx) <= new_x <= max(0, dx), min(0, dy) <= new_y <= max(0, dy)
-  require new_x == x or new_x == if dy >= 0 { max(0, dx) } else { min(0, dx) }
-  require new_y == y or new_y == if dx >= 0 { min(0, dy) } else { max(0, dy) }
-  claim dx * new_y - dy * new_x <= max(0, dx * y - dy * x)
+// A point that's moved in to one of the two edges of a stretch's box that are on its right is no
+// further to the left than it was, or than one of the stretch's ends.
+proof fn stays_right(
+  dx: Int,
+  dy: Int,
+  a: (Int, Int),
+  b: (Int, Int),
+  was: (Int, Int),
+  now: (Int, Int),
+) {
+  require if dx > 0 { a.0 <= now.0 <= b.0 } else { b.0 <= now.0 <= a.0 }
+  require if dy > 0 { a.1 <= now.1 <= b.1 } else { b.1 <= now.1 <= a.1 }
+  require dx != 0, dy != 0
+  require now.0 == was.0 or now.0 == if dy > 0 { max(a.0, b.0) } else { min(a.0, b.0) }
+  require now.1 == was.1 or now.1 == if dx > 0 { min(a.1, b.1) } else { max(a.1, b.1) }
+  claim dx * now.1 - dy * now.0
+    <= max(dx * was.1 - dy * was.0, max(dx * a.1 - dy * a.0, dx * b.1 - dy * b.0))
 }
 
 // A walk from one side of a leg to the other, a millimeter at a time, steps on the leg.

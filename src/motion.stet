@@ -34,6 +34,7 @@ const ticks_per_push = 100
 pub type Motion {
   pub readonly leg: Leg,
   pub readonly at: Point,
+  pub readonly end: Point,           // where it will come to rest
   pub readonly rig: ProofOnly<Rig>,  // that it's timed to
   push_ticks: Size,                  // how long one push lasts
   delay_ticks: Size,                 // from the start of the first push to the start of the second
@@ -43,6 +44,8 @@ pub type Motion {
   progress: Size = 0,  // out of `2 * push_ticks * run_ticks`
 }
   claim @leg.passes(@at) and @leg.is_point_at(@at, @progress, 2 * @push_ticks * @run_ticks)
+  claim @leg.has_ahead(@at, @end)
+    and @leg.is_point_at(@end, 2 * @push_ticks * @stop_tick, 2 * @push_ticks * @run_ticks)
   claim if @leg.is_vertical() { @push_ticks == 1 and @delay_ticks == 0 }
   claim @push_ticks >= 1 and 1 <= @run_ticks <= 1 << 30 and @stop_tick <= @run_ticks
   claim 2 * @progress
@@ -97,6 +100,7 @@ pub fn Motion.new(leg: Leg, rig: Rig, pace: Pace) -> Motion {
   Motion {
     leg,
     at: leg.from,
+    end: leg.to,
     rig: proof_only(rig),
     push_ticks,
     delay_ticks,
@@ -164,6 +168,7 @@ fn Motion.last_tick(self) -> Int { @stop_tick + @delay_ticks + @push_ticks - 1 }
 
 pub fn Motion.is_finished(self) -> Bool {
   claim result == (@ticks_left() <= 0)
+  claim if result { @at == @end }
   claim if result and not @is_cut_short() { @at == @leg.to }
 
   @elapsed >= @last_tick()
@@ -188,10 +193,20 @@ pub spec fn Motion.is_stopping(self) -> Bool { @stop_tick <= @elapsed }
 
 // Begins to stop, short of the leg's end if need be.
 pub fn Motion.brake(edit self) {
+  claim never panics
   claim @is_stopping() and @leg == old @leg and @at == old @at
-  claim if (old self).is_stopping() { @ticks_left() == (old self).ticks_left() }
+  claim if (old self).is_stopping() {
+    @ticks_left() == (old self).ticks_left() and @end == old @end
+  }
 
-  @stop_tick = min(@stop_tick, @elapsed)
+  if @stop_tick <= @elapsed { return }
+  (done, total) = (2 * @push_ticks * @elapsed, 2 * @push_ticks * @run_ticks)
+  prove done <= total <= 200 << 30
+  end = @leg.point_at(done, total)
+  proof stays_within_leg(@elapsed, @push_ticks, @elapsed, @elapsed)
+  proof stays_within_leg(@elapsed - @delay_ticks, @push_ticks, @elapsed, @elapsed)
+  proof geometry.never_turns_back(@leg, @at, end, @progress, done, total)
+  self = Motion { ..self, end, stop_tick: @elapsed }
 }
 
 pub fn Motion.advance(edit self) {
@@ -201,7 +216,7 @@ pub fn Motion.advance(edit self) {
   // The hook never leaves the leg, overshoots it or turns back.
   claim @leg == old @leg and @leg.has_ahead(old @at, @at)
   claim if (old self).is_stopping() { @is_stopping() }
-  claim @is_cut_short() == (old self).is_cut_short()
+  claim @is_cut_short() == (old self).is_cut_short() and @end == old @end
   claim @ticks_left() == (old self).ticks_left() - 1 and @rig == old @rig
 
   now = @elapsed + 1
@@ -215,6 +230,9 @@ pub fn Motion.advance(edit self) {
   prove progress <= total <= 200 << 30
   at = @leg.point_at(progress, total)
   proof geometry.never_turns_back(@leg, @at, at, @progress, progress, total)
+  proof stays_within_leg(now, @push_ticks, @stop_tick, @stop_tick)
+  proof stays_within_leg(now - @delay_ticks, @push_ticks, @stop_tick, @stop_tick)
+  proof geometry.never_turns_back(@leg, at, @end, progress, 2 * @push_ticks * @stop_tick, total)
   self = Motion { ..self, at, elapsed: now, progress }
 }
 

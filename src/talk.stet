@@ -131,7 +131,14 @@ fn run_command(command: Command, sent: Stamp) -> Text {
   claim before Crane.follow(_, _, seen) { seen.stop_count == sent.stop_count }
 
   match command {
-    :add(thing) => operate(crane => crane.add(thing))
+    :add(thing) => {
+      is_too_close = operate(crane => {
+        crane.add(thing)
+        thing.shape is :occupied(area) and crane.is_too_close_to(area)
+      })
+
+      if is_too_close { return "OK too_close" }
+    }
     :remove(name) => operate(crane => crane.remove(name))
     :go_to(x, y) => return "OK {go_to(x, y, sent)}"
     :jog(direction) => jog_toward(direction, sent)
