@@ -36,6 +36,24 @@ fn fill_map(planner: net.Conn) {
   check(planner, "OCCUPIED crew 0 0 1 1", "ERR map_full")
 }
 
+// The STOP comes from the spotter, or else from one more new client.
+fn stop_newcomers(port: net.Port, planner: net.Conn, spotter: read net.Conn?) {
+  for _ in 0..10 {
+    check(planner, "POLL\n".repeat(1_000).trim(), "OK state=idle ")
+  }
+
+  newcomers = List.filled_by(100, _ => net.connect("127.0.0.1", port))
+  for newcomer in newcomers { send(newcomer, "GOTO 995000 995000") }
+  _ = tasks.sleep(100ms)
+  if spotter is some(client) {
+    check(client, "STOP", "OK")
+  } else {
+    check(net.connect("127.0.0.1", port), "STOP", "OK")
+  }
+
+  for newcomer in newcomers { expect_reply(newcomer, "ERR interrupted") }
+}
+
 fn main() {
   program = Env.get("PROGRAM") else panic("PROGRAM isn't set")
   port = settings.port("PORT") else panic("PORT isn't set")
@@ -91,15 +109,9 @@ fn main() {
   check(planner, "GOTO 995000 995000\nSTOP", "ERR interrupted\nOK")
 
   // A STOP also counts against clients that have only just connected, on a server that's been busy.
-  for _ in 0..10 {
-    check(planner, "POLL\n".repeat(1_000).trim(), "OK state=idle ")
-  }
-
-  newcomers = List.filled_by(100, _ => net.connect("127.0.0.1", port))
-  for newcomer in newcomers { send(newcomer, "GOTO 995000 995000") }
-  _ = tasks.sleep(100ms)
-  check(net.connect("127.0.0.1", port), "STOP", "OK")
-  for newcomer in newcomers { expect_reply(newcomer, "ERR interrupted") }
+  // If new clients waited in line, a new spotter could wait behind them and hide that.
+  for _ in 0..3 { stop_newcomers(port, planner, watchers[0]) }
+  stop_newcomers(port, planner, none)
 
   check(planner, "REMOVE gate", "OK")
 
