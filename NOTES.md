@@ -1,8 +1,7 @@
 # Notes
 
 ## Open questions
-1. **What should happen to a client that's far behind?** The server doesn't see past the first 64 KB that are waiting on a connection, or read from a client that has stopped reading its replies. A STOP there waits its turn, and a JOG there isn't held, so the jog lock can end though the operator never let go. The alternative is to close such a connection, which would also cut off a planner that sends a whole map behind a GOTO.
-2. **Should a full server make room for a new client?** It used to close a connection that hadn't sent a command in its first 5 s. That could be a spotter's, so it now refuses the newcomer, who could be a spotter too. Clients that died without hanging up hold their places for 12 hours, and there are thousands of places if the system allows that many open files.
+1. **Should a full server make room for a new client?** It used to close a connection that hadn't sent a command in its first 5 s. That could be a spotter's, so it now refuses the newcomer, who could be a spotter too. Clients that died without hanging up hold their places for 12 hours, and there are thousands of places if the system allows that many open files.
 
 ## Rules that must always hold
 1. No move is accepted unless the load and its swing allowance clear every obstacle and occupied area, all along the way.
@@ -11,7 +10,7 @@
 4. The crane never lifts more than its capacity, or a sculpture that the hook isn't above.
 5. A suspected snag stops the hoist at once, and nothing starts again until someone sends a RESET after it has been freed.
 6. If the map changes so that the rest of a route isn't clear, the crane brakes.
-7. A STOP from anyone stops the crane, even after hours of silence, and a route that was still being planned doesn't start it again. Nor does any command that was sent before it.
+7. A STOP from anyone stops the crane, even after hours of silence, and a route that was still being planned doesn't start it again. Nor does any command that was sent before it. README.md gives the limit on this and rule 8, for a client that's far behind.
 8. After anyone's STOP, no JOG moves the crane until jogging has been let go of for 500 ms.
 9. Once it has been let go of, a safe JOG on a crane that's ready is accepted.
 10. Nothing passes over people, at any height, not even the empty hook. If they're mapped too late for that, whoever maps them is warned.

@@ -54,6 +54,8 @@ A connection may be silent between commands for 12 hours, whether or not it has 
 
 A client may send commands without waiting, and they're carried out in order. So they wait while a GOTO before them is planned, which can take seconds. A STOP ends any planning. One that's in the first 64 KB behind its own client's GOTO does so within about 10 ms, and then waits only for the other commands before it. A move that was sent before someone else's STOP is refused when its turn comes, and so is a RESET that was sent before someone else freed the snag. One that's behind its own client's `SNAG 0` counts. A JOG's 500 ms count from when it arrived.
 
+**Send STOP and JOG on connections of their own,** and read their replies. The server doesn't see past the first 64 KB that are waiting on a connection, or read from a client that has stopped reading its replies. A STOP there waits its turn, and a JOG there isn't held, so the jog lock (below) can end though the operator never let go.
+
 After a STOP, the operator has to let go before jogging again. A jog is *held* while the latest JOG is less than 500 ms old, whoever sent it, in whatever direction, and even if it was refused. A STOP that arrives then locks jogging, and every JOG gets `ERR stopped` and moves nothing. The lock ends once 500 ms pass with no JOG, and nothing else ends it. It doesn't affect GOTO, LIFT or LOWER.
 
 | `ERR` | Why |
@@ -116,7 +118,7 @@ Of the server, it's proved that only a JOG whose turn has come jogs the crane, t
 - That the crane brakes only for cause, and not, say, for a thing that's mapped behind it.
 - That the planner finds a route when there is one, that the route ends where it was asked to, and its choice of height. It picks the quickest of up to eight tries, which may not be the quickest of all.
 - The numbers in a poll, the protocol, how long a connection may be silent, and that each command reaches the controller with the right time, and its change is kept.
-- That a STOP ends the planning, and doesn't wait for its own client's GOTO.
+- That a STOP ends the planning, doesn't wait for its own client's GOTO, and counts against clients that have only just connected.
 - That the server counts a JOG as holding when it's refused, or is waiting behind other commands, and that GOTO, LIFT and LOWER reach the controller while jogging is locked.
 
 The slowest of the full maps that were tried took about 3 s to plan. Other clients are served meanwhile.
