@@ -1,7 +1,7 @@
 # Notes
 
 ## Open questions
-1. **Should a full server make room for a new client?** It used to close a connection that hadn't sent a command in its first 5 s. That could be a spotter's, so it now refuses the newcomer, who could be a spotter too. Clients that died without hanging up hold their places for 12 hours, and there are thousands of places if the system allows that many open files.
+1. **Should a full server make room for a new client?** It refuses the newcomer, who could be a spotter, rather than close a connection that has sent nothing yet, which could be a spotter's too. Clients that died without hanging up hold their places for 12 hours. There are thousands of places, if the system allows that many open files.
 
 ## Rules that must always hold
 1. No move is accepted unless the load and its swing allowance clear every obstacle and occupied area, all along the way.

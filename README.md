@@ -124,4 +124,4 @@ Of the server, it's proved that only a JOG whose turn has come jogs the crane, t
 The slowest of the full maps that were tried took about 3 s to plan. Other clients are served meanwhile.
 
 ## The code
-In src/, `crane` is the controller, and `job` is the route that it's following. `jog_lock` keeps a held jog from undoing a STOP. `clearance` and `rigging` have the rules for moving and lifting, over `hall` and `geometry`. `motion` shapes one leg, and `pendulum` simulates the swing. `planner`, `detour` and `jog` propose routes, which the controller checks. `talk`, `protocol` and `status` face the clients, and `backlog` keeps track of the commands that are waiting on a connection.
+In src/, `crane` is the controller, and `job` is the route that it's following. `jog_lock` keeps a held jog from undoing a STOP. `clearance` and `rigging` have the rules for moving and lifting, over `hall` and `geometry`. `motion` shapes one leg and sets its speed, and `pendulum` simulates the swing. `planner`, `detour` and `jog` propose routes, which the controller checks. `talk`, `protocol` and `status` face the clients, and `backlog` keeps track of the commands that are waiting on a connection.
