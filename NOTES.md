@@ -1,7 +1,7 @@
 # Notes
 
 ## Open questions
-1. **Should a full server make room for a new client?** It refuses the newcomer, who could be a spotter, rather than close a connection that has sent nothing yet, which could be a spotter's too. Clients that died without hanging up hold their places for 12 hours. There are thousands of places, if the system allows that many open files.
+1. **Should a list notice a change to a sculpture that it's done with?** It doesn't. If a client removes or remaps one that the list has already set down, or dropped as being on its spot, the list can still end with `halt=none`. No halt in the ticket fits that.
 
 ## Rules that must always hold
 1. No move is accepted unless the load and its swing allowance clear every obstacle and occupied area, all along the way.
@@ -10,12 +10,16 @@
 4. The crane never lifts more than its capacity, or a sculpture that the hook isn't above.
 5. A suspected snag stops the hoist at once, and nothing starts again until someone sends a RESET after it has been freed.
 6. If the map changes so that the rest of a route isn't clear, the crane brakes.
-7. A STOP from anyone stops the crane, even after hours of silence, and a route that was still being planned doesn't start it again. Nor does any command that was sent before it. README.md gives the limit on this and rule 8, for a client that's far behind.
+7. A STOP from anyone stops the crane, even after hours of silence, and a route that was still being planned doesn't start it again. Nor does any command that was sent before it. README.md gives the limits on this and rule 8, for a client that's far behind and for a full server.
 8. After anyone's STOP, no JOG moves the crane until jogging has been let go of for 500 ms.
 9. Once it has been let go of, a safe JOG on a crane that's ready is accepted.
 10. Nothing passes over people, at any height, not even the empty hook. If they're mapped too late for that, whoever maps them is warned.
 11. A load is let go of only on the floor, and goes back on the map with the size and weight that it had.
 12. A braking crane comes to rest, and only a new command to move starts it again.
+13. A CARRY never takes hold of a sculpture unless, on the map as it is then, its route is clear and its spot has room. Nor does it lift one that's no longer mapped with the place, size and weight that it was planned for.
+14. A list that ends with `halt=none` has left every sculpture on its spot, and nothing else has moved.
+15. A list that was cut short never goes on by itself.
+16. A PLAN changes nothing, and nor does a CARRY unless everything on its list can be carried.
 
 ## Other rules
 - The map takes an area even if it's under the load or across an accepted route, and the crane brakes. That takes a few seconds, so the load can still enter an area that's mapped just ahead of it.
@@ -26,7 +30,7 @@
 - A snag is suspected when the load cell is off the load's mapped weight by more than 5 kg plus 5%, or reads over the capacity. It's watched at all times, so a snag needs a RESET however soon it's freed. It brakes the trolley too.
 - A snag is freed by the SNAG that brings the load cell back within those limits. A `SNAG 0` whose turn comes after that frees nothing, so it neither helps the RESET behind it nor spoils an earlier one.
 - The crane does one thing at a time. A new move is refused as busy until the last has come to rest, and a move that was cut short is never resumed.
-- A jog belongs to no connection, so the same JOG from any client keeps it going. A GOTO, LIFT or LOWER carries on if its client hangs up.
+- A jog belongs to no connection, so the same JOG from any client keeps it going. A GOTO, LIFT, LOWER or CARRY carries on if its client hangs up.
 - A JOG that's waiting for its turn counts as held from within 10 ms of arriving until it's answered.
 - A command that had to wait may be taken to be up to 10 ms older than it is, or more if it was behind 64 KB of others.
 - A jog brakes if something is mapped anywhere ahead of it, however far, or less than 200 mm below where it would end. Once it has stopped, it can be jogged on.
@@ -38,3 +42,8 @@
 - A sculpture counts as a square of its radius, since it can turn as it hangs. The empty hook counts as a point.
 - A sculpture that stands within the swing allowance of a wall or of people can't be lifted, and none is set down there. Nor is one set down on top of anything.
 - A load keeps its name while it's on the hook, and counts toward the map's limit.
+- A list is checked against the map again once it has been planned. If something was mapped in the way of any carry meanwhile, it's refused as `blocked`. If one of its sculptures was changed, it's refused for that name as it would be now, or else as `interrupted`.
+- A list ends with `halt=lift_refused` as soon as the name of the sculpture that it's fetching is mapped as anything else. One that's only removed may be mapped again as it was until the hook reaches it, and a later one until its turn.
+- If a carry's turn comes with its sculpture changed and its way blocked too, the halt is `lift_refused`.
+- While a list is braking, `left` still counts the carries that it had left.
+- A listed load that hangs right over its spot, even on the floor, is carried like any other, with an empty `route=`.
