@@ -29,6 +29,8 @@ A command is one line of words, and gets one line back: `OK …` or `ERR reason`
 
 A connection may be silent between commands for 12 hours, whether or not it has sent one yet, and keeps its place even if the server is full. It's closed after that, or after a minute of silence in the middle of a line.
 
+**A full server refuses newcomers, even a spotter with a STOP,** so connect spotters before the crane moves. They get `ERR server_full`. The server has places for nearly three quarters as many connections as it may open files (`ulimit -Hn`): 704 for 1,024 files, and 3,008 for 4,096. It may have fewer if its memory is limited, and one address on the Internet gets only some of them. A client that died without hanging up holds its place for the 12 hours.
+
 | Command | What it does |
 |-|-|
 | `OBSTACLE name x1 y1 x2 y2 height` | Maps a wall or a booth, by two opposite corners. |
