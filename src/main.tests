@@ -1,7 +1,8 @@
 // These tests run the real main on a simulated network and clock.
 import tasks
 import server/scenarios { checkpoint, close, send_sigterm, wait, write_bytes, write_bytes_until }
-import ./geometry { Mm }
+import ./clearance { Body }
+import ./geometry { Mm, Point }
 import ./jog { Direction }
 import ./planner
 import ./talk { Planning }
@@ -585,11 +586,9 @@ test "a jog is accepted after a STOP and a long silence" with scenarios {
 data SlowPlanning {}
 
 SlowPlanning is Planning {
-  fn plan(self, crane: Crane, x: Mm, y: Mm) -> Planning.plan {
+  fn plan(self, hall: Hall, body: Body, from: Point, x: Mm, y: Mm) -> Planning.plan {
     if tasks.sleep(100us * y) is not :woke { return :canceled }
-    :found(planner.plan(crane.hall, crane.body(), crane.hook, x, y) catch refusal {
-      return :refused(refusal)
-    })
+    :found(planner.plan(hall, body, from, x, y) catch refusal { return :refused(refusal) })
   }
 }
 

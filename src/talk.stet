@@ -5,8 +5,10 @@ import shared_state { SharedState }
 import tasks
 import server/listener
 import ./backlog { Backlog, Stamp }
+import ./clearance { Body }
 import ./crane { Crane }
-import ./geometry { Mm }
+import ./geometry { Mm, Point }
+import ./hall { Hall }
 import ./jog { Direction }
 import ./planner { Plan }
 import ./protocol { Command }
@@ -26,7 +28,8 @@ pub shared port Shared = SharedState<Crane>
 
 // Planning can take seconds on a full map.
 pub port Planning {
-  plan(crane: Crane, x: Mm, y: Mm) within forever -> found(Plan) | refused(Refusal)
+  plan(hall: Hall, body: Body, from: Point, x: Mm, y: Mm) within forever
+    -> found(Plan) | refused(Refusal)
 }
 
 default Planning = OtherThread {}
@@ -34,10 +37,8 @@ default Planning = OtherThread {}
 data OtherThread {}
 
 OtherThread is Planning {
-  fn plan(self, crane: Crane, x: Mm, y: Mm) -> Planning.plan {
-    plan = cores.compute(
-      () => planner.plan(crane.hall, crane.body(), crane.hook, x, y)
-    ) catch refusal {
+  fn plan(self, hall: Hall, body: Body, from: Point, x: Mm, y: Mm) -> Planning.plan {
+    plan = cores.compute(() => planner.plan(hall, body, from, x, y)) catch refusal {
       return :refused(refusal)
     }
 
@@ -182,26 +183,34 @@ fn jog_toward(direction: Direction, sent: Stamp) {
   if outcome is some(refusal) { fail refusal }
 }
 
-// Plans from a copy of the crane, on another thread, so that a STOP never waits for the planner.
-fn go_to(x: Mm, y: Mm, sent: Stamp) -> Text {
-  seen = operate(crane => {
+// Routes are planned from a copy of the crane, on another thread, so that a STOP never waits for
+// the planner.
+fn copy_ready_crane(sent: Stamp) -> Crane {
+  operate(crane => {
     check_no_stop_since(sent, crane)
     crane.check_ready()
     copy crane
   })
+}
 
-  plan = match Planning.plan(seen, x, y) {
+fn find_route(hall: Hall, body: Body, from: Point, x: Mm, y: Mm) -> Plan {
+  match Planning.plan(hall, body, from, x, y) {
     :found(plan) => plan
     :refused(refusal) => fail refusal
     :canceled | :timed_out | :malformed => fail Refusal.interrupted
   }
-
-  operate(crane => crane.follow(plan.legs(), seen))
-
-  seconds = plan.duration(seen.hall, seen.body()).float_seconds()
-  stops = plan.stops.map(((stop_x, stop_y)) => "{stop_x},{stop_y}")
-  "z={plan.height} seconds={seconds.to_fixed(1)} route={stops.join(";")}"
 }
+
+fn go_to(x: Mm, y: Mm, sent: Stamp) -> Text {
+  seen = copy_ready_crane(sent)
+  plan = find_route(seen.hall, seen.body(), seen.hook, x, y)
+  operate(crane => crane.follow(plan.legs(), seen))
+  "z={plan.height} {seconds_field(plan.duration(seen.hall, seen.body()))} {route_field(plan)}"
+}
+
+fn seconds_field(time: Duration) -> Text { "seconds={time.float_seconds().to_fixed(1)}" }
+
+fn route_field(plan: Plan) -> Text { "route={plan.stops.map(((x, y)) => "{x},{y}").join(";")}" }
 
 // Brings the simulation up to the present, and then acts on the crane, all in one change. So a jog
 // ends on time however late any task runs.
