@@ -684,7 +684,5 @@ fn Crane.set_down(edit self) {
 
   load = @load else panic("there's no load to set down")
   self = Crane { ..self, load: none, swing: Pendulum.at_rest(@hook) }
-  @hall.add(Thing { name: load.name, shape: :sculpture(load.standing_at(@hook)) }) catch _ {
-    panic("the load lost its place on the map")
-  }
+  @hall.add(load.mapped_at(@hook)) catch _ { panic("the load lost its place on the map") }
 }

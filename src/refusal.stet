@@ -40,3 +40,8 @@ pub fn Refusal.words(self) -> Text {
     :blocked(name) => "blocked {name}"
   }
 }
+
+// Why one sculpture of a list can't be carried.
+pub data LoadRefusal { name: Name, refusal: Refusal }
+
+pub fn LoadRefusal.words(self) -> Text { "{@refusal.words()} load={@name}" }

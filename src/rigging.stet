@@ -83,7 +83,7 @@ spec fn has_room_to_lift(hall: Hall, name: Str, sculpture: Sculpture, hook: Poin
 }
 
 // Fails unless the named sculpture may be lifted, with the hook where it is.
-pub fn plan_lift(hall: Hall, name: Str, hook: Point, capacity: Kg) -> Lift {
+pub fn plan_lift(hall: Hall, name: Name, hook: Point, capacity: Kg) -> Lift {
   claim if succeeds {
     result.load.weight <= capacity and result.rise.from == result.grip
   }
@@ -100,9 +100,7 @@ pub fn plan_lift(hall: Hall, name: Str, hook: Point, capacity: Kg) -> Lift {
     succeeds and every leg in result.approach(hook) { is_safe(hall, empty_hook, leg) }
   }
 
-  thing = hall.find(name) else fail Refusal.unknown_name
-  :sculpture(sculpture) = thing.shape else fail Refusal.not_a_sculpture
-  if sculpture.weight > capacity { fail Refusal.too_heavy }
+  sculpture = find_sculpture(hall, name, capacity)
   if not is_above(hook, sculpture) { fail Refusal.not_above }
 
   body = Body { radius: sculpture.radius, height: sculpture.height }
@@ -111,7 +109,15 @@ pub fn plan_lift(hall: Hall, name: Str, hook: Point, capacity: Kg) -> Lift {
   var hall_after = copy hall
   hall_after.remove(name)
   clearance.check_ahead(hall_after, body, rise, grip)
-  Lift { load: Load { name: thing.name, body, weight: sculpture.weight }, grip, hall_after, rise }
+  Lift { load: Load { name, body, weight: sculpture.weight }, grip, hall_after, rise }
+}
+
+// Fails unless the map has a sculpture of this name that's light enough.
+pub fn find_sculpture(hall: Hall, name: Str, capacity: Kg) -> Sculpture {
+  thing = hall.find(name) else fail Refusal.unknown_name
+  :sculpture(sculpture) = thing.shape else fail Refusal.not_a_sculpture
+  if sculpture.weight > capacity { fail Refusal.too_heavy }
+  sculpture
 }
 
 fn is_above(hook: Point, sculpture: Sculpture) -> Bool {
@@ -126,6 +132,8 @@ pub fn Lift.approach(self, hook: Point) -> List<Leg> {
 }
 
 // What goes on the map when the load is set down under the hook.
-pub fn Load.standing_at(self, hook: Point) -> Sculpture {
-  Sculpture { x: hook.x, y: hook.y, radius: @body.radius, height: @body.height, weight: @weight }
+pub fn Load.mapped_at(self, hook: Point) -> Thing {
+  Body { radius, height } = @body
+  sculpture = Sculpture { x: hook.x, y: hook.y, radius, height, weight: @weight }
+  Thing { name: @name, shape: :sculpture(sculpture) }
 }

@@ -1,0 +1,56 @@
+// A list of sculptures to move, and the rules for carrying each of them.
+import ./geometry { Leg, Mm, Point }
+import ./hall { Hall, Kg, Name, Thing }
+import ./refusal { LoadRefusal, Refusal }
+import ./rigging { Load }
+
+pub const max_orders = 20
+
+// A sculpture, and the spot that its center has to end up on.
+pub data Order { name: Name, x: Mm, y: Mm }
+
+pub type Orders = List<Order>
+  where 1 <= it.size <= max_orders and every j in 0..it.size {
+    every i in 0..j { it[i].name != it[j].name }
+  }
+
+pub type Route = List<Leg>
+  where it.size > 0 and every i in 1..it.size { it[i].from == it[i - 1].to }
+
+pub data Carry {
+  load: Load,
+  fetch: Route?,  // takes the empty hook down to the sculpture, unless that's on the hook already
+  haul: Route,    // takes the load from there to the floor at its spot
+} where haul[haul.size - 1].to.z == load.body.height
+
+// Where the hook lets go.
+pub fn Carry.spot(self) -> Point { @haul[@haul.size - 1].to }
+
+// What's on the map once it's done.
+pub fn Carry.delivered(self) -> Thing { @load.mapped_at(@spot()) }
+
+// Changes a copy of the map, as the carry will change the real one.
+pub fn Carry.rehearse(self, edit hall: Hall) {
+  if @fetch is not none { hall.remove(@load.name) }
+  hall.add(@delivered())
+}
+
+// Leaves out the sculptures that are on their spots. Fails if the load on the hook isn't listed, or
+// for the first of the others that's no sculpture that the crane could lift.
+pub fn still_to_do(orders: [Order], hall: Hall, load: Load?, capacity: Kg) -> List<Order> {
+  if load is some(held) and not orders.any(order => order.name == held.name) { fail Refusal.loaded }
+
+  left = orders.filter(order => not order.is_met(hall))
+  for order in left {
+    if load?.name == order.name { continue }
+    _ = rigging.find_sculpture(hall, order.name, capacity) catch refusal {
+      fail LoadRefusal { name: order.name, refusal }
+    }
+  }
+
+  left
+}
+
+fn Order.is_met(self, hall: Hall) -> Bool {
+  hall.find(@name)?.shape is some(:sculpture(found)) and (found.x, found.y) == (@x, @y)
+}
