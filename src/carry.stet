@@ -1,6 +1,8 @@
 // A list of sculptures to move, and the rules for carrying each of them.
+import ./clearance { Body, empty_hook }
 import ./geometry { Leg, Mm, Point }
 import ./hall { Hall, Kg, Name, Thing }
+import ./job { Halt }
 import ./refusal { LoadRefusal, Refusal }
 import ./rigging { Load }
 
@@ -23,11 +25,46 @@ pub data Carry {
   haul: Route,    // takes the load from there to the floor at its spot
 } where haul[haul.size - 1].to.z == load.body.height
 
+// Each begins where the one before it ends, with an empty hook.
+pub type Carries = List<Carry>
+  where it.size > 0 and every i in 1..it.size {
+    it[i].fetch is some(fetch) and fetch[0].from == it[i - 1].spot()
+  }
+
+// Where the hook takes hold, or has hold already.
+pub fn Carry.grip(self) -> Point { @haul[0].from }
+
 // Where the hook lets go.
 pub fn Carry.spot(self) -> Point { @haul[@haul.size - 1].to }
 
 // What's on the map once it's done.
 pub fn Carry.delivered(self) -> Thing { @load.mapped_at(@spot()) }
+
+pub fn Carry.duration(self, hall: Hall) -> Duration {
+  fetching = if @fetch is some(route) { job.time_for(hall, empty_hook, route) } else { 0s }
+  fetching + job.time_for(hall, @load.body, @haul)
+}
+
+// Whether this is the sculpture, with the place, size and weight that the carry was planned for.
+pub fn Carry.is_for(self, thing: Thing) -> Bool {
+  thing.name == @load.name
+    and thing.shape is :sculpture(found)
+    and Point { x: found.x, y: found.y, z: found.height } == @grip()
+    and Body { radius: found.radius, height: found.height } == @load.body
+    and found.weight == @load.weight
+}
+
+// Whether the thing would be in the load's way, or on its spot.
+pub fn Carry.is_blocked_by(self, thing: Thing) -> Bool {
+  thing.name != @load.name
+    and not @haul.all(leg => clearance.clears(thing.shape, @load.body, leg, leg.from))
+}
+
+// Why the sculpture may not be lifted and hauled on this map, if it may not.
+pub fn Carry.reason_to_halt(self, hall: Hall) -> Halt? {
+  if not hall.things.any(thing => @is_for(thing)) { return :lift_refused }
+  if hall.things.any(thing => @is_blocked_by(thing)) { :blocked } else { none }
+}
 
 // Changes a copy of the map, as the carry will change the real one.
 pub fn Carry.rehearse(self, edit hall: Hall) {

@@ -1,4 +1,5 @@
 // The crane and its controller. Nothing here waits or reads a clock.
+import ./carry { Carries, Carry }
 import ./clearance { Body, empty_hook, has_room, is_inside, is_safe, shortest_rope }
 import ./geometry { Area, Leg, Point }
 import ./hall { Hall, Kg, Name, Thing }
@@ -15,7 +16,12 @@ import ./rigging { Load, can_lift, is_set_down, is_taken_off, is_under }
 pub type Pull = Int where -1_000_000 <= it <= 1_000_000
 
 // What a job is for.
-type Errand = move | jog(direction: Direction, last_heard: MonotonicTime) | pick_up(Name) | set_down
+type Errand =
+  | move
+  | jog(direction: Direction, last_heard: MonotonicTime)
+  | pick_up(Name)
+  | set_down
+  | carry(Carries)  // The job fetches the first one's sculpture, or hauls it if it's on the hook.
 
 pub type Crane {
   pub readonly hall: Hall,
@@ -450,6 +456,22 @@ pub fn Crane.lower(edit self) {
   @start([Leg { from: @hook, to: Point { ..@hook, z: load.body.height } }], :set_down)
 }
 
+// Begins a list that was planned from `seen`, an earlier copy of this crane.
+pub fn Crane.follow_list(edit self, carries: [Carry], seen: Crane) {
+  if seen.stop_count != @stop_count or seen.hook != @hook or seen.load != @load {
+    fail Refusal.interrupted
+  }
+
+  @check_ready()
+  first = carries.first() else return
+  @start(first.fetch else first.haul, :carry(carries))
+}
+
+// What's left of the list that it's following, beginning with the current carry.
+pub fn Crane.carries(self) -> [Carry] {
+  if @errand is :carry(carries) { carries } else { [] }
+}
+
 pub fn Crane.stop(edit self) {
   claim if @job is some(job) { job.halt is not none }
   claim @stop_count > old @stop_count and @hook == old @hook
@@ -602,6 +624,7 @@ spec fn Crane.keeps_errand(self, earlier: Crane) -> Bool {
     :move | :jog(_, _) => @job is none and @hook == began.destination()
     :pick_up(name) => @load is some(load) and load.name == name and @errand is :move
     :set_down => @job is none and @load is none
+    :carry(_) => true
   }
 }
 
@@ -664,18 +687,58 @@ fn Crane.finish_job(edit self) {
     :move | :jog(_, _) => {}
     :pick_up(name) => @pick_up(name) catch _ { @halt = :lift_refused }
     :set_down => @set_down()
+    :carry(carries) if @load is none => @begin_haul(carries)
+    :carry(carries) => {
+      @set_down()
+      if carries.size > 1 { @begin_fetch(carries[1..]) }
+    }
   }
 }
 
-// The rules are asked again here, since the map may have changed since the command.
+// A carry's turn has come, and the map may have changed since it was planned.
+fn Crane.begin_fetch(edit self, take carries: Carries) {
+  fetch = carries[0].fetch else panic("a later carry has no way to its sculpture")
+  @halt = carries[0].reason_to_halt(@hall)
+  if @halt is none {
+    @start(fetch, :carry(carries)) catch _ { @halt = :blocked }
+  }
+}
+
+// It takes hold only if the whole haul can begin.
+fn Crane.begin_haul(edit self, take carries: Carries) {
+  Carry { load, haul, .. } = carries[0]
+  @halt = carries[0].reason_to_halt(@hall)
+  if @halt is not none { return }
+
+  var loaded = copy self
+  {
+    _ = loaded.take_hold(load.name)
+    loaded.start(haul, :carry(carries))
+  } catch _ {
+    @halt = :lift_refused
+    return
+  }
+
+  self = loaded
+}
+
 fn Crane.pick_up(edit self, name: Name) {
   proved require @job is none and @load is none and not @is_snagged
   claim if succeeds { @load is some(load) and is_under(old @hall, load, @hook, 0) }
 
+  rise = @take_hold(name)
+  @start([rise], :move) catch _ { panic("a lift was planned that isn't clear") }
+}
+
+// Returns the leg that would take the load off the floor. The rules are asked again here, since the
+// map may have changed since the command.
+fn Crane.take_hold(edit self, name: Name) -> Leg {
+  proved require @job is none and @load is none and not @is_snagged
+
   lift = rigging.plan_lift(@hall, name, @hook, @capacity)
   if lift.grip != @hook { fail Refusal.not_above }
   self = Crane { ..self, hall: lift.hall_after, load: lift.load, swing: Pendulum.at_rest(@hook) }
-  @start([lift.rise], :move) catch _ { panic("a lift was planned that isn't clear") }
+  lift.rise
 }
 
 fn Crane.set_down(edit self) {

@@ -1,7 +1,9 @@
+import ./carry { Order, Orders }
 import ./geometry { Area, Mm }
 import ./hall { BridgeHeight, Sculpture, Shape }
 import ./motion { settled_sway }
 import ./planner
+import ./sequencer
 
 // The hook starts at (10000, 5000, 7000).
 fn new_crane() -> Crane {
@@ -433,6 +435,132 @@ test "a snag while traveling brakes the trolley, and a reset doesn't resume the 
   crane.reset_now()
   crane.wait(1m)
   expect crane.halt == :snag and crane.hook.x < 11_000
+}
+
+// ## Lists
+
+fn statue(name: Name, x: Mm, y: Mm = 5_000) -> Thing {
+  Thing { name, shape: :sculpture(Sculpture { x, y, radius: 500, height: 1_500, weight: 900 }) }
+}
+
+fn crew_at(x: Mm, y: Mm = 5_000) -> Thing {
+  Thing { name: "crew", shape: :occupied(Area.between_corners(x, y, x, y)) }
+}
+
+fn crane_with_pair() -> Crane {
+  var crane = new_crane()
+  crane.add(statue("a", 6_000))
+  crane.add(statue("b", 12_000))
+  crane
+}
+
+// b has to go first.
+const the_shift: Orders = [
+  Order { name: "a", x: 12_000, y: 5_000 },
+  Order { name: "b", x: 16_000, y: 5_000 },
+]
+
+fn Crane.carries_for(self, orders: Orders) -> List<Carry> {
+  sequencer.plan(self, orders, planner.plan).map(proposal => proposal.carry)
+}
+
+fn Crane.carry_now(edit self, orders: Orders) { @follow_list(@carries_for(orders), copy self) }
+
+fn Crane.has_shifted(self) -> Bool {
+  @halt is none and @load is none and @hall.things == [statue("b", 16_000), statue("a", 12_000)]
+}
+
+test "a list is one move, which takes just as long as was planned" {
+  var crane = crane_with_pair()
+  var end = crane.now
+  for carry in crane.carries_for(the_shift) { end += carry.duration(crane.hall) }
+  crane.carry_now(the_shift)
+  crane.run_to_end()
+  expect crane.has_shifted() and crane.now == end and crane.carries().is_empty()
+}
+
+// Returns the crane at every 37th tick of the shift, and in the ticks around each change of load.
+fn moments_of_shift() -> List<Crane> {
+  var crane = crane_with_pair(), moments = List<Crane>(), ticks = 0
+  crane.carry_now(the_shift)
+  while crane.job is not none {
+    before = copy crane
+    crane.wait(tick)
+    if ticks % 37 == 0 or crane.load != before.load { moments.push(before) }
+    if crane.load != before.load and crane.job is not none { moments.push(crane) }
+    ticks += 1
+  }
+
+  moments
+}
+
+test "a list that's cut short at any moment stays so, and the same list then finishes the job" {
+  is_snag = each(true, false)
+  for moment in moments_of_shift() {
+    var crane = copy moment
+    crane.interrupt(if is_snag { :snag } else { :stop })
+    crane.wait(2m)
+    expect crane.job is none and crane.halt == if is_snag { Halt.snag } else { Halt.stopped }
+    expect crane.load == moment.load and crane.hall.things == moment.hall.things
+    expect crane.hook.z == moment.hook.z and crane.carries().is_empty()
+
+    crane.carry_now(the_shift)
+    crane.run_to_end()
+    expect crane.has_shifted()
+  }
+}
+
+test "a pull that's too much for the empty hook ends a list between two carries" {
+  var crane = crane_with_pair()
+  crane.carry_now(the_shift)
+  while crane.load is none { crane.wait(tick) }
+  crane.simulate_pull(30)
+  crane.run_to_end()
+  expect crane.halt == :snag and crane.hook == Point { x: 16_000, y: 5_000, z: 1_500 }
+}
+
+test "a later carry that isn't clear at its turn ends the list right there" {
+  var crane = crane_with_pair()
+  crane.carry_now(the_shift)
+  while crane.hook.x < 14_000 { crane.wait(tick) }
+  crane.add(each(crew_at(5_201), crew_at(9_000, 5_799), crew_at(12_799)))
+  crane.run_to_end()
+  expect crane.halt == :blocked and crane.hook == Point { x: 16_000, y: 5_000, z: 1_500 }
+  expect crane.load is none and crane.hall.things.has(statue("b", 16_000))
+}
+
+test "so does one whose empty hook can't get to the sculpture" {
+  var crane = crane_with_pair()
+  crane.carry_now(the_shift)
+  while crane.hook.x < 15_500 { crane.wait(tick) }
+  crane.add(crew_at(13_500))
+  crane.run_to_end()
+  expect crane.halt == :blocked and crane.hook == Point { x: 16_000, y: 5_000, z: 1_500 }
+}
+
+// The same sculpture, but for one thing.
+fn altered(thing: Thing) -> Thing {
+  :sculpture(was) = thing.shape else panic("it isn't a sculpture")
+  shape: Shape = each(
+    :sculpture(Sculpture { ..was, x: was.x + 1 }),
+    :sculpture(Sculpture { ..was, y: was.y - 1 }),
+    :sculpture(Sculpture { ..was, radius: was.radius - 1 }),
+    :sculpture(Sculpture { ..was, height: was.height - 1 }),
+    :sculpture(Sculpture { ..was, height: was.height + 1_000 }),
+    :sculpture(Sculpture { ..was, weight: was.weight - 1 }),
+    :obstacle(was.footprint(), was.height),
+  )
+  Thing { ..thing, shape }
+}
+
+test "a later sculpture that has changed isn't lifted, and the carries before it finish" {
+  var crane = crane_with_pair()
+  crane.carry_now(the_shift)
+  crane.remove("a")
+  if each(true, false) { crane.add(altered(statue("a", 6_000))) }
+  crane.run_to_end()
+  expect crane.halt == :lift_refused and crane.hook == Point { x: 16_000, y: 5_000, z: 1_500 }
+  expect crane.load is none and crane.hall.things.has(statue("b", 16_000))
 }
 
 // ## Whole sessions

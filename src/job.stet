@@ -3,7 +3,7 @@ import ./clearance { Body, is_clear_ahead, is_safe }
 import ./geometry { Leg, Point }
 import ./hall { Hall, Shape }
 import ./motion { Motion, Pace }
-import ./pendulum { Rig }
+import ./pendulum { Rig, tick }
 
 // Why a job was cut short.
 pub type Halt =
@@ -11,7 +11,7 @@ pub type Halt =
   | jog_timeout
   | blocked
   | snag
-  | lift_refused  // The map changed while the hook was on its way down to a sculpture.
+  | lift_refused  // The map changed while the hook was on its way to a sculpture.
 
 pub type Job {
   pub readonly motion: Motion,
@@ -55,6 +55,16 @@ pub fn Job.new(hall: Hall, body: Body, route: [Leg], rig: Rig, pace: Pace) -> Jo
 
   for leg in route { clearance.check_ahead(hall, body, leg, leg.from) }
   Job { motion: Motion.new(route[0], rig, pace), later_legs: copy route[1..], pace }
+}
+
+// How long a route takes at full pace. Going on to the next leg takes a tick.
+pub fn time_for(hall: Hall, body: Body, route: [Leg]) -> Duration {
+  var total = tick * (route.size - 1)
+  for leg in route {
+    total += motion.time_for(leg, clearance.rig(hall, body, leg.from))
+  }
+
+  total
 }
 
 pub fn Job.is_finished(self) -> Bool {
