@@ -66,6 +66,12 @@ pub fn Carry.reason_to_halt(self, hall: Hall) -> Halt? {
   if hall.things.any(thing => @is_blocked_by(thing)) { :blocked } else { none }
 }
 
+// The same, for one thing that's mapped while the hook is on its way to the sculpture.
+pub fn Carry.halt_for(self, thing: Thing) -> Halt? {
+  if thing.name == @load.name and not @is_for(thing) { return :lift_refused }
+  if @is_blocked_by(thing) { :blocked } else { none }
+}
+
 // Changes a copy of the map, as the carry will change the real one.
 pub fn Carry.rehearse(self, edit hall: Hall) {
   if @fetch is not none { hall.remove(@load.name) }
@@ -90,4 +96,31 @@ pub fn still_to_do(orders: [Order], hall: Hall, load: Load?, capacity: Kg) -> Li
 
 fn Order.is_met(self, hall: Hall) -> Bool {
   hall.find(@name)?.shape is some(:sculpture(found)) and (found.x, found.y) == (@x, @y)
+}
+
+// The map may have changed while a list was planned. This fails unless the carries still do just
+// the orders that are `left`, and each will be clear at its turn.
+pub fn check_list(left: [Order], carries: [Carry], hall: Hall) {
+  is_current = left.all(order => carries.any(carry => carry.order() == order))
+    and carries.all(carry => left.has(carry.order()))
+    and carries.all(carry => carry.fetch is none or hall.things.any(thing => carry.is_for(thing)))
+  if not is_current { fail Refusal.interrupted }
+
+  var later = copy hall
+  for carry in carries {
+    carry.check_way(later) catch refusal { fail LoadRefusal { name: carry.load.name, refusal } }
+    carry.rehearse(edit later)
+  }
+}
+
+fn Carry.order(self) -> Order { Order { name: @load.name, x: @spot().x, y: @spot().y } }
+
+fn Carry.check_way(self, hall: Hall) {
+  if @fetch is some(route) {
+    for leg in route { clearance.check_ahead(hall, empty_hook, leg, leg.from) }
+  }
+
+  if hall.things.first_where(thing => @is_blocked_by(thing)) is some(blocker) {
+    fail Refusal.blocked(blocker.name)
+  }
 }

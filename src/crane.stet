@@ -1,5 +1,5 @@
 // The crane and its controller. Nothing here waits or reads a clock.
-import ./carry { Carries, Carry }
+import ./carry { Carries, Carry, Orders }
 import ./clearance { Body, empty_hook, has_room, is_inside, is_safe, shortest_rope }
 import ./geometry { Area, Leg, Point }
 import ./hall { Hall, Kg, Name, Thing }
@@ -271,8 +271,16 @@ pub fn Crane.add(edit self, take thing: Thing) {
 
   body = if @errand is :jog(direction, _) { direction.pad(@body()) } else { @body() }
   shape = thing.shape
+  halt = if @errand is :carry(carries) and @load is none {
+    carries[0].halt_for(thing)
+  } else {
+    none
+  }
+
   @hall.add(thing)
-  if edit @job is some(job) { job.watch_for(shape, body) }
+  edit job = @job else return
+  if halt is some(reason) { job.brake(reason) }
+  job.watch_for(shape, body)
 }
 
 // Whether the load is within its allowance of the area, or will be before the hook next stops. No
@@ -456,13 +464,14 @@ pub fn Crane.lower(edit self) {
   @start([Leg { from: @hook, to: Point { ..@hook, z: load.body.height } }], :set_down)
 }
 
-// Begins a list that was planned from `seen`, an earlier copy of this crane.
-pub fn Crane.follow_list(edit self, carries: [Carry], seen: Crane) {
+// Begins a list that was planned for these orders from `seen`, an earlier copy of this crane.
+pub fn Crane.follow_list(edit self, orders: Orders, carries: [Carry], seen: Crane) {
   if seen.stop_count != @stop_count or seen.hook != @hook or seen.load != @load {
     fail Refusal.interrupted
   }
 
   @check_ready()
+  carry.check_list(carry.still_to_do(orders, @hall, @load, @capacity), carries, @hall)
   first = carries.first() else return
   @start(first.fetch else first.haul, :carry(carries))
 }

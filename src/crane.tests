@@ -3,6 +3,7 @@ import ./geometry { Area, Mm }
 import ./hall { BridgeHeight, Sculpture, Shape }
 import ./motion { settled_sway }
 import ./planner
+import ./refusal { LoadRefusal }
 import ./sequencer
 
 // The hook starts at (10000, 5000, 7000).
@@ -464,7 +465,9 @@ fn Crane.carries_for(self, orders: Orders) -> List<Carry> {
   sequencer.plan(self, orders, planner.plan).map(proposal => proposal.carry)
 }
 
-fn Crane.carry_now(edit self, orders: Orders) { @follow_list(@carries_for(orders), copy self) }
+fn Crane.carry_now(edit self, orders: Orders) {
+  @follow_list(orders, @carries_for(orders), copy self)
+}
 
 fn Crane.has_shifted(self) -> Bool {
   @halt is none and @load is none and @hall.things == [statue("b", 16_000), statue("a", 12_000)]
@@ -561,6 +564,97 @@ test "a later sculpture that has changed isn't lifted, and the carries before it
   crane.run_to_end()
   expect crane.halt == :lift_refused and crane.hook == Point { x: 16_000, y: 5_000, z: 1_500 }
   expect crane.load is none and crane.hall.things.has(statue("b", 16_000))
+}
+
+test "what's mapped in the way of the current haul brakes the crane before the hook gets there" {
+  var crane = crane_with_pair()
+  crane.carry_now(the_shift)
+  crane.wait(10s)
+  hook = crane.hook
+
+  // Beside the sculpture, along its route, and on its spot, where it could travel but not land.
+  plinth = Thing { name: "plinth", shape: :obstacle(across_hall(16_799, 17_000), 1) }
+  crane.add(each(crew_at(11_201), crew_at(14_000, 5_799), plinth))
+  crane.wait(tick)
+  expect crane.job is none and crane.halt == :blocked and crane.hook == hook
+}
+
+test "what's mapped just clear of a list, or behind the load, doesn't stop it" {
+  var crane = crane_with_pair()
+  crane.carry_now(the_shift)
+  crane.add(crew_at(14_000, 5_800))
+  while crane.load?.name != "a" or crane.hook.x < 8_000 { crane.wait(tick) }
+  crane.remove("crew")
+  crane.add(crew_at(6_000))
+  crane.remove("crew")
+  crane.run_to_end()
+  expect crane.has_shifted()
+}
+
+test "the sculpture that's being fetched isn't lifted if it has changed or gone" {
+  var crane = crane_with_pair()
+  crane.carry_now(the_shift)
+  crane.wait(each(0s, 10s))
+  crane.remove("b")
+  if each(true, false) { crane.add(altered(statue("b", 12_000))) }
+  crane.wait(30s)
+  expect crane.job is none and crane.halt == :lift_refused and crane.load is none
+}
+
+test "a sculpture that's mapped again just as it was is carried" {
+  var crane = crane_with_pair()
+  crane.carry_now(the_shift)
+  for thing in copy crane.hall.things {
+    crane.remove(thing.name)
+    crane.wait(5s)
+    crane.add(thing)
+  }
+
+  crane.run_to_end()
+  expect crane.has_shifted()
+}
+
+test "a list is refused if the crane was stopped or moved while it was planned" {
+  seen = crane_with_pair()
+  carries = seen.carries_for(the_shift)
+
+  var stopped = copy seen
+  stopped.stop()
+  expect stopped.follow_list(the_shift, carries, seen) fails Refusal.interrupted
+
+  var moved = copy seen
+  moved.jog_now(:down)
+  expect moved.follow_list(the_shift, carries, seen) fails Refusal.busy
+  moved.run_to_end()
+  expect moved.follow_list(the_shift, carries, seen) fails Refusal.interrupted
+}
+
+test "a list is refused if any of its carries was blocked while it was planned" {
+  seen = crane_with_pair()
+  var crane = copy seen
+  (x, name) = each((9_800, "b"), (16_000, "b"), (6_000, "a"))
+  crane.add(crew_at(x))
+  expect crane.follow_list(the_shift, seen.carries_for(the_shift), seen) fails LoadRefusal {
+    name,
+    refusal: :blocked("crew"),
+  }
+
+  expect crane.job is none
+}
+
+test "a list is refused if one of its sculptures was changed while it was planned" {
+  seen = crane_with_pair()
+  orders: Orders = [Order { name: "a", x: each(6_000, 3_000), y: 5_000 }, the_shift[1]]
+  carries = seen.carries_for(orders)
+  var crane = copy seen
+  crane.remove("a")
+  expect crane.follow_list(orders, carries, seen) fails LoadRefusal {
+    name: "a",
+    refusal: :unknown_name,
+  }
+
+  crane.add(statue("a", each(6_001, 3_000)))
+  expect crane.follow_list(orders, carries, seen) fails Refusal.interrupted
 }
 
 // ## Whole sessions
