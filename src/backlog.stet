@@ -1,11 +1,13 @@
 // A connection's commands are carried out in order, so one can wait for seconds behind a GOTO. This
 // keeps track of the input that's waiting, and of how long ago it may have been sent.
 import net
-import server/listener { Connection }
+import server/listener { Connection, EndReason }
+import ./carry { max_orders }
 import ./pendulum { tick }
 import ./protocol
 
 const max_line_size = 256
+const max_list_size = max_orders * max_line_size
 const max_read_ahead = 64 << 10  // Any more input waits in the socket.
 
 // A moment, and how many STOP commands there had been by then, and how many snags had been freed.
@@ -37,6 +39,13 @@ fn wait_for_command(edit connection: Connection) {
   connection.evict_when_full = policy
 }
 
+fn read_command(edit connection: Connection) -> List<u8> {
+  connection.read_line(max_line_size) catch :too_long {
+    is_list = protocol.begins_list(connection.buffered()[..max_line_size])
+    if is_list { connection.read_line(max_list_size) } else { fail EndReason.too_long }
+  }
+}
+
 fn Backlog.stamp_lines(edit self, input: [u8]) {
   for _ in 0..input.count(byte => byte == '\n') { @lines.push_back(@unread) }
 }
@@ -49,7 +58,7 @@ pub fn Backlog.read_line(
 ) -> (List<u8>, Stamp) {
   is_caught_up = @lines.is_empty() and not has_unread(connection)
   if connection.buffered_size() == 0 { wait_for_command(edit connection) }
-  line = connection.read_line(max_line_size)
+  line = read_command(edit connection)
   if is_caught_up { self = Backlog.new(now()) }
   @is_scanned = false
   sent = @lines.pop_front() else {

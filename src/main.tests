@@ -939,3 +939,200 @@ test "a client may be silent for 12 hours between commands, and for a minute in 
     expect is_open("a") and not is_open("b")
   })
 }
+
+// ## Lists
+
+fn map_all(lines: [Str]) {
+  for line in lines { expect ask("a", line) == "OK" }
+}
+
+fn map_pair() {
+  map_all(["SCULPTURE a 30000 20000 500 1500 900", "SCULPTURE b 34000 20000 500 1500 900"])
+}
+
+const the_shift = "CARRY a 34000 20000 b 38000 20000"
+const shift_routes = " load=b z=1700 route=38000,20000 load=a z=1700 route=34000,20000"
+
+// Maps the pair and sends the shift. Returns when that was, in ms.
+fn begin_shift() -> Int {
+  map_pair()
+  began = checkpoint().at
+  expect ask("a", the_shift) == "OK seconds=84.6{shift_routes}"
+  began
+}
+
+fn wait_till(began: Int, time: Duration) { wait(time - 1ms * (checkpoint().at - began)) }
+
+fn expect_rest(place: Str, ending: Str) {
+  status = ask("b", "POLL")
+  expect status.starts_with("OK state=idle {place}") and status.ends_with(ending)
+}
+
+fn expect_shifted() {
+  wait_until_idle()
+  expect_rest("x=34000 y=20000 z=1500 ", " load=(none) kg=0 halt=none")
+  expect ask("b", the_shift) == "OK seconds=0.0"
+}
+
+test "a PLAN changes nothing, and a CARRY is one move that ends when both said" with scenarios {
+  with_server(() => {
+    map_all([
+      "OBSTACLE wall 34000 0 34100 40000 2500",
+      "OCCUPIED crew 36000 18000 37000 21000",
+      "SCULPTURE bull 30000 20000 600 1800 900",
+    ])
+    before = ask("b", "POLL")
+    reply = ask("a", "PLAN bull 40000 20000")
+    seconds = field_of(reply, "seconds")
+    expect reply
+      == "OK seconds={seconds} load=bull z=4500 route=35099,21901;37901,21901;40000,20000"
+    expect seconds.to_float() is some(time) and (time - 76.9).abs() <= 0.2
+    expect ask("b", "POLL") == before
+
+    began = checkpoint().at
+    expect ask("a", "CARRY bull 40000 20000") == reply
+    while checkpoint().at - began < 30_000 { expect poll("state") != "idle" }
+    expect ask("a", "LOWER") == "ERR busy"
+    while checkpoint().at - began < 76_900 { expect poll("state") != "idle" }
+    wait(100ms)
+    expect_rest("x=40000 y=20000 z=1800 ", " load=(none) kg=0 halt=none")
+  })
+}
+
+test "a refused list names the sculpture, and moves nothing" with scenarios {
+  with_server(() => {
+    map_all([
+      "SCULPTURE bull 30000 20000 600 1800 900",
+      "OBSTACLE plinth 40899 19000 42000 21000 500",
+      "SCULPTURE anvil 10000 10000 500 1000 5001",
+    ])
+    before = ask("b", "POLL")
+    word = each("CARRY", "PLAN")
+    expect ask("a", "{word} bull 40000 20000") == "ERR blocked plinth load=bull"
+    expect ask("a", "{word} bull 40000 20000 anvil 12000 10000") == "ERR too_heavy load=anvil"
+    expect ask("a", "{word} ghost 5000 5000 plinth 9000 5000") == "ERR unknown_name load=ghost"
+    expect ask("a", "{word} bull 899 20000") == "ERR out_of_reach load=bull"
+    expect ask("a", "PLAN anvil 10000 10000 bull 39999 20000")
+      == "OK seconds=52.7 load=bull z=2000 route=39999,20000"
+    expect ask("b", "POLL") == before
+  })
+}
+
+test "a list is put in order, polls say how far it has got, and it outlasts its client"
+    with scenarios {
+  with_server(() => {
+    began = begin_shift()
+    close("a")
+    wait_till(began, 10s)
+    expect ask("b", "POLL").ends_with(" load=(none) kg=0 halt=none carry=b left=1")
+    wait_till(began, 75s)
+    expect ask("b", "POLL").ends_with(" load=a kg=900 halt=none carry=a left=0")
+    expect_shifted()
+  })
+}
+
+test "sculptures can't swap places, or share one" with scenarios {
+  with_server(() => {
+    map_pair()
+    expect ask("a", "PLAN a 34000 20000 b 30000 20000") == "ERR blocked b load=a"
+    expect ask("a", "PLAN a 30000 24000 b 30000 24000") == "ERR blocked a load=b"
+  })
+}
+
+test "a halt ends a list with the load on the hook, and the same line finishes the job"
+    with scenarios {
+  with_server(() => {
+    (commands, halt) = each(("STOP", "stopped"), ("SNAG 100\nSNAG 0\nRESET", "snag"))
+    wait_till(begin_shift(), 40s)
+    expect ask("b", commands).lines().all(reply => reply == "OK")
+    expect ask("b", "POLL").ends_with(" halt={halt} carry=b left=1")
+    wait_until_idle()
+    x = poll("x")
+    wait(1m)
+    expect_rest("x={x} y=20000 z=1700 ", " load=b kg=900 halt={halt}")
+
+    expect ask("a", "CARRY a 20000 20000") == "ERR loaded"
+    reply = ask("a", the_shift)
+    expect reply == "OK seconds={field_of(reply, "seconds")}{shift_routes}"
+    expect_shifted()
+  })
+}
+
+test "people on the current carry's spot stop the hook at once" with scenarios {
+  with_server(() => {
+    wait_till(begin_shift(), 10s)
+    replies = ask("b", "POLL\nOCCUPIED crew 38000 19000 39000 21000")
+    expect replies.ends_with("\nOK")
+    place = "x=34000 y=20000 z={field_of(replies, "z")} "
+    expect_rest(place, " load=(none) kg=0 halt=blocked")
+    expect ask("a", the_shift) == "ERR blocked b load=a"
+    expect ask("a", "PLAN b 38000 20000") == "ERR blocked crew load=b"
+
+    // With nothing to carry, not even the halt changes.
+    expect ask("a", "CARRY a 30000 20000") == "OK seconds=0.0"
+    expect_rest(place, " halt=blocked")
+  })
+}
+
+test "people in the way of a later carry end the list only if they're there at its turn"
+    with scenarios {
+  with_server(() => {
+    began = begin_shift()
+    wait_till(began, 10s)
+    expect ask("b", "OCCUPIED crew 29000 19000 31000 21000") == "OK"
+    if each(true, false) {
+      wait_till(began, 20s)
+      expect ask("b", "REMOVE crew") == "OK"
+      expect_shifted()
+    } else {
+      wait_till(began, 49s)
+      expect_rest("x=38000 y=20000 z=1500 ", " load=(none) kg=0 halt=blocked")
+    }
+  })
+}
+
+test "a sculpture whose weight has changed is never lifted" with scenarios {
+  with_server(() => {
+    began = begin_shift()
+    wait_till(began, 10s)
+    map_all(["REMOVE a", "SCULPTURE a 30000 20000 500 1500 4000"])
+    while checkpoint().at - began < 72_000 { expect poll("load") != "a" }
+    expect_rest("", " load=(none) kg=0 halt=lift_refused")
+    expect ask("a", "PLAN b 38000 20000") == "OK seconds=0.0"
+  })
+}
+
+test "a list has 1 to 20 different names, each with a spot, and only a list may be a long line"
+    with scenarios {
+  with_server(() => {
+    too_many = List.filled_by(21, i => "s{i} 1 2").join(" ")
+    line = each(
+      "CARRY\n",
+      "PLAN a 1 2 b 3\n",
+      "CARRY a 1 2 a 3 4\n",
+      "CARRY {too_many}\n",
+      "CARRY a 1 2{" ".repeat(5_200)}",
+      "POLL{" ".repeat(300)}",
+    )
+    reply = write_bytes("a", line, 1s)
+    expect reply.bytes() == "ERR bad_command\n" and reply.is_closed()
+  })
+}
+
+test "a list may have 20 of the longest names, and come in pieces" with scenarios {
+  settings = ["--listen", "127.0.0.1:8090", "--length", "1000000", "--width", "1000000"]
+  scenarios.run(main, settings: settings, () => {
+    var line = "PLAN", carries = ""
+    for i in 0..20 {
+      (name, x) = ("{Char(u8('a' + i))}".repeat(64), 500_000 + 3_000 * i)
+      expect ask("a", "SCULPTURE {name} {x} 500000 500 1500 900") == "OK"
+      line.add(" {name} {x} 504000")
+      carries.add(" load={name} z=1700 route={x},504000")
+    }
+
+    cut = each(0, 3, 256, 1_000)
+    _ = write_bytes("a", line[..cut], 1s)
+    reply = ask("a", line[cut..])
+    expect reply == "OK seconds={field_of(reply, "seconds")}{carries}"
+  })
+}

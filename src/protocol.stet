@@ -1,4 +1,5 @@
 // The lines that clients send. README.md describes them.
+import ./carry { Order, Orders }
 import ./crane { Pull }
 import ./geometry { Area, Mm }
 import ./hall { Kg, Name, Radius, Sculpture, Shape, Thing }
@@ -11,6 +12,8 @@ pub type Command =
   | jog(Direction)
   | lift(Name)
   | lower
+  | carry(Orders)
+  | plan(Orders)
   | stop
   | snag(Pull)
   | reset
@@ -18,7 +21,8 @@ pub type Command =
 
 // Returns none if the line isn't a command, or one of its numbers is out of range.
 pub fn parse_command(line: [u8]) -> Command? {
-  match (try line.utf8()).words().list() {
+  words = (try line.utf8()).words().list()
+  match words {
     ["OBSTACLE", name, x1, y1, x2, y2, height] => {
       add_command(name, :obstacle(try parse_area(x1, y1, x2, y2), try parse_mm(height)))
     }
@@ -33,12 +37,19 @@ pub fn parse_command(line: [u8]) -> Command? {
     ["JOG", word] => :jog(try Direction.all.first_where(direction => direction.word == word))
     ["LIFT", name] => :lift(try Name.of(name))
     ["LOWER"] => :lower
+    ["CARRY", ..] => :carry(try parse_orders(words[1..]))
+    ["PLAN", ..] => :plan(try parse_orders(words[1..]))
     ["STOP"] => :stop
     ["SNAG", kg] => :snag(try Pull.of(try kg.to_int()))
     ["RESET"] => :reset
     ["POLL"] => :poll
     else => none
   }
+}
+
+// Whether a line that begins this way is a CARRY or a PLAN, and so may be a long one.
+pub fn begins_list(input: [u8]) -> Bool {
+  input.words().first() is some(word) and (word == "CARRY" or word == "PLAN")
 }
 
 // Whether any whole line of the input is a JOG.
@@ -53,6 +64,16 @@ fn has_command(input: [u8], is_wanted: fn(Command) -> Bool) -> Bool {
 
 fn add_command(name: Str, shape: Shape) -> Command? {
   :add(Thing { name: try Name.of(name), shape })
+}
+
+fn parse_orders(words: [Str]) -> Orders? {
+  var orders = List<Order>()
+  for group in words.chunks(3) {
+    [name, x, y] = group else return none
+    orders.push(Order { name: try Name.of(name), x: try parse_mm(x), y: try parse_mm(y) })
+  }
+
+  Orders.of(orders)
 }
 
 fn parse_area(x1: Str, y1: Str, x2: Str, y2: Str) -> Area? {

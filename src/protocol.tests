@@ -12,6 +12,11 @@ test "a line with a wrong word, name or number isn't a command" {
     "REMOVE {"a".repeat(65)}",
     "remove wall",
     "JOG x",
+    "CARRY a 1",
+    "CARRY a 1 1000001",
+    "CARRY a 1 2 b 3 4 a 1 2",
+    "PLAN",
+    "PLAN {"a".repeat(65)} 1 2",
     "SCULPTURE bull 499 500 500 1000 900",
     "SCULPTURE bull 500 500 500 1000 0",
   )

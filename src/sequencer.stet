@@ -81,7 +81,7 @@ fn Scene.plan_carry(self, order: Order, find_route: Router) -> Proposal {
   lift = rigging.plan_lift(@hall, order.name, above, @capacity)
   lifted = Scene { ..self, hall: lift.hall_after, hook: lift.rise.to }
   Proposal { carry: onward, travel } = lifted.plan_haul(lift.load, order, find_route)
-  fetch = arrival.legs() + [Leg { from: above, to: lift.grip }]
+  fetch = moving_legs(arrival) + [Leg { from: above, to: lift.grip }]
   Proposal { carry: Carry { load: lift.load, fetch, haul: [lift.rise] + onward.haul }, travel }
 }
 
@@ -91,5 +91,8 @@ fn Scene.plan_haul(self, load: Load, order: Order, find_route: Router) -> Propos
   above = Point { x: order.x, y: order.y, z: travel.height }
   descent = Leg { from: above, to: Point { ..above, z: load.body.height } }
   clearance.check_ahead(@hall, load.body, descent, above)
-  Proposal { carry: Carry { load, fetch: none, haul: travel.legs() + [descent] }, travel }
+  Proposal { carry: Carry { load, fetch: none, haul: moving_legs(travel) + [descent] }, travel }
 }
+
+// A plan's first leg is its rise, even if it has none, and that would be a pause in the list.
+fn moving_legs(route: Plan) -> List<Leg> { route.legs().filter(leg => leg.from != leg.to) }

@@ -6,7 +6,7 @@ pub fn describe(crane: Crane) -> Text {
   (sway_x, sway_y) = crane.swing.sway(crane.hook)
   (clearance, nearest) = find_nearest(crane)
   halt = crane.job?.halt else crane.halt
-  fields: List<Text> = [
+  var fields: List<Text> = [
     "state={activity(crane)}",
     "x={crane.hook.x} y={crane.hook.y} z={crane.hook.z}",
     "sway_x={whole_mm(sway_x)} sway_y={whole_mm(sway_y)}",
@@ -14,6 +14,10 @@ pub fn describe(crane: Crane) -> Text {
     "load={crane.load?.name else "(none)"} kg={crane.tension()}",
     "halt={halt?.name else "none"}",
   ]
+
+  if crane.carries().first() is some(current) {
+    fields.push("carry={current.load.name} left={crane.carries().size - 1}")
+  }
 
   fields.join(" ")
 }

@@ -5,6 +5,7 @@ import shared_state { SharedState }
 import tasks
 import server/listener
 import ./backlog { Backlog, Stamp }
+import ./carry { Orders }
 import ./clearance { Body }
 import ./crane { Crane }
 import ./geometry { Mm, Point }
@@ -12,7 +13,8 @@ import ./hall { Hall }
 import ./jog { Direction }
 import ./planner { Plan }
 import ./protocol { Command }
-import ./refusal { Refusal }
+import ./refusal { LoadRefusal, Refusal }
+import ./sequencer { Proposal }
 import ./status
 
 pub const options: listener.Options = listener.Options {
@@ -57,8 +59,8 @@ pub fn handle_connection(edit connection: listener.Connection) {
     // commands after it may rely on a wall that it was meant to map.
     command = protocol.parse_command(line) else return connection.send("ERR bad_command\n")
     reply = match command {
-      :go_to(_, _) if backlog.has_stop => refuse(:interrupted)
-      :go_to(_, _) => {
+      :go_to(_, _) | :carry(_) | :plan(_) if backlog.has_stop => refuse(:interrupted)
+      :go_to(_, _) | :carry(_) | :plan(_) => {
         connection.flush()  // Planning may take a while.
         (_, planned) = tasks.race(
           () => watch_backlog(edit connection, edit backlog, sent),
@@ -109,7 +111,13 @@ fn watch_backlog(edit connection: listener.Connection, edit backlog: Backlog, se
 fn refuse(refusal: Refusal) -> Text { "ERR {refusal.words()}" }
 
 fn reply_to(command: Command, sent: Stamp) -> Text {
-  run_command(command, sent) catch Refusal(refusal) { refuse(refusal) }
+  run_command(command, sent) catch failure {
+    match failure {
+      Refusal(refusal) => refuse(refusal)
+      LoadRefusal(refusal) => "ERR {refusal.words()}"
+      NoAnswer(_) => refuse(:interrupted)
+    }
+  }
 }
 
 fn run_command(command: Command, sent: Stamp) -> Text {
@@ -151,6 +159,8 @@ fn run_command(command: Command, sent: Stamp) -> Text {
       check_no_stop_since(sent, crane)
       crane.lower()
     })
+    :carry(orders) => return "OK {carry_list(orders, sent, is_trial: false)}"
+    :plan(orders) => return "OK {carry_list(orders, sent, is_trial: true)}"
     :stop => operate(crane => crane.stop())
     :snag(pull) => operate(crane => crane.simulate_pull(pull))
     :reset => operate(crane => crane.reset(sent.free_count))
@@ -197,7 +207,7 @@ fn find_route(hall: Hall, body: Body, from: Point, x: Mm, y: Mm) -> Plan {
   match Planning.plan(hall, body, from, x, y) {
     :found(plan) => plan
     :refused(refusal) => fail refusal
-    :canceled | :timed_out | :malformed => fail Refusal.interrupted
+    :canceled | :timed_out | :malformed => fail NoAnswer {}
   }
 }
 
@@ -206,6 +216,28 @@ fn go_to(x: Mm, y: Mm, sent: Stamp) -> Text {
   plan = find_route(seen.hall, seen.body(), seen.hook, x, y)
   operate(crane => crane.follow(plan.legs(), seen))
   "z={plan.height} {seconds_field(plan.duration(seen.hall, seen.body()))} {route_field(plan)}"
+}
+
+// Each route is planned by a call of its own, since a whole list could take more time than a
+// connection may use at one go.
+fn carry_list(orders: Orders, sent: Stamp, is_trial: Bool) -> Text {
+  seen = copy_ready_crane(sent)
+  proposals = sequencer.plan(seen, orders, find_route)
+  carries = proposals.map(proposal => proposal.carry)
+  if is_trial {
+    var trial = operate(crane => copy crane)
+    trial.follow_list(orders, carries, seen)
+  } else {
+    operate(crane => crane.follow_list(orders, carries, seen))
+  }
+
+  var time = 0s, travels = ""
+  for Proposal { carry, travel } in proposals {
+    time += carry.duration(seen.hall)
+    travels.add(" load={carry.load.name} z={travel.height} {route_field(travel)}")
+  }
+
+  "{seconds_field(time)}{travels}"
 }
 
 fn seconds_field(time: Duration) -> Text { "seconds={time.float_seconds().to_fixed(1)}" }
