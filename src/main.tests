@@ -792,17 +792,19 @@ test "a RESET ends a snag just when it was sent after that was last freed" (comm
 
 // ## Any commands, sent without waiting for replies
 
-table Order     | line: Str          | times: Size {
-  travel        | "GOTO 30050 20000" | 1
-  travel_soon   | "GOTO 30000 500"   | 1
-  slow_refusal  | "GOTO 0 20000"     | 1
-  quick_refusal | "GOTO 0 50"        | 1
-  many_refusals | "GOTO 0 50"        | 150
-  jog_down      | "JOG -z"           | 1
-  jog_along     | "JOG +y"           | 1
-  lift          | "LIFT bull"        | 1
-  lower         | "LOWER"            | 1
-  poll          | "POLL"             | 1
+table Order     | line: Str               | times: Size {
+  travel        | "GOTO 30050 20000"      | 1
+  travel_soon   | "GOTO 30000 500"        | 1
+  slow_refusal  | "GOTO 0 20000"          | 1
+  quick_refusal | "GOTO 0 50"             | 1
+  many_refusals | "GOTO 0 50"             | 150
+  jog_down      | "JOG -z"                | 1
+  jog_along     | "JOG +y"                | 1
+  lift          | "LIFT bull"             | 1
+  lower         | "LOWER"                 | 1
+  carry         | "CARRY bull 30000 1000" | 1
+  plan          | "PLAN bull 30000 1000"  | 1
+  poll          | "POLL"                  | 1
 }
 
 fn lines_of(orders: [Order]) -> Text {
@@ -811,7 +813,7 @@ fn lines_of(orders: [Order]) -> Text {
 
 // Leaves nothing but a JOG that can move a crane with an empty hook.
 fn only_jogs_move(burst: Burst) -> Burst {
-  burst.map(order => if order is :travel | :travel_soon | :lift {
+  burst.map(order => if order is :travel | :travel_soon | :lift | :carry {
     Order.slow_refusal
   } else {
     order
@@ -1134,5 +1136,91 @@ test "a list may have 20 of the longest names, and come in pieces" with scenario
     _ = write_bytes("a", line[..cut], 1s)
     reply = ask("a", line[cut..])
     expect reply == "OK seconds={field_of(reply, "seconds")}{carries}"
+  })
+}
+
+test "a list's first refusals are those of a GOTO, even with nothing to carry" with scenarios {
+  with_server(() => {
+    map_pair()
+    line = "{each("CARRY", "PLAN")} {each("ghost 1 2", "b 34000 20000")}"
+    expect ask("a", "LIFT a") == "OK" and ask("a", line) == "ERR busy"
+    wait_until_idle()
+    expect ask("a", line) == "ERR loaded"
+    expect ask("a", "SNAG 100") == "OK" and ask("a", line) == "ERR snagged"
+  })
+}
+
+test "a list runs while jogging is locked, and other moves are refused meanwhile" with scenarios {
+  with_server(() => {
+    map_pair()
+    _ = stop_held_hoist()
+    expect ask("b", the_shift).ends_with(shift_routes)
+    hold("a", "-z", 50s, "ERR stopped")
+    wait(1s)
+    for move in ["JOG -z", "GOTO 1000 1000", "LIFT a", "LOWER", the_shift, "PLAN a 9000 9000"] {
+      expect ask("b", move) == "ERR busy"
+    }
+
+    expect_shifted()
+  })
+}
+
+test "of the clients that send a list at once, just one gets its way"
+    with scenarios, Planning = SlowPlanning {} {
+  with_server(() => {
+    map_all(["SCULPTURE a 30000 2000 500 1500 900"])
+    xs = [27_000, 28_000, 29_000]
+    replies = simulate(only: [], () => tasks.map(xs, x => ask("client-{x}", "CARRY a {x} 2000")))
+    expect replies.count(reply => reply == "ERR busy") == 2
+    winner = replies.find_where(reply => reply.starts_with("OK ")) else panic("nobody won")
+    wait_until_idle()
+    expect poll_number("x") == xs[winner] and poll("halt") == "none"
+  })
+}
+
+test "however a list races with people on its spot, it lifts nothing" with scenarios {
+  with_server(() => {
+    map_pair()
+    commands = [the_shift, "OCCUPIED crew 38000 19000 39000 21000"]
+    replies = simulate(only: [], () => tasks.map_index(2, i => ask("client-{i}", commands[i])))
+    is_accepted = replies[0] == "OK seconds=84.6{shift_routes}"
+    expect is_accepted or replies[0] is "ERR blocked b load=a" | "ERR blocked crew load=b"
+    wait(5s)
+    expect_rest("x=300", " load=(none) kg=0 halt={if is_accepted { "blocked" } else { "none" }}")
+  })
+}
+
+// The shift takes 8 s to plan.
+test "anyone's STOP ends a list's planning, and refuses one that's waiting"
+    with scenarios, Planning = SlowPlanning {} {
+  with_server(() => {
+    map_pair()
+    before = ask("b", "POLL")
+    line = each(the_shift, the_shift.replace("CARRY", "PLAN"))
+    expect send("a", "{line}\n{line}") == ""
+    wait(each(1s, 3s, 7s))
+    expect ask("b", "POLL") == before
+    stopper = each("a", "spotter")
+    _ = send(stopper, "STOP")
+    replies = write_bytes("a", "", 20ms).bytes().utf8_lossy()
+    expect replies == "ERR interrupted\n".repeat(2) + if stopper == "a" { "OK\n" } else { "" }
+    wait(10s)
+    expect ask("b", "POLL") == before
+  })
+}
+
+test "a list is answered for the map as it is once it has been planned"
+    with scenarios, Planning = SlowPlanning {} {
+  with_server(() => {
+    map_pair()
+    (change, reply) = each(
+      ("OCCUPIED crew 29000 19000 29500 21000", "ERR blocked crew load=a"),
+      ("REMOVE a", "ERR unknown_name load=a"),
+      ("REMOVE a\nSCULPTURE a 30000 20000 500 1500 901", "ERR interrupted"),
+      ("OCCUPIED crew 0 0 1 1", "OK seconds=84.6{shift_routes}"),
+    )
+    expect send("a", each(the_shift, the_shift.replace("CARRY", "PLAN"))) == ""
+    _ = ask("b", change)
+    expect replies_to("a", 1) == [reply]
   })
 }
