@@ -2,7 +2,7 @@ import ./carry { Order, Orders }
 import ./geometry { Area, Mm }
 import ./hall { BridgeHeight, Sculpture, Shape }
 import ./motion { settled_sway }
-import ./planner
+import ./planner { Plan }
 import ./refusal { LoadRefusal }
 import ./sequencer
 
@@ -933,4 +933,201 @@ test "a leg of any length leaves the load still, even if it drifts in time with 
   crane.go_to(straight.to.x, straight.to.y + (swings / F64(beats)).round().to_int_clamped(0, 1_000))
   while crane.job is not none { crane.wait_and_watch(1s) }
   expect crane.swing.amplitude(crane.hook, crane.rope()) < 8.0
+}
+
+// ## Any list
+
+type Piece = a | b | c | d
+data Placing { piece: Piece, place: Place }
+
+// The pieces differ in height, so that each is in the way of some others.
+fn piece_at(piece: Piece, place: Place) -> Thing {
+  (x, y) = spot(place)
+  height = [1_500, 4_000, 500, 3_000][Int(piece)]
+  Thing {
+    name: piece.name,
+    shape: :sculpture(Sculpture { x, y, radius: 600, height, weight: 900 }),
+  }
+}
+
+type Placings = List<Placing> where 1 <= it.size <= 6
+
+// A piece's first placing is the one that counts.
+fn orders_for(placings: Placings) -> Orders {
+  var orders = List<Order>()
+  for Placing { piece, place } in placings {
+    if orders.any(order => order.name == piece.name) { continue }
+    orders.push(Order { name: piece.name, x: spot(place).0, y: spot(place).1 })
+  }
+
+  orders
+}
+
+type Walls = List<(Place, Tenths)> where it.size <= 4
+
+fn furnished_crane(walls: Walls, starts_loaded: Bool) -> Crane {
+  var crane = new_crane()
+  for piece in Piece.all { crane.add(piece_at(piece, [4, 0, 2, 7][Int(piece)])) }
+  if starts_loaded { crane.lift("a") }
+  crane.run_to_end()
+  for (place, height) in walls {
+    crane.take_step(:build_wall(place, height)) catch _ {}
+  }
+
+  crane
+}
+
+// What a planner did before there were lists. Returns how the load traveled.
+fn Crane.carry_by_hand(edit self, order: Order) -> Plan {
+  if @load is none {
+    found = @sculpture_named(order.name)
+    @go_to(found.x, found.y)
+    @run_to_end()
+    @lift(order.name)
+    @run_to_end()
+  }
+
+  travel = planner.plan(@hall, @body(), @hook, order.x, order.y)
+  @follow(travel.legs(), copy self)
+  @run_to_end()
+  @lower()
+  @run_to_end()
+  travel
+}
+
+fn Crane.sculpture_named(self, name: Str) -> Sculpture {
+  some(:sculpture(found)) = @hall.find(name)?.shape else panic("{name} isn't on the map")
+  found
+}
+
+fn Crane.has_placed(self, order: Order) -> Bool {
+  @hall.find(order.name)?.shape is some(:sculpture(found))
+    and (found.x, found.y) == (order.x, order.y)
+}
+
+// The slow model of a list, which really makes each try on a copy of the crane.
+fn Crane.carry_all_by_hand(edit self, orders: Orders) -> List<(Name, Plan)> {
+  var left = orders.filter(order => not @has_placed(order)), done = List<(Name, Plan)>()
+  while not left.is_empty() {
+    var refusals = List<LoadRefusal>()
+    candidates = left.filter(order => @load is none or @load?.name == order.name)
+    if candidates.is_empty() { fail Refusal.loaded }
+    for order in candidates {
+      var trial = copy self
+      travel = trial.carry_by_hand(order) catch refusal {
+        refusals.push(LoadRefusal { name: order.name, refusal })
+        continue
+      }
+
+      self = trial
+      done.push((order.name, travel))
+      left.retain(other => other != order)
+      break
+    }
+
+    if refusals.size == candidates.size { fail refusals[0] }
+  }
+
+  if @load is not none { fail Refusal.loaded }
+  done
+}
+
+test "a list is refused or carried just as its four commands would be, tried in its order" (
+  walls: Walls,
+  starts_loaded: Bool,
+  placings: Placings,
+) {
+  var crane = furnished_crane(walls, starts_loaded)
+  var model = copy crane
+  orders = orders_for(placings)
+  expected = model.carry_all_by_hand(orders) catch failure {
+    match failure {
+      Refusal(refusal) => expect crane.carry_now(orders) fails Refusal(found) and found == refusal
+      LoadRefusal(refusal) =>
+        expect crane.carry_now(orders) fails LoadRefusal(found) and found == refusal
+    }
+
+    return
+  }
+
+  proposals = sequencer.plan(crane, orders, planner.plan)
+  expect proposals.map(proposal => (proposal.carry.load.name, proposal.travel)) == expected
+  crane.carry_now(orders)
+  while crane.job is not none { crane.wait_and_watch(tick) }
+  expect crane.halt is none and crane.hook == model.hook and crane.hall.things == model.hall.things
+
+  // Each of a carry's four commands begins with a tick more or less than its legs do in a list.
+  expect (model.now - crane.now).ms().abs() <= 40 * expected.size
+}
+
+type Meddling =
+  | build_wall(Place, Tenths)
+  | occupy(Place)
+  | clear(Place)
+  | stop
+  | snag
+  | take_away(Piece)
+  | put(Placing)
+
+type Meddlings = List<(Tenths, Meddling)> where it.size <= 8
+
+// Runs the list for a while. Each load that it takes hold of has to be one that was `planned`, with
+// nothing on its spot, and nothing but that load may move.
+fn Crane.watch_list(edit self, time: Duration, orders: Orders, planned: [Thing]) {
+  end = @now + time
+  while @now < end and @job is not none {
+    before = copy self
+    @wait_and_watch(tick)
+    moved = (@load else before.load)?.name
+    expect @hall.things.filter(thing => thing.name != moved)
+      == before.hall.things.filter(thing => thing.name != moved)
+    if @load == before.load { continue }
+
+    expect before.job?.halt is none
+    order = orders.first_where(order => order.name == moved) else panic("it isn't listed")
+    if @load is none {
+      expect @has_placed(order)
+    } else {
+      expect before.hall.find(order.name) is some(thing) and planned.has(thing)
+      landing = Point { x: order.x, y: order.y, z: 0 }
+      expect @hall.things.all(
+        thing => thing.shape.top() == 0 or thing.shape.footprint().distance_to(landing) >= 900
+      )
+    }
+  }
+}
+
+test "whatever clients do during a list, it lifts only what it should, and touches nothing" (
+  walls: Walls,
+  starts_loaded: Bool,
+  placings: Placings,
+  meddlings: Meddlings,
+) {
+  var crane = furnished_crane(walls, starts_loaded)
+  var untouched = orders_for(placings).map(order => order.name)
+  orders = orders_for(placings)
+  planned = copy crane.hall.things
+  crane.carry_now(orders) catch _ { return }
+  for (seconds, meddling) in meddlings {
+    crane.watch_list(1s * seconds, orders, planned)
+    if crane.job is none { break }
+    match meddling {
+      :build_wall(place, height) => crane.take_step(:build_wall(place, height)) catch _ {}
+      :occupy(place) => crane.take_step(:occupy(place)) catch _ {}
+      :clear(place) => crane.take_step(:clear(place)) catch _ {}
+      :stop => crane.stop()
+      :snag => crane.interrupt(:snag)
+      :take_away(piece) => {
+        untouched.retain(name => name != piece.name)
+        crane.remove(piece.name) catch _ {}
+      }
+      :put(Placing { piece, place }) => crane.add(piece_at(piece, place)) catch _ {}
+    }
+  }
+
+  crane.watch_list(10m, orders, planned)
+  expect crane.job is none
+  if crane.halt is none {
+    expect orders.all(order => crane.has_placed(order) or not untouched.has(order.name))
+  }
 }
