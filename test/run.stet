@@ -54,6 +54,32 @@ fn stop_newcomers(port: net.Port, planner: net.Conn, spotter: read net.Conn?) {
   for newcomer in newcomers { expect_reply(newcomer, "ERR interrupted") }
 }
 
+// Takes 20 sculptures with the longest names across the full map. Planning all that takes more
+// processor time than a connection may use at one go.
+fn carry_longest_list(planner: net.Conn, spotter: net.Conn) {
+  var list = ""
+  for i in 0..20 {
+    name = i.zero_pad(64)
+    check(planner, "REMOVE wall-{i}", "OK")
+    check(planner, "SCULPTURE {name} {450_000 + 3_000 * i} 985000 500 1500 900", "OK")
+    list.add(" {name} 985000 {450_000 + 3_000 * i}")
+  }
+
+  send(planner, "PLAN{list}")
+  _ = tasks.sleep(1s)
+  check(spotter, "STOP", "OK")
+  expect_reply(planner, "ERR interrupted")
+
+  send(planner, "CARRY{list}")
+  while Net.peek(planner) is :quiet {
+    check(spotter, "POLL", "OK state=")
+    _ = tasks.sleep(100ms)
+  }
+
+  expect_reply(planner, "OK seconds=")
+  check(spotter, "LOWER", "ERR busy")
+}
+
 fn main() {
   program = Env.get("PROGRAM") else panic("PROGRAM isn't set")
   port = settings.port("PORT") else panic("PORT isn't set")
@@ -127,6 +153,8 @@ fn main() {
 
   check(planner, "GOTO 995000 995000", "OK z=8000 ")
   check(watchers[0], "STOP", "OK")
+  _ = tasks.sleep(2s)
+  carry_longest_list(planner, watchers[0])
 
   // On Windows, :term is a kill.
   stopped = exec.stop(server, :term, 10s)
