@@ -466,14 +466,21 @@ pub fn Crane.lower(edit self) {
 
 // Begins a list that was planned for these orders from `seen`, an earlier copy of this crane.
 pub fn Crane.follow_list(edit self, orders: Orders, carries: [Carry], seen: Crane) {
+  @check_list(orders, carries, seen)
+  first = carries.first() else return
+
+  // allow(slow-guard): There are at most 20.
+  @start(first.fetch else first.haul, :carry(carries))
+}
+
+// Fails if the list would be refused.
+pub fn Crane.check_list(self, orders: Orders, carries: [Carry], seen: Crane) {
   if seen.stop_count != @stop_count or seen.hook != @hook or seen.load != @load {
     fail Refusal.interrupted
   }
 
   @check_ready()
   carry.check_list(carry.still_to_do(orders, @hall, @load, @capacity), carries, @hall)
-  first = carries.first() else return
-  @start(first.fetch else first.haul, :carry(carries))
 }
 
 // What's left of the list that it's following, beginning with the current carry.

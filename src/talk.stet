@@ -225,8 +225,7 @@ fn carry_list(orders: Orders, sent: Stamp, is_trial: Bool) -> Text {
   proposals = sequencer.plan(seen, orders, find_route)
   carries = proposals.map(proposal => proposal.carry)
   if is_trial {
-    var trial = operate(crane => copy crane)
-    trial.follow_list(orders, carries, seen)
+    operate(crane => crane.check_list(orders, carries, seen))
   } else {
     operate(crane => crane.follow_list(orders, carries, seen))
   }
