@@ -1,7 +1,7 @@
 // A list of sculptures to move, and the rules for carrying each of them.
-import ./clearance { Body, empty_hook }
+import ./clearance { Body, empty_hook, gap_on, is_clear_of }
 import ./geometry { Leg, Mm, Point }
-import ./hall { Hall, Kg, Name, Thing }
+import ./hall { Hall, Kg, Name, Shape, Thing }
 import ./job { Halt }
 import ./refusal { LoadRefusal, Refusal }
 import ./rigging { Load }
@@ -23,13 +23,19 @@ pub data Carry {
   load: Load,
   fetch: Route?,  // takes the empty hook down to the sculpture, unless that's on the hook already
   haul: Route,    // takes the load from there to the floor at its spot
-} where haul[haul.size - 1].to.z == load.body.height
+}
+  where haul[haul.size - 1].to.z == load.body.height
+    and (if fetch is some(route) { route[route.size - 1].to == haul[0].from } else { true })
 
-// Each begins where the one before it ends, with an empty hook.
+// Each is for a different sculpture, and begins where the one before it ends, with an empty hook.
 pub type Carries = List<Carry>
-  where it.size > 0 and every i in 1..it.size {
-    it[i].fetch is some(fetch) and fetch[0].from == it[i - 1].spot()
-  }
+  where it.size > 0
+    and every i in 1..it.size {
+      it[i].fetch is some(fetch) and fetch[0].from == it[i - 1].spot()
+    }
+    and every j in 0..it.size {
+      every i in 0..j { it[i].load.name != it[j].load.name }
+    }
 
 // Where the hook takes hold, or has hold already.
 pub fn Carry.grip(self) -> Point { @haul[0].from }
@@ -37,8 +43,49 @@ pub fn Carry.grip(self) -> Point { @haul[0].from }
 // Where the hook lets go.
 pub fn Carry.spot(self) -> Point { @haul[@haul.size - 1].to }
 
-// What's on the map once it's done.
-pub fn Carry.delivered(self) -> Thing { @load.mapped_at(@spot()) }
+// Whether the load has room all along its haul and on its spot, as far as this shape goes.
+pub spec fn Carry.passes(self, shape: Shape) -> Bool {
+  every leg in @haul {
+    every point: Point {
+      if leg.has_ahead(leg.from, point) { is_clear_of(shape, @load.body, point, gap_on(leg), 0) }
+    }
+  }
+}
+
+pub spec fn Carry.has_way(self, hall: Hall) -> Bool {
+  every thing in hall.things { thing.name == @load.name or @passes(thing.shape) }
+}
+
+// Whether the map has the sculpture on its spot, with its size and weight.
+pub spec fn Carry.is_done(self, hall: Hall) -> Bool {
+  any thing in hall.things { @load.stands_at(thing, @spot()) }
+}
+
+// Whether the map has a sculpture of this name with its center on the spot.
+pub spec fn Order.is_done(self, hall: Hall) -> Bool {
+  any thing in hall.things {
+    thing.name == @name and thing.shape is :sculpture(found) and found.x == @x and found.y == @y
+  }
+}
+
+pub spec fn Carry.does(self, order: Order) -> Bool {
+  @load.name == order.name and @spot().x == order.x and @spot().y == order.y
+}
+
+// Whether the carries do all of the orders that aren't done yet, and nothing else.
+pub spec fn are_for(carries: [Carry], orders: [Order], hall: Hall) -> Bool {
+  (every order in orders {
+    order.is_done(hall) or any carry in carries { carry.does(order) }
+  })
+    and every carry in carries {
+      any order in orders { carry.does(order) }
+    }
+}
+
+pub fn Carry.begins_at(self, hook: Point, held: Load?) -> Bool {
+  route = @fetch else return held == @load and hook == @grip()
+  held is none and hook == route[0].from
+}
 
 pub fn Carry.duration(self, hall: Hall) -> Duration {
   fetching = if @fetch is some(route) { job.time_for(hall, empty_hook, route) } else { 0s }
@@ -47,6 +94,8 @@ pub fn Carry.duration(self, hall: Hall) -> Duration {
 
 // Whether this is the sculpture, with the place, size and weight that the carry was planned for.
 pub fn Carry.is_for(self, thing: Thing) -> Bool {
+  claim result == @load.stands_at(thing, @grip())
+
   thing.name == @load.name
     and thing.shape is :sculpture(found)
     and Point { x: found.x, y: found.y, z: found.height } == @grip()
@@ -56,6 +105,8 @@ pub fn Carry.is_for(self, thing: Thing) -> Bool {
 
 // Whether the thing would be in the load's way, or on its spot.
 pub fn Carry.is_blocked_by(self, thing: Thing) -> Bool {
+  claim result or thing.name == @load.name or @passes(thing.shape)
+
   thing.name != @load.name
     and not @haul.all(leg => clearance.clears(thing.shape, @load.body, leg, leg.from))
 }
@@ -75,12 +126,20 @@ pub fn Carry.halt_for(self, thing: Thing) -> Halt? {
 // Changes a copy of the map, as the carry will change the real one.
 pub fn Carry.rehearse(self, edit hall: Hall) {
   if @fetch is not none { hall.remove(@load.name) }
-  hall.add(@delivered())
+  hall.add(@load.mapped_at(@spot()))
 }
 
 // Leaves out the sculptures that are on their spots. Fails if the load on the hook isn't listed, or
 // for the first of the others that's no sculpture that the crane could lift.
 pub fn still_to_do(orders: [Order], hall: Hall, load: Load?, capacity: Kg) -> List<Order> {
+  claim if succeeds {
+    every order in orders { order.is_done(hall) or result.has(order) }
+  }
+
+  claim if succeeds {
+    every order in result { orders.has(order) }
+  }
+
   if load is some(held) and not orders.any(order => order.name == held.name) { fail Refusal.loaded }
 
   left = orders.filter(order => not order.is_met(hall))
@@ -95,19 +154,37 @@ pub fn still_to_do(orders: [Order], hall: Hall, load: Load?, capacity: Kg) -> Li
 }
 
 fn Order.is_met(self, hall: Hall) -> Bool {
+  claim result == @is_done(hall)
+
   hall.find(@name)?.shape is some(:sculpture(found)) and (found.x, found.y) == (@x, @y)
 }
 
 // The map may have changed while a list was planned. This fails unless the carries still do just
 // the orders that are `left`, and each will be clear at its turn.
 pub fn check_list(left: [Order], carries: [Carry], hall: Hall) {
+  claim if succeeds {
+    every order in left {
+      any carry in carries { carry.does(order) }
+    }
+  }
+
+  claim if succeeds {
+    every carry in carries {
+      any order in left { carry.does(order) }
+    }
+  }
+
+  claim if succeeds and carries.size > 0 { carries[0].has_way(hall) }
+
   is_current = left.all(order => carries.any(carry => carry.order() == order))
     and carries.all(carry => left.has(carry.order()))
     and carries.all(carry => carry.fetch is none or hall.things.any(thing => carry.is_for(thing)))
   if not is_current { fail Refusal.interrupted }
 
   var later = copy hall
-  for carry in carries {
+  for i, carry in carries {
+    invariant if i == 0 { later == hall } else { carries[0].has_way(hall) }
+
     carry.check_way(later) catch refusal { fail LoadRefusal { name: carry.load.name, refusal } }
     carry.rehearse(edit later)
   }
@@ -116,11 +193,27 @@ pub fn check_list(left: [Order], carries: [Carry], hall: Hall) {
 fn Carry.order(self) -> Order { Order { name: @load.name, x: @spot().x, y: @spot().y } }
 
 fn Carry.check_way(self, hall: Hall) {
+  claim if succeeds { @has_way(hall) }
+
   if @fetch is some(route) {
     for leg in route { clearance.check_ahead(hall, empty_hook, leg, leg.from) }
   }
 
   if hall.things.first_where(thing => @is_blocked_by(thing)) is some(blocker) {
     fail Refusal.blocked(blocker.name)
+  }
+}
+
+// Whether `left` is the end of the list, and each carry before that has its sculpture on its spot.
+pub spec fn are_done_but(left: [Carry], carries: [Carry], hall: Hall) -> Bool {
+  done = carries.size - left.size
+  done >= 0 and left == carries[done..] and every i in 0..done { carries[i].is_done(hall) }
+}
+
+// Whether the two maps are the same, apart from the sculptures of these carries.
+pub spec fn moves_only(carries: [Carry], before: Hall, after: Hall) -> Bool {
+  every thing: Thing {
+    after.things.has(thing) == before.things.has(thing)
+      or any carry in carries { carry.load.name == thing.name }
   }
 }

@@ -1,6 +1,6 @@
 // The crane and its controller. Nothing here waits or reads a clock.
-import ./carry { Carries, Carry, Orders }
-import ./clearance { Body, empty_hook, has_room, is_inside, is_safe, shortest_rope }
+import ./carry { Carries, Carry, Orders, are_done_but, moves_only }
+import ./clearance { Body, empty_hook, has_room, is_clear_ahead, is_inside, is_safe, shortest_rope }
 import ./geometry { Area, Leg, Point }
 import ./hall { Hall, Kg, Name, Thing }
 import ./job { Halt, Job }
@@ -110,8 +110,20 @@ pub type Crane {
   }
   claim if @job is not none and @errand is :pick_up(_) { @load is none }
 
-  // Nothing drops a load, changes one or loses track of one.
-  claim every method except [add, remove] { @accounts_for_load(old self) }
+  // A list lasts only as long as its job, which is headed for the current carry's sculpture, or
+  // with that for its spot.
+  claim if @errand is :carry(carries) {
+    @job is some(job) and (job.halt is not none or @is_end_for(carries[0], job.destination()))
+  }
+
+  // While the hook fetches a sculpture, the haul and the spot are clear too, or else it's braking.
+  claim if @errand is :carry(carries) and @load is none and not @is_braking() {
+    carries[0].has_way(@hall)
+  }
+
+  // Nothing drops a load, changes one or loses track of one. That's so of each tick, though enough
+  // of them can take a list through several loads.
+  claim every method except [add, remove, advance_to] { @accounts_for_load(old self) }
 
   // A command moves nothing by itself, and a refused one starts nothing.
   claim every pub method except [advance_to] { @load == old @load and @hook == old @hook }
@@ -156,9 +168,21 @@ pub type Crane {
   claim every method except [jog_toward, hold_jog] { @jog_lock.last_jog == old @jog_lock.last_jog }
   claim every method except [advance_to] { @jog_lock.now == old @jog_lock.now }
 
-  // Only a command to move starts a stopped crane, or the end of a LIFT that was never halted.
+  // Only a command to move starts a stopped crane, or the end of a job that was never halted.
   // And nothing resumes a move that was cut short.
-  claim every method except [follow, jog_toward, lift, lower, start, pick_up, set_down] {
+  claim every method except [
+    follow,
+    follow_list,
+    jog_toward,
+    lift,
+    lower,
+    start,
+    pick_up,
+    take_hold,
+    set_down,
+    begin_fetch,
+    begin_haul,
+  ] {
     if (old self).is_stopped() { @stays_stopped(old self) }
   }
   claim every method {
@@ -193,9 +217,15 @@ pub type Crane {
 spec fn Crane.accounts_for_load(self, earlier: Crane) -> Bool {
   match (earlier.load, @load) {
     (none, some(load)) => is_taken_off(@hall, load, earlier.hall)
-    (some(load), none) => is_set_down(@hall, load, @hook, earlier.hall) and @job is none
+    (some(load), none) => is_set_down(@hall, load, @hook, earlier.hall)
+      and (@job is none or earlier.errand is :carry(_))
     else => @load == earlier.load and @hall.things == earlier.hall.things
   }
+}
+
+spec fn Crane.is_end_for(self, carry: Carry, point: Point) -> Bool {
+  load = @load else return point == carry.grip()
+  load == carry.load and point == carry.spot()
 }
 
 spec fn Crane.is_away_from_people(self, hook: Point) -> Bool {
@@ -466,6 +496,14 @@ pub fn Crane.lower(edit self) {
 
 // Begins a list that was planned for these orders from `seen`, an earlier copy of this crane.
 pub fn Crane.follow_list(edit self, orders: Orders, carries: [Carry], seen: Crane) {
+  require if carries.first() is some(first) { first.begins_at(seen.hook, seen.load) }
+  claim if seen.stop_count != old @stop_count { fails }
+  claim if succeeds {
+    carry.are_for(carries, orders, @hall) and @carries() == carries
+  }
+
+  claim if succeeds and carries.size > 0 { not @is_stopped() } else { identical(self, old self) }
+
   @check_list(orders, carries, seen)
   first = carries.first() else return
 
@@ -475,6 +513,9 @@ pub fn Crane.follow_list(edit self, orders: Orders, carries: [Carry], seen: Cran
 
 // Fails if the list would be refused.
 pub fn Crane.check_list(self, orders: Orders, carries: [Carry], seen: Crane) {
+  claim if succeeds { carry.are_for(carries, orders, @hall) }
+  claim if succeeds and carries.size > 0 { carries[0].has_way(@hall) }
+
   if seen.stop_count != @stop_count or seen.hook != @hook or seen.load != @load {
     fail Refusal.interrupted
   }
@@ -521,6 +562,17 @@ fn Crane.start(edit self, route: [Leg], take errand: Errand) {
   proved require if errand is :set_down {
     @load is some(load) and route[route.size - 1].to.z == load.body.height
   }
+
+  proved require if errand is :carry(carries) {
+    @is_end_for(carries[0], route[route.size - 1].to)
+      and (@load is not none or carries[0].has_way(@hall))
+  }
+
+  claim if succeeds {
+    every leg in route { is_clear_ahead(@hall, @body(), leg, leg.from) }
+  }
+
+  claim if succeeds { has_room(@hall, @body(), route[route.size - 1].to, 0) }
 
   @check_ready()
   pace: Pace = if errand is :jog(_, _) { :jog } else { :full }
@@ -597,6 +649,13 @@ pub fn Crane.advance_to(edit self, time: MonotonicTime) {
   // Time alone never renews a jog, or turns it into another kind of job.
   claim if old @errand is :jog(_, _) and @job is not none { @errand == old @errand }
 
+  // A list moves nothing but its own sculptures.
+  claim if old @errand is :carry(carries) {
+    moves_only(carries, old @hall, @hall)
+  } else {
+    @accounts_for_load(old self)
+  }
+
   // A crane that's braking comes to rest.
   claim terminates
   claim if (old self).is_braking() and time - old @now >= 8.1s { @job is none }
@@ -604,8 +663,14 @@ pub fn Crane.advance_to(edit self, time: MonotonicTime) {
   while time - @now >= tick {
     // Each tick brings the clock nearer.
     decreases (time - @now).micros()
+    invariant @jog_lock == old @jog_lock
     invariant @keeps_errand(old self)
-    invariant @accounts_for_load(old self)
+    invariant if old @errand is :carry(carries) {
+      moves_only(carries, old @hall, @hall)
+    } else {
+      @accounts_for_load(old self) and @errand is not :carry(_)
+    }
+
     invariant if (old self).reads_as_snag() { @is_snagged or @now == old @now }
     invariant if @is_snagged {
       old @is_snagged or (old self).reads_as_snag() or @reads_as_snag()
@@ -616,7 +681,7 @@ pub fn Crane.advance_to(edit self, time: MonotonicTime) {
     }
 
     invariant if (old self).is_stopped() { @stays_stopped(old self) }
-    invariant @load == old @load or @errand is :move
+    invariant @load == old @load or @errand is :move or old @errand is :carry(_)
     invariant if old @errand is :jog(_, _) and @job is not none { @errand == old @errand }
     invariant if old @is_snagged or (old self).suspects_snag() {
       @hook.z == old @hook.z and (@is_snagged or @suspects_snag())
@@ -631,23 +696,53 @@ pub fn Crane.advance_to(edit self, time: MonotonicTime) {
 // Whether the job that the crane had `earlier` is still going on, was halted or has been done.
 spec fn Crane.keeps_errand(self, earlier: Crane) -> Bool {
   began = earlier.job else return true
-  if @job is some(job) and @errand == earlier.errand {
+  if @job is none and @halt is not none { return true }
+  if @job is some(job) and @errand == earlier.errand and @errand is not :carry(_) {
     return job.halt is not none or job.destination() == began.destination()
   }
 
-  if @job is none and @halt is not none { return true }
   match earlier.errand {
     :move | :jog(_, _) => @job is none and @hook == began.destination()
     :pick_up(name) => @load is some(load) and load.name == name and @errand is :move
     :set_down => @job is none and @load is none
-    :carry(_) => true
+    :carry(carries) => are_done_but(@carries(), carries, @hall)
+      and (@errand is :carry(_) or (@job is none and @load is none))
   }
+}
+
+// If a list has taken hold of something since `earlier`, whether that's the sculpture that was
+// planned for, with its route clear and room on its spot.
+spec fn Crane.takes_hold_as_planned(self, earlier: Crane) -> Bool {
+  :carry(carries) = earlier.errand else return true
+  earlier.load is not none or @load is none or @holds_for(carries[0], earlier.hall)
+}
+
+spec fn Crane.holds_for(self, carry: Carry, before: Hall) -> Bool {
+  @load == carry.load
+    and (any thing in before.things { carry.load.stands_at(thing, carry.grip()) })
+    and (every leg in carry.haul { is_clear_ahead(@hall, carry.load.body, leg, leg.from) })
+    and has_room(@hall, carry.load.body, carry.spot(), 0)
 }
 
 fn Crane.advance(edit self) {
   claim if old @is_snagged or (old self).suspects_snag() { @is_snagged and @hook.z == old @hook.z }
   claim if old @load is none and @load is some(load) { is_under(old @hall, load, @hook, 0) }
   claim @keeps_errand(old self) and @now == old @now + tick
+
+  claim @takes_hold_as_planned(old self)
+  claim if old @errand is :carry(carries) {
+    moves_only(carries[..1], old @hall, @hall)
+  } else {
+    @errand is not :carry(_)
+  }
+
+  claim if old @errand is :move { @errand is :move and @load == old @load }
+  claim @load == old @load or @errand is :move or old @errand is :carry(_)
+  claim if old @job is none {
+    @job is none and @halt == old @halt and identical(@hall, old @hall)
+  }
+
+  claim if (old self).is_braking() { @is_braking() or (@job is none and @halt is not none) }
   claim @is_snagged == (old @is_snagged or (old self).reads_as_snag())
   claim if @is_snagged { @reads_as_snag() == (old self).reads_as_snag() }
 
@@ -694,7 +789,7 @@ fn Crane.finish_job(edit self) {
   proved require @job is some(job) and job.is_finished()
   claim if (old self).is_braking() { @job is none and @halt is not none }
   claim @is_snagged == old @is_snagged
-  claim @keeps_errand(old self)
+  claim @keeps_errand(old self) and @takes_hold_as_planned(old self)
 
   errand = @errand
   self = Crane { ..self, halt: @job?.halt, job: none, errand: :move }
@@ -713,6 +808,9 @@ fn Crane.finish_job(edit self) {
 
 // A carry's turn has come, and the map may have changed since it was planned.
 fn Crane.begin_fetch(edit self, take carries: Carries) {
+  proved require @job is none and @load is none and not @is_snagged
+  proved require carries[0].fetch is some(route) and route[0].from == @hook
+
   fetch = carries[0].fetch else panic("a later carry has no way to its sculpture")
   @halt = carries[0].reason_to_halt(@hall)
   if @halt is none {
@@ -722,6 +820,14 @@ fn Crane.begin_fetch(edit self, take carries: Carries) {
 
 // It takes hold only if the whole haul can begin.
 fn Crane.begin_haul(edit self, take carries: Carries) {
+  proved require @job is none and @load is none and not @is_snagged
+  proved require carries[0].grip() == @hook
+  claim if @load is none {
+    @job is none and @halt is not none
+  } else {
+    @holds_for((old carries)[0], old @hall) and @errand == :carry(old carries)
+  }
+
   Carry { load, haul, .. } = carries[0]
   @halt = carries[0].reason_to_halt(@hall)
   if @halt is not none { return }

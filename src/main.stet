@@ -18,6 +18,7 @@ data Options is cli.Cli {
 
 // Nothing starts the crane or resets it but a command whose turn has come.
 claim never uses Crane.follow except [talk.run_command]
+claim never uses Crane.follow_list except [talk.run_command]
 claim never uses Crane.jog_toward except [talk.run_command]
 claim never uses Crane.lift except [talk.run_command]
 claim never uses Crane.lower except [talk.run_command]

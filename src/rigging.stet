@@ -26,6 +26,13 @@ pub spec fn Load.is_mapped_as(self, thing: Thing) -> Bool {
     and sculpture.height == @body.height
 }
 
+// Whether the thing is this load, standing with the middle of its top at that point.
+pub spec fn Load.stands_at(self, thing: Thing, top: Point) -> Bool {
+  @is_mapped_as(thing)
+    and thing.shape is :sculpture(sculpture)
+    and (sculpture.x, sculpture.y, sculpture.height) == (top.x, top.y, top.z)
+}
+
 // Whether the map has this load as a sculpture, with its top under the hook, and its center within
 // `tolerance`.
 pub spec fn is_under(hall: Hall, load: Load, hook: Point, tolerance: Int) -> Bool {

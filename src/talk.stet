@@ -138,6 +138,10 @@ fn run_command(command: Command, sent: Stamp) -> Text {
   claim before Crane.lift(crane, _) { crane.stop_count == sent.stop_count }
   claim before Crane.lower(crane) { crane.stop_count == sent.stop_count }
   claim before Crane.follow(_, _, seen) { seen.stop_count == sent.stop_count }
+  claim before Crane.follow_list(_, _, _, seen) { seen.stop_count == sent.stop_count }
+
+  // Only a CARRY begins a list, and never a PLAN.
+  claim before Crane.follow_list(_, orders, _, _) { command == :carry(orders) }
 
   match command {
     :add(thing) => {
