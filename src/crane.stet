@@ -617,6 +617,7 @@ fn Crane.suspects_snag(self) -> Bool {
 
 fn Crane.watch_for_snag(edit self) {
   claim @is_snagged == (old @is_snagged or (old self).reads_as_snag())
+  claim if (old self).is_braking() { @job == old @job }
 
   if not @suspects_snag() { return }
   if edit @job is some(job) { job.brake(:snag) }
@@ -671,7 +672,10 @@ pub fn Crane.advance_to(edit self, time: MonotonicTime) {
       @accounts_for_load(old self) and @errand is not :carry(_)
     }
 
+    // The first tick notices a snag.
     invariant if (old self).reads_as_snag() { @is_snagged or @now == old @now }
+
+    // Only the load cell begins one.
     invariant if @is_snagged {
       old @is_snagged or (old self).reads_as_snag() or @reads_as_snag()
     }
@@ -683,6 +687,8 @@ pub fn Crane.advance_to(edit self, time: MonotonicTime) {
     invariant if (old self).is_stopped() { @stays_stopped(old self) }
     invariant @load == old @load or @errand is :move or old @errand is :carry(_)
     invariant if old @errand is :jog(_, _) and @job is not none { @errand == old @errand }
+
+    // A snag holds the hoist.
     invariant if old @is_snagged or (old self).suspects_snag() {
       @hook.z == old @hook.z and (@is_snagged or @suspects_snag())
     }
@@ -777,6 +783,8 @@ fn Crane.move_hook(edit self) {
 
   claim if (old self).is_braking() and @job is some(job) {
     job.motion.ticks_left() < (old self).braking_ticks()
+      and old @job is some(was)
+      and job.motion.end == was.motion.end
   }
 
   rig = @rig()
@@ -788,7 +796,8 @@ fn Crane.move_hook(edit self) {
 fn Crane.finish_job(edit self) {
   proved require @job is some(job) and job.is_finished()
   claim if (old self).is_braking() { @job is none and @halt is not none }
-  claim @is_snagged == old @is_snagged
+  claim @is_snagged == old @is_snagged and @hook == old @hook
+  claim old @job is some(job) and @hook == job.motion.end
   claim @keeps_errand(old self) and @takes_hold_as_planned(old self)
 
   errand = @errand
