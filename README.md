@@ -24,8 +24,13 @@ Here's a session, with any line-based client. After each move, send POLL until i
     > LOWER
     OK
 
+One command does all of that, for up to 20 sculptures. This takes the bull back:
+
+    > CARRY bull 30000 20000
+    OK seconds=53.8 load=bull z=4500 route=37901,21901;35099,21901;30000,20000
+
 ## The protocol
-A command is one line of words, and gets one line back: `OK …` or `ERR reason`. Lengths are whole millimeters from a corner of the floor, from 0 to 1000000. A name has up to 64 letters, digits, `-` and `_`. A refused command changes nothing, except that a refused JOG counts as holding (see below). A line that isn't a command gets `ERR bad_command` and closes the connection.
+A command is one line of words, and gets one line back: `OK …` or `ERR reason`. Lengths are whole millimeters from a corner of the floor, from 0 to 1000000. A name has up to 64 letters, digits, `-` and `_`. A refused command changes nothing, except that a refused JOG counts as holding (see below). A line has up to 256 bytes, or 5,120 for a CARRY or a PLAN. One that isn't a command gets `ERR bad_command` and closes the connection.
 
 A connection may be silent between commands for 12 hours, whether or not it has sent one yet, and keeps its place even if the server is full. It's closed after that, or after a minute of silence in the middle of a line.
 
@@ -41,6 +46,8 @@ A connection may be silent between commands for 12 hours, whether or not it has 
 | `JOG +x` | Moves slowly along `+x`, `-x`, `+y`, `-y`, `+z` or `-z`. It lasts from 490 to 500 ms, so repeat it sooner than that to keep going. It stops short of anything in its way. |
 | `LIFT name` | Lowers the hook, and lifts the sculpture 200 mm. The hook has to be within 100 mm of its center. |
 | `LOWER` | Sets the load on the floor, and puts it back on the map. |
+| `CARRY name x y …` | Takes each of 1 to 20 different sculptures to its spot (see Lists). |
+| `PLAN name x y …` | Gets the reply that CARRY would get, and changes nothing. |
 | `STOP` | Stops the hoist at once, and the trolley in half a swing plus a second. If a jog is held, it locks jogging. |
 | `SNAG kg` | Simulates something that pulls the hook down, or bears it up if `kg` is negative. `SNAG 0` frees it. |
 | `RESET` | Lets the crane move again after a snag, if it was sent after that was last freed. Otherwise it gets `ERR snagged`. With no snag, it gets `OK`. |
@@ -52,13 +59,14 @@ A connection may be silent between commands for 12 hours, whether or not it has 
 - `x`, `y` and `z` are where the hook would be with no sway, and `sway_x` and `sway_y` are how far the load's middle has swung from there. The load hangs in line with the rope, so its foot swings (rope + height) / (rope + height / 2) times as far, where rope is the hall's height less `z`. The foot stays within the 300 mm allowance, and a load that's over 2 m tall may travel more slowly for that.
 - `clearance` is the distance from the load, or the empty hook, to `nearest`, which is a name, `(floor)` or `(wall)`. It goes by the sway of the load's middle too, so a tall load's foot can be nearer than that.
 - `load` is a name or `(none)`, and `kg` is what the load cell reads.
-- `halt` says why the latest move was cut short: `stopped`, `jog_timeout`, `blocked` (something was mapped in its way), `snag`, `lift_refused` (the map changed while the hook came down) or `none`.
+- `halt` says why the latest move was cut short: `stopped`, `jog_timeout`, `blocked` (something was mapped in its way), `snag`, `lift_refused` (the map changed while the hook came down, or a list's sculpture did) or `none`.
+- From when a list is accepted until the crane is at rest, the poll ends with `carry=NAME left=N`: the current sculpture, and how many come after it.
 
-A client may send commands without waiting, and they're carried out in order. So they wait while a GOTO before them is planned, which can take seconds. A STOP ends any planning. One that's in the first 64 KB behind its own client's GOTO does so within about 10 ms, and then waits only for the other commands before it. A move that was sent before someone else's STOP is refused when its turn comes, and so is a RESET that was sent before someone else freed the snag. One that's behind its own client's `SNAG 0` counts. A JOG's 500 ms count from when it arrived.
+A client may send commands without waiting, and they're carried out in order. So they wait while a GOTO, CARRY or PLAN before them is planned, which can take seconds for each route. A STOP ends any planning. One that's in the first 64 KB behind its own client's command does so within about 10 ms, and then waits only for the other commands before it. A move that was sent before someone else's STOP is refused when its turn comes, and so is a RESET that was sent before someone else freed the snag. One that's behind its own client's `SNAG 0` counts. A JOG's 500 ms count from when it arrived.
 
 **Send STOP and JOG on connections of their own,** and read their replies. The server doesn't see past the first 64 KB that are waiting on a connection, or read from a client that has stopped reading its replies. A STOP there waits its turn, and a JOG there isn't held, so the jog lock (below) can end though the operator never let go.
 
-After a STOP, the operator has to let go before jogging again. A jog is *held* while the latest JOG is less than 500 ms old, whoever sent it, in whatever direction, and even if it was refused. A STOP that arrives then locks jogging, and every JOG gets `ERR stopped` and moves nothing. The lock ends once 500 ms pass with no JOG, and nothing else ends it. It doesn't affect GOTO, LIFT or LOWER.
+After a STOP, the operator has to let go before jogging again. A jog is *held* while the latest JOG is less than 500 ms old, whoever sent it, in whatever direction, and even if it was refused. A STOP that arrives then locks jogging, and every JOG gets `ERR stopped` and moves nothing. The lock ends once 500 ms pass with no JOG, and nothing else ends it. It doesn't affect GOTO, LIFT, LOWER or CARRY.
 
 | `ERR` | Why |
 |-|-|
@@ -66,13 +74,26 @@ After a STOP, the operator has to let go before jogging again. A jog is *held* w
 | `out_of_reach` | The same for the hall's walls and floor, or the rope would be shorter than 1 m. |
 | `no_route` | There's no way over or around. |
 | `too_heavy`, `not_above`, `not_a_sculpture` | It can't be lifted. |
-| `loaded`, `not_loaded` | The hook already has a load, or has none. |
+| `loaded`, `not_loaded` | The hook already has a load (for a list, one that isn't on it), or has none. |
 | `busy`, `snagged` | The crane is still moving, or needs a RESET. |
 | `stopped` | Jogging is locked by a STOP. Of a JOG's refusals, only `snagged` comes before this. |
-| `interrupted` | A STOP came after the move was sent, or the crane was moved while the route was being planned. |
+| `interrupted` | A STOP came after the move was sent, or the crane was moved while the route was being planned, or a list's sculpture was changed meanwhile. |
 | `too_late` | A JOG waited 500 ms for its turn. |
 | `name_taken`, `unknown_name`, `map_full` | The map holds 2,000 things, each with its own name. |
 | `server_full` | There are too many connections. |
+
+### Lists
+One carry goes as a GOTO to the sculpture's center, a LIFT, a GOTO to its spot and a LOWER would, with no pause between them. A sculpture that already stands exactly on its spot is dropped from the list, unchecked. A load that's on the hook goes first, from where it hangs. Next always comes the first one left that can be carried, with the hook and the map as the earlier carries will leave them, and no other order is tried. So after a halt, the same line finishes the job.
+
+The reply has the time for the whole list, and then `load=NAME z=Z route=…` for each carry in order, which is its travel with the load. With nothing to carry it's `OK seconds=0.0`, and nothing changes. Unless everything can be carried, nothing moves, and the refusal is the first of these that applies. The last two name the sculpture, as in `ERR blocked plinth load=bull`.
+1. `interrupted`, `snagged` or `busy`, as for GOTO, and then `loaded`.
+2. `unknown_name`, `not_a_sculpture` or `too_heavy`, for the first name that has one.
+3. What the first refused step would get, for the load on the hook, or else for the first one left once none can be carried.
+
+A list is one move, so the crane is never idle between its steps, and other moves get `busy`. Any halt ends the whole list, and any load stays on the hook. Its routes are fixed when it's accepted:
+- If something is mapped in the way of the rest of the current carry, including its spot, the crane brakes at once, with `halt=blocked`.
+- A later carry is checked when its turn comes. If it isn't clear then, the list ends right there, with `halt=blocked`.
+- A sculpture that's no longer mapped with the place, size and weight that it was planned for is never lifted. Earlier carries finish, and the list ends with `halt=lift_refused` by the time that the hook reaches it.
 
 ## What's proved
 These are about the controller, in any order of commands. Its times are counted in ticks of 10 ms, apart from the jog lock's.
@@ -91,11 +112,18 @@ These are about the controller, in any order of commands. Its times are counted 
 - A load is let go of only on the floor. It goes back on the map under the hook, with the name, size and weight that it was lifted with.
 - A move that ends with `halt=none` has done its job: the hook is exactly at the end of the route, the sculpture is on the hook, or the load has been let go of.
 
+**Lists**
+- A list that's accepted has a carry to its spot for each listed sculpture that isn't there, and none for anything that isn't listed. One that's refused, or has no carries, changes nothing.
+- It takes hold only of the current carry's sculpture, mapped with the place, size and weight that were planned, and only if its whole route is clear and its spot has room on the map as it is then.
+- While the hook is on its way to a sculpture, that route and spot are clear too, or else the crane is braking.
+- A list gets past a carry only by setting that sculpture on its spot, and ends with `halt=none` only once it's past them all. It doesn't move that sculpture again, or ever move anything that it has no carry for. A client can still remove or remap any of them.
+- A list that's cut short ends when the crane is at rest, with a halt, and nothing of it is kept.
+
 **Stopping**
 - A jog is braking once 500 ms have passed since its last command, and at rest within 8.6 s of that command. Only a JOG that's carried out keeps it going, and not any other command, or a JOG that's refused or waiting.
-- After a STOP the crane is idle or braking, and a route that was planned from the crane as it was before is refused.
+- After a STOP the crane is idle or braking, and a route or a list that was planned from the crane as it was before is refused.
 - Braking holds the hoist at once, and brings the trolley to rest in half a swing plus a second, which is 8.1 s on the longest rope. No command puts that off or resumes the move, and nothing is lifted or let go of meanwhile.
-- A crane that's idle stays where it is until a GOTO, JOG, LIFT or LOWER is accepted.
+- A crane that's idle stays where it is until a GOTO, JOG, LIFT, LOWER or CARRY is accepted.
 - A STOP locks jogging just when a jog is held, and only 500 ms with no JOG unlock it. While it's locked no jog runs, and every JOG is refused as `stopped`, or as `snagged` if there's a snag.
 - Every JOG counts as holding, and a refused one changes nothing else.
 
@@ -111,7 +139,7 @@ These are about the controller, in any order of commands. Its times are counted 
 
 A slanting leg needs 1 mm more room than the allowance. No tick of the controller panics, and nor does a JOG, LIFT or LOWER, or following a route. The other claims are for calls that return.
 
-Of the server, it's proved that only a JOG whose turn has come jogs the crane, that only a RESET resets it, and that each STOP that's carried out calls the controller. Each command is stamped with when it was sent. It's proved that no move starts if a STOP has been carried out since its stamp, and that a JOG is timed, and a RESET judged, by its stamp. That the stamps are right is only tested. That a planned route's legs join up is checked at run time.
+Of the server, it's proved that only a JOG whose turn has come jogs the crane, that only a CARRY, and never a PLAN, begins a list, that only a RESET resets it, and that each STOP that's carried out calls the controller. Each command is stamped with when it was sent. It's proved that no move starts if a STOP has been carried out since its stamp, and that a JOG is timed, and a RESET judged, by its stamp. That the stamps are right is only tested. That a planned route's legs join up is checked at run time, and so is that a list's carries do.
 
 ## What's only tested
 - That the swing cancels, and that the load's foot stays inside its allowance, for loads and halls of any height and with a swing left from before. The load's middle is compared with an exact pendulum, which sways under 205 mm during a move and under 5 mm after it.
@@ -119,11 +147,12 @@ Of the server, it's proved that only a JOG whose turn has come jogs the crane, t
 - That the reply to OCCUPIED passes on the controller's warning, and that no other reply has one.
 - That the crane brakes only for cause, and not, say, for a thing that's mapped behind it.
 - That the planner finds a route when there is one, that the route ends where it was asked to, and its choice of height. It picks the quickest of up to eight tries, which may not be the quickest of all.
+- A list's order, routes, time and refusals, and that one that can be carried is accepted. Those are compared with trying the four commands by hand. Also that a PLAN gets the reply that a CARRY would, which halt a list ends with, and that what's only in the way of a later carry stops nothing yet.
 - The numbers in a poll, the protocol, how long a connection may be silent, and that each command reaches the controller with the right time, and its change is kept.
 - That a STOP ends the planning, doesn't wait for its own client's GOTO, and counts against clients that have only just connected.
-- That the server counts a JOG as holding when it's refused, or is waiting behind other commands, and that GOTO, LIFT and LOWER reach the controller while jogging is locked.
+- That the server counts a JOG as holding when it's refused, or is waiting behind other commands, and that GOTO, LIFT, LOWER and CARRY reach the controller while jogging is locked.
 
-The slowest of the full maps that were tried took about 3 s to plan. Other clients are served meanwhile.
+The slowest of the full maps that were tried took about 3 s to plan a route. A list has two routes for each sculpture, and more if some are tried and refused, and 20 sculptures across a full map took from 20 to 45 s. Other clients are served meanwhile.
 
 ## The code
-In src/, `crane` is the controller, and `job` is the route that it's following. `jog_lock` keeps a held jog from undoing a STOP. `clearance` and `rigging` have the rules for moving and lifting, over `hall` and `geometry`. `motion` shapes one leg and sets its speed, and `pendulum` simulates the swing. `planner`, `detour` and `jog` propose routes, which the controller checks. `talk`, `protocol` and `status` face the clients, and `backlog` keeps track of the commands that are waiting on a connection.
+In src/, `crane` is the controller, and `job` is the route that it's following. `carry` has the rules for a list, which the controller follows as two jobs for each sculpture. `jog_lock` keeps a held jog from undoing a STOP. `clearance` and `rigging` have the rules for moving and lifting, over `hall` and `geometry`. `motion` shapes one leg and sets its speed, and `pendulum` simulates the swing. `planner`, `detour` and `jog` propose routes, and `sequencer` proposes lists, which the controller checks. `talk`, `protocol` and `status` face the clients, and `backlog` keeps track of the commands that are waiting on a connection.
