@@ -513,6 +513,24 @@ test "a list that's cut short at any moment stays so, and the same list then fin
   }
 }
 
+test "it can be planned again wherever it's stopped, even on a slanting leg that brushes a corner" {
+  var crane = crane_with_pair()
+  crew = Area.between_corners(8_000, each(2_000, 4_999), 9_000, each(5_001, 7_777))
+  crane.add(Thing { name: "crew", shape: :occupied(crew) })
+  crane.hoist_to(1_000)
+  crane.run_to_end()
+  crane.carry_now(the_shift)
+  while crane.job is not none {
+    var stopped = copy crane
+    stopped.stop()
+    stopped.run_to_end()
+    expect stopped.carry_now(the_shift) succeeds
+    crane.wait(30ms)
+  }
+
+  expect crane.halt is none and crane.hook == Point { x: 12_000, y: 5_000, z: 1_500 }
+}
+
 test "a pull that's too much for the empty hook ends a list between two carries" {
   var crane = crane_with_pair()
   crane.carry_now(the_shift)
