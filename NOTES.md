@@ -1,7 +1,8 @@
 # Notes
 
 ## Open questions
-1. **Should a list notice a change to a sculpture that it's done with?** It doesn't. If a client removes or remaps one that the list has already set down, or dropped as being on its spot, the list can still end with `halt=none`. No halt in the ticket fits that.
+1. **Is `OK too_close` right for a REMAP of people?** The ticket says that a REMAP gets `OK`, but rule 10 says that whoever maps people too late is warned. So a REMAP OCCUPIED warns just when an OCCUPIED would.
+2. **Should a REMAP be able to correct the load on the hook?** It can't, and gets `ERR loaded`. The load's name is in use, but it has no place on the map, and a new size or weight in the air would break rule 11, and could break rules 2 and 4. Set it down first.
 
 ## Rules that must always hold
 1. No move is accepted unless the load and its swing allowance clear every obstacle and occupied area, all along the way.
@@ -13,17 +14,22 @@
 7. A STOP from anyone stops the crane, even after hours of silence, and a route that was still being planned doesn't start it again. Nor does any command that was sent before it. README.md gives the limits on this and rule 8, for a client that's far behind and for a full server.
 8. After anyone's STOP, no JOG moves the crane until jogging has been let go of for 500 ms.
 9. Once it has been let go of, a safe JOG on a crane that's ready is accepted.
-10. Nothing passes over people, at any height, not even the empty hook. If they're mapped too late for that, whoever maps them is warned.
+10. Nothing passes over people, at any height, not even the empty hook. If they're mapped too late for that, whoever maps or remaps them is warned.
 11. A load is let go of only on the floor, and goes back on the map with the size and weight that it had.
 12. A braking crane comes to rest, and only a new command to move starts it again.
 13. A CARRY never takes hold of a sculpture unless, on the map as it is then, its route is clear and its spot has room. Nor does it lift one that's no longer mapped with the place, size and weight that it was planned for.
-14. A list that ends with `halt=none` has left every sculpture on its spot, and nothing else has moved.
+14. A list that ends with `halt=none` has left every sculpture on its spot, and moved nothing else. That speaks for what the crane did: it needn't notice a client's change to a sculpture that it's done with, or has dropped.
 15. A list that was cut short never goes on by itself.
 16. A PLAN changes nothing, and nor does a CARRY unless everything on its list can be carried.
+17. No client ever finds a remapped thing missing from the map, or on it twice.
+18. A REMAP changes nothing else on the map, and one that's refused changes nothing at all.
 
 ## Other rules
 - The map takes an area even if it's under the load or across an accepted route, and the crane brakes. That takes a few seconds, so the load can still enter an area that's mapped just ahead of it.
-- A crane that's too near something refuses every move until that thing is removed.
+- A crane that's too near something refuses every move until that thing is removed, or remapped clear of it.
+- A REMAP brakes a move or halts a list just as mapping the thing with those numbers would. So one with the same numbers stops nothing.
+- A remapped thing keeps its turn on the map, so where several things block a move or are equally near, the one that was first mapped is still the one that's named.
+- A REMAP of the load on the hook as an OBSTACLE or OCCUPIED gets `wrong_kind`, and not `loaded`.
 - Anyone who connects may drive, and send any command.
 - A full server may give a new client the place of one that has stalled in the middle of a line.
 - Nothing outlives a restart, which begins with an empty hall and an empty hook.
