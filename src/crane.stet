@@ -299,18 +299,21 @@ pub fn Crane.add(edit self, take thing: Thing) {
     if @hall.things.size + 1 >= hall.max_things { fail Refusal.map_full }
   }
 
-  body = if @errand is :jog(direction, _) { direction.pad(@body()) } else { @body() }
-  shape = thing.shape
-  halt = if @errand is :carry(carries) and @load is none {
-    carries[0].halt_for(thing)
-  } else {
-    none
+  job = @job_once_mapped(thing)
+  @hall.add(thing)
+  @job = job
+}
+
+// The job as it has to be once the map has this thing, which is braking if that's in its way.
+fn Crane.job_once_mapped(self, thing: Thing) -> Job? {
+  var job = try @job
+  if @errand is :carry(carries) and @load is none and carries[0].halt_for(thing) is some(reason) {
+    job.brake(reason)
   }
 
-  @hall.add(thing)
-  edit job = @job else return
-  if halt is some(reason) { job.brake(reason) }
-  job.watch_for(shape, body)
+  body = if @errand is :jog(direction, _) { direction.pad(@body()) } else { @body() }
+  job.watch_for(thing.shape, body)
+  job
 }
 
 // Whether the load is within its allowance of the area, or will be before the hook next stops. No
