@@ -61,7 +61,7 @@ pub type Crane {
   claim if @job is some(job) { is_inside(@hall, @body(), job.motion.leg.to, 0) }
 
   // Only mapping a thing can obstruct a job.
-  claim every method except [add] {
+  claim every method except [add, remap] {
     if @job is some(job) and job.is_obstructed { old @job is some(was) and was.is_obstructed }
   }
 
@@ -123,7 +123,7 @@ pub type Crane {
 
   // Nothing drops a load, changes one or loses track of one. That's so of each tick, though enough
   // of them can take a list through several loads.
-  claim every method except [add, remove, advance_to] { @accounts_for_load(old self) }
+  claim every method except [add, remap, remove, advance_to] { @accounts_for_load(old self) }
 
   // A command moves nothing by itself, and a refused one starts nothing.
   claim every pub method except [advance_to] { @load == old @load and @hook == old @hook }
@@ -301,6 +301,18 @@ pub fn Crane.add(edit self, take thing: Thing) {
 
   job = @job_once_mapped(thing)
   @hall.add(thing)
+  @job = job
+}
+
+// The load on the hook has no place on the map, and has to go back with the size and weight that it
+// was lifted with.
+pub fn Crane.remap(edit self, thing: Thing) {
+  if @load?.name == thing.name {
+    fail if thing.shape is :sculpture(_) { Refusal.loaded } else { Refusal.wrong_kind }
+  }
+
+  job = @job_once_mapped(thing)
+  @hall.remap(thing)
   @job = job
 }
 

@@ -675,6 +675,141 @@ test "a list is refused if one of its sculptures was changed while it was planne
   expect crane.follow_list(orders, carries, seen) fails Refusal.interrupted
 }
 
+// ## Remapping
+
+fn wall_at(x: Mm, height: Mm) -> Thing {
+  Thing { name: "wall", shape: :obstacle(across_hall(x, x + 100), height) }
+}
+
+test "a thing is remapped where it is on the map, and only as its own kind" {
+  things: List<Thing> = [wall_at(1_000, 500), crew_at(3_000), statue("a", 5_000)]
+  changes: List<Thing> = [wall_at(2_000, 900), crew_at(4_000), statue("a", 6_000)]
+  var crane = new_crane(), expected = copy things
+  for thing in things { crane.add(thing) }
+
+  (named, shaped) = (each(0..3), each(0..3))
+  change = Thing { name: things[named].name, shape: changes[shaped].shape }
+  expect crane.remap(Thing { ..change, name: "ghost" }) fails :unknown_name
+  if named == shaped {
+    crane.remap(change)
+    expected[named] = change
+  } else {
+    expect crane.remap(change) fails :wrong_kind
+  }
+
+  expect crane.hall.things == expected
+}
+
+test "a wall that's remapped into the way brakes the crane, unless that's refused" {
+  var crane = new_crane()
+  crane.add(wall_at(15_000, 6_800))
+  crane.go_to(18_000, 5_000)
+  crane.wait(2s)
+  crane.remap(wall_at(16_000, 6_800))
+  expect crane.remap(Thing { ..crew_at(16_000), name: "wall" }) fails :wrong_kind
+  expect crane.remap(crew_at(16_000)) fails :unknown_name
+  expect crane.job is some(job) and job.halt is none
+
+  crane.remap(wall_at(16_000, 6_801))
+  crane.run_to_end()
+  expect crane.halt == :blocked and crane.hook.x < 12_000
+}
+
+test "a jog down keeps its headroom over something that's remapped after it began" {
+  var crane = new_crane()
+  crane.add(wall_at(10_000, 6_000))
+  crane.jog_now(:down)
+  crane.remap(wall_at(10_000, 6_000))
+  expect crane.job is some(job) and job.halt is none
+  crane.remap(wall_at(10_000, 6_001))
+  expect crane.job?.halt == :blocked
+}
+
+test "a LIFT goes by what its sculpture is remapped as while the hook comes down" {
+  var crane = crane_with(under_hook)
+  crane.lift("bull")
+  crane.wait(1s)
+  (changed, halt) = each<(Sculpture, Halt?)>(
+    (under_hook, none),
+    (Sculpture { ..under_hook, radius: 700, weight: 400 }, none),
+    (Sculpture { ..under_hook, weight: 1_001 }, :lift_refused),
+    (Sculpture { ..under_hook, x: 10_050 }, :lift_refused),
+    (Sculpture { ..under_hook, height: 1_999 }, :lift_refused),
+    (Sculpture { ..under_hook, height: 2_001 }, :blocked),
+  )
+  crane.remap(Thing { name: "bull", shape: :sculpture(changed) })
+  crane.run_to_end()
+  expect crane.halt == halt and (crane.load is none) == (halt is not none)
+  expect crane.measures_of("bull") == (changed.radius, changed.height, changed.weight)
+}
+
+test "the load on the hook isn't remapped, until it has been set down" {
+  var crane = loaded_crane()
+  heavier = Thing { name: "bull", shape: :sculpture(Sculpture { ..under_hook, weight: 1_001 }) }
+  expect crane.remap(heavier) fails :loaded
+  expect crane.remap(Thing { ..crew_at(1_000), name: "bull" }) fails :wrong_kind
+  crane.lower()
+  crane.run_to_end()
+  expect crane.hall.find("bull")?.shape == :sculpture(under_hook)
+  crane.remap(heavier)
+  expect crane.lift("bull") fails :too_heavy
+}
+
+test "a list doesn't lift a sculpture that's remapped, be it the current one or a later one" {
+  var crane = crane_with_pair()
+  crane.carry_now(the_shift)
+  crane.wait(10s)
+  hook = crane.hook
+  (thing, end) =
+    each((statue("b", 12_000), hook), (statue("a", 6_000), Point { x: 16_000, y: 5_000, z: 1_500 }))
+  changed = altered(thing)
+  if changed.shape is :sculpture(_) {
+    crane.remap(changed)
+    crane.run_to_end()
+    expect crane.halt == :lift_refused and crane.load is none and crane.hook == end
+  } else {
+    expect crane.remap(changed) fails :wrong_kind
+    crane.run_to_end()
+    expect crane.has_shifted()
+  }
+}
+
+test "what's remapped onto the current carry's spot brakes the crane before it takes hold" {
+  var crane = crane_with_pair()
+  crane.add(crew_at(1_000))
+  crane.carry_now(the_shift)
+  crane.wait(10s)
+  hook = crane.hook
+  crane.remap(each(crew_at(16_000), statue("a", 16_000)))
+  crane.wait(tick)
+  expect crane.job is none and crane.halt == :blocked and crane.hook == hook
+}
+
+test "a list needn't notice that a sculpture that it's done with is remapped" {
+  var crane = crane_with_pair()
+  crane.carry_now(the_shift)
+  while crane.load?.name != "a" { crane.wait(tick) }
+  crane.remap(statue("b", 18_000))
+  crane.run_to_end()
+  expect crane.halt is none and crane.hall.things == [statue("b", 18_000), statue("a", 12_000)]
+}
+
+test "remapping things as they are stops nothing, at any tick of a list that brushes a corner" {
+  var crane = crane_with_pair()
+  crane.add(Thing {
+    name: "crew",
+    shape: :occupied(Area.between_corners(8_000, 2_000, 9_000, 7_777)),
+  })
+
+  crane.carry_now(the_shift)
+  while crane.job is not none {
+    for thing in copy crane.hall.things { crane.remap(thing) }
+    crane.wait(tick)
+  }
+
+  expect crane.halt is none and the_shift.all(order => crane.has_placed(order))
+}
+
 // ## Whole sessions
 
 // Few places, so that commands often meet. They're 2.5 m apart around the hook's start.

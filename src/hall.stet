@@ -36,6 +36,16 @@ pub type Shape =
 
 pub data Thing { name: Name, shape: Shape }
 
+pub type Kind = obstacle | occupied | sculpture
+
+pub fn Shape.kind(self) -> Kind {
+  match self {
+    :obstacle(_, _) => :obstacle
+    :occupied(_) => :occupied
+    :sculpture(_) => :sculpture
+  }
+}
+
 pub fn Shape.footprint(self) -> Area {
   match self {
     :obstacle(area, _) | :occupied(area) => area
@@ -101,4 +111,11 @@ pub fn Hall.remove(edit self, name: Str) {
 
   at = @things.find_where(thing => thing.name == name) else fail Refusal.unknown_name
   _ = @things.remove(at)
+}
+
+// Gives the thing of that name a new shape, of the same kind.
+pub fn Hall.remap(edit self, thing: Thing) {
+  at = @things.find_where(mapped => mapped.name == thing.name) else fail Refusal.unknown_name
+  if @things[at].shape.kind() != thing.shape.kind() { fail Refusal.wrong_kind }
+  @things[at] = thing
 }

@@ -4,6 +4,7 @@ import ./hall { Name }
 pub type Refusal =
   | name_taken
   | unknown_name
+  | wrong_kind
   | map_full
   | busy
   | snagged
@@ -24,6 +25,7 @@ pub fn Refusal.words(self) -> Text {
   match self {
     :name_taken => "name_taken"
     :unknown_name => "unknown_name"
+    :wrong_kind => "wrong_kind"
     :map_full => "map_full"
     :busy => "busy"
     :snagged => "snagged"
