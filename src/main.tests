@@ -1224,3 +1224,117 @@ test "a list is answered for the map as it is once it has been planned"
     expect replies_to("a", 1) == [reply]
   })
 }
+
+// ## Remapping
+
+const the_crew = "OCCUPIED crew 39000 19000 41000 21000"
+
+test "a remapped crew blocks its new place and not its old, and is on the map once" with scenarios {
+  with_server(() => {
+    map_all([the_crew])
+    expect ask("a", "GOTO 40000 20000") == "ERR blocked crew"
+    expect ask("a", "REMAP OCCUPIED crew 9000 19000 11000 21000") == "OK"
+    expect ask("a", "GOTO 10000 20000") == "ERR blocked crew"
+    expect ask("a", "GOTO 40000 20000") == "OK z=8000 seconds=14.5 route=40000,20000"
+    expect ask("a", "REMOVE crew") == "OK"
+    expect ask("a", "REMOVE crew") == "ERR unknown_name"
+  })
+}
+
+test "routes go by a wall's new height" with scenarios {
+  with_server(() => {
+    map_all(["SCULPTURE bull 30000 20000 600 1800 900", "OBSTACLE wall 34000 0 34100 40000 2500"])
+    expect ask("a", "REMAP OBSTACLE wall 34000 0 34100 40000 3500") == "OK"
+    expect ask("a", "PLAN bull 40000 20000") == "OK seconds=74.3 load=bull z=5500 route=40000,20000"
+    expect ask("a", "REMAP OBSTACLE wall 34000 0 34100 40000 6001") == "OK"
+    expect ask("a", "PLAN bull 40000 20000") == "ERR no_route load=bull"
+  })
+}
+
+test "a lift goes by a sculpture's new numbers, which stay while it's on the hook" with scenarios {
+  with_server(() => {
+    map_all(["SCULPTURE bull 10000 10000 600 1800 5001"])
+    expect ask("a", "REMAP SCULPTURE bull 30000 20000 600 2000 1200") == "OK"
+    expect ask("a", "LIFT bull") == "OK"
+    wait_until_idle()
+    expect_rest("x=30000 y=20000 z=2200 ", " load=bull kg=1200 halt=none")
+
+    expect ask("a", "REMAP SCULPTURE bull 30000 20000 600 1800 5001") == "ERR loaded"
+    expect_rest("x=30000 y=20000 z=2200 ", " load=bull kg=1200 halt=none")
+  })
+}
+
+test "a crew that's remapped clear of a move doesn't stop it" with scenarios {
+  with_server(() => {
+    map_all(["OCCUPIED crew 5000 5000 7000 7000"])
+    began = checkpoint().at
+    expect ask("a", "GOTO 50000 20000").starts_with("OK ")
+    wait_till(began, 5s)
+    for _ in 0..2 {
+      expect ask("b", "REMAP OCCUPIED crew 5000 30000 7000 32000") == "OK"
+    }
+
+    wait_till(began, 27.2s)
+    expect_rest("x=50000 y=20000 ", " halt=none")
+  })
+}
+
+test "one that's remapped into its way brakes it, with a warning if that's too late"
+    with scenarios {
+  with_server(() => {
+    (ahead, reply) = each((1_500, "OK too_close"), (2_500, "OK"))
+    map_all(["OCCUPIED crew 5000 5000 7000 7000"])
+    lift_bull()
+    expect ask("a", "GOTO 55000 20000").starts_with("OK ")
+    wait(7s)
+    x = poll_number("x") + ahead
+    expect ask("b", "REMAP OCCUPIED crew {x} 19000 {x + 1_000} 21000") == reply
+    wait_until_idle()
+    expect poll("halt") == "blocked" and (poll_number("x") + 800 <= x) == (reply == "OK")
+  })
+}
+
+test "a thing is remapped while the crane is snagged" with scenarios {
+  with_server(() => {
+    map_all(["OBSTACLE wall 34000 0 34100 40000 9000", "SNAG 100"])
+    expect ask("a", "REMAP OBSTACLE wall 32000 0 32100 40000 9000") == "OK"
+    expect poll("state") == "snagged" and poll("clearance") == "2000" and poll("nearest") == "wall"
+  })
+}
+
+test "only a REMAP corrects a thing, and only one that's mapped as that kind" with scenarios {
+  with_server(() => {
+    map_all([the_crew])
+    expect ask("a", "REMAP OCCUPIED ghost 0 0 1000 1000") == "ERR unknown_name"
+    expect ask("a", "REMAP OBSTACLE crew 39000 19000 41000 21000 100") == "ERR wrong_kind"
+    expect ask("a", "OCCUPIED crew 0 0 1000 1000") == "ERR name_taken"
+    expect ask("a", "GOTO 40000 20000") == "ERR blocked crew"
+  })
+}
+
+test "a thing is remapped on a full map, which stays full" with scenarios {
+  with_server(() => {
+    _ = write_bytes("a", List.filled_by(2_000, i => "OBSTACLE t{i} 0 0 100 100 100\n").join(""), 0s)
+    expect replies_to("a", 2_000).all(reply => reply == "OK")
+    expect ask("a", "REMAP OBSTACLE t7 32000 0 32100 40000 9000") == "OK"
+    expect poll("clearance") == "2000" and poll("nearest") == "t7"
+    expect ask("a", "OBSTACLE extra 0 0 100 100 100") == "ERR map_full"
+  })
+}
+
+test "a REMAP is followed by one whole command to map a thing, in 256 bytes" with scenarios {
+  with_server(() => {
+    map_all([the_crew, "REMAP {the_crew}".pad_end(256)])
+    line = each(
+      "REMAP",
+      "REMAP POLL",
+      "REMAP REMOVE crew",
+      "REMAP OCCUPIED crew 1 2 3",
+      "REMAP REMAP OCCUPIED crew 1 2 3 4",
+      "REMAP SCULPTURE bull 30000 20000 600 1800 0",
+      "REMAP {the_crew}".pad_end(257),
+    )
+    reply = write_bytes("a", "{line}\n", 1s)
+    expect reply.bytes() == "ERR bad_command\n" and reply.is_closed()
+  })
+}

@@ -7,6 +7,7 @@ import ./jog { Direction }
 
 pub type Command =
   | add(Thing)
+  | remap(Thing)
   | remove(Name)
   | go_to(x: Mm, y: Mm)
   | jog(Direction)
@@ -23,15 +24,8 @@ pub type Command =
 pub fn parse_command(line: [u8]) -> Command? {
   words = (try line.utf8()).words().list()
   match words {
-    ["OBSTACLE", name, x1, y1, x2, y2, height] => {
-      add_command(name, :obstacle(try parse_area(x1, y1, x2, y2), try parse_mm(height)))
-    }
-    ["OCCUPIED", name, x1, y1, x2, y2] => {
-      add_command(name, :occupied(try parse_area(x1, y1, x2, y2)))
-    }
-    ["SCULPTURE", name, x, y, radius, height, weight] => {
-      add_command(name, :sculpture(try parse_sculpture(x, y, radius, height, weight)))
-    }
+    ["OBSTACLE" | "OCCUPIED" | "SCULPTURE", ..] => :add(try parse_thing(words))
+    ["REMAP", ..] => :remap(try parse_thing(words[1..]))
     ["REMOVE", name] => :remove(try Name.of(name))
     ["GOTO", x, y] => :go_to(try parse_mm(x), try parse_mm(y))
     ["JOG", word] => :jog(try Direction.all.first_where(direction => direction.word == word))
@@ -62,8 +56,19 @@ fn has_command(input: [u8], is_wanted: fn(Command) -> Bool) -> Bool {
   whole_lines.split('\n').any(line => parse_command(line) is some(command) and is_wanted(command))
 }
 
-fn add_command(name: Str, shape: Shape) -> Command? {
-  :add(Thing { name: try Name.of(name), shape })
+fn parse_thing(words: [Str]) -> Thing? {
+  shape: Shape = match words {
+    ["OBSTACLE", _, x1, y1, x2, y2, height] => {
+      :obstacle(try parse_area(x1, y1, x2, y2), try parse_mm(height))
+    }
+    ["OCCUPIED", _, x1, y1, x2, y2] => :occupied(try parse_area(x1, y1, x2, y2))
+    ["SCULPTURE", _, x, y, radius, height, weight] => {
+      :sculpture(try parse_sculpture(x, y, radius, height, weight))
+    }
+    else => return none
+  }
+
+  Thing { name: try Name.of(words[1]), shape }
 }
 
 fn parse_orders(words: [Str]) -> Orders? {

@@ -20,7 +20,7 @@ test "a line with a wrong word, name or number isn't a command" {
     "SCULPTURE bull 499 500 500 1000 900",
     "SCULPTURE bull 500 500 500 1000 0",
   )
-  expect parse_command(line) is none
+  expect parse_command(line) is none and parse_command("REMAP {line}") is none
 }
 
 test "no line makes the parser panic" (line: List<u8>) { _ = parse_command(line) }

@@ -144,9 +144,9 @@ fn run_command(command: Command, sent: Stamp) -> Text {
   claim before Crane.follow_list(_, orders, _, _) { command == :carry(orders) }
 
   match command {
-    :add(thing) => {
+    :add(thing) | :remap(thing) => {
       is_too_close = operate(crane => {
-        crane.add(thing)
+        if command is :add(_) { crane.add(thing) } else { crane.remap(thing) }
         thing.shape is :occupied(area) and crane.is_too_close_to(area)
       })
 
