@@ -1338,3 +1338,46 @@ test "a REMAP is followed by one whole command to map a thing, in 256 bytes" wit
     expect reply.bytes() == "ERR bad_command\n" and reply.is_closed()
   })
 }
+
+test "however REMAPs race with other clients, each finds the crew on the map" with scenarios {
+  with_server(() => {
+    map_all([the_crew])
+    commands = [
+      "REMAP OCCUPIED crew 39500 19000 41000 21000",
+      "REMAP OCCUPIED crew 39000 19000 40500 21000",
+      "GOTO 40000 20000",
+      the_crew,
+    ]
+    replies = simulate(only: [], () => tasks.map_index(4, i => ask("client-{i}", commands[i])))
+    expect replies == ["OK", "OK", "ERR blocked crew", "ERR name_taken"]
+    expect ask("a", "REMOVE crew\nREMOVE crew") == "OK\nERR unknown_name"
+  })
+}
+
+test "however a REMAP races with a REMOVE, it doesn't bring the crew back" with scenarios {
+  with_server(() => {
+    map_all([the_crew])
+    commands = ["REMAP {the_crew}", "REMOVE crew"]
+    replies = simulate(only: [], () => tasks.map_index(2, i => ask("client-{i}", commands[i])))
+    expect replies[0] is "OK" | "ERR unknown_name" and replies[1] == "OK"
+    expect ask("a", "REMOVE crew") == "ERR unknown_name"
+  })
+}
+
+test "what's being planned is answered for the map as a REMAP has left it"
+    with scenarios, Planning = SlowPlanning {} {
+  with_server(() => {
+    map_pair()
+    map_all(["OCCUPIED crew 0 0 1 1"])
+    (command, change, reply) = each(
+      ("GOTO 40000 20000", "OCCUPIED crew 36000 0 36001 40000", "ERR blocked crew"),
+      (the_shift, "OCCUPIED crew 29000 19000 29500 21000", "ERR blocked crew load=a"),
+      (the_shift, "SCULPTURE a 30000 20000 500 1500 901", "ERR interrupted"),
+      (the_shift, "SCULPTURE a 30000 20000 500 1500 5001", "ERR too_heavy load=a"),
+      (the_shift, "SCULPTURE a 30000 20000 500 1500 900", "OK seconds=84.6{shift_routes}"),
+    )
+    expect send("a", command) == ""
+    expect ask("b", "REMAP {change}") == "OK"
+    expect replies_to("a", 1) == [reply]
+  })
+}
