@@ -822,6 +822,7 @@ type Step =
   | build_wall(Place, height: Tenths)
   | occupy(Place)
   | clear(Place)
+  | shift(Place, to: Place, height: Tenths)
   | go_to(Place)
   | fetch(Exhibit)
   | lower
@@ -883,19 +884,27 @@ fn Crane.go_to(edit self, x: Mm, y: Mm) {
   @follow(route, copy self) catch refusal { panic("a plan was {refusal.words()}") }
 }
 
+fn wall_beside(place: Place, height: Tenths) -> Shape {
+  (x, y) = spot(place)
+  :obstacle(Area.between_corners(x + 1_200, y - 1_200, x + 1_300, y + 1_200), height * 200)
+}
+
+fn people_on(place: Place) -> Shape {
+  (x, y) = spot(place)
+  :occupied(Area.between_corners(x - 400, y - 400, x + 400, y + 400))
+}
+
 fn Crane.take_step(edit self, step: Step) {
   match step {
-    :build_wall(place, height) => {
-      (x, y) = spot(place)
-      area = Area.between_corners(x + 1_200, y - 1_200, x + 1_300, y + 1_200)
-      @add(Thing { name: "thing-{place}", shape: :obstacle(area, height * 200) })
-    }
-    :occupy(place) => {
-      (x, y) = spot(place)
-      area = Area.between_corners(x - 400, y - 400, x + 400, y + 400)
-      @add(Thing { name: "thing-{place}", shape: :occupied(area) })
-    }
+    :build_wall(place, height) =>
+      @add(Thing { name: "thing-{place}", shape: wall_beside(place, height) })
+    :occupy(place) => @add(Thing { name: "thing-{place}", shape: people_on(place) })
     :clear(place) => @remove("thing-{place}")
+    :shift(place, to, height) => {
+      name = "thing-{place}"
+      is_wall = @hall.find(name)?.shape is some(:obstacle(_, _))
+      @remap(Thing { name, shape: if is_wall { wall_beside(to, height) } else { people_on(to) } })
+    }
     :go_to(place) => @go_to(spot(place).0, spot(place).1)
     :fetch(exhibit) => {
       if @hall.find(exhibit.name)?.shape is some(:sculpture(found)) { @go_to(found.x, found.y) }
@@ -1221,6 +1230,8 @@ type Meddling =
   | snag
   | take_away(Piece)
   | put(Placing)
+  | shift(Place, to: Place, height: Tenths)
+  | remap(Placing)
 
 type Meddlings = List<(Tenths, Meddling)> where it.size <= 8
 
@@ -1275,6 +1286,11 @@ test "whatever clients do during a list, it lifts only what it should, and touch
         crane.remove(piece.name) catch _ {}
       }
       :put(Placing { piece, place }) => crane.add(piece_at(piece, place)) catch _ {}
+      :shift(place, to, height) => crane.take_step(:shift(place, to, height)) catch _ {}
+      :remap(Placing { piece, place }) => {
+        crane.remap(piece_at(piece, place)) catch _ { continue }
+        untouched.retain(name => name != piece.name)
+      }
     }
   }
 

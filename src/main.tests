@@ -331,16 +331,19 @@ test "OCCUPIED warns just when the load is or will be within its allowance of th
   heading: Heading,
   tenths: Tenths,
   is_stopped: Bool,
+  is_remapped: Bool,
   offset: (Steps, Steps),
 ) with scenarios {
   with_server(() => {
     if is_loaded { lift_bull() }
+    if is_remapped { expect ask("b", "OCCUPIED crew 0 0 1 1") == "OK" }
     _ = ask("a", heading.command)
     wait(100ms * tenths)
     if is_stopped { expect ask("b", "STOP") == "OK" }
     x = poll_number("x") + 130 * offset.0
     y = poll_number("y") + 130 * offset.1
-    replies = ask("b", "POLL\nOCCUPIED crew {x - 200} {y - 200} {x + 200} {y + 200}")
+    words = if is_remapped { "REMAP OCCUPIED" } else { "OCCUPIED" }
+    replies = ask("b", "POLL\n{words} crew {x - 200} {y - 200} {x + 200} {y + 200}")
     [status, reply] = replies.lines() else panic("there weren't two replies")
     wait_until_idle()
 
