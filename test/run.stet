@@ -36,6 +36,14 @@ fn fill_map(planner: net.Conn) {
   check(planner, "OCCUPIED crew 0 0 1 1", "ERR map_full")
 }
 
+// Moves the last thing on the full map to and fro, and another client never finds its name free.
+fn remap_gate(planner: net.Conn, other: net.Conn) {
+  gate = "OBSTACLE gate 990000 990000 990100 1000000 9000"
+  send(planner, "REMAP OBSTACLE gate 0 0 1 1 1\nREMAP {gate}\n".repeat(1_000).trim())
+  for _ in 0..100 { check(other, gate, "ERR name_taken") }
+  expect_reply(planner, "OK\n".repeat(2_000), lines: 2_000)
+}
+
 // The STOP comes from the spotter, or else from one more new client.
 fn stop_newcomers(port: net.Port, planner: net.Conn, spotter: read net.Conn?) {
   for _ in 0..10 {
@@ -97,6 +105,7 @@ fn main() {
 
   planner = net.connect("127.0.0.1", port)
   fill_map(planner)
+  remap_gate(planner, net.connect("127.0.0.1", port))
 
   // Finding that there's no route takes the longest, and other clients are served meanwhile.
   send(planner, "GOTO 995000 995000")
