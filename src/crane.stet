@@ -307,6 +307,17 @@ pub fn Crane.add(edit self, take thing: Thing) {
 // The load on the hook has no place on the map, and has to go back with the size and weight that it
 // was lifted with.
 pub fn Crane.remap(edit self, thing: Thing) {
+  claim never panics
+  claim if succeeds { @hall.is_remapped(thing, old @hall) }
+
+  // It's accepted whatever the crane is doing, and however full the map is.
+  claim succeeds == (old @hall).has_like(thing)
+  claim (fails Refusal.unknown_name)
+    == not ((old @hall).has_name(thing.name) or @load?.name == thing.name)
+
+  // No name is lost from the map or gained, and the hall holds each name only once.
+  claim every name: Text { @hall.has_name(name) == (old @hall).has_name(name) }
+
   if @load?.name == thing.name {
     fail if thing.shape is :sculpture(_) { Refusal.loaded } else { Refusal.wrong_kind }
   }

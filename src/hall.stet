@@ -89,6 +89,27 @@ pub spec fn Hall.is_without(self, name: Str, earlier: Hall) -> Bool {
     and not @has_name(name)
 }
 
+// Whether this is the `earlier` map with the thing in place of the one that had its name, and no
+// other change.
+pub spec fn Hall.is_remapped(self, thing: Thing, earlier: Hall) -> Bool {
+  @things.size == earlier.things.size
+    and @things.has(thing)
+    and (every i in 0..@things.size {
+      @things[i] == if earlier.things[i].name == thing.name { thing } else { earlier.things[i] }
+    })
+    and (@length, @width, @height) == (earlier.length, earlier.width, earlier.height)
+}
+
+// Whether the map has something with this thing's name and kind.
+pub spec fn Hall.has_like(self, thing: Thing) -> Bool {
+  any mapped in @things {
+    mapped.name == thing.name
+      and (mapped.shape, thing.shape) is (:obstacle(_, _), :obstacle(_, _))
+        | (:occupied(_), :occupied(_))
+        | (:sculpture(_), :sculpture(_))
+  }
+}
+
 pub fn Hall.new(length: Span, width: Span, height: BridgeHeight) -> Hall {
   Hall { length, width, height }
 }
@@ -115,6 +136,9 @@ pub fn Hall.remove(edit self, name: Str) {
 
 // Gives the thing of that name a new shape, of the same kind.
 pub fn Hall.remap(edit self, thing: Thing) {
+  claim succeeds == (old self).has_like(thing)
+  claim if succeeds { @is_remapped(thing, old self) } else { identical(self, old self) }
+
   at = @things.find_where(mapped => mapped.name == thing.name) else fail Refusal.unknown_name
   if @things[at].shape.kind() != thing.shape.kind() { fail Refusal.wrong_kind }
   @things[at] = thing

@@ -24,6 +24,9 @@ claim never uses Crane.lift except [talk.run_command]
 claim never uses Crane.lower except [talk.run_command]
 claim never uses Crane.reset except [talk.run_command]
 
+// Nor does anything else remap a thing.
+claim never uses Crane.remap except [talk.run_command]
+
 // The exit code is 2 for a bad option, and 1 for any other failure.
 fn main() {
   Options { listen: address, length, width, height, capacity } = cli.read<Options>("crane")

@@ -143,6 +143,10 @@ fn run_command(command: Command, sent: Stamp) -> Text {
   // Only a CARRY begins a list, and never a PLAN.
   claim before Crane.follow_list(_, orders, _, _) { command == :carry(orders) }
 
+  // Only a REMAP replaces a thing, and never by taking it off the map and putting it back.
+  claim before Crane.remap(_, thing) { command == :remap(thing) }
+  claim if command is :remap(_) { Crane.remove never called and Crane.add never called }
+
   match command {
     :add(thing) | :remap(thing) => {
       is_too_close = operate(crane => {
