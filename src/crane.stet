@@ -302,6 +302,9 @@ pub fn Crane.add(edit self, take thing: Thing) {
   job = @job_once_mapped(thing)
   @hall.add(thing)
   @job = job
+
+  // This keeps the proof of the braking time quick.
+  prove if @job is some(current) and current.halt is not none { current.motion.ticks_left() <= 810 }
 }
 
 // The load on the hook has no place on the map, and has to go back with the size and weight that it
