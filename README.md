@@ -41,6 +41,7 @@ A connection may be silent between commands for 12 hours, whether or not it has 
 | `OBSTACLE name x1 y1 x2 y2 height` | Maps a wall or a booth, by two opposite corners. |
 | `OCCUPIED name x1 y1 x2 y2` | Maps an area with people in it, which nothing passes over. The reply is `OK too_close` if the load, or the empty hook, is within 300 mm of it, or will be before it comes to rest. That's measured with no sway, and a slanting leg may warn 1 mm early. |
 | `SCULPTURE name x y radius height kg` | Maps a sculpture that stands on the floor. It's an obstacle until it's lifted. |
+| `REMAP …` | Followed by a whole OBSTACLE, OCCUPIED or SCULPTURE command, gives the thing of that name those numbers in place of its old ones, in one step. It works while the crane is moving or snagged, and on a full map. The crane brakes if the thing is now in its way, and people get `OK too_close` as for OCCUPIED. The load on the hook has to be set down first. |
 | `REMOVE name` | Takes something off the map. |
 | `GOTO x y` | Rises if it has to, and travels there. The reply has the hook's height, the time that it will take, and the end of each leg. |
 | `JOG +x` | Moves slowly along `+x`, `-x`, `+y`, `-y`, `+z` or `-z`. It lasts from 490 to 500 ms, so repeat it sooner than that to keep going. It stops short of anything in its way. |
@@ -74,12 +75,13 @@ After a STOP, the operator has to let go before jogging again. A jog is *held* w
 | `out_of_reach` | The same for the hall's walls and floor, or the rope would be shorter than 1 m. |
 | `no_route` | There's no way over or around. |
 | `too_heavy`, `not_above`, `not_a_sculpture` | It can't be lifted. |
-| `loaded`, `not_loaded` | The hook already has a load (for a list, one that isn't on it), or has none. |
+| `loaded`, `not_loaded` | The hook already has a load (for a list, one that isn't on it, and for a REMAP, the one that it names), or has none. |
 | `busy`, `snagged` | The crane is still moving, or needs a RESET. |
 | `stopped` | Jogging is locked by a STOP. Of a JOG's refusals, only `snagged` comes before this. |
 | `interrupted` | A STOP came after the move was sent, or the crane was moved while the route was being planned, or a list's sculpture was changed meanwhile. |
 | `too_late` | A JOG waited 500 ms for its turn. |
 | `name_taken`, `unknown_name`, `map_full` | The map holds 2,000 things, each with its own name. |
+| `wrong_kind` | A REMAP can't turn an obstacle, an occupied area or a sculpture into one of the others. |
 | `server_full` | There are too many connections. |
 
 ### Lists
@@ -94,6 +96,7 @@ A list is one move, so the crane is never idle between its steps, and other move
 - If something is mapped in the way of the rest of the current carry, including its spot, the crane brakes at once, with `halt=blocked`.
 - A later carry is checked when its turn comes. If it isn't clear then, the list ends right there, with `halt=blocked`.
 - A sculpture that's no longer mapped with the place, size and weight that it was planned for is never lifted. Earlier carries finish, and the list ends with `halt=lift_refused` by the time that the hook reaches it.
+- `halt=none` speaks for what the crane did. A list doesn't check again on a sculpture that it has set down or dropped.
 
 ## What's proved
 These are about the controller, in any order of commands. Its times are counted in ticks of 10 ms, apart from the jog lock's.
@@ -107,7 +110,8 @@ These are about the controller, in any order of commands. Its times are counted 
 - The speed that's chosen for a leg is the same for a load up to 2 m tall as for an empty hook whose rope reaches as far as its middle, and at least half of that for a taller one.
 
 **Loads and the map**
-- Mapping a thing adds just that thing, and removing one takes off just that one. Nothing else changes the map, but lifting a sculpture or setting it down.
+- Mapping a thing adds just that thing, and removing one takes off just that one. Nothing else changes the map, but remapping a thing, lifting a sculpture or setting it down.
+- Remapping is accepted just when the map has a thing of that name and kind, whatever the crane is doing and however full the map is. It replaces just that thing, so the map has the same names as before, each once. One that's refused changes nothing at all.
 - The hook never holds a sculpture whose mapped weight is over the capacity. A LIFT is accepted only with the hook above the sculpture and within 100 mm of its center, and it takes hold only with the hook on its center.
 - A load is let go of only on the floor. It goes back on the map under the hook, with the name, size and weight that it was lifted with.
 - A move that ends with `halt=none` has done its job: the hook is exactly at the end of the route, the sculpture is on the hook, or the load has been let go of.
@@ -137,15 +141,16 @@ These are about the controller, in any order of commands. Its times are counted 
 - a LIFT with an empty hook, if the sculpture is light enough and under the hook, and there's room to reach it and raise it.
 - a route from the planner, if it has room all the way, and since its planning began there has been no STOP, and the hook and the load are as they were.
 
-A slanting leg needs 1 mm more room than the allowance. No tick of the controller panics, and nor does a JOG, LIFT or LOWER, or following a route. The other claims are for calls that return.
+A slanting leg needs 1 mm more room than the allowance. No tick of the controller panics, and nor does a JOG, LIFT or LOWER, remapping a thing, or following a route. The other claims are for calls that return.
 
-Of the server, it's proved that only a JOG whose turn has come jogs the crane, that only a CARRY, and never a PLAN, begins a list, that only a RESET resets it, and that each STOP that's carried out calls the controller. Each command is stamped with when it was sent. It's proved that no move starts if a STOP has been carried out since its stamp, and that a JOG is timed, and a RESET judged, by its stamp. That the stamps are right is only tested. That a planned route's legs join up is checked at run time, and so is that a list's carries do.
+Of the server, it's proved that only a JOG whose turn has come jogs the crane, that only a CARRY, and never a PLAN, begins a list, that only a RESET resets it, that only a REMAP remaps a thing, and never by removing and adding it, and that each STOP that's carried out calls the controller. Each command is stamped with when it was sent. It's proved that no move starts if a STOP has been carried out since its stamp, and that a JOG is timed, and a RESET judged, by its stamp. That the stamps are right is only tested. That a planned route's legs join up is checked at run time, and so is that a list's carries do.
 
 ## What's only tested
 - That the swing cancels, and that the load's foot stays inside its allowance, for loads and halls of any height and with a swing left from before. The load's middle is compared with an exact pendulum, which sways under 205 mm during a move and under 5 mm after it.
 - That a move that isn't halted comes to an end, when its reply said, and that a jog goes as far as there's room.
-- That the reply to OCCUPIED passes on the controller's warning, and that no other reply has one.
-- That the crane brakes only for cause, and not, say, for a thing that's mapped behind it.
+- That the reply to OCCUPIED or REMAP OCCUPIED passes on the controller's warning, and that no other reply has one.
+- That clients who race with a REMAP always find the thing on the map, and whether a refused one gets `wrong_kind` or `loaded`.
+- That the crane brakes only for cause, and not, say, for a thing that's mapped behind it, or remapped as it was.
 - That the planner finds a route when there is one, that the route ends where it was asked to, and its choice of height. It picks the quickest of up to eight tries, which may not be the quickest of all.
 - A list's order, routes, time and refusals, and that one that can be carried is accepted. Those are compared with trying the four commands by hand. Also that a PLAN gets the reply that a CARRY would, which halt a list ends with, and that what's only in the way of a later carry stops nothing yet.
 - The numbers in a poll, the protocol, how long a connection may be silent, and that each command reaches the controller with the right time, and its change is kept.
