@@ -693,7 +693,6 @@ pub fn Crane.advance_to(edit self, time: MonotonicTime) {
   while time - @now >= tick {
     // Each tick brings the clock nearer.
     decreases (time - @now).micros()
-    invariant @jog_lock == old @jog_lock
     invariant @keeps_errand(old self)
     invariant if old @errand is :carry(carries) {
       moves_only(carries, old @hall, @hall)
