@@ -99,18 +99,20 @@ A list is one move, so the crane is never idle between its steps, and other move
 - `halt=none` speaks for what the crane did. A list doesn't check again on a sculpture that it has set down or dropped.
 
 ## What's proved
-These are about the controller, in any order of commands. Its times are counted in ticks of 10 ms, apart from the jog lock's.
+Up to "The server", these are about the controller, which is the part that drives the crane. They hold for any order in which commands reach it. Its times are counted in ticks of 10 ms, apart from the jog lock's.
+
+A load is *clear*, or *has room*, if it has at least 1 m of rope, its 300 mm swing allowance free on each side, and 200 mm below it while it travels or is jogged down. That's measured with no sway. That the sway stays within the allowance is only tested.
 
 **Clearance**
-- Every move that's accepted keeps the load and its swing allowance clear of everything on the map, at every point on the way, and the hook stays on its leg. That remains true as the map changes, or else the crane is braking.
-- So the load, or the empty hook, never moves to within 300 mm of people, not counting its sway, unless it's braking for something that was mapped in its way. Even then it stays inside the hall.
-- The controller finds people too close if the load is within 300 mm of them, or will be before it next stops, and otherwise doesn't, apart from 1 mm on a slanting leg. A crane that's braking keeps to the path that this went by, and stops at its end.
+- Every move that's accepted keeps the load clear of everything on the map, at every point on the way, and the hook stays on its route. If something is then mapped in its way, the crane brakes, though it may not stop in time.
+- So the load, or the empty hook, never moves to within 300 mm of people, unless it's braking for something that was mapped in its way. Even then it stays inside the hall.
+- People count as too close just when the load is within 300 mm of them, or will be before it next stops. A slanting leg may count them 1 mm early. Once the crane is braking, nothing changes its path or where it will stop.
 - A jog down is headed for a place with 200 mm free under the load, whenever a thing was mapped, or else it's braking.
 - Each leg's two pushes are half a swing apart, to within a tick, for the rope and the load as they are.
-- The speed that's chosen for a leg is the same for a load up to 2 m tall as for an empty hook whose rope reaches as far as its middle, and at least half of that for a taller one.
+- The speed that's chosen for a leg isn't lowered for a load's height up to 2 m, and by no more than half for a taller one.
 
 **Loads and the map**
-- Mapping a thing adds just that thing, and removing one takes off just that one. Nothing else changes the map, but remapping a thing, lifting a sculpture or setting it down.
+- Mapping a thing adds just that thing, and removing one takes off just that one. Apart from those, the map changes only when a thing is remapped, or a sculpture is lifted or set down.
 - Remapping is accepted just when the map has a thing of that name and kind, whatever the crane is doing and however full the map is. It replaces just that thing, so the map has the same names as before, each once. One that's refused changes nothing at all.
 - The hook never holds a sculpture whose mapped weight is over the capacity. A LIFT is accepted only with the hook above the sculpture and within 100 mm of its center, and it takes hold only with the hook on its center.
 - A load is let go of only on the floor. It goes back on the map under the hook, with the name, size and weight that it was lifted with.
@@ -133,7 +135,7 @@ These are about the controller, in any order of commands. Its times are counted 
 
 **Snags**
 - A snag is suspected just when the load cell is off the load's weight by more than 5 kg plus 5%, or reads over the capacity. That's at once for a SNAG, and by the next tick if lifting or letting go changed the weight.
-- From then on the hook's height doesn't change, and any move that's left is braking, until a RESET. A RESET is refused just while the load cell still reads that way, or if the crane is snagged and was last freed after the RESET's stamp (see below). It changes nothing else.
+- From then on the hook's height doesn't change, and any move that's left is braking, until a RESET. A RESET is refused just while the load cell still reads that way, or if the crane is snagged and the RESET's stamp (see below) is from before the snag was last freed. It changes nothing else.
 
 **Safe moves are accepted** by a crane that's idle and not snagged:
 - a JOG that isn't too late, unless jogging is locked, just when the load has room to move 1 mm that way. It sets off in that direction, and is otherwise refused as `blocked` or `out_of_reach`. The same JOG keeps a running jog going.
@@ -141,23 +143,34 @@ These are about the controller, in any order of commands. Its times are counted 
 - a LIFT with an empty hook, if the sculpture is light enough and under the hook, and there's room to reach it and raise it.
 - a route from the planner, if it has room all the way, and since its planning began there has been no STOP, and the hook and the load are as they were.
 
-A slanting leg needs 1 mm more room than the allowance. No tick of the controller panics, and nor does a JOG, LIFT or LOWER, remapping a thing, or following a route. The other claims are for calls that return.
+A slanting leg needs 1 mm more room than the allowance.
 
-Of the server, it's proved that only a JOG whose turn has come jogs the crane, that only a CARRY, and never a PLAN, begins a list, that only a RESET resets it, that only a REMAP remaps a thing, and never by removing and adding it, and that each STOP that's carried out calls the controller. Each command is stamped with when it was sent. It's proved that no move starts if a STOP has been carried out since its stamp, and that a JOG is timed, and a RESET judged, by its stamp. That the stamps are right is only tested. That a planned route's legs join up is checked at run time, and so is that a list's carries do.
+**Crashes**
+- The controller never panics in a tick, a JOG, a LIFT or a LOWER, or when it remaps a thing or accepts a route. Its other commands aren't proved not to, and their rules are proved for when they don't.
+- That the legs of a route join up, and the carries of a list, is checked on every call, and not proved.
+
+**The server**
+- Only a JOG whose turn has come jogs the crane. Only a CARRY begins a list, and never a PLAN. Only a RESET ends a snag.
+- Only a REMAP remaps a thing, and never by removing and adding it.
+- Each STOP that's carried out reaches the controller.
+- The server gives each command a *stamp*, which is its estimate of when that was sent. No move starts if a STOP has been carried out since its stamp, and a JOG's 500 ms and a RESET go by their stamps too.
+
+**The stamps aren't proved to be right, and can be too late** if the server is busy, or the client is behind on reading its replies. Then a move that was sent before a STOP can start the crane after it, an old JOG can move it, and an early RESET can end a snag. That's bug 1 in REVIEWS.md.
 
 ## What's only tested
 - That the swing cancels, and that the load's foot stays inside its allowance, for loads and halls of any height and with a swing left from before. The load's middle is compared with an exact pendulum, which sways under 205 mm during a move and under 5 mm after it.
 - That a move that isn't halted comes to an end, when its reply said, and that a jog goes as far as there's room.
 - That the reply to OCCUPIED or REMAP OCCUPIED passes on the controller's warning, and that no other reply has one.
+- That a new thing is accepted whenever its name is free and the map has room, and which refusal it gets otherwise.
 - That clients who race with a REMAP always find the thing on the map, and whether a refused one gets `wrong_kind` or `loaded`.
 - That the crane brakes only for cause, and not, say, for a thing that's mapped behind it, or remapped as it was.
 - That the planner finds a route when there is one, that the route ends where it was asked to, and its choice of height. It picks the quickest of up to eight tries, which may not be the quickest of all.
 - A list's order, routes, time and refusals, and that one that can be carried is accepted. Those are compared with trying the four commands by hand. Also that a PLAN gets the reply that a CARRY would, which halt a list ends with, and that what's only in the way of a later carry stops nothing yet.
-- The numbers in a poll, the protocol, how long a connection may be silent, and that each command reaches the controller with the right time, and its change is kept.
+- The numbers in a poll, the protocol, how long a connection may be silent, and that each command reaches the controller, and its change is kept. The stamps are tested too, but see above.
 - That a STOP ends the planning, doesn't wait for its own client's GOTO, and counts against clients that have only just connected.
 - That the server counts a JOG as holding when it's refused, or is waiting behind other commands, and that GOTO, LIFT, LOWER and CARRY reach the controller while jogging is locked.
 
-The slowest of the full maps that were tried took about 3 s to plan a route. A list has two routes for each sculpture, and more if some are tried and refused, and 20 sculptures across a full map took from 20 to 45 s. Other clients are served meanwhile.
+A route across a full map can take seconds to plan, and the slowest that was tried took 14 s for a list of one sculpture. A list has two routes for each sculpture, and more if some are tried and refused, and 20 sculptures across an easier full map took from 20 to 45 s. Other clients are served meanwhile.
 
 ## The code
 In src/, `crane` is the controller, and `job` is the route that it's following. `carry` has the rules for a list, which the controller follows as two jobs for each sculpture. `jog_lock` keeps a held jog from undoing a STOP. `clearance` and `rigging` have the rules for moving and lifting, over `hall` and `geometry`. `motion` shapes one leg and sets its speed, and `pendulum` simulates the swing. `planner`, `detour` and `jog` propose routes, and `sequencer` proposes lists, which the controller checks. `talk`, `protocol` and `status` face the clients, and `backlog` keeps track of the commands that are waiting on a connection.
