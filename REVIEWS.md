@@ -37,3 +37,38 @@ README.md or NOTES.md gives each of these, but each could hurt someone.
 - **Input:** lines at and just over both limits, CR LF, signs, tabs, bad names, and a line cut short by a hang-up.
 - **Load:** a STOP on its own connection was answered within 5 ms, with 100 routes being planned or 16 clients flooding the server.
 - **Large maps,** in halls of up to 1 km. README.md's slowest route took about 3 s, but a PLAN of one sculpture took 14 s, past two rows of 990 small occupied areas and into a long dead end.
+
+## 2027-01-09, a second look (f5e8660)
+The code is the same, so the two bugs above are still open. This looked at hang-ups, real-time jogs and snags, odd halls, time limits and slow plans, all on the built server.
+
+### Bugs
+**3. A STOP is lost if its client hangs up right after sending it, and the move before it can still start.** That's what a program does if it sends STOP on Ctrl-C and exits. The right answer is a crane that stops or never starts, by rule 7 and README.md's "A STOP ends any planning". Each STOP here is a whole line, within the first 64 KB. README.md tells clients to read their replies, but says that otherwise a STOP "waits its turn", and not that it's dropped. There are two ways to see it.
+
+- *The crane sets off after the STOP.* To make planning take 0.7 s, map `OBSTACLE part 54000 3000 54100 40000 9000`, and 1,980 occupied areas that are 20 mm square. Their low corners are at x = 3000 + 48 i, for i from 0 to 989, and y = 4000 or 36000.
+  1. A sends `POLL`, and doesn't read the reply.
+  2. 50 ms later, A sends `GOTO 55000 39000`.
+  3. 100 ms after that, A sends `STOP` and closes its socket.
+
+  In 19 of 20 tries the crane set off. The one that was left to run began 0.7 s after the STOP, and arrived 89 s later with `halt=none`. A CARRY on another slow map began in 6 of 6 tries, and in 4 of 6 if A waited 5 ms before closing. The crane stayed still every time if A had read the POLL's reply, or waited 50 ms.
+- *A moving crane doesn't stop,* even on an empty map. B sends `GOTO 50000 20000`. A sends one of these in one write, and closes its socket:
+  - `POLL\nPLAN a 1 1\nPLAN a 1 1\nSTOP\n`. The STOP was lost in 17 of 20 tries, and the crane that was left to run arrived with `halt=none`.
+  - `POLL\nGOTO 1000 1000\nSTOP\n`, with one earlier reply unread: 17 of 20.
+  - 300 lines like `OCCUPIED crew7 1000 1000 2000 2000`, and then `STOP`: 18 of 20.
+
+  A STOP that was alone, or behind just a POLL or a JOG, always worked.
+
+Other commands are lost in the same way. Of 500 such OCCUPIED lines, written at once by a client that then closed, only 224 were mapped.
+
+### For the owner to decide
+These follow the six above. README.md or NOTES.md allows each.
+
+7. **A slip at the keyboard disconnects a spotter.** A blank line, or `stop` in lower case, closes the connection, and the crane goes on. So it did for `\nSTOP\n`, in 20 of 20 tries. Should a blank line be ignored?
+8. **A RESET restarts a jog that's still held.** A held `JOG -z` through a snag. B sent `SNAG 0` and `RESET`, and the hoist went on down at A's next JOG, while B could still be at the load. Should a snag lock jogging, as a STOP does?
+9. **A wide load's tilt isn't allowed for.** With `--height 4000`, map `SCULPTURE disc 30000 20000 3000 500 900` and `OBSTACLE booth 33300 0 50000 40000 2300`, and send `LIFT disc` and `GOTO 37000 20000`. Over the booth, a poll had `z=3000`, `sway_x=104` and `clearance=200`. If the load hangs in line with the rope, as README.md says, its rim dips about 250 mm then, and hits the booth. That's worked out by hand, since the simulation has no tilt.
+10. **A list can take minutes to plan,** on a map that's built to be hard. On bug 3's map, with eight overlapping barriers from 6.3 to 7 m tall behind the partition, one sculpture took 11 s, and 20 took 232 s. Both got their replies. README.md's slowest list took 45 s.
+
+### Also tried, with no bug found
+- **Real time:** 40 servers for 200 s each, in halls from 2 to 50 m high, with loads from 0 to 48.8 m tall, and random jogs, GOTOs, STOPs, snags and LOWERs. In about 420,000 polls, `clearance` and `nearest` matched a separate model, the load kept its allowance, and its foot swung at most 219 mm. Jogs timed out, snags held the hoist until a RESET, and GOTOs arrived on time.
+- **Silence:** a line typed over 90 s, a minute's stall in the middle of one, and a STOP after 95 s of silence, or behind 900 unread replies.
+- **A full server** kept a silent spotter, and a client whose first command was still being planned. It took a newcomer once others had left.
+- **Others:** a half-closed connection, a bad line in the middle of a large upload, a GOTO beside 16 slow PLANs whose clients had hung up (0.6 s), SIGTERM during a move, and options out of range.
