@@ -2,25 +2,9 @@
 import exec
 import net
 import random
-import settings
 import tasks
 import unix
-
-fn send(client: net.Conn, command: Str) { client.add("{command}\n".bytes) }
-
-fn expect_reply(client: net.Conn, start: Str, lines: Int = 1) {
-  var reply = List<u8>()
-  while reply.count(byte => byte == '\n') < lines {
-    reply.extend(client.next() else panic("there was no reply"))
-  }
-
-  if not reply.starts_with(start) { panic("expected {start}, and got {reply.utf8_lossy()}") }
-}
-
-fn check(client: net.Conn, command: Str, reply_start: Str) {
-  send(client, command)
-  expect_reply(client, reply_start, command.lines().size)
-}
+import ./harness { check, connect, expect_reply, send, start_server }
 
 // Scatters walls that are too tall to cross, and shuts off the far corner with the last two.
 fn fill_map(planner: net.Conn) {
@@ -45,19 +29,15 @@ fn remap_gate(planner: net.Conn, other: net.Conn) {
 }
 
 // The STOP comes from the spotter, or else from one more new client.
-fn stop_newcomers(port: net.Port, planner: net.Conn, spotter: read net.Conn?) {
+fn stop_newcomers(planner: net.Conn, spotter: read net.Conn?) {
   for _ in 0..10 {
     check(planner, "POLL\n".repeat(1_000).trim(), "OK state=idle ")
   }
 
-  newcomers = List.filled_by(100, _ => net.connect("127.0.0.1", port))
+  newcomers = List.filled_by(100, _ => connect())
   for newcomer in newcomers { send(newcomer, "GOTO 995000 995000") }
   _ = tasks.sleep(100ms)
-  if spotter is some(client) {
-    check(client, "STOP", "OK")
-  } else {
-    check(net.connect("127.0.0.1", port), "STOP", "OK")
-  }
+  if spotter is some(client) { check(client, "STOP", "OK") } else { check(connect(), "STOP", "OK") }
 
   for newcomer in newcomers { expect_reply(newcomer, "ERR interrupted") }
 }
@@ -89,27 +69,14 @@ fn carry_longest_list(planner: net.Conn, spotter: net.Conn) {
 }
 
 fn main() {
-  program = Env.get("PROGRAM") else panic("PROGRAM isn't set")
-  port = settings.port("PORT") else panic("PORT isn't set")
-  command = exec.any_program(program, [
-    "--listen",
-    "127.0.0.1:{port}",
-    "--length",
-    "1000000",
-    "--width",
-    "1000000",
-  ])
-  :started(server) = exec.start(command, exec.Start { output: :pipe, error: :inherit })
-    else panic("the server didn't start")
-  if Exec.stream(server, :output)?.next() is none { panic("the server didn't start") }
-
-  planner = net.connect("127.0.0.1", port)
+  server = start_server(["--length", "1000000", "--width", "1000000"])
+  planner = connect()
   fill_map(planner)
-  remap_gate(planner, net.connect("127.0.0.1", port))
+  remap_gate(planner, connect())
 
   // Finding that there's no route takes the longest, and other clients are served meanwhile.
   send(planner, "GOTO 995000 995000")
-  watchers = List.filled_by(100, _ => net.connect("127.0.0.1", port))
+  watchers = List.filled_by(100, _ => connect())
   for watcher in watchers { send(watcher, "POLL") }
   for watcher in watchers { expect_reply(watcher, "OK state=idle ") }
   expect_reply(planner, "ERR no_route")
@@ -145,8 +112,8 @@ fn main() {
 
   // A STOP also counts against clients that have only just connected, on a server that's been busy.
   // If new clients waited in line, a new spotter could wait behind them and hide that.
-  for _ in 0..3 { stop_newcomers(port, planner, watchers[0]) }
-  stop_newcomers(port, planner, none)
+  for _ in 0..3 { stop_newcomers(planner, watchers[0]) }
+  stop_newcomers(planner, none)
 
   check(planner, "REMOVE gate", "OK")
 
