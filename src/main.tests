@@ -1,4 +1,5 @@
 // These tests run the real main on a simulated network and clock.
+import net
 import tasks
 import server/scenarios { checkpoint, close, send_sigterm, wait, write_bytes, write_bytes_until }
 import ./clearance { Body }
@@ -905,6 +906,77 @@ test "jogging stays locked while it's held, whatever each JOG waits behind" (bur
 
     expect catch_up().starts_with("OK state=idle x=30000 y=20000 z=8000 ")
     expect ask("a", "JOG -z") == "ERR stopped"
+  })
+}
+
+// ## What came first
+
+// Work takes no time in a scene, so this stands in for a server that's busy with other clients.
+fn hold_up_server(time: Duration) { scenarios.main_host().pause(time) }
+
+// Unlike a named connection, this one reads nothing unless it's told to, and takes no time.
+fn new_client() -> net.Conn { net.connect("127.0.0.1", 8090) }
+
+fn read_replies(client: net.Conn, count: Int) -> List<Text> {
+  var bytes = List<u8>()
+  while bytes.count(byte => byte == '\n') < count {
+    bytes.extend(client.next() else panic("the server hung up"))
+  }
+
+  bytes.utf8_lossy().lines().map(line => Text(line))
+}
+
+// Each write ends in the middle of a line, as a buffered writer's do. The server soon has to wait
+// for the client to read. Returns how many replies it's owed.
+fn fall_behind(client: net.Conn, writes: Size) -> Size {
+  client.add("PO")
+  for _ in 0..writes {
+    wait(4ms)
+    client.add("LL\nPO".repeat(100))
+  }
+
+  client.add("LL\n")
+  100 * writes + 1
+}
+
+test "what a client sent while it was behind on its replies isn't taken to be new" with scenarios {
+  with_server(() => {
+    (command, meanwhile, refusal) = each(
+      ("GOTO 32000 20000", "STOP", "ERR interrupted"),
+      ("JOG -z", "STOP", "ERR interrupted"),
+      ("JOG -z", "POLL", "ERR too_late"),
+      ("RESET", "SNAG 100\nSNAG 0", "ERR snagged"),
+    )
+    client = new_client()
+    owed = fall_behind(client, 40)
+    client.add("{command}\n")
+    wait(2s)
+    _ = ask("b", meanwhile)
+    wait(2s)
+    expect read_replies(client, owed + 1).last() == refusal
+
+    client.add("POLL\nRESET\nGOTO 32000 20000\n")
+    [status, reset, go_to] = read_replies(client, 3) else panic("there weren't three replies")
+    expect status.contains(" x=30000 y=20000 z=8000 ") and reset == "OK"
+    expect go_to == "OK z=8000 seconds=4.5 route=32000,20000"
+  })
+}
+
+test "a move that was just ahead of a STOP on a busy server is refused or halted" with scenarios {
+  with_server(() => {
+    expect ask("b", "SCULPTURE bull 30000 20000 600 1800 900") == "OK"
+    clients = [new_client(), new_client()]
+    (mover, stopper) = each((0, 1), (1, 0))
+    for client in clients { client.add("POLL\n") }
+    for client in clients { _ = read_replies(client, 1) }
+
+    hold_up_server(20ms)
+    clients[stopper].add("ST")
+    clients[mover].add("{each("GOTO 32000 20000", "LIFT bull")}\n")
+    wait(5ms)
+    clients[stopper].add("OP\n")
+    expect read_replies(clients[stopper], 1) == ["OK"]
+    expect read_replies(clients[mover], 1) == ["ERR interrupted"] or poll("halt") == "stopped"
   })
 }
 
