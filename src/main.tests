@@ -980,6 +980,126 @@ test "a move that was just ahead of a STOP on a busy server is refused or halted
   })
 }
 
+// Whatever can have happened to a connection before the command that matters.
+type Past =
+  | poll
+  | fall_behind
+  | catch_up
+  | slow_plan
+  | own_stop
+  | other_stop
+  | reconnect
+  | hold_up
+  | pause(Pause)
+
+type Pasts = List<Past> where it.size <= 5
+
+// A client connects when it first has something to write.
+type Sender { connection: net.Conn? = none, owed: Int = 0 }
+
+fn Sender.client(edit self) -> net.ConnId {
+  if @connection is none { @connection = new_client() }
+  @connection?.id() else panic("it isn't connected")
+}
+
+fn Sender.write(edit self, bytes: Str) {
+  @client().add(bytes)
+  @owed += bytes.count("\n")
+}
+
+// Returns the last reply, if any was owed.
+fn Sender.catch_up(edit self) -> Text? {
+  if @owed == 0 { none } else { read_replies(@client(), replace(edit @owed, 0)).last() }
+}
+
+fn sender_after(pasts: Pasts) -> Sender {
+  expect ask("b", "SCULPTURE bull 30000 20000 600 1800 900") == "OK"
+  var sender = Sender {}
+  for past in pasts {
+    match past {
+      :poll => sender.write("POLL\n")
+      :fall_behind => sender.owed += fall_behind(sender.client(), 8)
+      :catch_up => _ = sender.catch_up()
+      :slow_plan => sender.write("GOTO 0 2000\n")
+      :own_stop => sender.write("STOP\n")
+      :other_stop => expect ask("b", "STOP") == "OK"
+      :reconnect => {
+        _ = sender.catch_up()
+        sender.connection = none
+      }
+      :hold_up => hold_up_server(20ms)
+      :pause(pause) => wait(pause.time)
+    }
+  }
+
+  sender
+}
+
+// A command, and what has to keep it from doing anything afterwards.
+table Rival | line: Str               | undone_by: Str {
+  go_to     | "GOTO 50000 2000"       | "STOP"
+  jog       | "JOG -z"                | "STOP"
+  lift      | "LIFT bull"             | "STOP"
+  carry     | "CARRY bull 30000 2000" | "STOP"
+  reset     | "RESET"                 | "SNAG 100\nSNAG 0"
+}
+
+// The spotter begins its line first, so a server that has been held up comes to it first.
+test "nothing that reached the server before a STOP or a snag undoes it" (
+  pasts: Pasts,
+  rival: Rival,
+  is_busy: Bool,
+  is_spotter_new: Bool,
+  lead: Pause,
+) with scenarios, Planning = SlowPlanning {} {
+  with_server(() => {
+    var spotter = Sender {}
+    if not is_spotter_new { spotter.write("POLL\n") }
+    var sender = sender_after(pasts)
+    if is_busy { hold_up_server(lead.time + 20ms) }
+    spotter.write(rival.undone_by[..1])
+    sender.write("{rival.line}\n")
+    wait(lead.time)
+    spotter.write("{rival.undone_by[1..]}\n")
+    expect spotter.catch_up() == "OK"
+
+    _ = sender.catch_up()
+    expect if rival is :reset {
+      poll("state") == "snagged"
+    } else {
+      poll("state") is "idle" | "braking"
+    }
+  })
+}
+
+// It may have begun its line long before.
+test "on a quiet server, a client that has read its replies is served 100 ms after either" (
+  pasts: Pasts,
+  rival: Rival,
+  begun: Bool,
+  is_own: Bool,
+) with scenarios, Planning = SlowPlanning {} {
+  with_server(() => {
+    var sender = sender_after(pasts), spotter = Sender {}
+    if is_own {
+      _ = sender.catch_up()
+      wait(120ms)
+      sender.write("{rival.undone_by}\n{rival.line}\n")
+    } else {
+      cut = if begun { 3 } else { 0 }
+      if begun { sender.write(rival.line[..cut]) }
+      spotter.write("{rival.undone_by}\n")
+      expect spotter.catch_up() == "OK"
+      answered = checkpoint().at
+      _ = sender.catch_up()
+      wait_till(answered, 100ms)
+      sender.write("{rival.line[cut..]}\n")
+    }
+
+    expect sender.catch_up() is some(reply) and reply.starts_with("OK")
+  })
+}
+
 // ## Silent clients
 
 fn connect(connection: Str) { _ = write_bytes(connection, "", 1ms) }
