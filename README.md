@@ -63,7 +63,12 @@ A connection may be silent between commands for 12 hours, whether or not it has 
 - `halt` says why the latest move was cut short: `stopped`, `jog_timeout`, `blocked` (something was mapped in its way), `snag`, `lift_refused` (the map changed while the hook came down, or a list's sculpture did) or `none`.
 - From when a list is accepted until the crane is at rest, the poll ends with `carry=NAME left=N`: the current sculpture, and how many come after it.
 
-A client may send commands without waiting, and they're carried out in order. So they wait while a GOTO, CARRY or PLAN before them is planned, which can take seconds for each route. A STOP ends any planning. One that's in the first 64 KB behind its own client's command does so within about 10 ms, and then waits only for the other commands before it. A move that was sent before someone else's STOP is refused when its turn comes, and so is a RESET that was sent before someone else freed the snag. One that's behind its own client's `SNAG 0` counts. A JOG's 500 ms count from when it arrived.
+A client may send commands without waiting, and they're carried out in order. So they wait while a GOTO, CARRY or PLAN before them is planned, which can take seconds for each route. A STOP ends any planning. One that's in the first 64 KB behind its own client's command does so within about 10 ms, and then waits only for the other commands before it. A JOG's 500 ms count from when it arrived.
+
+A move that reached the server before someone else's STOP never starts after it. It's halted by that STOP, or gets `ERR interrupted`. Likewise a RESET that came before someone else freed the snag gets `ERR snagged`. **Where the server can't tell which came first, it refuses,** so send the command again. The limits are these:
+- On a quiet server, a client that has read its replies is never refused on that ground 100 ms or more after the STOP, or the freeing, was answered. It can take longer on a busy server, or for a client that's behind.
+- Nothing is refused for following its own client's STOP or `SNAG 0`.
+- A command has reached the server once its whole line is on the server's machine, even if its connection hasn't been accepted yet. One that was still on its way, or held back on its client's machine, may count as sent after the STOP.
 
 **Send STOP and JOG on connections of their own,** and read their replies. The server doesn't see past the first 64 KB that are waiting on a connection, or read from a client that has stopped reading its replies. A STOP there waits its turn, and a JOG there isn't held, so the jog lock (below) can end though the operator never let go.
 
@@ -78,7 +83,7 @@ After a STOP, the operator has to let go before jogging again. A jog is *held* w
 | `loaded`, `not_loaded` | The hook already has a load (for a list, one that isn't on it, and for a REMAP, the one that it names), or has none. |
 | `busy`, `snagged` | The crane is still moving, or needs a RESET. |
 | `stopped` | Jogging is locked by a STOP. Of a JOG's refusals, only `snagged` comes before this. |
-| `interrupted` | A STOP came after the move was sent, or the crane was moved while the route was being planned, or a list's sculpture was changed meanwhile. |
+| `interrupted` | A STOP came, or may have come, after the move was sent, or the crane was moved while the route was being planned, or a list's sculpture was changed meanwhile. |
 | `too_late` | A JOG waited 500 ms for its turn. |
 | `name_taken`, `unknown_name`, `map_full` | The map holds 2,000 things, each with its own name. |
 | `wrong_kind` | A REMAP can't turn an obstacle, an occupied area or a sculpture into one of the others. |
@@ -153,9 +158,7 @@ A slanting leg needs 1 mm more room than the allowance.
 - Only a JOG whose turn has come jogs the crane. Only a CARRY begins a list, and never a PLAN. Only a RESET ends a snag.
 - Only a REMAP remaps a thing, and never by removing and adding it.
 - Each STOP that's carried out reaches the controller.
-- The server gives each command a *stamp*, which is its estimate of when that was sent. No move starts if a STOP has been carried out since its stamp, and a JOG's 500 ms and a RESET go by their stamps too.
-
-**The stamps aren't proved to be right, and can be too late** if the server is busy, or the client is behind on reading its replies. Then a move that was sent before a STOP can start the crane after it, an old JOG can move it, and an early RESET can end a snag. That's bug 1 in REVIEWS.md.
+- The server gives each command a *stamp*, which is the last moment at which it hadn't arrived. No move starts if a STOP has been carried out since its stamp, and a JOG's 500 ms and a RESET go by their stamps too.
 
 ## What's only tested
 - That the swing cancels, and that the load's foot stays inside its allowance, for loads and halls of any height and with a swing left from before. The load's middle is compared with an exact pendulum, which sways under 205 mm during a move and under 5 mm after it.
@@ -166,11 +169,12 @@ A slanting leg needs 1 mm more room than the allowance.
 - That the crane brakes only for cause, and not, say, for a thing that's mapped behind it, or remapped as it was.
 - That the planner finds a route when there is one, that the route ends where it was asked to, and its choice of height. It picks the quickest of up to eight tries, which may not be the quickest of all.
 - A list's order, routes, time and refusals, and that one that can be carried is accepted. Those are compared with trying the four commands by hand. Also that a PLAN gets the reply that a CARRY would, which halt a list ends with, and that what's only in the way of a later carry stops nothing yet.
-- The numbers in a poll, the protocol, how long a connection may be silent, and that each command reaches the controller, and its change is kept. The stamps are tested too, but see above.
+- The numbers in a poll, the protocol, how long a connection may be silent, and that each command reaches the controller, and its change is kept.
+- That the stamps are right: that nothing that reached the server before a STOP or a freeing counts as after it, and the limit of 100 ms. That's tried with new, idle, planning and lagging clients, on a quiet and a busy server.
 - That a STOP ends the planning, doesn't wait for its own client's GOTO, and counts against clients that have only just connected.
 - That the server counts a JOG as holding when it's refused, or is waiting behind other commands, and that GOTO, LIFT, LOWER and CARRY reach the controller while jogging is locked.
 
 A route across a full map can take seconds to plan, and the slowest that was tried took 14 s for a list of one sculpture. A list has two routes for each sculpture, and more if some are tried and refused, and 20 sculptures across an easier full map took from 20 to 45 s. Other clients are served meanwhile.
 
 ## The code
-In src/, `crane` is the controller, and `job` is the route that it's following. `carry` has the rules for a list, which the controller follows as two jobs for each sculpture. `jog_lock` keeps a held jog from undoing a STOP. `clearance` and `rigging` have the rules for moving and lifting, over `hall` and `geometry`. `motion` shapes one leg and sets its speed, and `pendulum` simulates the swing. `planner`, `detour` and `jog` propose routes, and `sequencer` proposes lists, which the controller checks. `talk`, `protocol` and `status` face the clients, and `backlog` keeps track of the commands that are waiting on a connection.
+In src/, `crane` is the controller, and `job` is the route that it's following. `carry` has the rules for a list, which the controller follows as two jobs for each sculpture. `jog_lock` keeps a held jog from undoing a STOP. `clearance` and `rigging` have the rules for moving and lifting, over `hall` and `geometry`. `motion` shapes one leg and sets its speed, and `pendulum` simulates the swing. `planner`, `detour` and `jog` propose routes, and `sequencer` proposes lists, which the controller checks. `talk`, `protocol` and `status` face the clients, `backlog` keeps track of the commands that are waiting on a connection, and `door` of the clients that are waiting to be accepted. Those two give each command its `stamp`.

@@ -1,10 +1,11 @@
 // A simulated overhead crane, which carries sculptures across an exhibition hall.
 import cli
 import net
+import serving
 import shared_state
-import tasks
 import server/listener
 import ./crane { Crane }
+import ./door { Arrivals, Door }
 import ./hall { BridgeHeight, Hall, Kg, Span }
 import ./talk { Shared }
 
@@ -31,16 +32,20 @@ claim never uses Crane.remap except [talk.run_command]
 fn main() {
   Options { listen: address, length, width, height, capacity } = cli.read<Options>("crane")
   crane = Crane.new(Hall.new(length, width, height), capacity, Clock.monotonic())
+  _serving = serving.begin()  // From here on, SIGTERM shuts down cleanly.
   with Shared = shared_state.new(crane) {
-    has_listened = listener.serve(
-      address.host,
-      address.port,
-      talk.options,
-      port => Console.line("listening on {address.line_with_port(port)}"),
-      connection => talk.handle_connection(edit connection),
-      talk.send_goodbye,
-      background: talk.keep_time,
-    )
-    if not has_listened { tasks.quit(1) }
+    with Door = Arrivals.new(talk.stamp_now()) {
+      socket = net.listen(address.host, address.port)
+      port = LocalPort.of_conn(socket) else address.port.number()
+      Console.line("listening on {address.line_with_port(port)}")
+      listener.serve_on(
+        socket,
+        talk.options,
+        () => door.accept(socket, talk.stamp_now),
+        connection => talk.handle_connection(edit connection),
+        talk.send_goodbye,
+        background: talk.keep_time,
+      )
+    }
   }
 }

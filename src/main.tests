@@ -980,6 +980,28 @@ test "a move that was just ahead of a STOP on a busy server is refused or halted
   })
 }
 
+// For all that the server can tell, the client's machine had been holding the GOTO back.
+test "what follows a flood is taken to be as old as that, until the flood has been answered"
+    with scenarios {
+  with_server(() => {
+    client = new_client()
+    client.add("POLL\n".repeat(9_000))
+    wait(1s)
+    expect ask("b", "STOP") == "OK"
+    var replies = List<u8>()
+    for _ in 0..5 {
+      replies.extend(client.next() else panic("the server hung up"))
+      wait(20ms)
+    }
+
+    client.add("GOTO 32000 2000\n")
+    owed = 9_001 - replies.count(byte => byte == '\n')
+    expect read_replies(client, owed).last() == "ERR interrupted"
+    client.add("GOTO 32000 2000\n")
+    expect read_replies(client, 1)[0].starts_with("OK ")
+  })
+}
+
 // Whatever can have happened to a connection before the command that matters.
 type Past =
   | poll
@@ -1128,7 +1150,9 @@ test "a client may be silent for 12 hours between commands, and for a minute in 
     commands = each("", "POLL\n", "JOG -z\nLOWER\n", "GOTO 0 20000\n")
     (begun, rest, limit) = each(("", "STOP", 12h), ("ST", "OP", 1m))
     for client in ["a", "b"] { _ = write_bytes(client, "{commands}{begun}", 3s) }
-    wait(limit - 10s)
+    wait(limit / 2)
+    expect ask("spotter", "STOP") == "OK"  // This has the server look at every connection.
+    wait(limit / 2 - 10s)
     expect is_open("b") and ask("a", rest) == "OK"
 
     // Each command begins the time again.

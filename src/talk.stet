@@ -4,10 +4,11 @@ import net
 import shared_state { SharedState }
 import tasks
 import server/listener
-import ./backlog { Backlog, Stamp }
+import ./backlog { Backlog }
 import ./carry { Orders }
 import ./clearance { Body }
 import ./crane { Crane }
+import ./door { Door }
 import ./geometry { Mm, Point }
 import ./hall { Hall }
 import ./jog { Direction }
@@ -15,6 +16,7 @@ import ./planner { Plan }
 import ./protocol { Command }
 import ./refusal { LoadRefusal, Refusal }
 import ./sequencer { Proposal }
+import ./stamp { Stamp, recounted }
 import ./status
 
 pub const options: listener.Options = listener.Options {
@@ -49,7 +51,8 @@ OtherThread is Planning {
 }
 
 pub fn handle_connection(edit connection: listener.Connection) {
-  var backlog = Backlog.new(stamp_now())
+  arrived = Door.take_stamp(connection.socket) else panic("a client didn't come through the door")
+  var backlog = Backlog.new(arrived)
   loop {
     connection.mark_idle()  // A shutdown doesn't wait for a connection that is between requests.
     (line, sent) = backlog.read_line(edit connection, stamp_now)
@@ -83,10 +86,13 @@ pub fn handle_connection(edit connection: listener.Connection) {
   }
 }
 
-fn stamp_now() -> Stamp {
-  (stop_count, free_count) =
-    shared_state.read(Shared, crane => (crane.stop_count, crane.free_count))
-  Stamp { time: Clock.monotonic(), stop_count, free_count }
+pub fn stamp_now() -> Stamp {
+  time = Clock.monotonic()
+  shared_state.read(Shared, crane => stamp_of(crane, time))
+}
+
+fn stamp_of(crane: Crane, time: MonotonicTime) -> Stamp {
+  Stamp { time, stop_count: crane.stop_count, free_count: crane.free_count }
 }
 
 // This is done every tick while a connection is behind, be it with one slow command or many quick
@@ -254,9 +260,12 @@ fn route_field(plan: Plan) -> Text { "route={plan.stops.map(((x, y)) => "{x},{y}
 // Brings the simulation up to the present, and then acts on the crane, all in one change. So a jog
 // ends on time however late any task runs.
 fn operate<R: Owned, E>(action: pure fn(edit Crane) -> R fails E) -> R fails E {
-  shared_state.change(Shared, (crane, _) => {
-    crane.advance_to(Clock.monotonic())
-    action(edit crane)
+  shared_state.change(Shared, (crane, tx) => {
+    before = stamp_of(crane, Clock.monotonic())
+    crane.advance_to(before.time)
+    outcome = action(edit crane)
+    if stamp_of(crane, before.time) != before { tx.wake_all(recounted) }
+    outcome
   })
 }
 

@@ -6,6 +6,12 @@ import tasks
 import unix
 import ./harness { check, connect, expect_reply, send, start_server }
 
+// Another client's move may be refused for up to 100 ms afterwards.
+fn stop(spotter: net.Conn) {
+  check(spotter, "STOP", "OK")
+  _ = tasks.sleep(100ms)
+}
+
 // Scatters walls that are too tall to cross, and shuts off the far corner with the last two.
 fn fill_map(planner: net.Conn) {
   var rng = random.new(1)
@@ -55,7 +61,7 @@ fn carry_longest_list(planner: net.Conn, spotter: net.Conn) {
 
   send(planner, "PLAN{list}")
   _ = tasks.sleep(1s)
-  check(spotter, "STOP", "OK")
+  stop(spotter)
   expect_reply(planner, "ERR interrupted")
 
   send(planner, "CARRY{list}")
@@ -83,7 +89,7 @@ fn main() {
 
   // A jog that waits behind a GOTO is still held, however long the planning takes.
   check(planner, "JOG +z", "ERR out_of_reach")
-  check(watchers[0], "STOP", "OK")
+  stop(watchers[0])
   send(planner, "GOTO 995000 995000")
   _ = tasks.sleep(50ms)
   send(planner, "JOG -z")
@@ -125,6 +131,7 @@ fn main() {
   }
 
   expect_reply(planner, "ERR interrupted")
+  _ = tasks.sleep(100ms)
   check(planner, "POLL", "OK state=idle x=500000 y=500000 z=8000 ")
 
   check(planner, "GOTO 995000 995000", "OK z=8000 ")
