@@ -2,6 +2,7 @@
 import exec
 import net
 import settings
+import tasks
 
 pub fn port() -> net.Port { settings.port("PORT") else panic("PORT isn't set") }
 
@@ -41,4 +42,12 @@ pub fn expect_reply(client: net.Conn, start: Str, lines: Int = 1) {
 pub fn check(client: net.Conn, command: Str, reply_start: Str) {
   send(client, command)
   expect_reply(client, reply_start, command.lines().size)
+}
+
+// Whatever clients do meanwhile has reached the server's machine before the server sees any of it.
+pub fn while_paused<E>(server: exec.Child, action: fn() fails E) fails E {
+  _ = Exec.signal(server, :stop, false)
+  _ = tasks.sleep(5ms)
+  action()
+  _ = Exec.signal(server, :cont, false)
 }
