@@ -1161,6 +1161,17 @@ test "a client may be silent for 12 hours between commands, and for a minute in 
   })
 }
 
+test "a client that has read nothing for a minute is cut off, once its lines are carried out"
+    with scenarios {
+  with_server(() => {
+    _ = write_bytes("a", "{"POLL\n".repeat(5_000)}OCCUPIED crew 0 0 1 1\nREMOVE crew", 0s)
+    wait(50s)
+    expect ask("b", "REMOVE crew") == "ERR unknown_name"
+    wait(20s)
+    expect ask("b", "REMOVE crew") == "OK" and not is_open("a")
+  })
+}
+
 // ## Lists
 
 fn map_all(lines: [Str]) {
