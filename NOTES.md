@@ -11,7 +11,7 @@
 4. The crane never lifts more than its capacity, or a sculpture that the hook isn't above.
 5. A suspected snag stops the hoist at once, and nothing starts again until someone sends a RESET after it has been freed.
 6. If the map changes so that the rest of a route isn't clear, the crane brakes.
-7. A STOP from anyone stops the crane, even after hours of silence, and a route that was still being planned doesn't start it again. Nor does any command that reached the server before it. README.md gives the limits on this and rule 8, for a client that's far behind and for a full server.
+7. A STOP from anyone stops the crane, even after hours of silence or if its client hangs up, and a route that was still being planned doesn't start it again. Nor does any command that reached the server before it. README.md gives the limits on this and rule 8, for a client that's far behind, for a hang-up and for a full server.
 8. After anyone's STOP, no JOG moves the crane until jogging has been let go of for 500 ms.
 9. Once it has been let go of, a safe JOG on a crane that's ready is accepted.
 10. Nothing passes over people, at any height, not even the empty hook. If they're mapped too late for that, whoever maps or remaps them is warned.
@@ -23,6 +23,7 @@
 16. A PLAN changes nothing, and nor does a CARRY unless everything on its list can be carried.
 17. No client ever finds a remapped thing missing from the map, or on it twice.
 18. A REMAP changes nothing else on the map, and one that's refused changes nothing at all.
+19. Every whole line that has reached the server is carried out, in order, as if its client had stayed and read the replies. A line that's cut short isn't, nor is anything behind a bad line.
 
 ## Other rules
 - The map takes an area even if it's under the load or across an accepted route, and the crane brakes. That takes a few seconds, so the load can still enter an area that's mapped just ahead of it.

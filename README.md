@@ -70,6 +70,13 @@ A move that reached the server before someone else's STOP never starts after it.
 - Nothing is refused for following its own client's STOP or `SNAG 0`.
 - A command has reached the server once its whole line is on the server's machine, even if its connection hasn't been accepted yet. One that was still on its way, or held back on its client's machine, may count as sent after the STOP.
 
+**A client may hang up at any time.** Every whole line that has reached the server is still carried out, in order, up to any bad line. A client that has read nothing for a minute, while the server waits to write, is cut off in the same way. A hang-up can still lose:
+- the replies, so the client never learns that a command was refused, or that people are `too_close`, or that the server was full and read nothing.
+- a last line with no end of line.
+- what hadn't yet reached the server. A client's machine throws away what it has still to send if the socket is closed with replies unread, or a reply arrives after that. That can be the end of a large upload, a small write that it was holding back (turn on `TCP_NODELAY`), or a packet that the network lost. A server on a system other than Linux may drop unread input then too.
+
+To be sure of a STOP, wait for its `OK`.
+
 **Send STOP and JOG on connections of their own,** and read their replies. The server doesn't see past the first 64 KB that are waiting on a connection, or read from a client that has stopped reading its replies. A STOP there waits its turn, and a JOG there isn't held, so the jog lock (below) can end though the operator never let go.
 
 After a STOP, the operator has to let go before jogging again. A jog is *held* while the latest JOG is less than 500 ms old, whoever sent it, in whatever direction, and even if it was refused. A STOP that arrives then locks jogging, and every JOG gets `ERR stopped` and moves nothing. The lock ends once 500 ms pass with no JOG, and nothing else ends it. It doesn't affect GOTO, LIFT, LOWER or CARRY.
@@ -171,10 +178,11 @@ A slanting leg needs 1 mm more room than the allowance.
 - A list's order, routes, time and refusals, and that one that can be carried is accepted. Those are compared with trying the four commands by hand. Also that a PLAN gets the reply that a CARRY would, which halt a list ends with, and that what's only in the way of a later carry stops nothing yet.
 - The numbers in a poll, the protocol, how long a connection may be silent, and that each command reaches the controller, and its change is kept.
 - That the stamps are right: that nothing that reached the server before a STOP or a freeing counts as after it, and the limit of 100 ms. That's tried with new, idle, planning and lagging clients, on a quiet and a busy server.
+- That a client's lines are carried out after it hangs up.
 - That a STOP ends the planning, doesn't wait for its own client's GOTO, and counts against clients that have only just connected.
 - That the server counts a JOG as holding when it's refused, or is waiting behind other commands, and that GOTO, LIFT, LOWER and CARRY reach the controller while jogging is locked.
 
 A route across a full map can take seconds to plan, and the slowest that was tried took 14 s for a list of one sculpture. A list has two routes for each sculpture, and more if some are tried and refused, and 20 sculptures across an easier full map took from 20 to 45 s. Other clients are served meanwhile.
 
 ## The code
-In src/, `crane` is the controller, and `job` is the route that it's following. `carry` has the rules for a list, which the controller follows as two jobs for each sculpture. `jog_lock` keeps a held jog from undoing a STOP. `clearance` and `rigging` have the rules for moving and lifting, over `hall` and `geometry`. `motion` shapes one leg and sets its speed, and `pendulum` simulates the swing. `planner`, `detour` and `jog` propose routes, and `sequencer` proposes lists, which the controller checks. `talk`, `protocol` and `status` face the clients, `backlog` keeps track of the commands that are waiting on a connection, and `door` of the clients that are waiting to be accepted. Those two give each command its `stamp`.
+In src/, `crane` is the controller, and `job` is the route that it's following. `carry` has the rules for a list, which the controller follows as two jobs for each sculpture. `jog_lock` keeps a held jog from undoing a STOP. `clearance` and `rigging` have the rules for moving and lifting, over `hall` and `geometry`. `motion` shapes one leg and sets its speed, and `pendulum` simulates the swing. `planner`, `detour` and `jog` propose routes, and `sequencer` proposes lists, which the controller checks. `talk`, `protocol`, `status` and `replies` face the clients, `backlog` keeps track of the commands that are waiting on a connection, and `door` of the clients that are waiting to be accepted. Those two give each command its `stamp`.

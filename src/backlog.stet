@@ -28,7 +28,11 @@ pub type Backlog {
 
 pub fn Backlog.new(now: Stamp) -> Backlog { Backlog { unread: now, next_look: now.time + tick } }
 
-fn has_unread(connection: Connection) -> Bool { Net.peek(connection.socket) is :has_input }
+// Whether the next line can be had without looking at the socket.
+pub fn Backlog.has_line(self) -> Bool { not @lines.is_empty() }
+
+// What came before a reset can still be read.
+fn has_unread(connection: Connection) -> Bool { Net.peek(connection.socket) is not :quiet }
 
 // `read` is given the most bytes that the line may have.
 fn read_command<R>(
@@ -77,15 +81,14 @@ fn Backlog.read_more(edit self, edit connection: Connection) {
   @stamp_lines(connection.buffered()[size..])
 }
 
-// Returns the next line, and the earliest that its end can have arrived.
+// Returns the next line, and the earliest that its end can have arrived. Unless it `may_wait`, it
+// fails once there are no more.
 pub fn Backlog.read_line(
   edit self,
   edit connection: Connection,
   now: concurrent nonblocking fn() -> Stamp,
+  may_wait: Bool,
 ) -> (List<u8>, Stamp) {
-  // This waits for a client that's behind on its replies, so it has to come before the last look.
-  if @lines.is_empty() { connection.flush() }
-
   idle_end = Clock.monotonic() + connection.idle_timeout
   while @lines.is_empty() and connection.buffered_size() <= max_list_size + "\r".size {
     before = now()
@@ -94,6 +97,7 @@ pub fn Backlog.read_line(
       continue
     }
 
+    if not may_wait { fail EndReason.aborted }
     awaited = wait_for_input(edit connection, idle_end, () => not now().has_counts_of(before))
     self = Backlog.new(before.after_wait())
     @stamp_lines(connection.buffered())

@@ -15,6 +15,7 @@ import ./jog { Direction }
 import ./planner { Plan }
 import ./protocol { Command }
 import ./refusal { LoadRefusal, Refusal }
+import ./replies { Replies }
 import ./sequencer { Proposal }
 import ./stamp { Stamp, recounted }
 import ./status
@@ -52,19 +53,29 @@ OtherThread is Planning {
 
 pub fn handle_connection(edit connection: listener.Connection) {
   arrived = Door.take_stamp(connection.socket) else panic("a client didn't come through the door")
-  var backlog = Backlog.new(arrived)
+  var backlog = Backlog.new(arrived), replies = Replies.new()
   loop {
+    if replies.is_full() or not backlog.has_line() { replies.flush(connection) }
     connection.mark_idle()  // A shutdown doesn't wait for a connection that is between requests.
-    (line, sent) = backlog.read_line(edit connection, stamp_now)
+    may_wait = not replies.is_client_gone
+    (line, sent) = backlog.read_line(edit connection, stamp_now, may_wait) catch reason {
+      replies.flush(connection)
+      fail reason
+    }
+
     if Clock.monotonic() >= backlog.next_look { look_ahead(edit connection, edit backlog) }
 
     // A bad line closes the connection. The client may be speaking some other protocol, and the
     // commands after it may rely on a wall that it was meant to map.
-    command = protocol.parse_command(line) else return connection.send("ERR bad_command\n")
+    command = protocol.parse_command(line) else {
+      replies.add("ERR bad_command")
+      return replies.flush(connection)
+    }
+
     reply = match command {
       :go_to(_, _) | :carry(_) | :plan(_) if backlog.has_stop => refuse(:interrupted)
       :go_to(_, _) | :carry(_) | :plan(_) => {
-        connection.flush()  // Planning may take a while.
+        replies.flush(connection)  // Planning may take a while.
         (_, planned) = tasks.race(
           () => watch_backlog(edit connection, edit backlog, sent),
           () => reply_to(command, sent),
@@ -82,7 +93,7 @@ pub fn handle_connection(edit connection: listener.Connection) {
 
     if command is :stop { backlog.count_own_stop() }
     backlog.check_socket(connection, stamp_now())
-    connection.send("{reply}\n")
+    replies.add(reply)
   }
 }
 

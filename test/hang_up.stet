@@ -6,6 +6,9 @@ import random
 import tasks
 import ./harness { ask, check, connect, send, start_server, while_paused }
 
+// Waits for it to end, since the next one needs its port.
+fn kill(server: exec.Child) { _ = exec.stop(server, :kill, 10s) }
+
 fn send_and_hang_up(server: exec.Child, client: net.Conn, bytes: Str) {
   while_paused(server, () => {
     client.add(bytes)
@@ -43,6 +46,7 @@ fn stop_own_planning() {
 
   // On a slow machine the first might still be being planned, and would get there before this.
   check(watcher, "GOTO 55000 39000", "OK ")
+  kill(server)
 }
 
 fn stop_moving_crane(bytes: Str, has_unread_reply: Bool, halt: Str) {
@@ -54,6 +58,7 @@ fn stop_moving_crane(bytes: Str, has_unread_reply: Bool, halt: Str) {
   _ = tasks.sleep(300ms)
   status = ask(watcher, "POLL")
   if not status.ends_with(" halt={halt}\n") { panic("expected halt={halt}, and got {status}") }
+  kill(server)
 }
 
 fn map_people() {
@@ -61,6 +66,7 @@ fn map_people() {
   send_and_hang_up(server, connect(), "{crews(500)}\n")
   _ = tasks.sleep(1s)
   check(connect(), lines_for(500, i => "REMOVE crew{i}"), "OK\n".repeat(500))
+  kill(server)
 }
 
 // ## Any lines, and any way of hanging up
@@ -147,6 +153,8 @@ fn carry_out_drawn_script(seed: Int) {
   for crew in 0..crew_count {
     check(watcher, "REMOVE crew{crew}", if script.crews.has(crew) { "OK" } else { "ERR" })
   }
+
+  kill(server)
 }
 
 fn main() {
