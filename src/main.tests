@@ -480,6 +480,52 @@ test "however a STOP races with two clients' jogs, the hoist stays stopped" with
   })
 }
 
+// ## A snag while a jog is held
+
+fn free_and_reset() {
+  expect ask("b", "SNAG 0") == "OK" and ask("b", "RESET") == "OK"
+}
+
+test "a RESET that ends a snag doesn't restart a jog that's still held" with scenarios {
+  with_server(() => {
+    if each(true, false) {
+      hold("a", "-z", 1s, "OK")
+      expect ask("b", "RESET") == "OK"
+      hold("a", "-z", 1s, "OK")
+    }
+
+    expect ask("b", "SNAG 100") == "OK"
+    z = poll("z")
+    hold("a", "-z", 1s, "ERR snagged")
+    free_and_reset()
+    hold("a", "-z", 2s, "ERR stopped")
+    expect poll("z") == z
+    wait(400ms)
+    expect ask("a", "JOG -z") == "OK"
+  })
+}
+
+test "one that comes after the jog was let go of locks nothing" with scenarios {
+  with_server(() => {
+    expect ask("b", "SNAG 100") == "OK"
+    hold("a", "-z", 1s, "ERR snagged")
+    wait(400ms)
+    free_and_reset()
+    expect ask("a", "JOG -z") == "OK"
+  })
+}
+
+test "other moves are accepted while a RESET has jogging locked" with scenarios {
+  with_server(() => {
+    expect ask("b", "SNAG 100") == "OK"
+    hold("a", "-z", 1s, "ERR snagged")
+    free_and_reset()
+    expect ask("b", "GOTO 32000 20000").starts_with("OK ")
+    hold("a", "-z", 6s, "ERR stopped")
+    expect poll("x") == "32000"
+  })
+}
+
 // ## Any order of jogs and stops
 
 type Client = operator | spotter
