@@ -194,6 +194,11 @@ pub type Crane {
     if old @is_snagged { @is_snagged and @hook.z == old @hook.z }
   }
 
+  // However a snag ends, a jog that's held has to be let go of before it can move the crane.
+  claim every method {
+    if old @is_snagged and not @is_snagged and @jog_lock.is_held() { @jog_lock.is_locked }
+  }
+
   // Only the load cell's reading begins one, and the controller can't make the pull go away.
   claim every method {
     if @is_snagged {

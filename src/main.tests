@@ -541,7 +541,8 @@ table Pause | time: Duration {
 
 type Act = jog(Direction) | stop | pause(Pause) | hang_up | go_to | snag | free | reset
 
-// When each JOG and STOP was sent, in ms, and whether the crane needs a RESET.
+// When each JOG and STOP was sent, in ms, and whether the crane needs a RESET. A RESET that ends a
+// snag counts as a STOP here.
 type Session {
   jogs: List<Int> = [],
   stops: List<Int> = [],
@@ -601,14 +602,16 @@ fn Session.act(edit self, client: Str, act: Act) {
       @is_snagged = true
     }
     :free => {
-      expect @send(client, "SNAG 0") == "OK" and @send(client, "RESET") == "OK"
+      expect @send(client, "SNAG 0") == "OK"
+      if @is_snagged { @stops.push(checkpoint().at) }
+      expect @send(client, "RESET") == "OK"
       @is_snagged = false
     }
     :reset => expect @send(client, "RESET") == if @is_snagged { "ERR snagged" } else { "OK" }
   }
 }
 
-test "after a STOP no JOG is accepted until jogging is let go of, and then a safe one is" (
+test "after a STOP or a snag no JOG is accepted until it's let go of, and then a safe one is" (
   rounds: List<(List<(Client, Act)>, Client, Direction)>,
 ) with scenarios {
   with_server(() => {
@@ -1137,6 +1140,30 @@ test "nothing that reached the server before a STOP or a snag undoes it" (
     } else {
       poll("state") is "idle" | "braking"
     }
+  })
+}
+
+fn Sender.hold_jog(edit self, time: Duration) {
+  for _ in 0..time.ms() / 100 {
+    @write("JOG -z\n")
+    wait(100ms)
+  }
+}
+
+test "a jog that's held through a snag moves nothing, whatever its connection has been through" (
+  pasts: Pasts,
+  before: Tenths,
+  after: Tenths,
+) with scenarios, Planning = SlowPlanning {} {
+  with_server(() => {
+    expect ask("b", "SNAG 100") == "OK"
+    var sender = sender_after(pasts)
+    sender.hold_jog(100ms * (1 + before))
+    free_and_reset()
+    sender.hold_jog(100ms * after)
+    _ = sender.catch_up()
+    sender.hold_jog(200ms)
+    expect sender.catch_up() == "ERR stopped" and poll("z") == "8000"
   })
 }
 
