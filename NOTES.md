@@ -12,7 +12,7 @@
 5. A suspected snag stops the hoist at once, and nothing starts again until someone sends a RESET after it has been freed.
 6. If the map changes so that the rest of a route isn't clear, the crane brakes.
 7. A STOP from anyone stops the crane, even after hours of silence or if its client hangs up, and a route that was still being planned doesn't start it again. Nor does any command that reached the server before it. README.md gives the limits on this and rule 8, for a client that's far behind, for a hang-up and for a full server.
-8. After anyone's STOP, no JOG moves the crane until jogging has been let go of for 500 ms.
+8. After anyone's STOP, or a snag, no JOG moves the crane until jogging has been let go of for 500 ms.
 9. Once it has been let go of, a safe JOG on a crane that's ready is accepted.
 10. Nothing passes over people, at any height, not even the empty hook. If they're mapped too late for that, whoever maps or remaps them is warned.
 11. A load is let go of only on the floor, and goes back on the map with the size and weight that it had.
@@ -38,8 +38,8 @@
 - A snag is freed by the SNAG that brings the load cell back within those limits. A `SNAG 0` whose turn comes after that frees nothing, so it neither helps the RESET behind it nor spoils an earlier one.
 - The crane does one thing at a time. A new move is refused as busy until the last has come to rest, and a move that was cut short is never resumed.
 - A jog belongs to no connection, so the same JOG from any client keeps it going. A GOTO, LIFT, LOWER or CARRY carries on if its client hangs up.
-- A JOG that's waiting for its turn counts as held from within 10 ms of arriving until it's answered.
-- A command that had to wait may be taken to be up to 10 ms older than it is, or more if its client was behind on its replies. Once 32 KB are waiting on a connection, all that follows counts as that old, until the server has caught up.
+- A JOG that's waiting for its turn counts as held from within 10 ms of arriving until it's carried out or refused, even if its client has stopped reading.
+- A command that had to wait may be taken to be up to 10 ms older than it is. Once 32 KB are waiting on a connection, all that follows counts as that old, until the server has caught up.
 - On a busy server, a JOG's 500 ms may count from when the server first got round to it.
 - A jog brakes if something is mapped anywhere ahead of it, however far, or less than 200 mm below where it would end. Once it has stopped, it can be jogged on.
 - A jog never sets a load down, and a GOTO never lowers the hook.

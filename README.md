@@ -51,7 +51,7 @@ A connection may be silent between commands for 12 hours, whether or not it has 
 | `PLAN name x y …` | Gets the reply that CARRY would get, and changes nothing. |
 | `STOP` | Stops the hoist at once, and the trolley in half a swing plus a second. If a jog is held, it locks jogging. |
 | `SNAG kg` | Simulates something that pulls the hook down, or bears it up if `kg` is negative. `SNAG 0` frees it. |
-| `RESET` | Lets the crane move again after a snag, if it was sent after that was last freed. Otherwise it gets `ERR snagged`. With no snag, it gets `OK`. |
+| `RESET` | Lets the crane move again after a snag, if it was sent after that was last freed. Otherwise it gets `ERR snagged`. If it ends a snag while a jog is held, it locks jogging. With no snag, it gets `OK`. |
 | `POLL` | Reports on the crane. |
 
     OK state=traveling x=34867 y=21814 z=4500 sway_x=164 sway_y=61 clearance=387 nearest=wall load=bull kg=900 halt=none
@@ -77,9 +77,9 @@ A move that reached the server before someone else's STOP never starts after it.
 
 To be sure of a STOP, wait for its `OK`.
 
-**Send STOP and JOG on connections of their own,** and read their replies. The server doesn't see past the first 64 KB that are waiting on a connection, or read from a client that has stopped reading its replies. A STOP there waits its turn, and a JOG there isn't held, so the jog lock (below) can end though the operator never let go.
+**Send STOP and JOG on connections of their own,** and read their replies. The server doesn't see past the first 64 KB that are waiting on a connection. A STOP there waits its turn, and a JOG there isn't held, so the jog lock (below) can end, or never begin, though the operator never let go. A STOP also waits while its client is behind on its replies, until that reads them, hangs up or is cut off.
 
-After a STOP, the operator has to let go before jogging again. A jog is *held* while the latest JOG is less than 500 ms old, whoever sent it, in whatever direction, and even if it was refused. A STOP that arrives then locks jogging, and every JOG gets `ERR stopped` and moves nothing. The lock ends once 500 ms pass with no JOG, and nothing else ends it. It doesn't affect GOTO, LIFT, LOWER or CARRY.
+After a STOP or a snag, the operator has to let go before jogging again. A jog is *held* while the latest JOG is less than 500 ms old, whoever sent it, in whatever direction, and even if it was refused. A STOP that arrives then locks jogging, and so does a RESET that ends a snag. Every JOG then gets `ERR stopped` and moves nothing. The lock ends once 500 ms pass with no JOG, and nothing else ends it. It doesn't affect GOTO, LIFT, LOWER or CARRY.
 
 | `ERR` | Why |
 |-|-|
@@ -89,7 +89,7 @@ After a STOP, the operator has to let go before jogging again. A jog is *held* w
 | `too_heavy`, `not_above`, `not_a_sculpture` | It can't be lifted. |
 | `loaded`, `not_loaded` | The hook already has a load (for a list, one that isn't on it, and for a REMAP, the one that it names), or has none. |
 | `busy`, `snagged` | The crane is still moving, or needs a RESET. |
-| `stopped` | Jogging is locked by a STOP. Of a JOG's refusals, only `snagged` comes before this. |
+| `stopped` | Jogging is locked by a STOP, or by the RESET of a snag. Of a JOG's refusals, only `snagged` comes before this. |
 | `interrupted` | A STOP came, or may have come, after the move was sent, or the crane was moved while the route was being planned, or a list's sculpture was changed meanwhile. |
 | `too_late` | A JOG waited 500 ms for its turn. |
 | `name_taken`, `unknown_name`, `map_full` | The map holds 2,000 things, each with its own name. |
@@ -142,12 +142,12 @@ A load is *clear*, or *has room*, if it has at least 1 m of rope, its 300 mm swi
 - After a STOP the crane is idle or braking, and a route or a list that was planned from the crane as it was before is refused.
 - Braking holds the hoist at once, and brings the trolley to rest in half a swing plus a second, which is 8.1 s on the longest rope. No command puts that off or resumes the move, and nothing is lifted or let go of meanwhile.
 - A crane that's idle stays where it is until a GOTO, JOG, LIFT, LOWER or CARRY is accepted.
-- A STOP locks jogging just when a jog is held, and only 500 ms with no JOG unlock it. While it's locked no jog runs, and every JOG is refused as `stopped`, or as `snagged` if there's a snag.
+- A STOP locks jogging just when a jog is held, and so does a RESET that ends a snag. Nothing else locks it, and only 500 ms with no JOG unlock it. While it's locked no jog runs, and every JOG is refused as `stopped`, or as `snagged` if there's a snag.
 - Every JOG counts as holding, and a refused one changes nothing else.
 
 **Snags**
 - A snag is suspected just when the load cell is off the load's weight by more than 5 kg plus 5%, or reads over the capacity. That's at once for a SNAG, and by the next tick if lifting or letting go changed the weight.
-- From then on the hook's height doesn't change, and any move that's left is braking, until a RESET. A RESET is refused just while the load cell still reads that way, or if the crane is snagged and the RESET's stamp (see below) is from before the snag was last freed. It changes nothing else.
+- From then on the hook's height doesn't change, and any move that's left is braking, until a RESET. A RESET is refused just while the load cell still reads that way, or if the crane is snagged and the RESET's stamp (see below) is from before the snag was last freed. Apart from the jog lock, it changes nothing else.
 
 **Safe moves are accepted** by a crane that's idle and not snagged:
 - a JOG that isn't too late, unless jogging is locked, just when the load has room to move 1 mm that way. It sets off in that direction, and is otherwise refused as `blocked` or `out_of_reach`. The same JOG keeps a running jog going.
@@ -180,9 +180,9 @@ A slanting leg needs 1 mm more room than the allowance.
 - That the stamps are right: that nothing that reached the server before a STOP or a freeing counts as after it, and the limit of 100 ms. That's tried with new, idle, planning and lagging clients, on a quiet and a busy server.
 - That a client's lines are carried out after it hangs up.
 - That a STOP ends the planning, doesn't wait for its own client's GOTO, and counts against clients that have only just connected.
-- That the server counts a JOG as holding when it's refused, or is waiting behind other commands, and that GOTO, LIFT, LOWER and CARRY reach the controller while jogging is locked.
+- That the server counts a JOG as holding when it's refused, or is waiting behind other commands or unread replies, and that GOTO, LIFT, LOWER and CARRY reach the controller while jogging is locked.
 
 A route across a full map can take seconds to plan, and the slowest that was tried took 14 s for a list of one sculpture. A list has two routes for each sculpture, and more if some are tried and refused, and 20 sculptures across an easier full map took from 20 to 45 s. Other clients are served meanwhile.
 
 ## The code
-In src/, `crane` is the controller, and `job` is the route that it's following. `carry` has the rules for a list, which the controller follows as two jobs for each sculpture. `jog_lock` keeps a held jog from undoing a STOP. `clearance` and `rigging` have the rules for moving and lifting, over `hall` and `geometry`. `motion` shapes one leg and sets its speed, and `pendulum` simulates the swing. `planner`, `detour` and `jog` propose routes, and `sequencer` proposes lists, which the controller checks. `talk`, `protocol`, `status` and `replies` face the clients, `backlog` keeps track of the commands that are waiting on a connection, and `door` of the clients that are waiting to be accepted. Those two give each command its `stamp`.
+In src/, `crane` is the controller, and `job` is the route that it's following. `carry` has the rules for a list, which the controller follows as two jobs for each sculpture. `jog_lock` keeps a held jog from undoing a STOP or a snag. `clearance` and `rigging` have the rules for moving and lifting, over `hall` and `geometry`. `motion` shapes one leg and sets its speed, and `pendulum` simulates the swing. `planner`, `detour` and `jog` propose routes, and `sequencer` proposes lists, which the controller checks. `talk`, `protocol`, `status` and `replies` face the clients, `backlog` keeps track of the commands that are waiting on a connection, and `door` of the clients that are waiting to be accepted. Those two give each command its `stamp`.

@@ -158,11 +158,12 @@ pub type Crane {
     (@now - last_heard).micros() + @braking_ticks() * 10_000 < 8_600_000
   }
 
-  // No jog runs while jogging is locked. Only a STOP locks it, and only letting go unlocks it.
+  // No jog runs while jogging is locked. Only a STOP or a RESET locks it, and only letting go
+  // unlocks it.
   claim if @jog_lock.is_locked and @job is some(job) and @errand is :jog(_, _) {
     job.halt is not none
   }
-  claim every method except [stop] {
+  claim every method except [stop, reset] {
     @jog_lock.is_locked == (old @jog_lock.is_locked and @jog_lock.is_held())
   }
   claim every method except [jog_toward, hold_jog] { @jog_lock.last_jog == old @jog_lock.last_jog }
@@ -570,7 +571,7 @@ pub fn Crane.stop(edit self) {
 
   @stop_count += 1
   if edit @job is some(job) { job.brake(:stopped) }
-  @jog_lock.hear_stop()
+  @jog_lock.lock_if_held()
 }
 
 pub fn Crane.check_ready(self) {
@@ -660,14 +661,19 @@ fn Crane.watch_for_snag(edit self) {
 
 // `freed_before` is what `free_count` was when the RESET was sent.
 pub fn Crane.reset(edit self, freed_before: Int) {
-  // It's refused unless it was sent after the snag was last freed, and it changes nothing else.
+  // It's refused unless it was sent after the snag was last freed.
   claim if (old self).reads_as_snag() or (old @is_snagged and freed_before < old @free_count) {
     fails Refusal.snagged and identical(self, old self)
   } else {
-    succeeds and identical(self, Crane { ..old self, is_snagged: false })
+    succeeds and identical(self, Crane { ..old self, is_snagged: false, jog_lock: @jog_lock })
   }
 
+  // It locks jogging just when it ends a snag while a jog is held, and never unlocks it.
+  claim @jog_lock.is_locked
+    == (old @jog_lock.is_locked or (succeeds and old @is_snagged and @jog_lock.is_held()))
+
   if @suspects_snag() or (@is_snagged and freed_before < @free_count) { fail Refusal.snagged }
+  if @is_snagged { @jog_lock.lock_if_held() }
   @is_snagged = false
 }
 

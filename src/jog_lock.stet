@@ -1,4 +1,5 @@
-// After a STOP, whoever is holding a jog has to let go of it before the crane can be jogged again.
+// After a STOP or a snag, whoever is holding a jog has to let go of it before the crane can be
+// jogged again.
 import ./jog { jog_timeout }
 
 // Its times are exact, and not rounded down to a tick as the crane's are, or a pause of a little
@@ -21,7 +22,7 @@ pub fn JogLock.is_held(self) -> Bool {
 
 pub fn JogLock.hear_jog(edit self) { @last_jog = @now }
 
-pub fn JogLock.hear_stop(edit self) { @is_locked = @is_held() }
+pub fn JogLock.lock_if_held(edit self) { @is_locked = @is_held() }
 
 pub fn JogLock.advance_to(edit self, time: MonotonicTime) {
   later = JogLock { now: time, last_jog: @last_jog }

@@ -482,9 +482,7 @@ test "however a STOP races with two clients' jogs, the hoist stays stopped" with
 
 // ## A snag while a jog is held
 
-fn free_and_reset() {
-  expect ask("b", "SNAG 0") == "OK" and ask("b", "RESET") == "OK"
-}
+fn free_and_reset() { expect ask("b", "SNAG 0\nRESET") == "OK\nOK" }
 
 test "a RESET that ends a snag doesn't restart a jog that's still held" with scenarios {
   with_server(() => {
@@ -509,7 +507,7 @@ test "one that comes after the jog was let go of locks nothing" with scenarios {
   with_server(() => {
     expect ask("b", "SNAG 100") == "OK"
     hold("a", "-z", 1s, "ERR snagged")
-    wait(400ms)
+    wait(500ms)
     free_and_reset()
     expect ask("a", "JOG -z") == "OK"
   })
@@ -992,7 +990,7 @@ test "what a client sent while it was behind on its replies isn't taken to be ne
   with_server(() => {
     (command, meanwhile, refusal) = each(
       ("GOTO 32000 20000", "STOP", "ERR interrupted"),
-      ("JOG -z", "STOP", "ERR interrupted"),
+      ("JOG -z", "STOP", "ERR stopped"),
       ("JOG -z", "POLL", "ERR too_late"),
       ("RESET", "SNAG 100\nSNAG 0", "ERR snagged"),
     )

@@ -14,7 +14,7 @@ pub type Refusal =
   | loaded
   | not_loaded
   | no_route
-  | stopped        // A STOP came while a jog was held, and it hasn't been let go of since.
+  | stopped        // A jog was held at a STOP or a snag's RESET, and hasn't been let go of since.
   | too_late       // A JOG waited 500 ms for its turn.
   | interrupted    // A STOP came since it was sent, or the crane moved while it was planned.
   | out_of_reach   // The load would be too near the hall's walls, its floor or the bridge.

@@ -2,7 +2,6 @@
 // client that hung up would lose its commands that were still waiting. This loses only replies.
 import net
 import tasks
-import server/listener { Connection }
 
 const max_held_size = 64 << 10
 const write_timeout = 1m  // for a client that reads nothing
@@ -19,10 +18,19 @@ pub fn Replies.add(edit self, reply: Str) { @held.extend("{reply}\n") }
 
 pub fn Replies.is_full(self) -> Bool { @held.size >= max_held_size }
 
-pub fn Replies.flush(edit self, connection: Connection) {
+pub fn wait_until_canceled() { _ = tasks.sleep(forever) }
+
+// If this has to wait for the client to read, `meanwhile` runs until it's canceled.
+pub fn Replies.flush(edit self, socket: net.ConnId, meanwhile: fn() = wait_until_canceled) {
   bytes = replace(edit @held, [])
   if @is_client_gone or bytes.is_empty() { return }
-  outcome = tasks.idle_write_timeout(write_timeout, () => Net.write(connection.socket, bytes))
+  sent = if Net.write_some(socket, bytes) is :sent(size) { size } else { 0 }
+  if sent == bytes.size { return }
+
+  (_, outcome) = tasks.race(
+    meanwhile,
+    () => tasks.idle_write_timeout(write_timeout, () => Net.write(socket, bytes[sent..])),
+  )
   if outcome is :timed_out {
     Log.line("gave up on a client that had stopped reading its replies")
   }

@@ -55,11 +55,14 @@ pub fn handle_connection(edit connection: listener.Connection) {
   arrived = Door.take_stamp(connection.socket) else panic("a client didn't come through the door")
   var backlog = Backlog.new(arrived), replies = Replies.new()
   loop {
-    if replies.is_full() or not backlog.has_line() { replies.flush(connection) }
+    if replies.is_full() or not backlog.has_line() {
+      flush(edit replies, edit connection, edit backlog)
+    }
+
     connection.mark_idle()  // A shutdown doesn't wait for a connection that is between requests.
     may_wait = not replies.is_client_gone
     (line, sent) = backlog.read_line(edit connection, stamp_now, may_wait) catch reason {
-      replies.flush(connection)
+      replies.flush(connection.socket)
       fail reason
     }
 
@@ -69,13 +72,13 @@ pub fn handle_connection(edit connection: listener.Connection) {
     // commands after it may rely on a wall that it was meant to map.
     command = protocol.parse_command(line) else {
       replies.add("ERR bad_command")
-      return replies.flush(connection)
+      return replies.flush(connection.socket)
     }
 
     reply = match command {
       :go_to(_, _) | :carry(_) | :plan(_) if backlog.has_stop => refuse(:interrupted)
       :go_to(_, _) | :carry(_) | :plan(_) => {
-        replies.flush(connection)  // Planning may take a while.
+        flush(edit replies, edit connection, edit backlog)  // Planning may take a while.
         (_, planned) = tasks.race(
           () => watch_backlog(edit connection, edit backlog, sent),
           () => reply_to(command, sent),
@@ -106,8 +109,9 @@ fn stamp_of(crane: Crane, time: MonotonicTime) -> Stamp {
   Stamp { time, stop_count: crane.stop_count, free_count: crane.free_count }
 }
 
-// This is done every tick while a connection is behind, be it with one slow command or many quick
-// ones. A JOG that's waiting counts as held until its turn, or the wait would pass for letting go.
+// This is done every tick while a connection is behind, be it with one slow command, many quick
+// ones or unread replies. A JOG that's waiting counts as held until its turn, or the wait would
+// pass for letting go.
 fn look_ahead(edit connection: listener.Connection, edit backlog: Backlog) {
   claim never uses Crane.jog_toward
 
@@ -123,6 +127,16 @@ fn watch_backlog(edit connection: listener.Connection, edit backlog: Backlog, se
     look_ahead(edit connection, edit backlog)
     if backlog.has_stop or stamp_now().stop_count != sent.stop_count { return }
   }
+}
+
+// A client that's behind on its replies may still be holding a jog.
+fn flush(edit replies: Replies, edit connection: listener.Connection, edit backlog: Backlog) {
+  socket = connection.socket
+  replies.flush(socket, () => {
+    while tasks.sleep(backlog.next_look - Clock.monotonic()) is :woke {
+      look_ahead(edit connection, edit backlog)
+    }
+  })
 }
 
 fn refuse(refusal: Refusal) -> Text { "ERR {refusal.words()}" }
