@@ -1682,3 +1682,69 @@ test "what's being planned is answered for the map as a REMAP has left it"
     expect replies_to("a", 1) == [reply]
   })
 }
+
+// ## A sculpture around the empty hook
+
+const taller_bull = "REMAP SCULPTURE bull 32000 20000 600 2000 1200"
+
+// Sets the bull down, and then remaps it with its top above the hook.
+fn correct_bull() {
+  map_all(["SCULPTURE bull 30000 20000 600 1800 900"])
+  expect ask("a", "CARRY bull 32000 20000").starts_with("OK ")
+  wait_until_idle()
+  expect poll("z") == "1800" and ask("a", taller_bull) == "OK"
+  expect ask("a", "JOG +x") == "ERR blocked bull" and ask("a", "JOG -z") == "ERR blocked bull"
+  expect ask("a", "LIFT bull") == "ERR not_above"
+}
+
+test "the hook is jogged up out of a sculpture, even if that's remapped on the way" with scenarios {
+  with_server(() => {
+    correct_bull()
+    hold("a", "+z", 1s, "OK")
+    expect ask("b", taller_bull) == "OK"
+    hold("a", "+z", 4s, "OK")
+    expect poll_number("z") > 2_200
+  })
+}
+
+test "a GOTO begins by rising out of it" with scenarios {
+  with_server(() => {
+    correct_bull()
+    expect ask("a", "GOTO 30000 20000") == "OK z=2200 seconds=9.4 route=30000,20000"
+    expect ask("b", taller_bull) == "OK"
+    wait_until_idle()
+    expect_rest("x=30000 y=20000 z=2200 ", " halt=none")
+  })
+}
+
+test "so does a carry, even of that sculpture" with scenarios {
+  with_server(() => {
+    correct_bull()
+    reply = ask("a", "PLAN bull 30000 20000")
+    expect reply.starts_with("OK ") and ask("a", "CARRY bull 30000 20000") == reply
+    expect ask("b", taller_bull) == "OK"
+    wait_until_idle()
+    expect_rest("x=30000 y=20000 z=2000 ", " halt=none")
+  })
+}
+
+test "people and obstacles still keep the hook from rising" with scenarios {
+  with_server(() => {
+    correct_bull()
+    (line, reply) = each(
+      ("OCCUPIED crew 32100 19000 33000 21000", "OK too_close"),
+      ("OBSTACLE crew 32100 19000 33000 21000 1801", "OK"),
+    )
+    expect ask("b", line) == reply
+    expect ask("a", each("JOG +z", "GOTO 30000 20000")) == "ERR blocked crew"
+  })
+}
+
+test "the hook rises in a sculpture that it can't get over, but doesn't travel" with scenarios {
+  with_server(() => {
+    correct_bull()
+    expect ask("a", "REMAP SCULPTURE bull 32000 20000 600 {each(7_801, 9_000)} 1200") == "OK"
+    expect ask("a", "GOTO 30000 20000") == "ERR blocked bull"
+    expect ask("a", "JOG +z") == "OK"
+  })
+}
