@@ -244,6 +244,17 @@ spec fn Crane.is_away_from_people(self, hook: Point) -> Bool {
   }
 }
 
+// Whether the hook is empty and below the top, and only sculptures are within 300 mm of it.
+spec fn Crane.is_free_to_rise(self) -> Bool {
+  @load is none and @hook.z < @hall.height - 1_000 and every thing in @hall.things {
+    match thing.shape {
+      :obstacle(area, height) => area.is_away_from(@hook, 300) or height <= @hook.z
+      :occupied(area) => area.is_away_from(@hook, 300)
+      :sculpture(_) => true
+    }
+  }
+}
+
 spec fn Crane.is_ready(self) -> Bool { @job is none and not @is_snagged }
 
 spec fn Crane.is_braking(self) -> Bool { @job is some(job) and job.halt is not none }
@@ -338,6 +349,11 @@ pub fn Crane.remap(edit self, thing: Thing) {
 
 // The job as it has to be once the map has this thing, which is braking if that's in its way.
 fn Crane.job_once_mapped(self, thing: Thing) -> Job? {
+  // No sculpture brakes an empty hook that's being jogged up.
+  claim if thing.shape is :sculpture(_) and @load is none and @errand is :jog(:up, _) {
+    result == @job
+  }
+
   var job = try @job
   if @errand is :carry(carries) and @load is none and carries[0].halt_for(thing) is some(reason) {
     job.brake(reason)
@@ -441,6 +457,11 @@ pub fn Crane.jog_toward(edit self, direction: Direction, sent: MonotonicTime) {
   // That's just when it couldn't move a millimeter. Otherwise it sets off the way that it was told.
   claim if not old @jog_lock.is_locked and (old self).is_ready() and is_in_time {
     succeeds == can_jog(@hall, @body(), @hook, direction)
+  }
+
+  // No sculpture keeps the empty hook from rising.
+  claim if not old @jog_lock.is_locked and (old self).is_ready() and is_in_time {
+    if direction is :up and (old self).is_free_to_rise() { succeeds }
   }
 
   // A jog that's running can be kept going.

@@ -810,6 +810,74 @@ test "remapping things as they are stops nothing, at any tick of a list that bru
   expect crane.halt is none and the_shift.all(order => crane.has_placed(order))
 }
 
+// ## Sculptures around the hook
+
+type Nearby = Int where -900 <= it <= 900
+type Reachable = Int where 0 <= it <= 6_800
+
+data Neighbor { x: Nearby, y: Nearby, height: Reachable }
+
+type Neighbors = List<Neighbor> where 1 <= it.size <= 3
+
+fn Neighbor.mapped_as(self, name: Name) -> Thing {
+  sculpture = Sculpture { ..under_hook, x: 10_000 + @x, y: 5_000 + @y, height: @height }
+  Thing { name, shape: :sculpture(sculpture) }
+}
+
+type WayOut = jog | go_to | carry
+
+test "the empty hook gets out from among any sculptures, and touches none once it travels" (
+  z: Reachable,
+  neighbors: Neighbors,
+  way_out: WayOut,
+) {
+  var crane = new_crane()
+  crane.hoist_to(z)
+  crane.run_to_end()
+  crane.add(statue("a", 2_000))
+  for i, neighbor in neighbors { crane.add(neighbor.mapped_as("near-{i}")) }
+  match way_out {
+    :jog => crane.jog_now(:up)
+    :go_to => crane.go_to(18_000, 5_000)
+    :carry => crane.carry_now([Order { name: "a", x: 4_000, y: 5_000 }])
+  }
+
+  while crane.job is not none {
+    if way_out is :jog { crane.jog_now(:up) }
+    for thing in copy crane.hall.things { crane.remap(thing) }
+    crane.wait(100ms)
+    is_rising = crane.hook.x == 10_000 and crane.hook.y == 5_000
+    expect is_rising or not crane.hall.things.any(thing => crane.is_touching(thing.shape))
+  }
+
+  expect crane.halt is none and (way_out is not :jog or crane.hook.z == 7_000)
+}
+
+// The smallest load takes up no more room than the empty hook.
+test "a sculpture still blocks and brakes a load that's rising, however small" {
+  var crane = crane_with(each(under_hook, Sculpture { ..under_hook, radius: 0, height: 0 }))
+  crane.lift("bull")
+  crane.run_to_end()
+  crane.jog_now(:up)
+  crane.add(statue("a", 10_000))
+  crane.run_to_end()
+  expect crane.halt == :blocked and crane.jog_now(:up) fails :blocked("a")
+  expect crane.route_to(18_000, 5_000) fails :blocked("a")
+}
+
+test "one that's mapped in the way of the travel after a rise brakes the hook, which can rise again" {
+  var crane = new_crane()
+  crane.hoist_to(1_000)
+  crane.run_to_end()
+  crane.add(statue("a", 10_000))
+  crane.go_to(18_000, 5_000)
+  crane.wait(1s)
+  crane.remap(Neighbor { x: 0, y: 0, height: 1_501 }.mapped_as("a"))
+  crane.run_to_end()
+  expect crane.halt == :blocked and crane.hook.x == 10_000
+  crane.jog_now(:up)
+}
+
 // ## Whole sessions
 
 // Few places, so that commands often meet. They're 2.5 m apart around the hook's start.
