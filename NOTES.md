@@ -1,11 +1,10 @@
 # Notes
 
 ## Open questions
-1. **Is `OK too_close` right for a REMAP of people?** The ticket says that a REMAP gets `OK`, but rule 10 says that whoever maps people too late is warned. So a REMAP OCCUPIED warns just when an OCCUPIED would.
-2. **Should a REMAP be able to correct the load on the hook?** It can't, and gets `ERR loaded`. The load's name is in use, but it has no place on the map, and a new size or weight in the air would break rule 11, and could break rules 2 and 4. Set it down first.
+1. **Should the empty hook finish its rise if a sculpture is mapped in the way of the travel after it?** It brakes at once, by rule 6, as it does if a list's own sculpture is changed. The ticket says that a sculpture never brakes a rise, but also that travel keeps its rules. The hook isn't trapped: `JOG +z`, or the same command again, takes it on up.
 
 ## Rules that must always hold
-1. No move is accepted unless the load and its swing allowance clear every obstacle and occupied area, all along the way.
+1. No move is accepted unless the load and its swing allowance clear every obstacle and occupied area, all along the way. The same goes for sculptures, except as rule 20 says.
 2. A move ends with the load hanging still, and on the way no part of it swings past its allowance, counting any swing that was left from before.
 3. When my jog commands stop arriving, the crane stops.
 4. The crane never lifts more than its capacity, or a sculpture that the hook isn't above.
@@ -24,10 +23,11 @@
 17. No client ever finds a remapped thing missing from the map, or on it twice.
 18. A REMAP changes nothing else on the map, and one that's refused changes nothing at all.
 19. Every whole line that has reached the server is carried out, in order, as if its client had stayed and read the replies. A line that's cut short isn't, nor is anything behind a bad line.
+20. No sculpture ever keeps the empty hook from rising.
 
 ## Other rules
 - The map takes an area even if it's under the load or across an accepted route, and the crane brakes. That takes a few seconds, so the load can still enter an area that's mapped just ahead of it.
-- A crane that's too near something refuses every move until that thing is removed, or remapped clear of it.
+- A crane that's too near something refuses every move until that thing is removed, or remapped clear of it. Only the empty hook can rise out of a sculpture. If that's too tall to travel over, a GOTO or a carry from inside it gets `blocked`.
 - A REMAP brakes a move or halts a list just as mapping the thing with those numbers would. So one with the same numbers stops nothing.
 - A remapped thing keeps its turn on the map, so where several things block a move or are equally near, the one that was first mapped is still the one that's named.
 - A REMAP of the load on the hook as an OBSTACLE or OCCUPIED gets `wrong_kind`, and not `loaded`.
@@ -47,7 +47,7 @@
 - A leg waits to begin while the load swings by more than 50 mm at its middle. That limit falls, though never to 30 mm, where the foot needs it and the load can't be slowed: one of nearly 2 m on a short rope, or a very tall one.
 - The planner needs 1 mm to spare on each side where a route turns.
 - A SCULPTURE is a bad command if its radius is over 25 m, or reaches outside the range of coordinates.
-- A sculpture counts as a square of its radius, since it can turn as it hangs. The empty hook counts as a point.
+- A sculpture counts as a square of its radius, since it can turn as it hangs. The empty hook counts as a point. A load with no radius or height is still a load.
 - A sculpture that stands within the swing allowance of a wall or of people can't be lifted, and none is set down there. Nor is one set down on top of anything.
 - A load keeps its name while it's on the hook, and counts toward the map's limit.
 - A list is checked against the map again once it has been planned. If something was mapped in the way of any carry meanwhile, it's refused as `blocked`. If one of its sculptures was changed, it's refused for that name as it would be now, or else as `interrupted`.

@@ -81,6 +81,8 @@ To be sure of a STOP, wait for its `OK`.
 
 After a STOP or a snag, the operator has to let go before jogging again. A jog is *held* while the latest JOG is less than 500 ms old, whoever sent it, in whatever direction, and even if it was refused. A STOP that arrives then locks jogging, and so does a RESET that ends a snag. Every JOG then gets `ERR stopped` and moves nothing. The lock ends once 500 ms pass with no JOG, and nothing else ends it. It doesn't affect GOTO, LIFT, LOWER or CARRY.
 
+**A sculpture never blocks or brakes the empty hook on its way straight up,** in a `JOG +z` or in the rise that begins a GOTO or a carry. So the hook can always leave a sculpture that was remapped around it. Obstacles and people still block it, and the travel after a rise has to be clear as usual.
+
 | `ERR` | Why |
 |-|-|
 | `blocked name` | The load would come within its 300 mm swing allowance of that thing, or travel less than 200 mm above it. |
@@ -113,10 +115,10 @@ A list is one move, so the crane is never idle between its steps, and other move
 ## What's proved
 Up to "The server", these are about the controller, which is the part that drives the crane. They hold for any order in which commands reach it. Its times are counted in ticks of 10 ms, apart from the jog lock's.
 
-A load is *clear*, or *has room*, if it has at least 1 m of rope, its 300 mm swing allowance free on each side, and 200 mm below it while it travels or is jogged down. That's measured with no sway. That the sway stays within the allowance is only tested.
+A load is *clear*, or *has room*, if it has at least 1 m of rope, its 300 mm swing allowance free on each side, and 200 mm below it while it travels or is jogged down. That's measured with no sway. That the sway stays within the allowance is only tested. For an empty hook that's going straight up, sculptures don't count.
 
 **Clearance**
-- Every move that's accepted keeps the load clear of everything on the map, at every point on the way, and the hook stays on its route. If something is then mapped in its way, the crane brakes, though it may not stop in time.
+- Every move that's accepted keeps the load clear, at every point on the way, and the hook stays on its route. If something is then mapped in its way, the crane brakes, though it may not stop in time.
 - So the load, or the empty hook, never moves to within 300 mm of people, unless it's braking for something that was mapped in its way. Even then it stays inside the hall.
 - People count as too close just when the load is within 300 mm of them, or will be before it next stops. A slanting leg may count them 1 mm early. Once the crane is braking, nothing changes its path or where it will stop.
 - A jog down is headed for a place with 200 mm free under the load, whenever a thing was mapped, or else it's braking.
@@ -151,6 +153,7 @@ A load is *clear*, or *has room*, if it has at least 1 m of rope, its 300 mm swi
 
 **Safe moves are accepted** by a crane that's idle and not snagged:
 - a JOG that isn't too late, unless jogging is locked, just when the load has room to move 1 mm that way. It sets off in that direction, and is otherwise refused as `blocked` or `out_of_reach`. The same JOG keeps a running jog going.
+- in particular, such a `JOG +z` with the empty hook, below the top and with no obstacle or people within 300 mm, whatever sculptures there are. No sculpture that's mapped or remapped brakes it.
 - a LOWER, just when there's a load, with room from where it is down to the floor.
 - a LIFT with an empty hook, if the sculpture is light enough and under the hook, and there's room to reach it and raise it.
 - a route from the planner, if it has room all the way, and since its planning began there has been no STOP, and the hook and the load are as they were.
@@ -173,6 +176,7 @@ A slanting leg needs 1 mm more room than the allowance.
 - That the reply to OCCUPIED or REMAP OCCUPIED passes on the controller's warning, and that no other reply has one.
 - That a new thing is accepted whenever its name is free and the map has room, and which refusal it gets otherwise.
 - That clients who race with a REMAP always find the thing on the map, and whether a refused one gets `wrong_kind` or `loaded`.
+- That a GOTO or a carry finds its way out of a sculpture that's around the empty hook.
 - That the crane brakes only for cause, and not, say, for a thing that's mapped behind it, or remapped as it was.
 - That the planner finds a route when there is one, that the route ends where it was asked to, and its choice of height. It picks the quickest of up to eight tries, which may not be the quickest of all.
 - A list's order, routes, time and refusals, and that one that can be carried is accepted. Those are compared with trying the four commands by hand. Also that a PLAN gets the reply that a CARRY would, which halt a list ends with, and that what's only in the way of a later carry stops nothing yet.

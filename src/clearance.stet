@@ -9,9 +9,9 @@ pub const headroom = 200         // kept free under a load while it travels
 pub const shortest_rope = 1_000
 
 // The space that a load takes up below the hook. A hanging load can turn, so it has one radius.
-pub data Body { radius: Radius, height: Mm }
+pub data Body { radius: Radius, height: Mm, is_load: Bool = true }
 
-pub const empty_hook = Body { radius: 0, height: 0 }
+pub const empty_hook = Body { radius: 0, height: 0, is_load: false }
 
 // How far the hook has to stay from the side of anything.
 pub fn Body.reach(self) -> Mm { @radius + swing_allowance }
@@ -49,10 +49,28 @@ pub spec fn is_clear_of(shape: Shape, body: Body, hook: Point, gap: Int, spare: 
   }
 }
 
+// Like `has_room`, except that sculptures don't count for an empty hook that's going straight up.
+pub spec fn has_room_to_rise(hall: Hall, body: Body, hook: Point) -> Bool {
+  is_inside(hall, body, hook, 0) and every thing in hall.things {
+    (thing.shape is :sculpture(_) and not body.is_load)
+      or is_clear_of(thing.shape, body, hook, 0, 0)
+  }
+}
+
+// Whether the load has the room that this leg needs, at one point of it.
+pub spec fn has_room_on(hall: Hall, body: Body, leg: Leg, point: Point) -> Bool {
+  is_inside(hall, body, point, gap_on(leg))
+    and every thing in hall.things { is_clear_on(thing.shape, body, leg, point) }
+}
+
+pub spec fn is_clear_on(shape: Shape, body: Body, leg: Leg, point: Point) -> Bool {
+  may_rise_past(shape, body, leg) or is_clear_of(shape, body, point, gap_on(leg), 0)
+}
+
 // Whether the load has room at every point that's left of the leg, when the hook is `at`.
 pub spec fn is_clear_ahead(hall: Hall, body: Body, leg: Leg, at: Point) -> Bool {
   every point: Point {
-    if leg.has_ahead(at, point) { has_room(hall, body, point, gap_on(leg)) }
+    if leg.has_ahead(at, point) { has_room_on(hall, body, leg, point) }
   }
 }
 
@@ -61,7 +79,8 @@ pub spec fn is_safe(hall: Hall, body: Body, leg: Leg) -> Bool {
   every point: Point {
     if leg.passes(point) {
       is_inside(hall, body, point, gap_on(leg)) and every thing in hall.things {
-        is_clear_of(thing.shape, body, point, gap_on(leg), leg.spare())
+        may_rise_past(thing.shape, body, leg)
+          or is_clear_of(thing.shape, body, point, gap_on(leg), leg.spare())
       }
     }
   }
@@ -72,6 +91,12 @@ pub fn gap_on(leg: Leg) -> Mm {
   claim result == if leg.is_vertical() { 0 } else { 200 }
 
   if leg.is_vertical() { 0 } else { headroom }
+}
+
+// The empty hook rests on a sculpture that it has just set down, so correcting that can put the
+// hook inside it. Straight up is always the way out.
+pub fn may_rise_past(shape: Shape, body: Body, leg: Leg) -> Bool {
+  shape is :sculpture(_) and not body.is_load and leg.to.z > leg.from.z
 }
 
 // Fails unless the load has room on the rest of the leg, from `at` on.
@@ -98,11 +123,13 @@ pub fn is_in_reach(hall: Hall, body: Body, hook: Point, gap: Mm) -> Bool {
     and hall.height - hook.z >= shortest_rope
 }
 
-// Whether the load passes over or beside the shape on the rest of the leg, from `at` on.
+// Whether the load passes over or beside the shape on the rest of the leg, from `at` on, or may
+// rise past it.
 pub fn clears(shape: Shape, body: Body, leg: Leg, at: Point) -> Bool {
+  claim if may_rise_past(shape, body, leg) { result }
   claim if result {
     every point: Point {
-      if leg.has_ahead(at, point) { is_clear_of(shape, body, point, gap_on(leg), 0) }
+      if leg.has_ahead(at, point) { is_clear_on(shape, body, leg, point) }
     }
   }
 
@@ -113,6 +140,7 @@ pub fn clears(shape: Shape, body: Body, leg: Leg, at: Point) -> Bool {
   }
 
   underside = min(at.z, leg.to.z) - body.height
-  (shape.top() is some(top) and underside >= top + gap_on(leg))
+  may_rise_past(shape, body, leg)
+    or (shape.top() is some(top) and underside >= top + gap_on(leg))
     or leg.misses(at, shape.footprint(), body.reach())
 }

@@ -1,6 +1,9 @@
 // The crane and its controller. Nothing here waits or reads a clock.
 import ./carry { Carries, Carry, Orders, are_done_but, moves_only }
-import ./clearance { Body, empty_hook, has_room, is_clear_ahead, is_inside, is_safe, shortest_rope }
+import ./clearance {
+  Body, empty_hook, has_room, has_room_on, has_room_to_rise, is_clear_ahead, is_inside, is_safe,
+  shortest_rope,
+}
 import ./geometry { Area, Leg, Point }
 import ./hall { Hall, Kg, Name, Thing }
 import ./job { Halt, Job }
@@ -46,14 +49,21 @@ pub type Crane {
   // The load has room where it is and everywhere that it's going, unless something was mapped in
   // its way, and then it's braking.
   claim if @job is some(job) and not job.is_obstructed { job.is_clear(@hall, @body()) }
-  claim if @job is some(job) and not job.is_obstructed { has_room(@hall, @body(), @hook, 0) }
+  claim if @job is some(job) and not job.is_obstructed {
+    has_room_on(@hall, @body(), job.motion.leg, @hook)
+  }
 
   // A jog never lands the load on anything, whenever that was mapped.
   claim if @job is some(job) and not job.is_obstructed and @errand is :jog(:down, _) {
     has_room(@hall, @body(), job.motion.leg.to, 200)
       and job.motion.leg.is_vertical()
-      and job.motion.leg.to.z <= @hook.z
+      and job.motion.leg.to.z <= min(@hook.z, job.motion.leg.from.z)
       and job.later_legs.is_empty()
+  }
+
+  // A jog up does nothing but rise.
+  claim if @job is some(job) and @errand is :jog(:up, _) {
+    job.motion.leg.to.z > job.motion.leg.from.z and job.later_legs.is_empty()
   }
 
   // Whatever is mapped, it stays clear of the hall's walls, its floor and the bridge.
@@ -70,8 +80,7 @@ pub type Crane {
   claim every method except [advance_to] {
     @hook == old @hook
       or (old @job is some(job) and job.is_obstructed)
-      or (has_room(old @hall, (old self).body(), @hook, 0)
-        and (old self).is_away_from_people(@hook))
+      or ((old self).has_room_to_reach(@hook) and (old self).is_away_from_people(@hook))
   }
 
   // The trolley's pushes are timed to the rope as it is now, with the load that's on it.
@@ -234,6 +243,14 @@ spec fn Crane.is_end_for(self, carry: Carry, point: Point) -> Bool {
   load == carry.load and point == carry.spot()
 }
 
+spec fn Crane.has_room_to_reach(self, point: Point) -> Bool {
+  if (point.x, point.y) == (@hook.x, @hook.y) and point.z > @hook.z {
+    has_room_to_rise(@hall, @body(), point)
+  } else {
+    has_room(@hall, @body(), point, 0)
+  }
+}
+
 spec fn Crane.is_away_from_people(self, hook: Point) -> Bool {
   reach = 300 + if @load is some(load) { load.body.radius } else { 0 }
   every thing in @hall.things {
@@ -352,6 +369,15 @@ fn Crane.job_once_mapped(self, thing: Thing) -> Job? {
   // No sculpture brakes an empty hook that's being jogged up.
   claim if thing.shape is :sculpture(_) and @load is none and @errand is :jog(:up, _) {
     result == @job
+  }
+
+  claim if result is some(job) and not job.is_obstructed {
+    job.is_clear(@hall, @body()) and job.passes(thing.shape, @body())
+  }
+
+  // A crane that's braking already goes on just as it was.
+  claim if @job is some(was) and was.halt is not none {
+    result is some(job) and job.motion == was.motion and job.halt == was.halt
   }
 
   var job = try @job
@@ -614,6 +640,7 @@ fn Crane.start(edit self, route: [Leg], take errand: Errand) {
       and has_room(@hall, @body(), route[0].to, 200)
   }
 
+  proved require if errand is :jog(:up, _) { route.size == 1 and route[0].to.z > @hook.z }
   proved require if errand is :pick_up(_) { @load is none }
   proved require if errand is :set_down {
     @load is some(load) and route[route.size - 1].to.z == load.body.height
@@ -628,7 +655,7 @@ fn Crane.start(edit self, route: [Leg], take errand: Errand) {
     every leg in route { is_clear_ahead(@hall, @body(), leg, leg.from) }
   }
 
-  claim if succeeds { has_room(@hall, @body(), route[route.size - 1].to, 0) }
+  claim if succeeds and route.last() is some(last) { has_room_on(@hall, @body(), last, last.to) }
 
   @check_ready()
   pace: Pace = if errand is :jog(_, _) { :jog } else { :full }

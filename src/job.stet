@@ -1,5 +1,5 @@
 // A route that the crane is following, one leg after another.
-import ./clearance { Body, is_clear_ahead, is_safe }
+import ./clearance { Body, is_clear_ahead, is_clear_on, is_safe }
 import ./geometry { Leg, Point }
 import ./hall { Hall, Shape }
 import ./motion { Motion, Pace }
@@ -38,6 +38,18 @@ pub spec fn Job.destination(self) -> Point { (@later_legs.last() else @motion.le
 pub spec fn Job.is_clear(self, hall: Hall, body: Body) -> Bool {
   is_clear_ahead(hall, body, @motion.leg, @motion.at)
     and every leg in @later_legs { is_clear_ahead(hall, body, leg, leg.from) }
+}
+
+// The same, as far as this shape goes.
+pub spec fn Job.passes(self, shape: Shape, body: Body) -> Bool {
+  (every point: Point {
+    if @motion.leg.has_ahead(@motion.at, point) { is_clear_on(shape, body, @motion.leg, point) }
+  })
+    and every leg in @later_legs {
+      every point: Point {
+        if leg.has_ahead(leg.from, point) { is_clear_on(shape, body, leg, point) }
+      }
+    }
 }
 
 // Fails unless the whole route is clear.

@@ -1,5 +1,5 @@
 // Jogging moves the hook in one direction, for as long as the commands keep coming.
-import ./clearance { Body, has_room, is_safe }
+import ./clearance { Body, has_room, has_room_to_rise, is_safe }
 import ./geometry { Leg, Mm, Point }
 import ./hall { Hall }
 import ./refusal { Refusal }
@@ -29,9 +29,16 @@ pub spec fn Direction.leads(self, from: Point, to: Point, distance: Int) -> Bool
 
 // Whether the load has room here and a millimeter on, with 200 mm below it unless it's rising.
 pub spec fn can_jog(hall: Hall, body: Body, from: Point, direction: Direction) -> Bool {
-  gap = if direction is :up { 0 } else { 200 }
-  has_room(hall, body, from, gap) and any to: Point {
-    direction.leads(from, to, 1) and has_room(hall, body, to, gap)
+  has_room_for(hall, body, from, direction) and any to: Point {
+    direction.leads(from, to, 1) and has_room_for(hall, body, to, direction)
+  }
+}
+
+spec fn has_room_for(hall: Hall, body: Body, hook: Point, direction: Direction) -> Bool {
+  if direction is :up {
+    has_room_to_rise(hall, body, hook)
+  } else {
+    has_room(hall, body, hook, 200)
   }
 }
 

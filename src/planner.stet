@@ -57,7 +57,13 @@ pub fn plan(hall: Hall, body: Body, from: Point, x: Mm, y: Mm) -> Plan {
 
 // Fails with the name of whatever covers either end, which tells a planner more than `no_route`.
 fn check_ends(hall: Hall, body: Body, from: Point, to: Point) {
-  clearance.check_ahead(hall, body, Leg { from, to: from }, from)
+  clearance.check_ahead(hall, body, Leg { from, to: from }, from) catch _ {
+    // The empty hook may rise out of a sculpture, but has to get high enough to travel over it.
+    top = Point { ..from, z: to.z }
+    clearance.check_ahead(hall, body, Leg { from, to: top }, from)
+    clearance.check_ahead(hall, body.with_headroom(), Leg { from: top, to: top }, top)
+  }
+
   clearance.check_ahead(hall, body.with_headroom(), Leg { from: to, to }, to)
 }
 

@@ -9,7 +9,7 @@ import ./refusal { Refusal }
 pub const aim_tolerance = 100
 
 // A sculpture that's on the hook, and so off the map.
-pub data Load { name: Name, body: Body, weight: Kg }
+pub data Load { name: Name, body: Body, weight: Kg } where body.is_load
 
 pub data Lift {
   load: Load,
@@ -140,7 +140,7 @@ pub fn Lift.approach(self, hook: Point) -> List<Leg> {
 
 // What goes on the map when the load is set down under the hook.
 pub fn Load.mapped_at(self, hook: Point) -> Thing {
-  Body { radius, height } = @body
+  Body { radius, height, .. } = @body
   sculpture = Sculpture { x: hook.x, y: hook.y, radius, height, weight: @weight }
   Thing { name: @name, shape: :sculpture(sculpture) }
 }
