@@ -1613,10 +1613,24 @@ test "only a REMAP corrects a thing, and only one that's mapped as that kind" wi
   })
 }
 
+fn map_obstacles(count: Size) {
+  _ = write_bytes("a", List.filled_by(count, i => "OBSTACLE t{i} 0 0 100 100 100\n").join(""), 0s)
+  expect replies_to("a", count).all(reply => reply == "OK")
+}
+
+test "a name that's in use is taken, even on a full map with a load on the hook" with scenarios {
+  with_server(() => {
+    map_obstacles(1_999)
+    lift_bull()
+    expect ask("a", "OBSTACLE t7 0 0 1 1 1") == "ERR name_taken"
+    expect ask("a", "OBSTACLE bull 0 0 1 1 1") == "ERR name_taken"
+    expect ask("a", "OBSTACLE extra 0 0 1 1 1") == "ERR map_full"
+  })
+}
+
 test "a thing is remapped on a full map, which stays full" with scenarios {
   with_server(() => {
-    _ = write_bytes("a", List.filled_by(2_000, i => "OBSTACLE t{i} 0 0 100 100 100\n").join(""), 0s)
-    expect replies_to("a", 2_000).all(reply => reply == "OK")
+    map_obstacles(2_000)
     expect ask("a", "REMAP OBSTACLE t7 32000 0 32100 40000 9000") == "OK"
     expect poll("clearance") == "2000" and poll("nearest") == "t7"
     expect ask("a", "OBSTACLE extra 0 0 100 100 100") == "ERR map_full"
