@@ -326,7 +326,19 @@ spec fn Crane.is_heading_for(self, point: Point) -> Bool {
 // The map takes a thing even if it's in the crane's way, since it's there whether it's mapped or
 // not.
 pub fn Crane.add(edit self, take thing: Thing) {
+  spec is_taken = (old @hall).has_name(old thing.name) or (old @load)?.name == old thing.name
+  spec count = old @hall.things.size + if old @load is none { 0 } else { 1 }
+
   claim if succeeds { @hall.things == old @hall.things + [old thing] }
+
+  // The load on the hook counts as if it were on the map.
+  claim if is_taken {
+    fails Refusal.name_taken
+  } else if count == 2_000 {
+    fails Refusal.map_full
+  } else {
+    succeeds
+  }
 
   if @load is some(load) {
     if thing.name == load.name { fail Refusal.name_taken }
