@@ -127,6 +127,7 @@ A load is *clear*, or *has room*, if it has at least 1 m of rope, its 300 mm swi
 
 **Loads and the map**
 - Mapping a thing adds just that thing, and removing one takes off just that one. Apart from those, the map changes only when a thing is remapped, or a sculpture is lifted or set down.
+- A new thing is refused as `name_taken` just when its name is on the map or the hook, and otherwise only as `map_full`, when those come to 2,000.
 - Remapping is accepted just when the map has a thing of that name and kind, whatever the crane is doing and however full the map is. It replaces just that thing, so the map has the same names as before, each once. One that's refused changes nothing at all.
 - The hook never holds a sculpture whose mapped weight is over the capacity. A LIFT is accepted only with the hook above the sculpture and within 100 mm of its center, and it takes hold only with the hook on its center.
 - A load is let go of only on the floor. It goes back on the map under the hook, with the name, size and weight that it was lifted with.
@@ -174,7 +175,6 @@ A slanting leg needs 1 mm more room than the allowance.
 - That the swing cancels, and that the load's foot stays inside its allowance, for loads and halls of any height and with a swing left from before. The load's middle is compared with an exact pendulum, which sways under 205 mm during a move and under 5 mm after it.
 - That a move that isn't halted comes to an end, when its reply said, and that a jog goes as far as there's room.
 - That the reply to OCCUPIED or REMAP OCCUPIED passes on the controller's warning, and that no other reply has one.
-- That a new thing is accepted whenever its name is free and the map has room, and which refusal it gets otherwise.
 - That clients who race with a REMAP always find the thing on the map, and whether a refused one gets `wrong_kind` or `loaded`.
 - That a GOTO or a carry finds its way out of a sculpture that's around the empty hook.
 - That the crane brakes only for cause, and not, say, for a thing that's mapped behind it, or remapped as it was.

@@ -341,7 +341,7 @@ pub fn Crane.add(edit self, take thing: Thing) {
   }
 
   if @load is some(load) {
-    if thing.name == load.name { fail Refusal.name_taken }
+    if thing.name == load.name or @hall.find(thing.name) is not none { fail Refusal.name_taken }
     if @hall.things.size + 1 >= hall.max_things { fail Refusal.map_full }
   }
 
