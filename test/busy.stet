@@ -1,4 +1,5 @@
 // Races moves against STOPs on the built server, while 16 other clients flood it.
+import exec
 import net
 import tasks
 import ./harness { ask, check, connect, read_replies, send, start_server }
@@ -35,7 +36,7 @@ fn race_over_and_over(mover: net.Conn, spotter: net.Conn) {
 }
 
 fn main() {
-  _server = start_server()
+  server = start_server()
   (mover, spotter) = (connect(), connect())
   check(spotter, "SCULPTURE bull 30000 20000 600 1800 900", "OK")
   for i in 0..1_990 {
@@ -55,4 +56,5 @@ fn main() {
   check(mover, "GOTO 32000 20000", "OK ")
   wait_until_idle(spotter)
   check(mover, "STOP\nGOTO 34000 20000", "OK\nOK ")
+  _ = exec.stop(server, :term, 10s)
 }

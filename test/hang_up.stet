@@ -18,7 +18,7 @@ fn send_and_hang_up(server: exec.Child, client: net.Conn, bytes: Str) {
 
 fn leave_reply_unread(client: net.Conn) {
   send(client, "POLL")
-  while Net.peek(client) is :quiet { _ = tasks.sleep(1ms) }
+  while Net.peek(client) is :quiet and tasks.sleep(1ms) is :woke {}
 }
 
 fn lines_for(count: Size, line: fn(Int) -> Text) -> Text { List.filled_by(count, line).join("\n") }
