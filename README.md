@@ -154,7 +154,7 @@ A load is *clear*, or *has room*, if it has at least 1 m of rope, its 300 mm swi
 
 **Safe moves are accepted** by a crane that's idle and not snagged:
 - a JOG that isn't too late, unless jogging is locked, just when the load has room to move 1 mm that way. It sets off in that direction, and is otherwise refused as `blocked` or `out_of_reach`. The same JOG keeps a running jog going.
-- in particular, such a `JOG +z` with the empty hook, below the top and with no obstacle or people within 300 mm, whatever sculptures there are. No sculpture that's mapped or remapped brakes it.
+- among those JOGs, a `JOG +z` with the empty hook below the top, and no obstacle or people within 300 mm of it, whatever sculptures there are. No sculpture that's mapped or remapped brakes it.
 - a LOWER, just when there's a load, with room from where it is down to the floor.
 - a LIFT with an empty hook, if the sculpture is light enough and under the hook, and there's room to reach it and raise it.
 - a route from the planner, if it has room all the way, and since its planning began there has been no STOP, and the hook and the load are as they were.
@@ -169,7 +169,7 @@ A slanting leg needs 1 mm more room than the allowance.
 - Only a JOG whose turn has come jogs the crane. Only a CARRY begins a list, and never a PLAN. Only a RESET ends a snag.
 - Only a REMAP remaps a thing, and never by removing and adding it.
 - Each STOP that's carried out reaches the controller.
-- The server gives each command a *stamp*, which is the last moment at which it hadn't arrived. No move starts if a STOP has been carried out since its stamp, and a JOG's 500 ms and a RESET go by their stamps too.
+- The server gives each command a *stamp*, which is its estimate of when that arrived. That those are right is only tested. No move starts if a STOP has been carried out since its stamp, and a JOG's 500 ms and a RESET go by their stamps too.
 
 ## What's only tested
 - That the swing cancels, and that the load's foot stays inside its allowance, for loads and halls of any height and with a swing left from before. The load's middle is compared with an exact pendulum, which sways under 205 mm during a move and under 5 mm after it.

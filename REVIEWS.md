@@ -1,4 +1,5 @@
 # Reviews
+Bugs 1 to 3 have since been mended, and the owner has decided questions 1 and 8: the empty hook can always rise out of a sculpture, and a snag locks jogging.
 
 ## 2027-01-09, after REMAP (e592e64)
 Everything here was seen on the built server, in the default hall unless it says otherwise. A *full map* is about 2,000 small things, such as `OBSTACLE t7 140 0 150 100 100`.
