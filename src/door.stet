@@ -43,3 +43,13 @@ pub fn accept(socket: net.Conn, now: fn() -> Stamp) -> Net.accept {
     if outcome is :timed_out { Door.find_queue_empty(before) }
   }
 }
+
+// Returns the stamp for what the client sent before its session began.
+pub fn begin_session(client: net.ConnId, now: Stamp) -> Stamp {
+  arrived = Door.take_stamp(client) else panic("a client didn't come through the door")
+
+  // An accept takes a millisecond or two to time out. A client that tried again at once, each time
+  // on a new connection, would never let it, and would be refused for as long as it kept that up.
+  if not now.has_counts_of(Door.queue_stamp()) { _ = tasks.sleep(3ms) }
+  arrived
+}

@@ -8,7 +8,7 @@ import ./backlog { Backlog }
 import ./carry { Orders }
 import ./clearance { Body }
 import ./crane { Crane }
-import ./door { Door }
+import ./door
 import ./geometry { Mm, Point }
 import ./hall { Hall }
 import ./jog { Direction }
@@ -52,7 +52,7 @@ OtherThread is Planning {
 }
 
 pub fn handle_connection(edit connection: listener.Connection) {
-  arrived = Door.take_stamp(connection.socket) else panic("a client didn't come through the door")
+  arrived = door.begin_session(connection.socket, stamp_now())
   var backlog = Backlog.new(arrived), replies = Replies.new()
   loop {
     if replies.is_full() or not backlog.has_line() {

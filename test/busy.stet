@@ -35,6 +35,16 @@ fn race_over_and_over(mover: net.Conn, spotter: net.Conn) {
   }
 }
 
+// Each try is on a new connection, and follows the last at once.
+fn retry_after_stop(spotter: net.Conn) {
+  check(spotter, "STOP", "OK")
+  var tries = 0
+  while ask(connect(), "LOWER") == "ERR interrupted\n" {
+    tries += 1
+    if tries > 20 { panic("a STOP still counts against new clients") }
+  }
+}
+
 fn main() {
   server = start_server()
   (mover, spotter) = (connect(), connect())
@@ -50,6 +60,7 @@ fn main() {
 
   // Once the server is quiet, a STOP counts against nothing that's sent 100 ms later, or behind it.
   _ = tasks.sleep(2s)
+  for _ in 0..50 { retry_after_stop(spotter) }
   check(spotter, "STOP", "OK")
   _ = tasks.sleep(100ms)
   check(connect(), "LOWER", "ERR not_loaded")
