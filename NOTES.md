@@ -1,8 +1,5 @@
 # Notes
 
-## Open questions
-1. **Should the empty hook finish its rise if a sculpture is mapped in the way of the travel after it?** It brakes at once, by rule 6, as it does if a list's own sculpture is changed. The ticket says that a sculpture never brakes a rise, but also that travel keeps its rules. The hook isn't trapped: `JOG +z`, or the same command again, takes it on up.
-
 ## Rules that must always hold
 1. No move is accepted unless the load and its swing allowance clear every obstacle and occupied area, all along the way. The same goes for sculptures, except as rule 20 says.
 2. A move ends with the load hanging still, and on the way no part of it swings past its allowance, counting any swing that was left from before.
@@ -23,7 +20,7 @@
 17. No client ever finds a remapped thing missing from the map, or on it twice.
 18. A REMAP changes nothing else on the map, and one that's refused changes nothing at all.
 19. Every whole line that has reached the server is carried out, in order, as if its client had stayed and read the replies. A line that's cut short isn't, nor is anything behind a bad line.
-20. No sculpture ever keeps the empty hook from rising.
+20. No sculpture ever keeps the empty hook from rising. But one that's mapped in the way of the travel after a rise brakes that rise, by rule 6, as does a change to the sculpture that a list is fetching. The hook can then rise again.
 
 ## Other rules
 - The map takes an area even if it's under the load or across an accepted route, and the crane brakes. That takes a few seconds, so the load can still enter an area that's mapped just ahead of it.
