@@ -1762,3 +1762,100 @@ test "the hook rises in a sculpture that it can't get over, but doesn't travel" 
     expect ask("a", "JOG +z") == "OK"
   })
 }
+
+// ## Odd halls, lines and limits
+
+test "the options give the hall's size and the crane's capacity" with scenarios {
+  options = "--listen 127.0.0.1:8090 --length 10001 --width 8000 --height 3000 --capacity 100"
+  scenarios.run(main, settings: options.words().list(), () => {
+    expect ask("a", "POLL").contains(" x=5000 y=4000 z=2000 ")
+    expect ask("a", "SCULPTURE a 5000 4000 100 500 101") == "OK"
+    expect ask("a", "LIFT a") == "ERR too_heavy"
+    expect ask("a", "GOTO 9702 4000") == "ERR out_of_reach"
+    expect ask("a", "GOTO 9701 4000") == "OK z=2000 seconds=7.9 route=9701,4000"
+  })
+}
+
+test "a blank line or a lower-case stop closes the connection, and stops nothing" with scenarios {
+  with_server(() => {
+    expect ask("a", "GOTO 50000 20000").starts_with("OK ")
+    reply = write_bytes("b", each("\nSTOP\n", "stop\n"), 1s)
+    expect reply.bytes() == "ERR bad_command\n" and reply.is_closed()
+    expect poll("halt") == "none"
+  })
+}
+
+test "a STOP may end in CR LF, or have spaces on either side" with scenarios {
+  with_server(() => {
+    expect ask("a", "GOTO 50000 20000").starts_with("OK ")
+    expect ask("b", each("STOP\r", " STOP", "STOP ", "  STOP  ")) == "OK"
+    expect poll("halt") == "stopped"
+  })
+}
+
+test "of two things that are equally near, a poll names the one that was first mapped"
+    with scenarios {
+  with_server(() => {
+    west = "OBSTACLE west 27000 0 28000 40000 9000"
+    map_all([west, "OBSTACLE east 32000 0 33000 40000 9000"])
+    expect ask("a", "POLL").contains(" clearance=2000 nearest=west ")
+    map_all(["REMAP OBSTACLE west 26000 0 28000 40000 9000"])
+    expect ask("a", "POLL").contains(" clearance=2000 nearest=west ")
+    map_all(["REMOVE west", west])
+    expect ask("a", "POLL").contains(" clearance=2000 nearest=east ")
+  })
+}
+
+const the_bull = "SCULPTURE bull 30000 20000 600 1800 900"
+
+test "a GOTO or a CARRY to where the hook already is has an empty route" with scenarios {
+  with_server(() => {
+    expect ask("a", "GOTO 30000 20000") == "OK z=8000 seconds=0.0 route="
+    wait_until_idle()
+    map_all([the_bull, "LIFT bull"])
+    wait_until_idle()
+    expect ask("a", "CARRY bull 30000 20000") == "OK seconds=0.8 load=bull z=2000 route="
+    wait_until_idle()
+    expect_rest("x=30000 y=20000 z=1800 ", " load=(none) kg=0 halt=none")
+  })
+}
+
+test "a load that's too close to people can't move until their area does" with scenarios {
+  with_server(() => {
+    map_all([the_bull, "LIFT bull"])
+    wait_until_idle()
+    expect ask("a", "OCCUPIED crew 30800 19000 32000 21000") == "OK too_close"
+    for move in ["JOG -x", "JOG +z", "GOTO 20000 20000", "LOWER"] {
+      expect ask("a", move) == "ERR blocked crew"
+    }
+
+    expect ask("a", "CARRY bull 20000 20000") == "ERR blocked crew load=bull"
+    expect ask("a", "REMAP OCCUPIED crew 30900 19000 32000 21000") == "OK"
+    expect ask("a", "JOG +x") == "ERR blocked crew"
+    expect ask("a", "LOWER") == "OK"
+  })
+}
+
+test "a later carry whose sculpture is changed and whose way is blocked halts as lift_refused"
+    with scenarios {
+  with_server(() => {
+    map_pair()
+    expect ask("a", "CARRY a 26000 20000 b 38000 20000")
+      == "OK seconds=77.6 load=a z=1700 route=26000,20000 load=b z=1700 route=38000,20000"
+    wait(5s)
+    map_all(["REMAP SCULPTURE b 34000 20000 500 1500 901", "OCCUPIED crew 38000 19000 39000 21000"])
+    expect poll("state") != "idle" and poll("halt") == "none"
+    wait_until_idle()
+    expect_rest("x=26000 y=20000 z=1500 ", " load=(none) kg=0 halt=lift_refused")
+  })
+}
+
+test "a radius may be 25 m and a pull a million kg, and no more" with scenarios {
+  with_server(() => {
+    map_all(["SCULPTURE disc 30000 30000 25000 100 1", "SNAG -1000000"])
+    expect poll("state") == "snagged" and poll("kg") == "-1000000"
+    expect poll("clearance") == "7900" and poll("nearest") == "disc"
+    expect ask("a", "SCULPTURE wider 30000 30000 25001 100 1") == "ERR bad_command"
+    expect ask("b", "SNAG 1000001") == "ERR bad_command"
+  })
+}

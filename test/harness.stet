@@ -6,10 +6,14 @@ import tasks
 
 pub fn port() -> net.Port { settings.port("PORT") else panic("PORT isn't set") }
 
+pub fn server_command(options: [Text]) -> Command {
+  program = Env.get("PROGRAM") else panic("PROGRAM isn't set")
+  exec.any_program(program, ["--listen", "127.0.0.1:{port()}"] + options)
+}
+
 // The server is killed once the result is dropped.
 pub fn start_server(options: [Text] = [], limits: [exec.ResourceLimit] = []) -> exec.Child {
-  program = Env.get("PROGRAM") else panic("PROGRAM isn't set")
-  command = exec.any_program(program, ["--listen", "127.0.0.1:{port()}"] + options)
+  command = server_command(options)
   :started(server) = exec.start(command, exec.Start { output: :pipe, error: :inherit, limits })
     else panic("the server didn't start")
   if Exec.stream(server, :output)?.next() is none { panic("the server didn't start") }
