@@ -5,6 +5,7 @@ import server/listener { Connection, EndReason }
 import ./carry { max_orders }
 import ./pendulum { tick }
 import ./protocol
+import ./shared_crane { stamp_now }
 import ./stamp { Stamp, recounted }
 
 const max_line_size = 256
@@ -86,19 +87,18 @@ fn Backlog.read_more(edit self, edit connection: Connection) {
 pub fn Backlog.read_line(
   edit self,
   edit connection: Connection,
-  now: concurrent nonblocking fn() -> Stamp,
   may_wait: Bool,
 ) -> (List<u8>, Stamp) {
   idle_end = Clock.monotonic() + connection.idle_timeout
   while @lines.is_empty() and connection.buffered_size() <= max_list_size + "\r".size {
-    before = now()
+    before = stamp_now()
     if has_unread(connection) {
       @read_more(edit connection)
       continue
     }
 
     if not may_wait { fail EndReason.aborted }
-    awaited = wait_for_input(edit connection, idle_end, () => not now().has_counts_of(before))
+    awaited = wait_for_input(edit connection, idle_end, () => not stamp_now().has_counts_of(before))
     self = Backlog.new(before.after_wait())
     @stamp_lines(connection.buffered())
     if awaited is some(line) { return (line, @unread) }
@@ -121,7 +121,8 @@ pub fn Backlog.check_socket(edit self, connection: Connection, now: Stamp) {
 }
 
 // Looks for a JOG or a STOP in what has arrived. It consumes nothing, and never waits for more.
-pub fn Backlog.look_ahead(edit self, edit connection: Connection, now: Stamp) {
+pub fn Backlog.look_ahead(edit self, edit connection: Connection) {
+  now = stamp_now()
   @next_look = now.time + tick
   size = connection.buffered_size()
   if size < max_read_ahead and has_unread(connection) {

@@ -2,6 +2,7 @@
 // can wait in the system's queue while a later STOP is carried out.
 import net
 import tasks
+import ./shared_crane { stamp_now }
 import ./stamp { Stamp, recounted }
 
 pub shared port Door = Arrivals { queue_stamp, find_queue_empty, admit, take_stamp }
@@ -29,9 +30,9 @@ fn Arrivals.take_stamp(edit self, client: net.ConnId) -> Stamp? {
 
 // The queue can't be peeked at, so only an accept that times out shows that it's empty. That looks
 // before it gives up, however little time it has, where one that's canceled may not have looked.
-pub fn accept(socket: net.Conn, now: fn() -> Stamp) -> Net.accept {
+pub fn accept(socket: net.Conn) -> Net.accept {
   loop {
-    before = now()
+    before = stamp_now()
     outcome = if before.has_counts_of(Door.queue_stamp()) {
       tasks.cancel_on_wake(recounted, () => Net.accept(socket))
     } else {
@@ -45,11 +46,11 @@ pub fn accept(socket: net.Conn, now: fn() -> Stamp) -> Net.accept {
 }
 
 // Returns the stamp for what the client sent before its session began.
-pub fn begin_session(client: net.ConnId, now: Stamp) -> Stamp {
+pub fn begin_session(client: net.ConnId) -> Stamp {
   arrived = Door.take_stamp(client) else panic("a client didn't come through the door")
 
   // An accept takes a millisecond or two to time out. A client that tried again at once, each time
   // on a new connection, would never let it, and would be refused for as long as it kept that up.
-  if not now.has_counts_of(Door.queue_stamp()) { _ = tasks.sleep(3ms) }
+  if not stamp_now().has_counts_of(Door.queue_stamp()) { _ = tasks.sleep(3ms) }
   arrived
 }

@@ -7,7 +7,8 @@ import server/listener
 import ./crane { Crane }
 import ./door { Arrivals, Door }
 import ./hall { BridgeHeight, Hall, Kg, Span }
-import ./talk { Shared }
+import ./shared_crane { Shared, stamp_now }
+import ./talk
 
 data Options is cli.Cli {
   listen: net.Address,           // where clients connect
@@ -34,17 +35,17 @@ fn main() {
   crane = Crane.new(Hall.new(length, width, height), capacity, Clock.monotonic())
   _serving = serving.begin()  // From here on, SIGTERM shuts down cleanly.
   with Shared = shared_state.new(crane) {
-    with Door = Arrivals.new(talk.stamp_now()) {
+    with Door = Arrivals.new(stamp_now()) {
       socket = net.listen(address.host, address.port)
       port = LocalPort.of_conn(socket) else address.port.number()
       Console.line("listening on {address.line_with_port(port)}")
       listener.serve_on(
         socket,
         talk.options,
-        () => door.accept(socket, talk.stamp_now),
+        () => door.accept(socket),
         connection => talk.handle_connection(edit connection),
         talk.send_goodbye,
-        background: talk.keep_time,
+        background: shared_crane.keep_time,
       )
     }
   }

@@ -1,7 +1,6 @@
 // Handles one connection: it reads each line, carries out the command, and sends the reply.
 import cores
 import net
-import shared_state { SharedState }
 import tasks
 import server/listener
 import ./backlog { Backlog }
@@ -17,7 +16,8 @@ import ./protocol { Command }
 import ./refusal { LoadRefusal, Refusal }
 import ./replies { Replies }
 import ./sequencer { Proposal }
-import ./stamp { Stamp, recounted }
+import ./shared_crane { operate, stamp_now }
+import ./stamp { Stamp }
 import ./status
 
 pub const options: listener.Options = listener.Options {
@@ -28,8 +28,6 @@ pub const options: listener.Options = listener.Options {
   files_per_connection: 0,
   queues_new_callers: false,  // A command that waited unread would pass for one sent after a STOP.
 }
-
-pub shared port Shared = SharedState<Crane>
 
 // Planning can take seconds on a full map.
 pub port Planning {
@@ -52,7 +50,7 @@ OtherThread is Planning {
 }
 
 pub fn handle_connection(edit connection: listener.Connection) {
-  arrived = door.begin_session(connection.socket, stamp_now())
+  arrived = door.begin_session(connection.socket)
   var backlog = Backlog.new(arrived), replies = Replies.new()
   loop {
     if replies.is_full() or not backlog.has_line() {
@@ -61,7 +59,7 @@ pub fn handle_connection(edit connection: listener.Connection) {
 
     connection.mark_idle()  // A shutdown doesn't wait for a connection that is between requests.
     may_wait = not replies.is_client_gone
-    (line, sent) = backlog.read_line(edit connection, stamp_now, may_wait) catch reason {
+    (line, sent) = backlog.read_line(edit connection, may_wait) catch reason {
       replies.flush(connection.socket)
       fail reason
     }
@@ -100,22 +98,13 @@ pub fn handle_connection(edit connection: listener.Connection) {
   }
 }
 
-pub fn stamp_now() -> Stamp {
-  time = Clock.monotonic()
-  shared_state.read(Shared, crane => stamp_of(crane, time))
-}
-
-fn stamp_of(crane: Crane, time: MonotonicTime) -> Stamp {
-  Stamp { time, stop_count: crane.stop_count, free_count: crane.free_count }
-}
-
 // This is done every tick while a connection is behind, be it with one slow command, many quick
 // ones or unread replies. A JOG that's waiting counts as held until its turn, or the wait would
 // pass for letting go.
 fn look_ahead(edit connection: listener.Connection, edit backlog: Backlog) {
   claim never uses Crane.jog_toward
 
-  backlog.look_ahead(edit connection, stamp_now())
+  backlog.look_ahead(edit connection)
   if backlog.has_jog { operate(crane => crane.hold_jog()) }
 }
 
@@ -281,25 +270,6 @@ fn carry_list(orders: Orders, sent: Stamp, is_trial: Bool) -> Text {
 fn seconds_field(time: Duration) -> Text { "seconds={time.float_seconds().to_fixed(1)}" }
 
 fn route_field(plan: Plan) -> Text { "route={plan.stops.map(((x, y)) => "{x},{y}").join(";")}" }
-
-// Brings the simulation up to the present, and then acts on the crane, all in one change. So a jog
-// ends on time however late any task runs.
-fn operate<R: Owned, E>(action: pure fn(edit Crane) -> R fails E) -> R fails E {
-  shared_state.change(Shared, (crane, tx) => {
-    before = stamp_of(crane, Clock.monotonic())
-    crane.advance_to(before.time)
-    outcome = action(edit crane)
-    if stamp_of(crane, before.time) != before { tx.wake_all(recounted) }
-    outcome
-  })
-}
-
-// Keeps the simulation from falling far behind while there are no commands.
-pub fn keep_time() {
-  while tasks.sleep(1s) is :woke {
-    operate(_ => {})
-  }
-}
 
 // The listener calls this whenever a connection ends, unless handle_connection returned normally.
 pub fn send_goodbye(socket: net.Conn, reason: listener.EndReason) {
