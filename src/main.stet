@@ -4,6 +4,7 @@ import net
 import serving
 import shared_state
 import server/listener
+import ./commands
 import ./crane { Crane }
 import ./door { Arrivals, Door }
 import ./hall { BridgeHeight, Hall, Kg, Span }
@@ -19,15 +20,15 @@ data Options is cli.Cli {
 }
 
 // Nothing starts the crane or resets it but a command whose turn has come.
-claim never uses Crane.follow except [talk.run_command]
-claim never uses Crane.follow_list except [talk.run_command]
-claim never uses Crane.jog_toward except [talk.run_command]
-claim never uses Crane.lift except [talk.run_command]
-claim never uses Crane.lower except [talk.run_command]
-claim never uses Crane.reset except [talk.run_command]
+claim never uses Crane.follow except [commands.run_command]
+claim never uses Crane.follow_list except [commands.run_command]
+claim never uses Crane.jog_toward except [commands.run_command]
+claim never uses Crane.lift except [commands.run_command]
+claim never uses Crane.lower except [commands.run_command]
+claim never uses Crane.reset except [commands.run_command]
 
 // Nor does anything else remap a thing.
-claim never uses Crane.remap except [talk.run_command]
+claim never uses Crane.remap except [commands.run_command]
 
 // The exit code is 2 for a bad option, and 1 for any other failure.
 fn main() {

@@ -6,7 +6,7 @@ import ./clearance { Body }
 import ./geometry { Mm, Point }
 import ./jog { Direction }
 import ./planner
-import ./talk { Planning }
+import ./planning { Planning }
 
 fn with_server(scenario: fn()) {
   scenarios.run(main, settings: ["--listen", "127.0.0.1:8090"], scenario)
