@@ -99,19 +99,20 @@ fn check_no_stop_since(sent: Stamp, crane: Crane) {
 // refusal instead.
 fn jog_toward(direction: Direction, sent: Stamp) {
   outcome: Refusal? = operate(crane => {
-    crane.hold_jog()
-    {
-      crane.check_may_jog()
-      check_no_stop_since(sent, crane)
-      crane.jog_toward(direction, sent.time)
-    } catch refusal {
-      return refusal
-    }
-
+    if crane.stop_count != sent.stop_count { return turn_jog_away(edit crane) }
+    crane.jog_toward(direction, sent.time) catch refusal { return refusal }
     none
   })
 
   if outcome is some(refusal) { fail refusal }
+}
+
+// A JOG that a STOP has overtaken is never passed on to the controller. Like any other, it counts
+// as holding, and `snagged` and `stopped` come before its own refusal.
+fn turn_jog_away(edit crane: Crane) -> Refusal {
+  crane.hold_jog()
+  crane.check_may_jog() catch refusal { return refusal }
+  :interrupted
 }
 
 // Routes are planned from a copy of the crane, on another thread, so that a STOP never waits for

@@ -537,7 +537,8 @@ pub fn Crane.check_may_jog(self) {
   if @jog_lock.is_locked { fail Refusal.stopped }
 }
 
-// Counts a JOG that has arrived as holding, though its turn hasn't come.
+// Counts a JOG as holding without carrying it out, since it's still waiting for its turn, or a STOP
+// has overtaken it.
 pub fn Crane.hold_jog(edit self) {
   claim @jog_lock.last_jog == @jog_lock.now
   claim identical(self, Crane { ..old self, jog_lock: @jog_lock })

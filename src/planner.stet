@@ -13,10 +13,14 @@ pub data Plan { from: Point, height: Mm, stops: List<(Mm, Mm)> }
 
 pub fn Plan.legs(self) -> List<Leg> {
   claim result.size > 0 and result[0].from == @from
+  claim every i in 1..result.size { result[i].from == result[i - 1].to }
 
   var at = Point { ..@from, z: @height }
   var legs: List<Leg> = [Leg { from: @from, to: at }]
   for (x, y) in @stops {
+    invariant legs.size > 0 and legs[legs.size - 1].to == at
+    invariant every i in 1..legs.size { legs[i].from == legs[i - 1].to }
+
     to = Point { ..at, x, y }
     legs.push(Leg { from: at, to })
     at = to
