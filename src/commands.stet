@@ -1,6 +1,6 @@
 // What each command does to the shared crane.
 import ./carry { Orders }
-import ./crane { Crane }
+import ./crane { Crane, Pull }
 import ./geometry { Mm }
 import ./hall { Name }
 import ./jog { Direction }
@@ -10,18 +10,23 @@ import ./protocol { Command }
 import ./refusal { LoadRefusal, Refusal }
 import ./sequencer
 import ./shared_crane { operate }
-import ./stamp { Stamp }
+import ./stamp { Event, Stamp }
 import ./status
 
 // What came of a command. The wording module turns it into a reply.
 pub type Answer =
   | done
-  | too_close  // People were mapped, and the load is or will be within its allowance of them.
+  | counted(Event)  // It's done, and was a STOP or freed a snag.
+  | too_close       // People were mapped, and the load is or will be within its allowance of them.
   | route(plan: Plan, time: Duration)
   | list(travels: List<(Name, Plan)>, time: Duration)
   | status(Text)
   | refused(Refusal)
   | load_refused(LoadRefusal)
+
+pub fn Answer.event(self) -> Event? {
+  if self is :counted(event) { event } else { none }
+}
 
 pub fn carry_out(command: Command, sent: Stamp) -> Answer {
   run_command(command, sent) catch failure {
@@ -82,8 +87,8 @@ fn run_command(command: Command, sent: Stamp) -> Answer {
     })
     :carry(orders) => return carry_list(orders, sent, is_trial: false)
     :plan(orders) => return carry_list(orders, sent, is_trial: true)
-    :stop => operate(crane => crane.stop())
-    :snag(pull) => operate(crane => crane.simulate_pull(pull))
+    :stop => return stop()
+    :snag(pull) => return simulate_pull(pull)
     :reset => operate(crane => crane.reset(sent.free_count))
     :poll => return :status(operate(crane => status.describe(crane)))
   }
@@ -93,6 +98,21 @@ fn run_command(command: Command, sent: Stamp) -> Answer {
 
 fn check_no_stop_since(sent: Stamp, crane: Crane) {
   if crane.stop_count != sent.stop_count { fail Refusal.interrupted }
+}
+
+fn stop() -> Answer {
+  operate(crane => {
+    crane.stop()
+    Answer.counted(:stop(crane.stop_count))
+  })
+}
+
+fn simulate_pull(pull: Pull) -> Answer {
+  operate(crane => {
+    before = crane.free_count
+    crane.simulate_pull(pull)
+    if crane.free_count > before { Answer.counted(:freeing(crane.free_count)) } else { Answer.done }
+  })
 }
 
 // A refused JOG still counts as holding. A change that fails is dropped, so this one returns its

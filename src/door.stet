@@ -1,8 +1,8 @@
 // Accepts new clients, and stamps what they sent before they were let in. A client's first command
-// can wait in the system's queue while a later STOP is carried out.
+// can wait in the system's queue while a later STOP is carried out. See stamp.stet.
 import net
 import tasks
-import ./shared_crane { stamp_now }
+import ./shared_crane { is_outdated, stamp_now }
 import ./stamp { Stamp, recounted }
 
 pub shared port Door = Arrivals { queue_stamp, find_queue_empty, admit, take_stamp }
@@ -51,6 +51,6 @@ pub fn begin_session(client: net.ConnId) -> Stamp {
 
   // An accept takes a millisecond or two to time out. A client that tried again at once, each time
   // on a new connection, would never let it, and would be refused for as long as it kept that up.
-  if not stamp_now().has_counts_of(Door.queue_stamp()) { _ = tasks.sleep(3ms) }
+  if is_outdated(Door.queue_stamp()) { _ = tasks.sleep(3ms) }
   arrived
 }

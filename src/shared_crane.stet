@@ -30,6 +30,9 @@ pub fn stamp_now() -> Stamp {
   shared_state.read(Shared, crane => stamp_of(crane, time))
 }
 
+// Whether there has been a STOP or a freeing since the stamp.
+pub fn is_outdated(stamp: Stamp) -> Bool { not stamp_now().has_counts_of(stamp) }
+
 fn stamp_of(crane: Crane, time: MonotonicTime) -> Stamp {
   Stamp { time, stop_count: crane.stop_count, free_count: crane.free_count }
 }

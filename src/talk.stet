@@ -1,13 +1,14 @@
 // Handles one connection: it reads each line, carries out the command, and sends the reply.
+// stamp.stet explains how a command that waits here is kept from undoing a STOP.
 import net
 import tasks
 import server/listener
 import ./backlog { Backlog }
 import ./commands { Answer }
-import ./door
-import ./protocol
-import ./replies { Replies }
 import ./crane { Crane }
+import ./door
+import ./protocol { Command }
+import ./replies { Replies }
 import ./shared_crane { operate, stamp_now }
 import ./stamp { Stamp }
 import ./wording
@@ -31,7 +32,7 @@ pub fn handle_connection(edit connection: listener.Connection) {
 
     connection.mark_idle()  // A shutdown doesn't wait for a connection that is between requests.
     may_wait = not replies.is_client_gone
-    (line, sent) = backlog.read_line(edit connection, may_wait) catch reason {
+    (line, sent) = backlog.next_line(edit connection, may_wait) catch reason {
       replies.flush(connection.socket)
       fail reason
     }
@@ -45,29 +46,32 @@ pub fn handle_connection(edit connection: listener.Connection) {
       return replies.flush(connection.socket)
     }
 
-    answer = match command {
-      :go_to(_, _) | :carry(_) | :plan(_) if backlog.has_stop => Answer.refused(:interrupted)
-      :go_to(_, _) | :carry(_) | :plan(_) => {
-        flush(edit replies, edit connection, edit backlog)  // Planning may take a while.
-        (_, planned) = tasks.race(
-          () => watch_backlog(edit connection, edit backlog, sent),
-          () => commands.carry_out(command, sent),
-        )
-        planned
-      }
-      :snag(_) => {
-        before = stamp_now()
-        freed = commands.carry_out(command, sent)  // This never waits, so any change is its own.
-        if stamp_now().free_count > before.free_count { backlog.count_own_freeing(stamp_now()) }
-        freed
-      }
-      else => commands.carry_out(command, sent)
+    answer = if command is :go_to(_, _) | :carry(_) | :plan(_) {
+      plan_and_carry_out(command, sent, edit replies, edit connection, edit backlog)
+    } else {
+      commands.carry_out(command, sent)
     }
 
-    if command is :stop { backlog.count_own_stop() }
-    backlog.check_socket(connection, stamp_now())
+    backlog.finish_line(connection, answer.event())
     replies.add(wording.reply_for(answer))
   }
+}
+
+// Planning may take a while, so the earlier replies are sent first, and a STOP ends it.
+fn plan_and_carry_out(
+  command: Command,
+  sent: Stamp,
+  edit replies: Replies,
+  edit connection: listener.Connection,
+  edit backlog: Backlog,
+) -> Answer {
+  if backlog.ahead.has_stop { return :refused(:interrupted) }
+  flush(edit replies, edit connection, edit backlog)
+  (_, answer) = tasks.race(
+    () => watch_backlog(edit connection, edit backlog, sent),
+    () => commands.carry_out(command, sent),
+  )
+  answer
 }
 
 // This is done every tick while a connection is behind, be it with one slow command, many quick
@@ -77,7 +81,7 @@ fn look_ahead(edit connection: listener.Connection, edit backlog: Backlog) {
   claim never uses Crane.jog_toward
 
   backlog.look_ahead(edit connection)
-  if backlog.has_jog { operate(crane => crane.hold_jog()) }
+  if backlog.ahead.has_jog { operate(crane => crane.hold_jog()) }
 }
 
 // Runs beside the planning, and cancels it by returning once a STOP has come or is waiting.
@@ -86,7 +90,7 @@ fn watch_backlog(edit connection: listener.Connection, edit backlog: Backlog, se
 
   while tasks.sleep(backlog.next_look - Clock.monotonic()) is :woke {
     look_ahead(edit connection, edit backlog)
-    if backlog.has_stop or stamp_now().stop_count != sent.stop_count { return }
+    if backlog.ahead.has_stop or stamp_now().stop_count != sent.stop_count { return }
   }
 }
 

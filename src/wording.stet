@@ -7,7 +7,7 @@ pub const server_full = "ERR server_full"
 
 pub fn reply_for(answer: Answer) -> Text {
   match answer {
-    :done => "OK"
+    :done | :counted(_) => "OK"
     :too_close => "OK too_close"
     :route(plan, time) => "OK z={plan.height} {seconds_field(time)} {route_field(plan)}"
     :list(travels, time) => {
