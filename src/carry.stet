@@ -1,5 +1,5 @@
 // A list of sculptures to move, and the rules for carrying each of them.
-import ./clearance { Body, empty_hook, gap_on, is_clear_of }
+import ./clearance { Body, empty_hook, is_clear_of, need_on }
 import ./geometry { Leg, Mm, Point }
 import ./hall { Hall, Kg, Name, Shape, Thing }
 import ./job { Halt }
@@ -47,7 +47,7 @@ pub fn Carry.spot(self) -> Point { @haul[@haul.size - 1].to }
 pub spec fn Carry.passes(self, shape: Shape) -> Bool {
   every leg in @haul {
     every point: Point {
-      if leg.has_ahead(leg.from, point) { is_clear_of(shape, @load.body, point, gap_on(leg), 0) }
+      if leg.has_ahead(leg.from, point) { is_clear_of(shape, @load.body, point, need_on(leg), 0) }
     }
   }
 }
@@ -108,7 +108,7 @@ pub fn Carry.is_blocked_by(self, thing: Thing) -> Bool {
   claim result or thing.name == @load.name or @passes(thing.shape)
 
   thing.name != @load.name
-    and not @haul.all(leg => clearance.clears(thing.shape, @load.body, leg, leg.from))
+    and not @haul.all(leg => clearance.clears(thing.shape, @load.body, leg, leg.from, need_on(leg)))
 }
 
 // Why the sculpture may not be lifted and hauled on this map, if it may not.
@@ -195,10 +195,7 @@ fn Carry.order(self) -> Order { Order { name: @load.name, x: @spot().x, y: @spot
 fn Carry.check_way(self, hall: Hall) {
   claim if succeeds { @has_way(hall) }
 
-  if @fetch is some(route) {
-    for leg in route { clearance.check_ahead(hall, empty_hook, leg, leg.from) }
-  }
-
+  if @fetch is some(route) { clearance.check_route(hall, empty_hook, route) }
   if hall.things.first_where(thing => @is_blocked_by(thing)) is some(blocker) {
     fail Refusal.blocked(blocker.name)
   }

@@ -13,7 +13,7 @@ fn refusal_for(shape: Shape, from: (Mm, Mm, Mm), to: (Mm, Mm, Mm)) -> Refusal? {
     to: Point { x: to.0, y: to.1, z: to.2 },
   }
 
-  check_ahead(hall, crate, leg, leg.from) catch refusal { return refusal }
+  check_route(hall, crate, [leg]) catch refusal { return refusal }
   none
 }
 
@@ -60,8 +60,8 @@ test "what's behind the load doesn't block it" {
     to: Point { x: 9_000, y: 9_000, z: 1_200 },
   }
 
-  expect not clears(walls, crate, leg, Point { x: 6_799, y: 6_799, z: 1_200 })
-  expect clears(walls, crate, leg, Point { x: 6_800, y: 6_800, z: 1_200 })
+  expect not clears(walls, crate, leg, Point { x: 6_799, y: 6_799, z: 1_200 }, :to_travel)
+  expect clears(walls, crate, leg, Point { x: 6_800, y: 6_800, z: 1_200 }, :to_travel)
 }
 
 type Coordinate = Int where 800 <= it <= 9_200

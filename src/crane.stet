@@ -1,8 +1,7 @@
 // The crane and its controller. Nothing here waits or reads a clock.
 import ./carry { Carries, Carry, Orders, are_done_but, moves_only }
 import ./clearance {
-  Body, empty_hook, has_room, has_room_on, has_room_to_rise, is_clear_ahead, is_inside, is_safe,
-  shortest_rope,
+  Body, Need, empty_hook, has_room, is_clear_ahead, is_inside, is_safe, need_on, shortest_rope,
 }
 import ./geometry { Area, Leg, Point }
 import ./hall { Hall, Kg, Name, Thing }
@@ -50,12 +49,12 @@ pub type Crane {
   // its way, and then it's braking.
   claim if @job is some(job) and not job.is_obstructed { job.is_clear(@hall, @body()) }
   claim if @job is some(job) and not job.is_obstructed {
-    has_room_on(@hall, @body(), job.motion.leg, @hook)
+    has_room(@hall, @body(), @hook, need_on(job.motion.leg))
   }
 
   // A jog never lands the load on anything, whenever that was mapped.
   claim if @job is some(job) and not job.is_obstructed and @errand is :jog(:down, _) {
-    has_room(@hall, @body(), job.motion.leg.to, 200)
+    has_room(@hall, @body(), job.motion.leg.to, :to_travel)
       and job.motion.leg.is_vertical()
       and job.motion.leg.to.z <= min(@hook.z, job.motion.leg.from.z)
       and job.later_legs.is_empty()
@@ -67,8 +66,8 @@ pub type Crane {
   }
 
   // Whatever is mapped, it stays clear of the hall's walls, its floor and the bridge.
-  claim is_inside(@hall, @body(), @hook, 0)
-  claim if @job is some(job) { is_inside(@hall, @body(), job.motion.leg.to, 0) }
+  claim is_inside(@hall, @body(), @hook, :to_hang)
+  claim if @job is some(job) { is_inside(@hall, @body(), job.motion.leg.to, :to_hang) }
 
   // Only mapping a thing can obstruct a job.
   claim every method except [add, remap] {
@@ -80,7 +79,8 @@ pub type Crane {
   claim every method except [advance_to] {
     @hook == old @hook
       or (old @job is some(job) and job.is_obstructed)
-      or ((old self).has_room_to_reach(@hook) and (old self).is_away_from_people(@hook))
+      or (has_room(old @hall, (old self).body(), @hook, need_to_go(old @hook, @hook))
+        and (old self).is_away_from_people(@hook))
   }
 
   // The trolley's pushes are timed to the rope as it is now, with the load that's on it.
@@ -243,12 +243,10 @@ spec fn Crane.is_end_for(self, carry: Carry, point: Point) -> Bool {
   load == carry.load and point == carry.spot()
 }
 
-spec fn Crane.has_room_to_reach(self, point: Point) -> Bool {
-  if (point.x, point.y) == (@hook.x, @hook.y) and point.z > @hook.z {
-    has_room_to_rise(@hall, @body(), point)
-  } else {
-    has_room(@hall, @body(), point, 0)
-  }
+// The next three restate parts of the rule for room on purpose, in other terms than the clearance
+// module's, so that a slip there can't make them true.
+spec fn need_to_go(from: Point, to: Point) -> Need {
+  if (to.x, to.y) == (from.x, from.y) and to.z > from.z { :to_rise } else { :to_hang }
 }
 
 spec fn Crane.is_away_from_people(self, hook: Point) -> Bool {
@@ -397,8 +395,8 @@ fn Crane.job_once_mapped(self, thing: Thing) -> Job? {
     job.brake(reason)
   }
 
-  body = if @errand is :jog(direction, _) { direction.pad(@body()) } else { @body() }
-  job.watch_for(thing.shape, body)
+  need = if @errand is :jog(direction, _) { direction.need() } else { need_on(job.motion.leg) }
+  job.watch_for(thing.shape, @body(), need)
   job
 }
 
@@ -451,7 +449,7 @@ pub fn Crane.follow(edit self, route: [Leg], seen: Crane) {
       and seen.stop_count == old @stop_count
       and seen.load == old @load
       and route[0].from == old @hook
-      and every leg in route { is_safe(old @hall, seen.body(), leg) } {
+      and every leg in route { is_safe(old @hall, seen.body(), leg, need_on(leg)) } {
     succeeds
   }
 
@@ -578,8 +576,8 @@ pub fn Crane.lower(edit self) {
   claim succeeds
     == ((old self).is_ready()
       and @load is some(load)
-      and has_room(@hall, load.body, @hook, 0)
-      and has_room(@hall, load.body, Point { ..@hook, z: load.body.height }, 0))
+      and has_room(@hall, load.body, @hook, :to_hang)
+      and has_room(@hall, load.body, Point { ..@hook, z: load.body.height }, :to_hang))
   claim if succeeds {
     @errand is :set_down and @is_heading_for(Point { ..@hook, z: @body().height })
   }
@@ -650,7 +648,7 @@ fn Crane.start(edit self, route: [Leg], take errand: Errand) {
     route.size == 1
       and route[0].is_vertical()
       and route[0].to.z <= @hook.z
-      and has_room(@hall, @body(), route[0].to, 200)
+      and has_room(@hall, @body(), route[0].to, :to_travel)
   }
 
   proved require if errand is :jog(:up, _) { route.size == 1 and route[0].to.z > @hook.z }
@@ -668,7 +666,9 @@ fn Crane.start(edit self, route: [Leg], take errand: Errand) {
     every leg in route { is_clear_ahead(@hall, @body(), leg, leg.from) }
   }
 
-  claim if succeeds and route.last() is some(last) { has_room_on(@hall, @body(), last, last.to) }
+  claim if succeeds and route.last() is some(last) {
+    has_room(@hall, @body(), last.to, need_on(last))
+  }
 
   @check_ready()
   pace: Pace = if errand is :jog(_, _) { :jog } else { :full }
@@ -827,7 +827,7 @@ spec fn Crane.holds_for(self, carry: Carry, before: Hall) -> Bool {
   @load == carry.load
     and (any thing in before.things { carry.load.stands_at(thing, carry.grip()) })
     and (every leg in carry.haul { is_clear_ahead(@hall, carry.load.body, leg, leg.from) })
-    and has_room(@hall, carry.load.body, carry.spot(), 0)
+    and has_room(@hall, carry.load.body, carry.spot(), :to_hang)
 }
 
 fn Crane.advance(edit self) {

@@ -1,6 +1,6 @@
 // Finds a way around areas, at one height. It's an A* search over their corners.
 import graph
-import ./clearance { Body, headroom }
+import ./clearance { Body }
 import ./geometry { Area, Leg, Mm, Point }
 import ./hall { Hall }
 import ./motion
@@ -69,7 +69,7 @@ fn corners(hall: Hall, body: Body, areas: [Area], z: Mm) -> List<Turn> {
       for (y, side_y) in [(area.min_y - berth, -1), (area.max_y + berth, 1)] {
         point = Point { x: Mm.of(x) else continue, y: Mm.of(y) else continue, z }
         staying = Leg { from: point, to: point }
-        if clearance.is_in_reach(hall, body, point, headroom)
+        if clearance.is_in_reach(hall, body, point, :to_travel)
             and areas.all(other => staying.misses(point, other, body.reach())) {
           turns.push(Turn { point, slant: side_x * side_y })
         }

@@ -1,5 +1,5 @@
 // A route that the crane is following, one leg after another.
-import ./clearance { Body, is_clear_ahead, is_clear_on, is_safe }
+import ./clearance { Body, Need, is_clear_ahead, is_clear_of, is_safe, need_on }
 import ./geometry { Leg, Point }
 import ./hall { Hall, Shape }
 import ./motion { Motion, Pace }
@@ -43,11 +43,13 @@ pub spec fn Job.is_clear(self, hall: Hall, body: Body) -> Bool {
 // The same, as far as this shape goes.
 pub spec fn Job.passes(self, shape: Shape, body: Body) -> Bool {
   (every point: Point {
-    if @motion.leg.has_ahead(@motion.at, point) { is_clear_on(shape, body, @motion.leg, point) }
+    if @motion.leg.has_ahead(@motion.at, point) {
+      is_clear_of(shape, body, point, need_on(@motion.leg), 0)
+    }
   })
     and every leg in @later_legs {
       every point: Point {
-        if leg.has_ahead(leg.from, point) { is_clear_on(shape, body, leg, point) }
+        if leg.has_ahead(leg.from, point) { is_clear_of(shape, body, point, need_on(leg), 0) }
       }
     }
 }
@@ -63,9 +65,9 @@ pub fn Job.new(hall: Hall, body: Body, route: [Leg], rig: Rig, pace: Pace) -> Jo
     result.halt is none and result.destination() == route[route.size - 1].to
   }
 
-  claim if every leg in route { is_safe(hall, body, leg) } { succeeds }
+  claim if every leg in route { is_safe(hall, body, leg, need_on(leg)) } { succeeds }
 
-  for leg in route { clearance.check_ahead(hall, body, leg, leg.from) }
+  clearance.check_route(hall, body, route)
   Job { motion: Motion.new(route[0], rig, pace), later_legs: copy route[1..], pace }
 }
 
@@ -97,10 +99,10 @@ pub fn Job.brake(edit self, reason: Halt) {
   @halt = @halt else reason
 }
 
-// Brakes if a shape that has just been mapped is in the way.
-pub fn Job.watch_for(edit self, shape: Shape, body: Body) {
-  is_clear = clearance.clears(shape, body, @motion.leg, @motion.at)
-    and @later_legs.all(leg => clearance.clears(shape, body, leg, leg.from))
+// Brakes if a shape that has just been mapped is in the way. `need` is for the current leg.
+pub fn Job.watch_for(edit self, shape: Shape, body: Body, need: Need) {
+  is_clear = clearance.clears(shape, body, @motion.leg, @motion.at, need)
+    and @later_legs.all(leg => clearance.clears(shape, body, leg, leg.from, need_on(leg)))
   if not is_clear {
     @brake(:blocked)
     @is_obstructed = true

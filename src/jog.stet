@@ -1,5 +1,5 @@
 // Jogging moves the hook in one direction, for as long as the commands keep coming.
-import ./clearance { Body, has_room, has_room_to_rise, is_safe }
+import ./clearance { Body, Need, has_room, is_safe, need_on }
 import ./geometry { Leg, Mm, Point }
 import ./hall { Hall }
 import ./refusal { Refusal }
@@ -29,44 +29,39 @@ pub spec fn Direction.leads(self, from: Point, to: Point, distance: Int) -> Bool
 
 // Whether the load has room here and a millimeter on, with 200 mm below it unless it's rising.
 pub spec fn can_jog(hall: Hall, body: Body, from: Point, direction: Direction) -> Bool {
-  has_room_for(hall, body, from, direction) and any to: Point {
-    direction.leads(from, to, 1) and has_room_for(hall, body, to, direction)
+  need: Need = if direction is :up { :to_rise } else { :to_travel }
+  has_room(hall, body, from, need) and any to: Point {
+    direction.leads(from, to, 1) and has_room(hall, body, to, need)
   }
 }
 
-spec fn has_room_for(hall: Hall, body: Body, hook: Point, direction: Direction) -> Bool {
-  if direction is :up {
-    has_room_to_rise(hall, body, hook)
-  } else {
-    has_room(hall, body, hook, 200)
-  }
-}
-
-// The space that a jog has to keep clear. A vertical leg has no headroom of its own.
-pub fn Direction.pad(self, body: Body) -> Body {
-  if self is :down { body.with_headroom() } else { body }
+// A jog down keeps its headroom, unlike any other way down, so it never lands the load.
+pub fn Direction.need(self) -> Need {
+  if self is :up { :to_rise } else { :to_travel }
 }
 
 // Returns the longest leg in this direction that's clear. A jog follows that, so it stops in time
 // even if its commands don't. Fails if the hook can't move at all.
 pub fn longest_leg(hall: Hall, body: Body, from: Point, direction: Direction) -> Leg {
   claim succeeds == can_jog(hall, body, from, direction)
-  claim if succeeds { result.from == from and is_safe(hall, body, result) }
+  claim if succeeds {
+    result.from == from and is_safe(hall, body, result, need_on(result))
+  }
+
   claim if succeeds {
     any distance in 1..=geometry.max_mm { direction.leads(from, result.to, distance) }
   }
 
   // A jog never sets a load down on anything.
-  claim if succeeds and direction is :down { has_room(hall, body, result.to, 200) }
+  claim if succeeds and direction is :down { has_room(hall, body, result.to, :to_travel) }
 
-  padded = direction.pad(body)
-  var longest = clear_leg(hall, padded, from, direction, 1)
+  var longest = clear_leg(hall, body, from, direction, 1)
   var reached = 1, too_far = geometry.max_mm
   while too_far - reached > 1 {
     invariant direction.leads(from, longest.to, reached)
 
     distance = (reached + too_far) / 2
-    longest = clear_leg(hall, padded, from, direction, distance) catch _ {
+    longest = clear_leg(hall, body, from, direction, distance) catch _ {
       too_far = distance
       continue
     }
@@ -81,7 +76,7 @@ fn clear_leg(hall: Hall, body: Body, from: Point, direction: Direction, distance
   claim if succeeds {
     result.from == from
       and direction.leads(from, result.to, distance)
-      and is_safe(hall, body, result)
+      and is_safe(hall, body, result, direction.need())
   }
 
   to = Point {
@@ -91,6 +86,6 @@ fn clear_leg(hall: Hall, body: Body, from: Point, direction: Direction, distance
   }
 
   leg = Leg { from, to }
-  clearance.check_ahead(hall, body, leg, from)
+  clearance.check_leg(hall, body, leg, direction.need())
   leg
 }

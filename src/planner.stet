@@ -61,14 +61,20 @@ pub fn plan(hall: Hall, body: Body, from: Point, x: Mm, y: Mm) -> Plan {
 
 // Fails with the name of whatever covers either end, which tells a planner more than `no_route`.
 fn check_ends(hall: Hall, body: Body, from: Point, to: Point) {
-  clearance.check_ahead(hall, body, Leg { from, to: from }, from) catch _ {
-    // The empty hook may rise out of a sculpture, but has to get high enough to travel over it.
-    top = Point { ..from, z: to.z }
-    clearance.check_ahead(hall, body, Leg { from, to: top }, from)
-    clearance.check_ahead(hall, body.with_headroom(), Leg { from: top, to: top }, top)
-  }
+  top = Point { ..from, z: to.z }
+  clearance.check_route(hall, body, [Leg { from, to: top }])
 
-  clearance.check_ahead(hall, body.with_headroom(), Leg { from: to, to }, to)
+  // The empty hook may rise out of a sculpture, but has to get high enough to travel over it.
+  if is_in_sculpture(hall, body, from) { clearance.check_point(hall, body, top, :to_travel) }
+  clearance.check_point(hall, body, to, :to_travel)
+}
+
+fn is_in_sculpture(hall: Hall, body: Body, hook: Point) -> Bool {
+  staying = Leg { from: hook, to: hook }
+  hall.things.any(
+    thing => thing.shape is :sculpture(_)
+      and not clearance.clears(thing.shape, body, staying, hook, :to_hang)
+  )
 }
 
 // The hoist counts twice, since the load will have to come down again.

@@ -107,8 +107,7 @@ test "each plan is clear, and there is one whenever a flood fill finds a way" (c
     return
   }
 
-  hall = hall_with(shapes)
-  for leg in route.legs() { clearance.check_ahead(hall, crate, leg, leg.from) }
+  clearance.check_route(hall_with(shapes), crate, route.legs())
   expect route.stops.last() == (18_000, 10_000)
 }
 
@@ -159,9 +158,6 @@ test "there is a route whenever the gaps leave 1 mm to spare" (count: ShapeCount
     return
   }
 
-  for leg in route.legs() {
-    clearance.check_ahead(hall_with(shapes), crate, leg, leg.from)
-  }
-
+  clearance.check_route(hall_with(shapes), crate, route.legs())
   expect route.stops.last() == (18_000, 10_000)
 }

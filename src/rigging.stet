@@ -1,5 +1,5 @@
 // The rules for picking a sculpture up.
-import ./clearance { Body, empty_hook, headroom, is_clear_of, is_inside, is_safe }
+import ./clearance { Body, empty_hook, headroom, is_clear_of, is_inside, is_safe, need_on }
 import ./geometry { Leg, Point }
 import ./hall { Hall, Kg, Name, Sculpture, Thing }
 import ./refusal { Refusal }
@@ -74,18 +74,19 @@ pub spec fn can_lift(hall: Hall, name: Str, hook: Point, capacity: Kg) -> Bool {
       and (hook.x - sculpture.x) * (hook.x - sculpture.x)
           + (hook.y - sculpture.y) * (hook.y - sculpture.y)
         <= 100 * 100
-      and has_room_to_lift(hall, name, sculpture, hook)
+      and is_free_to_lift(hall, name, sculpture, hook)
   }
 }
 
-spec fn has_room_to_lift(hall: Hall, name: Str, sculpture: Sculpture, hook: Point) -> Bool {
+spec fn is_free_to_lift(hall: Hall, name: Str, sculpture: Sculpture, hook: Point) -> Bool {
   body = Body { radius: sculpture.radius, height: sculpture.height }
   grip = Point { x: sculpture.x, y: sculpture.y, z: sculpture.height }
-  is_safe(hall, empty_hook, Leg { from: hook, to: Point { ..grip, z: hook.z } })
-    and is_inside(hall, body, grip, 0)
+  centering = Leg { from: hook, to: Point { ..grip, z: hook.z } }
+  is_safe(hall, empty_hook, centering, need_on(centering))
+    and is_inside(hall, body, grip, :to_hang)
     and grip.z + 200 <= hall.height - clearance.shortest_rope
     and every other in hall.things {
-      other.name == name or is_clear_of(other.shape, body, grip, 0, 0)
+      other.name == name or is_clear_of(other.shape, body, grip, :to_hang, 0)
     }
 }
 
@@ -102,9 +103,12 @@ pub fn plan_lift(hall: Hall, name: Name, hook: Point, capacity: Kg) -> Lift {
   claim if succeeds { is_under(hall, result.load, result.grip, 0) }
   claim if succeeds { is_taken_off(result.hall_after, result.load, hall) }
 
-  claim if succeeds { is_safe(result.hall_after, result.load.body, result.rise) }
+  claim if succeeds {
+    is_safe(result.hall_after, result.load.body, result.rise, need_on(result.rise))
+  }
+
   claim if can_lift(hall, name, hook, capacity) {
-    succeeds and every leg in result.approach(hook) { is_safe(hall, empty_hook, leg) }
+    succeeds and every leg in result.approach(hook) { is_safe(hall, empty_hook, leg, need_on(leg)) }
   }
 
   sculpture = find_sculpture(hall, name, capacity)
@@ -115,7 +119,7 @@ pub fn plan_lift(hall: Hall, name: Name, hook: Point, capacity: Kg) -> Lift {
   rise = Leg { from: grip, to: Point { ..grip, z: grip.z + headroom } }
   var hall_after = copy hall
   hall_after.remove(name)
-  clearance.check_ahead(hall_after, body, rise, grip)
+  clearance.check_route(hall_after, body, [rise])
   Lift { load: Load { name, body, weight: sculpture.weight }, grip, hall_after, rise }
 }
 

@@ -44,7 +44,7 @@ pub fn plan(crane: Crane, orders: Orders, find_route: Router) -> List<Proposal> 
 fn Scene.plan_next(self, left: [Order], find_route: Router) -> Proposal {
   var first_refusal: Refusal? = none
   for i, order in left {
-    if not @has_room_at_ends(order) { continue }
+    if not @is_worth_planning(order) { continue }
     return @plan_carry(order, find_route) catch Refusal(refusal) {
       if i == 0 { first_refusal = refusal }
       continue
@@ -59,13 +59,13 @@ fn Scene.plan_next(self, left: [Order], find_route: Router) -> Proposal {
 
 // A list can take 210 tries, and a route can take seconds. Most tries that fail are for a spot that
 // hasn't been cleared yet, and this rules those out with no search.
-fn Scene.has_room_at_ends(self, order: Order) -> Bool {
+fn Scene.is_worth_planning(self, order: Order) -> Bool {
   {
     found = rigging.find_sculpture(@hall, order.name, @capacity)
     top = Point { x: found.x, y: found.y, z: @hall.height - shortest_rope }
     lift = rigging.plan_lift(@hall, order.name, top, @capacity)
     spot = Point { x: order.x, y: order.y, z: found.height }
-    clearance.check_ahead(lift.hall_after, lift.load.body, Leg { from: spot, to: spot }, spot)
+    clearance.check_point(lift.hall_after, lift.load.body, spot, :to_hang)
   } catch Refusal(_) {
     return false
   }
@@ -90,7 +90,7 @@ fn Scene.plan_haul(self, load: Load, order: Order, find_route: Router) -> Propos
   travel = find_route(@hall, load.body, @hook, order.x, order.y)
   above = Point { x: order.x, y: order.y, z: travel.height }
   descent = Leg { from: above, to: Point { ..above, z: load.body.height } }
-  clearance.check_ahead(@hall, load.body, descent, above)
+  clearance.check_route(@hall, load.body, [descent])
   Proposal { carry: Carry { load, fetch: none, haul: moving_legs(travel) + [descent] }, travel }
 }
 
