@@ -161,7 +161,7 @@ fn Order.is_met(self, hall: Hall) -> Bool {
 
 // The map may have changed while a list was planned. This fails unless the carries still do just
 // the orders that are `left`, and each will be clear at its turn.
-pub fn check_list(left: [Order], carries: [Carry], hall: Hall) {
+pub fn check_against_map(left: [Order], carries: [Carry], hall: Hall) {
   claim if succeeds {
     every order in left {
       any carry in carries { carry.does(order) }

@@ -19,9 +19,11 @@ pub type Pull = Int where -1_000_000 <= it <= 1_000_000
 
 // What a job is for.
 type Errand =
-  | move
+  | idle  // There's no job.
+  | go_to
   | jog(direction: Direction, last_heard: MonotonicTime)
-  | pick_up(Name)
+  | pick_up(Name)  // A LIFT, until it takes hold.
+  | raise          // The rest of a LIFT.
   | set_down
   | carry(Carries)  // The job fetches the first one's sculpture, or hauls it if it's on the hook.
 
@@ -38,9 +40,10 @@ pub type Crane {
   pub readonly stop_count: Int = 0,       // how many STOP commands there have been
   pub readonly free_count: Int = 0,       // how many times a snag has been freed
   pub readonly is_snagged: Bool = false,  // from when a snag is suspected until it's reset
-  errand: Errand = :move,
+  errand: Errand = :idle,
   pull: Pull = 0,  // Part of the simulation. The controller sees only the load cell.
 }
+  claim (@job is none) == (@errand is :idle)
   claim if @job is some(job) { job.motion.at == @hook }
   claim if @load is some(load) { load.weight <= @capacity }
   claim if @is_snagged and @job is some(job) { job.halt is not none }
@@ -338,13 +341,8 @@ pub fn Crane.add(edit self, take thing: Thing) {
     succeeds
   }
 
-  if @load is some(load) {
-    if thing.name == load.name or @hall.find(thing.name) is not none { fail Refusal.name_taken }
-    if @hall.things.size + 1 >= hall.max_things { fail Refusal.map_full }
-  }
-
   job = @job_once_mapped(thing)
-  @hall.add(thing)
+  @hall.add(thing, reserved: @load?.name)
   @job = job
 
   // This keeps the proof of the braking time quick.
@@ -441,7 +439,7 @@ pub fn Crane.follow(edit self, route: [Leg], seen: Crane) {
   claim never panics
   claim if seen.stop_count != old @stop_count { fails }
   claim if succeeds {
-    @is_heading_for(route[route.size - 1].to) and @errand is :move
+    @is_heading_for(route[route.size - 1].to) and @errand is :go_to
   }
 
   // A safe route is accepted, if nothing came between.
@@ -457,7 +455,7 @@ pub fn Crane.follow(edit self, route: [Leg], seen: Crane) {
     fail Refusal.interrupted
   }
 
-  @start(route, :move)
+  @start(route, :go_to)
 }
 
 // A jog's 500 ms count from when its latest command was `sent`, however long that waited.
@@ -614,7 +612,8 @@ pub fn Crane.check_list(self, orders: Orders, carries: [Carry], seen: Crane) {
   }
 
   @check_ready()
-  carry.check_list(carry.still_to_do(orders, @hall, @load, @capacity), carries, @hall)
+  left = carry.still_to_do(orders, @hall, @load, @capacity)
+  carry.check_against_map(left, carries, @hall)
 }
 
 // What's left of the list that it's following, beginning with the current carry.
@@ -640,6 +639,7 @@ pub fn Crane.check_ready(self) {
 // Every job begins here.
 fn Crane.start(edit self, route: [Leg], take errand: Errand) {
   require route.size > 0, route[0].from == @hook
+  proved require errand is not :idle
   proved require if errand is :jog(_, last_heard) {
     @now - last_heard < 500ms and not @jog_lock.is_locked
   }
@@ -785,7 +785,7 @@ pub fn Crane.advance_to(edit self, time: MonotonicTime) {
     }
 
     invariant if (old self).is_stopped() { @stays_stopped(old self) }
-    invariant @load == old @load or @errand is :move or old @errand is :carry(_)
+    invariant @load == old @load or @errand is :raise | :idle or old @errand is :carry(_)
     invariant if old @errand is :jog(_, _) and @job is not none { @errand == old @errand }
 
     // A snag holds the hoist.
@@ -808,8 +808,8 @@ spec fn Crane.keeps_errand(self, earlier: Crane) -> Bool {
   }
 
   match earlier.errand {
-    :move | :jog(_, _) => @job is none and @hook == began.destination()
-    :pick_up(name) => @load is some(load) and load.name == name and @errand is :move
+    :idle | :go_to | :raise | :jog(_, _) => @job is none and @hook == began.destination()
+    :pick_up(name) => @load is some(load) and load.name == name and @errand is :raise | :idle
     :set_down => @job is none and @load is none
     :carry(carries) => are_done_but(@carries(), carries, @hall)
       and (@errand is :carry(_) or (@job is none and @load is none))
@@ -842,8 +842,11 @@ fn Crane.advance(edit self) {
     @errand is not :carry(_)
   }
 
-  claim if old @errand is :move { @errand is :move and @load == old @load }
-  claim @load == old @load or @errand is :move or old @errand is :carry(_)
+  claim if old @errand is :idle | :go_to | :raise {
+    (@errand == old @errand or @errand is :idle) and @load == old @load
+  }
+
+  claim @load == old @load or @errand is :raise | :idle or old @errand is :carry(_)
   claim if old @job is none {
     @job is none and @halt == old @halt and identical(@hall, old @hall)
   }
@@ -901,10 +904,10 @@ fn Crane.finish_job(edit self) {
   claim @keeps_errand(old self) and @takes_hold_as_planned(old self)
 
   errand = @errand
-  self = Crane { ..self, halt: @job?.halt, job: none, errand: :move }
+  self = Crane { ..self, halt: @job?.halt, job: none, errand: :idle }
   if @halt is not none { return }
   match errand {
-    :move | :jog(_, _) => {}
+    :idle | :go_to | :raise | :jog(_, _) => {}
     :pick_up(name) => @pick_up(name) catch _ { @halt = :lift_refused }
     :set_down => @set_down()
     :carry(carries) if @load is none => @begin_haul(carries)
@@ -958,7 +961,7 @@ fn Crane.pick_up(edit self, name: Name) {
   claim if succeeds { @load is some(load) and is_under(old @hall, load, @hook, 0) }
 
   rise = @take_hold(name)
-  @start([rise], :move) catch _ { panic("a lift was planned that isn't clear") }
+  @start([rise], :raise) catch _ { panic("a lift was planned that isn't clear") }
 }
 
 // Returns the leg that would take the load off the floor. The rules are asked again here, since the

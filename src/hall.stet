@@ -118,11 +118,16 @@ pub fn Hall.find(self, name: Str) -> read Thing? {
   @things.first_where(thing => thing.name == name)
 }
 
-pub fn Hall.add(edit self, take thing: Thing) {
-  claim fails == ((old self).has_name(old thing.name) or old @things.size == max_things)
+// `reserved` names a thing that's off the map for now, and keeps its name and its place there.
+pub fn Hall.add(edit self, take thing: Thing, reserved: Str? = none) {
+  spec count = old @things.size + if reserved is none { 0 } else { 1 }
 
-  if @find(thing.name) is not none { fail Refusal.name_taken }
-  if @things.size >= max_things { fail Refusal.map_full }
+  claim fails
+    == ((old self).has_name(old thing.name) or reserved == old thing.name or count >= max_things)
+
+  if reserved == thing.name or @find(thing.name) is not none { fail Refusal.name_taken }
+  places = if reserved is none { max_things } else { max_things - 1 }
+  if @things.size >= places { fail Refusal.map_full }
   @things.push(thing)
 }
 
