@@ -1,17 +1,11 @@
 import ./carry { Order, Orders }
+import ./fixtures { across_hall, crane_with, crew_at, new_crane, statue, wall_at }
 import ./geometry { Area, Mm }
 import ./hall { BridgeHeight, Sculpture, Shape }
 import ./motion { settled_sway }
 import ./planner { Plan }
 import ./refusal { LoadRefusal }
 import ./sequencer
-
-// The hook starts at (10000, 5000, 7000).
-fn new_crane() -> Crane {
-  Crane.new(Hall.new(20_000, 10_000, 8_000), 1_000, Clock.monotonic())
-}
-
-fn across_hall(x1: Mm, x2: Mm) -> Area { Area.between_corners(x1, 0, x2, 10_000) }
 
 fn Crane.wait(edit self, time: Duration) { @advance_to(@now + time) }
 
@@ -50,7 +44,7 @@ test "a jog goes on while its commands arrive, and brakes half a second after th
   expect crane.hook == Point { x: 12_058, y: 5_000, z: 7_000 }
 }
 
-test "a command for another direction is refused, and doesn't keep a jog going" {
+test "a JOG in another direction is refused, and doesn't keep a jog going" {
   var crane = new_crane()
   crane.jog_now(:plus_x)
   crane.wait(400ms)
@@ -59,8 +53,8 @@ test "a command for another direction is refused, and doesn't keep a jog going" 
   expect crane.job?.halt == :jog_timeout
 }
 
-test "no other command keeps a jog going, nor does a JOG that's only waiting" {
-  var crane = crane_with(Sculpture { ..under_hook, x: 2_000 })
+test "only a JOG that's carried out keeps a jog going, and not one that's waiting" {
+  var crane = crane_with_bull(Sculpture { ..under_hook, x: 2_000 })
   crane.jog_now(:plus_x)
   crane.wait(400ms)
   crane.hold_jog()
@@ -87,7 +81,7 @@ test "an older JOG doesn't cut short a jog that a newer one keeps going" {
   expect crane.job is some(job) and job.halt is none
 }
 
-test "letting go takes a full 500 ms, wherever in a tick it begins" {
+test "letting go of a jog takes a full 500 ms, wherever in a tick it begins" {
   var crane = new_crane()
   jogged_at = crane.now + 1ms * each(0..10)
   crane.advance_to(jogged_at)
@@ -247,21 +241,19 @@ test "an area that's mapped on a later leg brakes the crane" {
 
 const under_hook = Sculpture { x: 10_000, y: 5_000, radius: 500, height: 2_000, weight: 1_000 }
 
-fn crane_with(bull: Sculpture) -> Crane {
-  var crane = new_crane()
-  crane.add(Thing { name: "bull", shape: :sculpture(bull) })
-  crane
+fn crane_with_bull(bull: Sculpture) -> Crane {
+  crane_with([Thing { name: "bull", shape: :sculpture(bull) }])
 }
 
 fn loaded_crane() -> Crane {
-  var crane = crane_with(under_hook)
+  var crane = crane_with_bull(under_hook)
   crane.lift("bull")
   crane.run_to_end()
   crane
 }
 
 fn refusal_to_lift(bull: Sculpture) -> Refusal? {
-  var crane = crane_with(bull)
+  var crane = crane_with_bull(bull)
   crane.lift("bull") catch refusal { return refusal }
   none
 }
@@ -275,7 +267,7 @@ test "a lift is refused if the load is too heavy, too tall or not under the hook
 }
 
 test "a hook that's a little off is centered before it lifts" {
-  var crane = crane_with(Sculpture { ..under_hook, x: 10_060, y: 5_080 })
+  var crane = crane_with_bull(Sculpture { ..under_hook, x: 10_060, y: 5_080 })
   crane.lift("bull")
   crane.run_to_end()
   expect crane.load?.name == "bull" and crane.hook == Point { x: 10_060, y: 5_080, z: 2_200 }
@@ -293,7 +285,7 @@ test "only a sculpture is lifted, and only one at a time" {
 }
 
 test "a sculpture isn't lifted with people in its allowance, even if they come late" {
-  var crane = crane_with(under_hook)
+  var crane = crane_with_bull(under_hook)
   crane.lift("bull")
   crane.add(Thing { name: "crew", shape: :occupied(across_hall(10_799, 11_000)) })
   crane.run_to_end()
@@ -302,7 +294,7 @@ test "a sculpture isn't lifted with people in its allowance, even if they come l
 }
 
 test "a sculpture that's changed on the map while the hook comes down isn't lifted" {
-  var crane = crane_with(under_hook)
+  var crane = crane_with_bull(under_hook)
   crane.lift("bull")
   crane.remove("bull")
   changed = each(Sculpture { ..under_hook, weight: 1_001 }, Sculpture { ..under_hook, x: 10_050 })
@@ -345,7 +337,7 @@ fn Crane.interrupt(edit self, interruption: Interruption) {
 test "a LIFT or LOWER that's cut short in its last tick neither takes hold nor lets go" {
   var crane = loaded_crane()
   if each(true, false) {
-    crane = crane_with(Sculpture { ..under_hook, height: 6_000 })
+    crane = crane_with_bull(Sculpture { ..under_hook, height: 6_000 })
     crane.lift("bull")
   } else {
     crane.lower()
@@ -389,7 +381,7 @@ test "a load keeps its name and its place on a full map" {
 }
 
 test "a pull of over 5 kg and 5% of the load, either way, stops the hoist where it is" {
-  var crane = crane_with(Sculpture { ..under_hook, weight: 600 })
+  var crane = crane_with_bull(Sculpture { ..under_hook, weight: 600 })
   crane.lift("bull")
   crane.run_to_end()
   crane.jog_now(:up)
@@ -412,7 +404,7 @@ test "any pull that overloads the crane is a snag" {
 }
 
 test "a pull that's too much for the new weight is a snag once a load is lifted or let go of" {
-  var crane = crane_with(under_hook)
+  var crane = crane_with_bull(under_hook)
   crane.simulate_pull(3)
   crane.lift("bull")
   crane.run_to_end()
@@ -440,20 +432,7 @@ test "a snag while traveling brakes the trolley, and a reset doesn't resume the 
 
 // ## Lists
 
-fn statue(name: Name, x: Mm, y: Mm = 5_000) -> Thing {
-  Thing { name, shape: :sculpture(Sculpture { x, y, radius: 500, height: 1_500, weight: 900 }) }
-}
-
-fn crew_at(x: Mm, y: Mm = 5_000) -> Thing {
-  Thing { name: "crew", shape: :occupied(Area.between_corners(x, y, x, y)) }
-}
-
-fn crane_with_pair() -> Crane {
-  var crane = new_crane()
-  crane.add(statue("a", 6_000))
-  crane.add(statue("b", 12_000))
-  crane
-}
+fn crane_with_pair() -> Crane { crane_with([statue("a", 6_000), statue("b", 12_000)]) }
 
 // b has to go first.
 const the_shift: Orders = [
@@ -513,7 +492,7 @@ test "a list that's cut short at any moment stays so, and the same list then fin
   }
 }
 
-test "it can be planned again wherever it's stopped, even on a slanting leg that brushes a corner" {
+test "a list can be planned again wherever it's stopped, even on a slant that brushes a corner" {
   var crane = crane_with_pair()
   crew = Area.between_corners(8_000, each(2_000, 4_999), 9_000, each(5_001, 7_777))
   crane.add(Thing { name: "crew", shape: :occupied(crew) })
@@ -550,7 +529,7 @@ test "a later carry that isn't clear at its turn ends the list right there" {
   expect crane.load is none and crane.hall.things.has(statue("b", 16_000))
 }
 
-test "so does one whose empty hook can't get to the sculpture" {
+test "a later carry whose empty hook can't get to its sculpture ends the list right there" {
   var crane = crane_with_pair()
   crane.carry_now(the_shift)
   while crane.hook.x < 15_500 { crane.wait(tick) }
@@ -677,10 +656,6 @@ test "a list is refused if one of its sculptures was changed while it was planne
 
 // ## Remapping
 
-fn wall_at(x: Mm, height: Mm) -> Thing {
-  Thing { name: "wall", shape: :obstacle(across_hall(x, x + 100), height) }
-}
-
 test "a thing is remapped where it is on the map, and only as its own kind" {
   things: List<Thing> = [wall_at(1_000, 500), crew_at(3_000), statue("a", 5_000)]
   changes: List<Thing> = [wall_at(2_000, 900), crew_at(4_000), statue("a", 6_000)]
@@ -726,7 +701,7 @@ test "a jog down keeps its headroom over something that's remapped after it bega
 }
 
 test "a LIFT goes by what its sculpture is remapped as while the hook comes down" {
-  var crane = crane_with(under_hook)
+  var crane = crane_with_bull(under_hook)
   crane.lift("bull")
   crane.wait(1s)
   (changed, halt) = each<(Sculpture, Halt?)>(
@@ -855,7 +830,7 @@ test "the empty hook gets out from among any sculptures, and touches none once i
 
 // The smallest load takes up no more room than the empty hook.
 test "a sculpture still blocks and brakes a load that's rising, however small" {
-  var crane = crane_with(each(under_hook, Sculpture { ..under_hook, radius: 0, height: 0 }))
+  var crane = crane_with_bull(each(under_hook, Sculpture { ..under_hook, radius: 0, height: 0 }))
   crane.lift("bull")
   crane.run_to_end()
   crane.jog_now(:up)
@@ -865,7 +840,7 @@ test "a sculpture still blocks and brakes a load that's rising, however small" {
   expect crane.route_to(18_000, 5_000) fails :blocked("a")
 }
 
-test "one that's mapped in the way of the travel after a rise brakes the hook, which can rise again" {
+test "a sculpture in the way of the travel after a rise brakes the hook, which can rise again" {
   var crane = new_crane()
   crane.hoist_to(1_000)
   crane.run_to_end()
@@ -882,24 +857,32 @@ test "one that's mapped in the way of the travel after a rise brakes the hook, w
 
 // Few places, so that commands often meet. They're 2.5 m apart around the hook's start.
 type Place = Int where 0 <= it <= 8
-type Tenths = Int where 0 <= it <= 40
+
+type Courses = Int where 0 <= it <= 40  // A wall is built in courses of 200 mm.
+
+// What another client may do in the middle of any move.
+type Interference =
+  | build_wall(Place, Courses)
+  | occupy(Place)
+  | clear(Place)
+  | shift(Place, to: Place, height: Courses)
+  | stop
+
+type Tenths = Int where 0 <= it <= 40  // of a second
 
 type Exhibit = bull | horse
 
-type Step =
-  | build_wall(Place, height: Tenths)
-  | occupy(Place)
-  | clear(Place)
-  | shift(Place, to: Place, height: Tenths)
+type Operation =
   | go_to(Place)
   | fetch(Exhibit)
   | lower
-  | hold(Direction, seconds: Tenths)
-  | stop
+  | hold(Direction, Tenths)
   | snag
   | free
-  | wait(seconds: Tenths)
+  | wait(Tenths)
   | finish
+
+type Step = interfere(Interference) | operate(Operation)
 
 fn spot(place: Place) -> (Mm, Mm) { (7_500 + place % 3 * 2_500, 2_500 + place / 3 * 2_500) }
 
@@ -952,7 +935,7 @@ fn Crane.go_to(edit self, x: Mm, y: Mm) {
   @follow(route, copy self) catch refusal { panic("a plan was {refusal.words()}") }
 }
 
-fn wall_beside(place: Place, height: Tenths) -> Shape {
+fn wall_beside(place: Place, height: Courses) -> Shape {
   (x, y) = spot(place)
   :obstacle(Area.between_corners(x + 1_200, y - 1_200, x + 1_300, y + 1_200), height * 200)
 }
@@ -962,8 +945,8 @@ fn people_on(place: Place) -> Shape {
   :occupied(Area.between_corners(x - 400, y - 400, x + 400, y + 400))
 }
 
-fn Crane.take_step(edit self, step: Step) {
-  match step {
+fn Crane.interfere(edit self, interference: Interference) {
+  match interference {
     :build_wall(place, height) =>
       @add(Thing { name: "thing-{place}", shape: wall_beside(place, height) })
     :occupy(place) => @add(Thing { name: "thing-{place}", shape: people_on(place) })
@@ -973,6 +956,12 @@ fn Crane.take_step(edit self, step: Step) {
       is_wall = @hall.find(name)?.shape is some(:obstacle(_, _))
       @remap(Thing { name, shape: if is_wall { wall_beside(to, height) } else { people_on(to) } })
     }
+    :stop => @stop()
+  }
+}
+
+fn Crane.operate(edit self, operation: Operation) {
+  match operation {
     :go_to(place) => @go_to(spot(place).0, spot(place).1)
     :fetch(exhibit) => {
       if @hall.find(exhibit.name)?.shape is some(:sculpture(found)) { @go_to(found.x, found.y) }
@@ -980,17 +969,16 @@ fn Crane.take_step(edit self, step: Step) {
       @lift(exhibit.name)
     }
     :lower => @lower()
-    :hold(direction, seconds) => for _ in 0..seconds {
+    :hold(direction, tenths) => for _ in 0..tenths {
       @jog_now(direction)
       @wait_and_watch(100ms)
     }
-    :stop => @stop()
     :snag => @simulate_pull(200)
     :free => {
       @simulate_pull(0)
       @reset_now()
     }
-    :wait(seconds) => @wait_and_watch(100ms * seconds)
+    :wait(tenths) => @wait_and_watch(100ms * tenths)
     :finish => @finish_and_watch()
   }
 }
@@ -1010,11 +998,16 @@ test "whatever clients send, the load touches nothing, ends still and is never l
   starts_loaded: Bool,
   steps: List<Step>,
 ) {
-  var crane = if starts_loaded { loaded_crane() } else { crane_with(under_hook) }
+  var crane = if starts_loaded { loaded_crane() } else { crane_with_bull(under_hook) }
   horse = Sculpture { x: 7_500, y: 7_500, radius: 800, height: 3_000, weight: 400 }
   crane.add(Thing { name: "horse", shape: :sculpture(horse) })
   for step in steps {
-    crane.take_step(step) catch _ {}  // Many steps are refused.
+    // Many steps are refused.
+    match step {
+      :interfere(interference) => crane.interfere(interference) catch _ {}
+      :operate(operation) => crane.operate(operation) catch _ {}
+    }
+
     standing = crane.hall.things.count(thing => thing.shape is :sculpture(_))
     expect standing == if crane.load is none { 2 } else { 1 }
     expect crane.measures_of("bull") == (500, 2_000, 1_000)
@@ -1053,9 +1046,9 @@ test "moves in time with the swing of a long rope can't build it up" {
 // Hangs a load from `rope` mm of rope, in the middle of the hall.
 fn crane_carrying(hall_height: BridgeHeight, height: Mm, rope: Mm) -> Crane {
   var crane = Crane.new(Hall.new(1_000_000, 1_000_000, hall_height), 1_000, Clock.monotonic())
-  statue = Sculpture { x: 500_000, y: 500_000, radius: 500, height, weight: 900 }
-  crane.add(Thing { name: "statue", shape: :sculpture(statue) })
-  crane.lift("statue")
+  totem = Sculpture { x: 500_000, y: 500_000, radius: 500, height, weight: 900 }
+  crane.add(Thing { name: "totem", shape: :sculpture(totem) })
+  crane.lift("totem")
   crane.run_to_end()
   crane.hoist_to(hall_height - rope)
   crane.run_to_end()
@@ -1072,13 +1065,15 @@ fn Crane.disturb(edit self, sway: LeftOver) {
 }
 
 type LeftOver = Int where -55 <= it <= 55
+type Fifths = Int where 0 <= it <= 40       // of a second
+type StopTenths = Int where 0 <= it <= 100  // of a second
 type Percent = Int where 0 <= it <= 100
 type Offset = Int where -9_000 <= it <= 9_000
 
 type Move = travel(x: Offset, y: Offset) | jog(Direction) | hoist(Percent)
 
 // A move is stopped this long after the hook sets off, unless it has ended by then.
-data Trip { left_over: LeftOver, pause: Tenths, move: Move, stop_after: Percent? }
+data Trip { left_over: LeftOver, pause: Fifths, move: Move, stop_after: StopTenths? }
 
 fn Crane.make_trip(edit self, trip: Trip) {
   @disturb(trip.left_over)
@@ -1120,7 +1115,7 @@ test "no part of any load swings past its allowance, whatever swing it had befor
 }
 
 // Drawn cases seldom begin a move just as the old swing adds most to the new one.
-test "nor does it when an old swing is at its worst" {
+test "no part of a load swings past its allowance when an old swing is at its worst" {
   (hall_height, height, rope) = each(
     (9_000, 2_000, 1_450),
     (9_000, 2_001, 1_450),
@@ -1138,7 +1133,7 @@ test "nor does it when an old swing is at its worst" {
 }
 
 // Along x, this leg gains one millimeter in each swing on a steady 3 mm a tick.
-test "nor does it on a long leg whose whole millimeters fall in time with the swing" {
+test "a load keeps its allowance on a long leg whose whole millimeters fall in time with the swing" {
   var crane = crane_carrying(9_000, 7_800, 1_000)
   crane.go_to(920_315, 705_942)
   while crane.job is not none { crane.wait_and_watch(1s) }
@@ -1193,7 +1188,7 @@ fn orders_for(placings: Placings) -> Orders {
   orders
 }
 
-type Walls = List<(Place, Tenths)> where it.size <= 4
+type Walls = List<(Place, Courses)> where it.size <= 4
 
 fn furnished_crane(walls: Walls, starts_loaded: Bool) -> Crane {
   var crane = new_crane()
@@ -1201,7 +1196,7 @@ fn furnished_crane(walls: Walls, starts_loaded: Bool) -> Crane {
   if starts_loaded { crane.lift("a") }
   crane.run_to_end()
   for (place, height) in walls {
-    crane.take_step(:build_wall(place, height)) catch _ {}
+    crane.interfere(:build_wall(place, height)) catch _ {}
   }
 
   crane
@@ -1290,18 +1285,12 @@ test "a list is refused or carried just as its four commands would be, tried in 
   expect (model.now - crane.now).ms().abs() <= 40 * expected.size
 }
 
-type Meddling =
-  | build_wall(Place, Tenths)
-  | occupy(Place)
-  | clear(Place)
-  | stop
-  | snag
-  | take_away(Piece)
-  | put(Placing)
-  | shift(Place, to: Place, height: Tenths)
-  | remap(Placing)
+// What a client may do to a list's own sculptures.
+type Tampering = snag_briefly | take_away(Piece) | put(Placing) | remap(Placing)
 
-type Meddlings = List<(Tenths, Meddling)> where it.size <= 8
+type Meddling = interfere(Interference) | tamper(Tampering)
+type Seconds = Int where 0 <= it <= 40
+type Meddlings = List<(Seconds, Meddling)> where it.size <= 8
 
 // Runs the list for a while. Each load that it takes hold of has to be one that was `planned`, with
 // nothing on its spot, and nothing but that load may move.
@@ -1344,18 +1333,14 @@ test "whatever clients do during a list, it lifts only what it should, and touch
     crane.watch_list(1s * seconds, orders, planned)
     if crane.job is none { break }
     match meddling {
-      :build_wall(place, height) => crane.take_step(:build_wall(place, height)) catch _ {}
-      :occupy(place) => crane.take_step(:occupy(place)) catch _ {}
-      :clear(place) => crane.take_step(:clear(place)) catch _ {}
-      :stop => crane.stop()
-      :snag => crane.interrupt(:snag)
-      :take_away(piece) => {
+      :interfere(interference) => crane.interfere(interference) catch _ {}
+      :tamper(:snag_briefly) => crane.interrupt(:snag)
+      :tamper(:take_away(piece)) => {
         untouched.retain(name => name != piece.name)
         crane.remove(piece.name) catch _ {}
       }
-      :put(Placing { piece, place }) => crane.add(piece_at(piece, place)) catch _ {}
-      :shift(place, to, height) => crane.take_step(:shift(place, to, height)) catch _ {}
-      :remap(Placing { piece, place }) => {
+      :tamper(:put(Placing { piece, place })) => crane.add(piece_at(piece, place)) catch _ {}
+      :tamper(:remap(Placing { piece, place })) => {
         crane.remap(piece_at(piece, place)) catch _ { continue }
         untouched.retain(name => name != piece.name)
       }

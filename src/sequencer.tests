@@ -1,20 +1,6 @@
+import ./fixtures { crane_with, statue, wall_at }
 import ./geometry { Area }
-import ./hall { Name, Sculpture, Thing }
-
-// The hook starts at (10000, 5000, 7000).
-fn crane_with(things: [Thing]) -> Crane {
-  var crane = Crane.new(Hall.new(20_000, 10_000, 8_000), 1_000, Clock.monotonic())
-  for thing in things { crane.add(thing) }
-  crane
-}
-
-fn statue(name: Name, x: Mm, height: Mm = 1_500, weight: Kg = 900) -> Thing {
-  Thing { name, shape: :sculpture(Sculpture { x, y: 5_000, radius: 500, height, weight }) }
-}
-
-fn wall(name: Name, x: Mm, height: Mm) -> Thing {
-  Thing { name, shape: :obstacle(Area.between_corners(x, 0, x + 100, 10_000), height) }
-}
+import ./hall { Name, Thing }
 
 fn to(name: Name, x: Mm) -> Order { Order { name, x, y: 5_000 } }
 
@@ -59,13 +45,13 @@ test "a sculpture that's exactly on its spot is dropped unchecked" {
 }
 
 test "the first bad name is refused before any route is" {
-  crane = crane_with([statue("a", 2_000), wall("wall", 6_000, 100)])
+  crane = crane_with([statue("a", 2_000), wall_at(6_000, 100)])
   expect outcome(crane, [to("a", 0), to("wall", 6_000), to("ghost", 9_000)])
     == "not_a_sculpture load=wall"
 }
 
 test "a refusal is that of the first step, though a later one is quicker to rule out" {
-  things = [statue("a", 2_000), statue("b", 14_000), wall("wall", 6_000, 8_000)]
+  things = [statue("a", 2_000), statue("b", 14_000), wall_at(6_000, 8_000)]
   expect outcome(crane_with(things), [to("a", 14_000)]) == "no_route load=a"
   expect outcome(crane_with(things), [to("a", 4_000), to("b", 0)]) == "no_route load=a"
   expect outcome(crane_with(things), [to("b", 0), to("a", 4_000)]) == "out_of_reach load=b"
