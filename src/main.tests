@@ -293,16 +293,16 @@ test "people who are mapped within the allowance are warned of" with scenarios {
   })
 }
 
-fn lift_bull() {
+fn lift_small_bull() {
   expect ask("a", "SCULPTURE bull 30000 20000 500 1500 900") == "OK"
   expect ask("a", "LIFT bull") == "OK"
   wait_until_idle()
 }
 
-test "so are people that the crane can't stop short of" with scenarios {
+test "people that the crane can't stop short of are warned of" with scenarios {
   with_server(() => {
     (ahead, reply) = each((1_500, "OK too_close"), (2_500, "OK"))
-    lift_bull()
+    lift_small_bull()
     expect ask("a", "GOTO 55000 20000").starts_with("OK ")
     wait(7s)
     x = poll_number("x") + ahead
@@ -321,8 +321,8 @@ table Heading | command: Str {
   nowhere     | "POLL"
 }
 
-type Tenths = Int where 0 <= it <= 70
-type Steps = Int where -15 <= it <= 15
+type Tenths = Int where 0 <= it <= 70    // of a second
+type Offset = Int where -15 <= it <= 15  // in steps of 130 mm
 
 fn position_in(status: Str) -> (Int, Int) { (number_in(status, "x"), number_in(status, "y")) }
 
@@ -333,10 +333,10 @@ test "OCCUPIED warns just when the load is or will be within its allowance of th
   tenths: Tenths,
   is_stopped: Bool,
   is_remapped: Bool,
-  offset: (Steps, Steps),
+  offset: (Offset, Offset),
 ) with scenarios {
   with_server(() => {
-    if is_loaded { lift_bull() }
+    if is_loaded { lift_small_bull() }
     if is_remapped { expect ask("b", "OCCUPIED crew 0 0 1 1") == "OK" }
     _ = ask("a", heading.command)
     wait(100ms * tenths)
@@ -365,17 +365,17 @@ test "OCCUPIED warns just when the load is or will be within its allowance of th
 // ## A STOP while a jog is held
 
 // Sends a JOG every 100 ms, which is how long a command takes, and expects the same reply to each.
-fn hold(connection: Str, way: Str, time: Duration, reply: Str) {
+fn hold_jog(connection: Str, way: Str, time: Duration, reply: Str) {
   end = checkpoint().at + time.ms()
   while checkpoint().at < end { expect ask(connection, "JOG {way}") == reply }
 }
 
 // Client a holds a jog for 6 s, and b stops it after 1 s. Returns the hook's height.
 fn stop_held_hoist() -> Int {
-  hold("a", "-z", 1s, "OK")
+  hold_jog("a", "-z", 1s, "OK")
   expect ask("b", "STOP") == "OK"
   z = poll_number("z")
-  hold("a", "-z", 5s, "ERR stopped")
+  hold_jog("a", "-z", 5s, "ERR stopped")
   z
 }
 
@@ -388,13 +388,13 @@ test "a STOP keeps the hoist still while its jog is held" with scenarios {
 
 test "a STOP brakes the trolley for good while its jog is held" with scenarios {
   with_server(() => {
-    hold("a", "+x", 1s, "OK")
+    hold_jog("a", "+x", 1s, "OK")
     expect ask("b", "STOP") == "OK"
     expect poll("state") == "braking"
-    hold("a", "+x", 3.8s, "ERR stopped")
+    hold_jog("a", "+x", 3.8s, "ERR stopped")
     x = poll("x")
     expect poll("state") == "idle"
-    hold("a", "+x", 800ms, "ERR stopped")
+    hold_jog("a", "+x", 800ms, "ERR stopped")
     expect poll("x") == x and poll("state") == "idle"
   })
 }
@@ -408,13 +408,13 @@ test "a jog that has been let go of can be jogged again" with scenarios {
   })
 }
 
-test "hanging up, another client's jog and a RESET don't end the lock" with scenarios {
+test "hanging up, another client's jog and a RESET don't end the jog lock" with scenarios {
   with_server(() => {
     _ = stop_held_hoist()
     close("a")
-    hold("b", "+y", 1s, "ERR stopped")
+    hold_jog("b", "+y", 1s, "ERR stopped")
     expect ask("b", "RESET") == "OK"
-    hold("b", "+y", 1s, "ERR stopped")
+    hold_jog("b", "+y", 1s, "ERR stopped")
   })
 }
 
@@ -425,12 +425,12 @@ test "a STOP with no jog held locks nothing" with scenarios {
   })
 }
 
-test "a jog that's being refused is held too" with scenarios {
+test "a jog that's being refused is held, so a STOP locks it" with scenarios {
   with_server(() => {
-    hold("a", "+z", 1s, "ERR out_of_reach")
+    hold_jog("a", "+z", 1s, "ERR out_of_reach")
     expect ask("b", "STOP") == "OK"
-    hold("a", "-z", 1s, "ERR stopped")
-    hold("a", "+z", 1s, "ERR stopped")
+    hold_jog("a", "-z", 1s, "ERR stopped")
+    hold_jog("a", "+z", 1s, "ERR stopped")
     expect poll("z") == "8000"
   })
 }
@@ -439,19 +439,19 @@ test "a GOTO arrives while jogging is locked, and doesn't end the lock" with sce
   with_server(() => {
     _ = stop_held_hoist()
     expect ask("b", "GOTO 32000 20000").starts_with("OK ")
-    hold("a", "-z", 10s, "ERR stopped")
+    hold_jog("a", "-z", 10s, "ERR stopped")
     expect ask("b", "POLL").starts_with("OK state=idle x=32000 y=20000 ")
-    hold("a", "-z", 1s, "ERR stopped")
+    hold_jog("a", "-z", 1s, "ERR stopped")
   })
 }
 
-test "a snag is reported before the lock, which outlasts it" with scenarios {
+test "a snag is reported before the jog lock, which outlasts it" with scenarios {
   with_server(() => {
     z = stop_held_hoist()
     expect ask("b", "SNAG 50") == "OK"
-    hold("a", "-z", 1s, "ERR snagged")
+    hold_jog("a", "-z", 1s, "ERR snagged")
     expect ask("b", "SNAG 0") == "OK" and ask("b", "RESET") == "OK"
-    hold("a", "-z", 1s, "ERR stopped")
+    hold_jog("a", "-z", 1s, "ERR stopped")
     expect poll_number("z") == z
   })
 }
@@ -461,21 +461,21 @@ test "a sculpture is lifted and set down while jogging is locked" with scenarios
     expect ask("b", "SCULPTURE bull 30000 20000 600 7000 900") == "OK"
     _ = stop_held_hoist()
     expect ask("b", "LIFT bull") == "OK"
-    hold("a", "-z", 6s, "ERR stopped")
+    hold_jog("a", "-z", 6s, "ERR stopped")
     expect poll("load") == "bull" and ask("b", "LOWER") == "OK"
-    hold("a", "-z", 2s, "ERR stopped")
+    hold_jog("a", "-z", 2s, "ERR stopped")
     expect poll("load") == "(none)" and poll("z") == "7000"
   })
 }
 
 test "however a STOP races with two clients' jogs, the hoist stays stopped" with scenarios {
   with_server(() => {
-    hold("a", "-z", 1s, "OK")
+    hold_jog("a", "-z", 1s, "OK")
     commands = ["JOG -z", "STOP", "JOG -z"]
     replies = simulate(only: [], () => tasks.map_index(3, i => ask("client-{i}", commands[i])))
     expect replies[1] == "OK"
     z = poll("z")
-    hold("a", "-z", 1s, "ERR stopped")
+    hold_jog("a", "-z", 1s, "ERR stopped")
     expect poll("z") == z
   })
 }
@@ -487,26 +487,26 @@ fn free_and_reset() { expect ask("b", "SNAG 0\nRESET") == "OK\nOK" }
 test "a RESET that ends a snag doesn't restart a jog that's still held" with scenarios {
   with_server(() => {
     if each(true, false) {
-      hold("a", "-z", 1s, "OK")
+      hold_jog("a", "-z", 1s, "OK")
       expect ask("b", "RESET") == "OK"
-      hold("a", "-z", 1s, "OK")
+      hold_jog("a", "-z", 1s, "OK")
     }
 
     expect ask("b", "SNAG 100") == "OK"
     z = poll("z")
-    hold("a", "-z", 1s, "ERR snagged")
+    hold_jog("a", "-z", 1s, "ERR snagged")
     free_and_reset()
-    hold("a", "-z", 2s, "ERR stopped")
+    hold_jog("a", "-z", 2s, "ERR stopped")
     expect poll("z") == z
     wait(400ms)
     expect ask("a", "JOG -z") == "OK"
   })
 }
 
-test "one that comes after the jog was let go of locks nothing" with scenarios {
+test "a RESET that comes after the jog was let go of locks nothing" with scenarios {
   with_server(() => {
     expect ask("b", "SNAG 100") == "OK"
-    hold("a", "-z", 1s, "ERR snagged")
+    hold_jog("a", "-z", 1s, "ERR snagged")
     wait(500ms)
     free_and_reset()
     expect ask("a", "JOG -z") == "OK"
@@ -516,10 +516,10 @@ test "one that comes after the jog was let go of locks nothing" with scenarios {
 test "other moves are accepted while a RESET has jogging locked" with scenarios {
   with_server(() => {
     expect ask("b", "SNAG 100") == "OK"
-    hold("a", "-z", 1s, "ERR snagged")
+    hold_jog("a", "-z", 1s, "ERR snagged")
     free_and_reset()
     expect ask("b", "GOTO 32000 20000").starts_with("OK ")
-    hold("a", "-z", 6s, "ERR stopped")
+    hold_jog("a", "-z", 6s, "ERR stopped")
     expect poll("x") == "32000"
   })
 }
@@ -541,21 +541,7 @@ type Act = jog(Direction) | stop | pause(Pause) | hang_up | go_to | snag | free 
 
 // When each JOG and STOP was sent, in ms, and whether the crane needs a RESET. A RESET that ends a
 // snag counts as a STOP here.
-type Session {
-  jogs: List<Int> = [],
-  stops: List<Int> = [],
-  is_snagged: Bool = false,
-  connected: Set<Text> = Set(),
-}
-
-fn Session.hang_up(edit self, client: Str) {
-  if @connected.swap_remove(client) { close(client) }
-}
-
-fn Session.send(edit self, client: Str, commands: Str) -> Text {
-  @connected.add(client)
-  write_bytes(client, "{commands}\n", 5s).bytes().utf8_lossy().trim()
-}
+type Session { jogs: List<Int> = [], stops: List<Int> = [], is_snagged: Bool = false }
 
 // Whether there's a STOP after which jogging has never been let go of for 500 ms.
 fn Session.is_stopped(self, now: Int) -> Bool {
@@ -568,7 +554,7 @@ fn Session.is_stopped(self, now: Int) -> Bool {
 // Sends a JOG between two polls, all at one moment, and judges its reply and what it did.
 fn Session.jog(edit self, client: Str, direction: Direction) {
   now = checkpoint().at
-  replies = @send(client, "POLL\nJOG {direction.word}\nPOLL")
+  replies = ask(client, "POLL\nJOG {direction.word}\nPOLL")
   [before, reply, after] = replies.lines() else panic("there weren't three replies")
   is_at_top = direction is :up and before.contains(" z=8000 ")
   if @is_snagged {
@@ -590,22 +576,25 @@ fn Session.act(edit self, client: Str, act: Act) {
     :jog(direction) => @jog(client, direction)
     :stop => {
       @stops.push(checkpoint().at)
-      expect @send(client, "STOP") == "OK"
+      expect ask(client, "STOP") == "OK"
     }
     :pause(pause) => wait(pause.time)
-    :hang_up => @hang_up(client)
-    :go_to => _ = @send(client, "GOTO 30100 20000")
+    :hang_up => {
+      _ = write_bytes(client, "", 0s)  // It may not be connected.
+      close(client)
+    }
+    :go_to => _ = ask(client, "GOTO 30100 20000")
     :snag => {
-      expect @send(client, "SNAG 50") == "OK"
+      expect ask(client, "SNAG 50") == "OK"
       @is_snagged = true
     }
     :free => {
-      expect @send(client, "SNAG 0") == "OK"
+      expect ask(client, "SNAG 0") == "OK"
       if @is_snagged { @stops.push(checkpoint().at) }
-      expect @send(client, "RESET") == "OK"
+      expect ask(client, "RESET") == "OK"
       @is_snagged = false
     }
-    :reset => expect @send(client, "RESET") == if @is_snagged { "ERR snagged" } else { "OK" }
+    :reset => expect ask(client, "RESET") == if @is_snagged { "ERR snagged" } else { "OK" }
   }
 }
 
@@ -696,7 +685,7 @@ test "anyone's STOP ends the planning, and a move that's sent after it is accept
 
 test "a STOP doesn't wait for its own client's GOTO" with scenarios, Planning = SlowPlanning {} {
   with_server(() => {
-    expect ask("b", "SCULPTURE bull 30000 20000 600 1800 900") == "OK"
+    expect ask("b", the_bull) == "OK"
     expect send("a", "GOTO 0 20000") == ""
     expect ask("b", "LIFT bull") == "OK"
     expect send("a", "STOP") == ""
@@ -843,7 +832,7 @@ test "a RESET ends a snag just when it was sent after that was last freed" (comm
 
 // ## Any commands, sent without waiting for replies
 
-table Order     | line: Str               | times: Size {
+table Request   | line: Str               | times: Size {
   travel        | "GOTO 30050 20000"      | 1
   travel_soon   | "GOTO 30000 500"        | 1
   slow_refusal  | "GOTO 0 20000"          | 1
@@ -858,20 +847,20 @@ table Order     | line: Str               | times: Size {
   poll          | "POLL"                  | 1
 }
 
-fn lines_of(orders: [Order]) -> Text {
-  orders.map(order => "{order.line}\n".repeat(order.times)).join("").trim()
+fn lines_of(requests: [Request]) -> Text {
+  requests.map(request => "{request.line}\n".repeat(request.times)).join("").trim()
 }
 
 // Leaves nothing but a JOG that can move a crane with an empty hook.
 fn only_jogs_move(burst: Burst) -> Burst {
-  burst.map(order => if order is :travel | :travel_soon | :lift | :carry {
-    Order.slow_refusal
+  burst.map(request => if request is :travel | :travel_soon | :lift | :carry {
+    Request.slow_refusal
   } else {
-    order
+    request
   })
 }
 
-type Burst = List<Order> where 1 <= it.size <= 4
+type Burst = List<Request> where 1 <= it.size <= 4
 type Bursts = List<Burst> where it.size <= 8
 
 // Client a sends a burst every 100 or 200 ms.
@@ -889,7 +878,7 @@ fn send_bursts(starts_loaded: Bool, bursts: Bursts) {
 }
 
 // Waits until all of client a's commands have been answered, and returns a poll.
-fn catch_up() -> Text {
+fn poll_once_answered() -> Text {
   last = "ERR unknown_name\n"
   reply = write_bytes_until("a", "REMOVE nothing\n", 2m, reply => reply.bytes().ends_with(last))
   expect reply.bytes().ends_with(last)
@@ -899,7 +888,7 @@ fn catch_up() -> Text {
 // Expects that the crane is stopped now, and that no command that's waiting starts it.
 fn expect_to_stay_stopped() {
   before = ask("b", "POLL")
-  after = catch_up()
+  after = poll_once_answered()
   for reply in [before, after] { expect field_of(reply, "state") is "idle" | "braking" }
   for field in ["z", "load", "halt"] { expect field_of(after, field) == field_of(before, field) }
   if field_of(before, "state") == "idle" {
@@ -947,11 +936,11 @@ test "jogging stays locked while it's held, whatever each JOG waits behind" (bur
     expect ask("a", "JOG +z") == "ERR out_of_reach"
     expect ask("b", "STOP") == "OK"
     for burst in bursts {
-      _ = send("a", lines_of(only_jogs_move(burst) + [Order.jog_down]))
+      _ = send("a", lines_of(only_jogs_move(burst) + [Request.jog_down]))
       wait(100ms)
     }
 
-    expect catch_up().starts_with("OK state=idle x=30000 y=20000 z=8000 ")
+    expect poll_once_answered().starts_with("OK state=idle x=30000 y=20000 z=8000 ")
     expect ask("a", "JOG -z") == "ERR stopped"
   })
 }
@@ -961,29 +950,44 @@ test "jogging stays locked while it's held, whatever each JOG waits behind" (bur
 // Work takes no time in a scene, so this stands in for a server that's busy with other clients.
 fn hold_up_server(time: Duration) { scenarios.main_host().pause(time) }
 
-// Unlike a named connection, this one reads nothing unless it's told to, and takes no time.
-fn new_client() -> net.Conn { net.connect("127.0.0.1", 8090) }
+// A named connection takes 100 ms over each reply, and can't read just some of them. These tests
+// need a client that takes no time, and reads only when it's told to. It connects when it first
+// writes.
+type RawClient { connection: net.Conn? = none, replies_owed: Int = 0 }
 
-fn read_replies(client: net.Conn, count: Int) -> List<Text> {
+fn RawClient.socket(edit self) -> net.ConnId {
+  if @connection is none { @connection = net.connect("127.0.0.1", 8090) }
+  @connection?.id() else panic("it isn't connected")
+}
+
+fn RawClient.write(edit self, bytes: Str) {
+  @socket().add(bytes)
+  @replies_owed += bytes.count("\n")
+}
+
+fn RawClient.read_some(edit self) -> List<u8> {
+  bytes = @socket().next() else panic("the server hung up")
+  @replies_owed -= bytes.count(byte => byte == '\n')
+  bytes
+}
+
+// Reads all the replies that it's owed.
+fn RawClient.catch_up(edit self) -> List<Text> {
   var bytes = List<u8>()
-  while bytes.count(byte => byte == '\n') < count {
-    bytes.extend(client.next() else panic("the server hung up"))
-  }
-
+  while @replies_owed > 0 { bytes.extend(@read_some()) }
   bytes.utf8_lossy().lines().map(line => Text(line))
 }
 
 // Each write ends in the middle of a line, as a buffered writer's do. The server soon has to wait
-// for the client to read. Returns how many replies it's owed.
-fn fall_behind(client: net.Conn, writes: Size) -> Size {
-  client.add("PO")
+// for the client to read.
+fn RawClient.fall_behind(edit self, writes: Size) {
+  @write("PO")
   for _ in 0..writes {
     wait(4ms)
-    client.add("LL\nPO".repeat(100))
+    @write("LL\nPO".repeat(100))
   }
 
-  client.add("LL\n")
-  100 * writes + 1
+  @write("LL\n")
 }
 
 test "what a client sent while it was behind on its replies isn't taken to be new" with scenarios {
@@ -994,16 +998,16 @@ test "what a client sent while it was behind on its replies isn't taken to be ne
       ("JOG -z", "POLL", "ERR too_late"),
       ("RESET", "SNAG 100\nSNAG 0", "ERR snagged"),
     )
-    client = new_client()
-    owed = fall_behind(client, 40)
-    client.add("{command}\n")
+    var client = RawClient {}
+    client.fall_behind(40)
+    client.write("{command}\n")
     wait(2s)
     _ = ask("b", meanwhile)
     wait(2s)
-    expect read_replies(client, owed + 1).last() == refusal
+    expect client.catch_up().last() == refusal
 
-    client.add("POLL\nRESET\nGOTO 32000 20000\n")
-    [status, reset, go_to] = read_replies(client, 3) else panic("there weren't three replies")
+    client.write("POLL\nRESET\nGOTO 32000 20000\n")
+    [status, reset, go_to] = client.catch_up() else panic("there weren't three replies")
     expect status.contains(" x=30000 y=20000 z=8000 ") and reset == "OK"
     expect go_to == "OK z=8000 seconds=4.5 route=32000,20000"
   })
@@ -1011,19 +1015,19 @@ test "what a client sent while it was behind on its replies isn't taken to be ne
 
 test "a move that was just ahead of a STOP on a busy server is refused or halted" with scenarios {
   with_server(() => {
-    expect ask("b", "SCULPTURE bull 30000 20000 600 1800 900") == "OK"
-    clients = [new_client(), new_client()]
+    expect ask("b", the_bull) == "OK"
+    var clients = [RawClient {}, RawClient {}]
     (mover, stopper) = each((0, 1), (1, 0))
-    for client in clients { client.add("POLL\n") }
-    for client in clients { _ = read_replies(client, 1) }
+    for edit client in clients { client.write("POLL\n") }
+    for edit client in clients { _ = client.catch_up() }
 
     hold_up_server(20ms)
-    clients[stopper].add("ST")
-    clients[mover].add("{each("GOTO 32000 20000", "LIFT bull")}\n")
+    clients[stopper].write("ST")
+    clients[mover].write("{each("GOTO 32000 20000", "LIFT bull")}\n")
     wait(5ms)
-    clients[stopper].add("OP\n")
-    expect read_replies(clients[stopper], 1) == ["OK"]
-    expect read_replies(clients[mover], 1) == ["ERR interrupted"] or poll("halt") == "stopped"
+    clients[stopper].write("OP\n")
+    expect clients[stopper].catch_up() == ["OK"]
+    expect clients[mover].catch_up() == ["ERR interrupted"] or poll("halt") == "stopped"
   })
 }
 
@@ -1031,21 +1035,19 @@ test "a move that was just ahead of a STOP on a busy server is refused or halted
 test "what follows a flood is taken to be as old as that, until the flood has been answered"
     with scenarios {
   with_server(() => {
-    client = new_client()
-    client.add("POLL\n".repeat(9_000))
+    var client = RawClient {}
+    client.write("POLL\n".repeat(9_000))
     wait(1s)
     expect ask("b", "STOP") == "OK"
-    var replies = List<u8>()
     for _ in 0..5 {
-      replies.extend(client.next() else panic("the server hung up"))
+      _ = client.read_some()
       wait(20ms)
     }
 
-    client.add("GOTO 32000 2000\n")
-    owed = 9_001 - replies.count(byte => byte == '\n')
-    expect read_replies(client, owed).last() == "ERR interrupted"
-    client.add("GOTO 32000 2000\n")
-    expect read_replies(client, 1)[0].starts_with("OK ")
+    client.write("GOTO 32000 2000\n")
+    expect client.catch_up().last() == "ERR interrupted"
+    client.write("GOTO 32000 2000\n")
+    expect client.catch_up()[0].starts_with("OK ")
   })
 }
 
@@ -1063,45 +1065,27 @@ type Past =
 
 type Pasts = List<Past> where it.size <= 5
 
-// A client connects when it first has something to write.
-type Sender { connection: net.Conn? = none, owed: Int = 0 }
-
-fn Sender.client(edit self) -> net.ConnId {
-  if @connection is none { @connection = new_client() }
-  @connection?.id() else panic("it isn't connected")
-}
-
-fn Sender.write(edit self, bytes: Str) {
-  @client().add(bytes)
-  @owed += bytes.count("\n")
-}
-
-// Returns the last reply, if any was owed.
-fn Sender.catch_up(edit self) -> Text? {
-  if @owed == 0 { none } else { read_replies(@client(), replace(edit @owed, 0)).last() }
-}
-
-fn sender_after(pasts: Pasts) -> Sender {
-  expect ask("b", "SCULPTURE bull 30000 20000 600 1800 900") == "OK"
-  var sender = Sender {}
+fn client_after(pasts: Pasts) -> RawClient {
+  expect ask("b", the_bull) == "OK"
+  var client = RawClient {}
   for past in pasts {
     match past {
-      :poll => sender.write("POLL\n")
-      :fall_behind => sender.owed += fall_behind(sender.client(), 8)
-      :catch_up => _ = sender.catch_up()
-      :slow_plan => sender.write("GOTO 0 2000\n")
-      :own_stop => sender.write("STOP\n")
+      :poll => client.write("POLL\n")
+      :fall_behind => client.fall_behind(8)
+      :catch_up => _ = client.catch_up()
+      :slow_plan => client.write("GOTO 0 2000\n")
+      :own_stop => client.write("STOP\n")
       :other_stop => expect ask("b", "STOP") == "OK"
       :reconnect => {
-        _ = sender.catch_up()
-        sender.connection = none
+        _ = client.catch_up()
+        client.connection = none
       }
       :hold_up => hold_up_server(20ms)
       :pause(pause) => wait(pause.time)
     }
   }
 
-  sender
+  client
 }
 
 // A command, and what has to keep it from doing anything afterwards.
@@ -1122,17 +1106,17 @@ test "nothing that reached the server before a STOP or a snag undoes it" (
   lead: Pause,
 ) with scenarios, Planning = SlowPlanning {} {
   with_server(() => {
-    var spotter = Sender {}
+    var spotter = RawClient {}
     if not is_spotter_new { spotter.write("POLL\n") }
-    var sender = sender_after(pasts)
+    var client = client_after(pasts)
     if is_busy { hold_up_server(lead.time + 20ms) }
     spotter.write(rival.undone_by[..1])
-    sender.write("{rival.line}\n")
+    client.write("{rival.line}\n")
     wait(lead.time)
     spotter.write("{rival.undone_by[1..]}\n")
-    expect spotter.catch_up() == "OK"
+    expect spotter.catch_up().last() == "OK"
 
-    _ = sender.catch_up()
+    _ = client.catch_up()
     expect if rival is :reset {
       poll("state") == "snagged"
     } else {
@@ -1141,7 +1125,7 @@ test "nothing that reached the server before a STOP or a snag undoes it" (
   })
 }
 
-fn Sender.hold_jog(edit self, time: Duration) {
+fn RawClient.keep_jogging(edit self, time: Duration) {
   for _ in 0..time.ms() / 100 {
     @write("JOG -z\n")
     wait(100ms)
@@ -1155,41 +1139,41 @@ test "a jog that's held through a snag moves nothing, whatever its connection ha
 ) with scenarios, Planning = SlowPlanning {} {
   with_server(() => {
     expect ask("b", "SNAG 100") == "OK"
-    var sender = sender_after(pasts)
-    sender.hold_jog(100ms * (1 + before))
+    var client = client_after(pasts)
+    client.keep_jogging(100ms * (1 + before))
     free_and_reset()
-    sender.hold_jog(100ms * after)
-    _ = sender.catch_up()
-    sender.hold_jog(200ms)
-    expect sender.catch_up() == "ERR stopped" and poll("z") == "8000"
+    client.keep_jogging(100ms * after)
+    _ = client.catch_up()
+    client.keep_jogging(200ms)
+    expect client.catch_up().last() == "ERR stopped" and poll("z") == "8000"
   })
 }
 
 // It may have begun its line long before.
-test "on a quiet server, a client that has read its replies is served 100 ms after either" (
+test "on a quiet server, a client that isn't behind is served 100 ms after a STOP or a freeing" (
   pasts: Pasts,
   rival: Rival,
   begun: Bool,
   is_own: Bool,
 ) with scenarios, Planning = SlowPlanning {} {
   with_server(() => {
-    var sender = sender_after(pasts), spotter = Sender {}
+    var client = client_after(pasts), spotter = RawClient {}
     if is_own {
-      _ = sender.catch_up()
+      _ = client.catch_up()
       wait(120ms)
-      sender.write("{rival.undone_by}\n{rival.line}\n")
+      client.write("{rival.undone_by}\n{rival.line}\n")
     } else {
       cut = if begun { 3 } else { 0 }
-      if begun { sender.write(rival.line[..cut]) }
+      if begun { client.write(rival.line[..cut]) }
       spotter.write("{rival.undone_by}\n")
-      expect spotter.catch_up() == "OK"
+      expect spotter.catch_up().last() == "OK"
       answered = checkpoint().at
-      _ = sender.catch_up()
+      _ = client.catch_up()
       wait_till(answered, 100ms)
-      sender.write("{rival.line[cut..]}\n")
+      client.write("{rival.line[cut..]}\n")
     }
 
-    expect sender.catch_up() is some(reply) and reply.starts_with("OK")
+    expect client.catch_up().last() is some(reply) and reply.starts_with("OK")
   })
 }
 
@@ -1245,12 +1229,13 @@ test "a client that has read nothing for a minute is cut off, once its lines are
 
 // ## Lists
 
-fn map_all(lines: [Str]) {
+// Sends each command on connection a, and expects `OK`.
+fn ask_all(lines: [Str]) {
   for line in lines { expect ask("a", line) == "OK" }
 }
 
 fn map_pair() {
-  map_all(["SCULPTURE a 30000 20000 500 1500 900", "SCULPTURE b 34000 20000 500 1500 900"])
+  ask_all(["SCULPTURE a 30000 20000 500 1500 900", "SCULPTURE b 34000 20000 500 1500 900"])
 }
 
 const the_shift = "CARRY a 34000 20000 b 38000 20000"
@@ -1264,6 +1249,7 @@ fn begin_shift() -> Int {
   began
 }
 
+// Waits until this long after `began`, which is in ms.
 fn wait_till(began: Int, time: Duration) { wait(time - 1ms * (checkpoint().at - began)) }
 
 fn expect_rest(place: Str, ending: Str) {
@@ -1279,10 +1265,10 @@ fn expect_shifted() {
 
 test "a PLAN changes nothing, and a CARRY is one move that ends when both said" with scenarios {
   with_server(() => {
-    map_all([
+    ask_all([
       "OBSTACLE wall 34000 0 34100 40000 2500",
       "OCCUPIED crew 36000 18000 37000 21000",
-      "SCULPTURE bull 30000 20000 600 1800 900",
+      the_bull,
     ])
     before = ask("b", "POLL")
     reply = ask("a", "PLAN bull 40000 20000")
@@ -1304,8 +1290,8 @@ test "a PLAN changes nothing, and a CARRY is one move that ends when both said" 
 
 test "a refused list names the sculpture, and moves nothing" with scenarios {
   with_server(() => {
-    map_all([
-      "SCULPTURE bull 30000 20000 600 1800 900",
+    ask_all([
+      the_bull,
       "OBSTACLE plinth 40899 19000 42000 21000 500",
       "SCULPTURE anvil 10000 10000 500 1000 5001",
     ])
@@ -1398,7 +1384,7 @@ test "a sculpture whose weight has changed is never lifted" with scenarios {
   with_server(() => {
     began = begin_shift()
     wait_till(began, 10s)
-    map_all(["REMOVE a", "SCULPTURE a 30000 20000 500 1500 4000"])
+    ask_all(["REMOVE a", "SCULPTURE a 30000 20000 500 1500 4000"])
     while checkpoint().at - began < 72_000 { expect poll("load") != "a" }
     expect_rest("", " load=(none) kg=0 halt=lift_refused")
     expect ask("a", "PLAN b 38000 20000") == "OK seconds=0.0"
@@ -1456,7 +1442,7 @@ test "a list runs while jogging is locked, and other moves are refused meanwhile
     map_pair()
     _ = stop_held_hoist()
     expect ask("b", the_shift).ends_with(shift_routes)
-    hold("a", "-z", 50s, "ERR stopped")
+    hold_jog("a", "-z", 50s, "ERR stopped")
     wait(1s)
     for move in ["JOG -z", "GOTO 1000 1000", "LIFT a", "LOWER", the_shift, "PLAN a 9000 9000"] {
       expect ask("b", move) == "ERR busy"
@@ -1469,7 +1455,7 @@ test "a list runs while jogging is locked, and other moves are refused meanwhile
 test "of the clients that send a list at once, just one gets its way"
     with scenarios, Planning = SlowPlanning {} {
   with_server(() => {
-    map_all(["SCULPTURE a 30000 2000 500 1500 900"])
+    ask_all(["SCULPTURE a 30000 2000 500 1500 900"])
     xs = [27_000, 28_000, 29_000]
     replies = simulate(only: [], () => tasks.map(xs, x => ask("client-{x}", "CARRY a {x} 2000")))
     expect replies.count(reply => reply == "ERR busy") == 2
@@ -1532,7 +1518,7 @@ const the_crew = "OCCUPIED crew 39000 19000 41000 21000"
 
 test "a remapped crew blocks its new place and not its old, and is on the map once" with scenarios {
   with_server(() => {
-    map_all([the_crew])
+    ask_all([the_crew])
     expect ask("a", "GOTO 40000 20000") == "ERR blocked crew"
     expect ask("a", "REMAP OCCUPIED crew 9000 19000 11000 21000") == "OK"
     expect ask("a", "GOTO 10000 20000") == "ERR blocked crew"
@@ -1544,7 +1530,7 @@ test "a remapped crew blocks its new place and not its old, and is on the map on
 
 test "routes go by a wall's new height" with scenarios {
   with_server(() => {
-    map_all(["SCULPTURE bull 30000 20000 600 1800 900", "OBSTACLE wall 34000 0 34100 40000 2500"])
+    ask_all([the_bull, "OBSTACLE wall 34000 0 34100 40000 2500"])
     expect ask("a", "REMAP OBSTACLE wall 34000 0 34100 40000 3500") == "OK"
     expect ask("a", "PLAN bull 40000 20000") == "OK seconds=74.3 load=bull z=5500 route=40000,20000"
     expect ask("a", "REMAP OBSTACLE wall 34000 0 34100 40000 6001") == "OK"
@@ -1554,7 +1540,7 @@ test "routes go by a wall's new height" with scenarios {
 
 test "a lift goes by a sculpture's new numbers, which stay while it's on the hook" with scenarios {
   with_server(() => {
-    map_all(["SCULPTURE bull 10000 10000 600 1800 5001"])
+    ask_all(["SCULPTURE bull 10000 10000 600 1800 5001"])
     expect ask("a", "REMAP SCULPTURE bull 30000 20000 600 2000 1200") == "OK"
     expect ask("a", "LIFT bull") == "OK"
     wait_until_idle()
@@ -1567,7 +1553,7 @@ test "a lift goes by a sculpture's new numbers, which stay while it's on the hoo
 
 test "a crew that's remapped clear of a move doesn't stop it" with scenarios {
   with_server(() => {
-    map_all(["OCCUPIED crew 5000 5000 7000 7000"])
+    ask_all(["OCCUPIED crew 5000 5000 7000 7000"])
     began = checkpoint().at
     expect ask("a", "GOTO 50000 20000").starts_with("OK ")
     wait_till(began, 5s)
@@ -1580,12 +1566,12 @@ test "a crew that's remapped clear of a move doesn't stop it" with scenarios {
   })
 }
 
-test "one that's remapped into its way brakes it, with a warning if that's too late"
+test "a crew that's remapped into a move's way brakes it, with a warning if that's too late"
     with scenarios {
   with_server(() => {
     (ahead, reply) = each((1_500, "OK too_close"), (2_500, "OK"))
-    map_all(["OCCUPIED crew 5000 5000 7000 7000"])
-    lift_bull()
+    ask_all(["OCCUPIED crew 5000 5000 7000 7000"])
+    lift_small_bull()
     expect ask("a", "GOTO 55000 20000").starts_with("OK ")
     wait(7s)
     x = poll_number("x") + ahead
@@ -1597,7 +1583,7 @@ test "one that's remapped into its way brakes it, with a warning if that's too l
 
 test "a thing is remapped while the crane is snagged" with scenarios {
   with_server(() => {
-    map_all(["OBSTACLE wall 34000 0 34100 40000 9000", "SNAG 100"])
+    ask_all(["OBSTACLE wall 34000 0 34100 40000 9000", "SNAG 100"])
     expect ask("a", "REMAP OBSTACLE wall 32000 0 32100 40000 9000") == "OK"
     expect poll("state") == "snagged" and poll("clearance") == "2000" and poll("nearest") == "wall"
   })
@@ -1605,7 +1591,7 @@ test "a thing is remapped while the crane is snagged" with scenarios {
 
 test "only a REMAP corrects a thing, and only one that's mapped as that kind" with scenarios {
   with_server(() => {
-    map_all([the_crew])
+    ask_all([the_crew])
     expect ask("a", "REMAP OCCUPIED ghost 0 0 1000 1000") == "ERR unknown_name"
     expect ask("a", "REMAP OBSTACLE crew 39000 19000 41000 21000 100") == "ERR wrong_kind"
     expect ask("a", "OCCUPIED crew 0 0 1000 1000") == "ERR name_taken"
@@ -1621,7 +1607,7 @@ fn map_obstacles(count: Size) {
 test "a name that's in use is taken, even on a full map with a load on the hook" with scenarios {
   with_server(() => {
     map_obstacles(1_999)
-    lift_bull()
+    lift_small_bull()
     expect ask("a", "OBSTACLE t7 0 0 1 1 1") == "ERR name_taken"
     expect ask("a", "OBSTACLE bull 0 0 1 1 1") == "ERR name_taken"
     expect ask("a", "OBSTACLE extra 0 0 1 1 1") == "ERR map_full"
@@ -1639,7 +1625,7 @@ test "a thing is remapped on a full map, which stays full" with scenarios {
 
 test "a REMAP is followed by one whole command to map a thing, in 256 bytes" with scenarios {
   with_server(() => {
-    map_all([the_crew, "REMAP {the_crew}".pad_end(256)])
+    ask_all([the_crew, "REMAP {the_crew}".pad_end(256)])
     line = each(
       "REMAP",
       "REMAP POLL",
@@ -1656,7 +1642,7 @@ test "a REMAP is followed by one whole command to map a thing, in 256 bytes" wit
 
 test "however REMAPs race with other clients, each finds the crew on the map" with scenarios {
   with_server(() => {
-    map_all([the_crew])
+    ask_all([the_crew])
     commands = [
       "REMAP OCCUPIED crew 39500 19000 41000 21000",
       "REMAP OCCUPIED crew 39000 19000 40500 21000",
@@ -1671,7 +1657,7 @@ test "however REMAPs race with other clients, each finds the crew on the map" wi
 
 test "however a REMAP races with a REMOVE, it doesn't bring the crew back" with scenarios {
   with_server(() => {
-    map_all([the_crew])
+    ask_all([the_crew])
     commands = ["REMAP {the_crew}", "REMOVE crew"]
     replies = simulate(only: [], () => tasks.map_index(2, i => ask("client-{i}", commands[i])))
     expect replies[0] is "OK" | "ERR unknown_name" and replies[1] == "OK"
@@ -1683,7 +1669,7 @@ test "what's being planned is answered for the map as a REMAP has left it"
     with scenarios, Planning = SlowPlanning {} {
   with_server(() => {
     map_pair()
-    map_all(["OCCUPIED crew 0 0 1 1"])
+    ask_all(["OCCUPIED crew 0 0 1 1"])
     (command, change, reply) = each(
       ("GOTO 40000 20000", "OCCUPIED crew 36000 0 36001 40000", "ERR blocked crew"),
       (the_shift, "OCCUPIED crew 29000 19000 29500 21000", "ERR blocked crew load=a"),
@@ -1703,7 +1689,7 @@ const taller_bull = "REMAP SCULPTURE bull 32000 20000 600 2000 1200"
 
 // Sets the bull down, and then remaps it with its top above the hook.
 fn correct_bull() {
-  map_all(["SCULPTURE bull 30000 20000 600 1800 900"])
+  ask_all([the_bull])
   expect ask("a", "CARRY bull 32000 20000").starts_with("OK ")
   wait_until_idle()
   expect poll("z") == "1800" and ask("a", taller_bull) == "OK"
@@ -1714,14 +1700,14 @@ fn correct_bull() {
 test "the hook is jogged up out of a sculpture, even if that's remapped on the way" with scenarios {
   with_server(() => {
     correct_bull()
-    hold("a", "+z", 1s, "OK")
+    hold_jog("a", "+z", 1s, "OK")
     expect ask("b", taller_bull) == "OK"
-    hold("a", "+z", 4s, "OK")
+    hold_jog("a", "+z", 4s, "OK")
     expect poll_number("z") > 2_200
   })
 }
 
-test "a GOTO begins by rising out of it" with scenarios {
+test "a GOTO begins by rising out of a sculpture that's around the hook" with scenarios {
   with_server(() => {
     correct_bull()
     expect ask("a", "GOTO 30000 20000") == "OK z=2200 seconds=9.4 route=30000,20000"
@@ -1731,7 +1717,7 @@ test "a GOTO begins by rising out of it" with scenarios {
   })
 }
 
-test "so does a carry, even of that sculpture" with scenarios {
+test "a carry begins by rising out of a sculpture, even the one that it's for" with scenarios {
   with_server(() => {
     correct_bull()
     reply = ask("a", "PLAN bull 30000 20000")
@@ -1742,7 +1728,7 @@ test "so does a carry, even of that sculpture" with scenarios {
   })
 }
 
-test "people and obstacles still keep the hook from rising" with scenarios {
+test "people and obstacles keep the hook from rising out of a sculpture" with scenarios {
   with_server(() => {
     correct_bull()
     (line, reply) = each(
@@ -1797,11 +1783,11 @@ test "of two things that are equally near, a poll names the one that was first m
     with scenarios {
   with_server(() => {
     west = "OBSTACLE west 27000 0 28000 40000 9000"
-    map_all([west, "OBSTACLE east 32000 0 33000 40000 9000"])
+    ask_all([west, "OBSTACLE east 32000 0 33000 40000 9000"])
     expect ask("a", "POLL").contains(" clearance=2000 nearest=west ")
-    map_all(["REMAP OBSTACLE west 26000 0 28000 40000 9000"])
+    ask_all(["REMAP OBSTACLE west 26000 0 28000 40000 9000"])
     expect ask("a", "POLL").contains(" clearance=2000 nearest=west ")
-    map_all(["REMOVE west", west])
+    ask_all(["REMOVE west", west])
     expect ask("a", "POLL").contains(" clearance=2000 nearest=east ")
   })
 }
@@ -1812,7 +1798,7 @@ test "a GOTO or a CARRY to where the hook already is has an empty route" with sc
   with_server(() => {
     expect ask("a", "GOTO 30000 20000") == "OK z=8000 seconds=0.0 route="
     wait_until_idle()
-    map_all([the_bull, "LIFT bull"])
+    ask_all([the_bull, "LIFT bull"])
     wait_until_idle()
     expect ask("a", "CARRY bull 30000 20000") == "OK seconds=0.8 load=bull z=2000 route="
     wait_until_idle()
@@ -1822,7 +1808,7 @@ test "a GOTO or a CARRY to where the hook already is has an empty route" with sc
 
 test "a load that's too close to people can't move until their area does" with scenarios {
   with_server(() => {
-    map_all([the_bull, "LIFT bull"])
+    ask_all([the_bull, "LIFT bull"])
     wait_until_idle()
     expect ask("a", "OCCUPIED crew 30800 19000 32000 21000") == "OK too_close"
     for move in ["JOG -x", "JOG +z", "GOTO 20000 20000", "LOWER"] {
@@ -1843,7 +1829,7 @@ test "a later carry whose sculpture is changed and whose way is blocked halts as
     expect ask("a", "CARRY a 26000 20000 b 38000 20000")
       == "OK seconds=77.6 load=a z=1700 route=26000,20000 load=b z=1700 route=38000,20000"
     wait(5s)
-    map_all(["REMAP SCULPTURE b 34000 20000 500 1500 901", "OCCUPIED crew 38000 19000 39000 21000"])
+    ask_all(["REMAP SCULPTURE b 34000 20000 500 1500 901", "OCCUPIED crew 38000 19000 39000 21000"])
     expect poll("state") != "idle" and poll("halt") == "none"
     wait_until_idle()
     expect_rest("x=26000 y=20000 z=1500 ", " load=(none) kg=0 halt=lift_refused")
@@ -1852,7 +1838,7 @@ test "a later carry whose sculpture is changed and whose way is blocked halts as
 
 test "a radius may be 25 m and a pull a million kg, and no more" with scenarios {
   with_server(() => {
-    map_all(["SCULPTURE disc 30000 30000 25000 100 1", "SNAG -1000000"])
+    ask_all(["SCULPTURE disc 30000 30000 25000 100 1", "SNAG -1000000"])
     expect poll("state") == "snagged" and poll("kg") == "-1000000"
     expect poll("clearance") == "7900" and poll("nearest") == "disc"
     expect ask("a", "SCULPTURE wider 30000 30000 25001 100 1") == "ERR bad_command"
