@@ -3,11 +3,7 @@
 import exec
 import net
 import tasks
-import ./harness { ask, connect, start_server }
-
-fn expect_reply(reply: Str, expected: Str) {
-  if reply.trim() != expected { panic("expected {expected}, and got {reply}") }
-}
+import ./harness { ask, check, connect, start_server }
 
 fn main() {
   server = start_server(limits: [exec.ResourceLimit { resource: :files, soft: 64, hard: 64 }])
@@ -24,8 +20,8 @@ fn main() {
   }
 
   // A client that's silent keeps its place, and one that stalled in its first line doesn't.
-  expect_reply(reply, "ERR server_full")
-  expect_reply(ask(spotter, "STOP"), "OK")
-  expect_reply(ask(stalled, "LL"), "ERR server_full")
+  if reply != "ERR server_full\n" { panic("a newcomer to a full server got {reply}") }
+  check(spotter, "STOP", "OK\n")
+  check(stalled, "LL", "ERR server_full\n")
   _ = exec.stop(server, :term, 10s)
 }

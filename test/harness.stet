@@ -30,7 +30,9 @@ pub fn read_replies(client: net.Conn, lines: Int = 1) -> Text {
     replies.extend(client.next() else panic("there was no reply"))
   }
 
-  replies.utf8_lossy()
+  text = replies.utf8_lossy()
+  if text.lines().size > lines { panic("expected {lines} replies, and got {text}") }
+  text
 }
 
 pub fn ask(client: net.Conn, command: Str) -> Text {
@@ -38,6 +40,7 @@ pub fn ask(client: net.Conn, command: Str) -> Text {
   read_replies(client, command.lines().size)
 }
 
+// To expect the whole reply, end `start` with its newline.
 pub fn expect_reply(client: net.Conn, start: Str, lines: Int = 1) {
   reply = read_replies(client, lines)
   if not reply.starts_with(start) { panic("expected {start}, and got {reply}") }
