@@ -61,20 +61,21 @@ pub fn plan(hall: Hall, body: Body, from: Point, x: Mm, y: Mm) -> Plan {
 
 // Fails with the name of whatever covers either end, which tells a planner more than `no_route`.
 fn check_ends(hall: Hall, body: Body, from: Point, to: Point) {
-  top = Point { ..from, z: to.z }
-  clearance.check_route(hall, body, [Leg { from, to: top }])
-
-  // The empty hook may rise out of a sculpture, but has to get high enough to travel over it.
-  if is_in_sculpture(hall, body, from) { clearance.check_point(hall, body, top, :to_travel) }
+  if is_hemmed_in(hall, body, from) { check_way_out(hall, body, from, Point { ..from, z: to.z }) }
   clearance.check_point(hall, body, to, :to_travel)
 }
 
-fn is_in_sculpture(hall: Hall, body: Body, hook: Point) -> Bool {
+fn is_hemmed_in(hall: Hall, body: Body, hook: Point) -> Bool {
   staying = Leg { from: hook, to: hook }
-  hall.things.any(
-    thing => thing.shape is :sculpture(_)
-      and not clearance.clears(thing.shape, body, staying, hook, :to_hang)
-  )
+  not clearance.is_in_reach(hall, body, hook, :to_hang)
+    or hall.things.any(thing => not clearance.clears(thing.shape, body, staying, hook, :to_hang))
+}
+
+// The empty hook may rise out of a sculpture, but has to get high enough to travel over it.
+// Whatever else hems the hook in blocks the rise too.
+fn check_way_out(hall: Hall, body: Body, from: Point, top: Point) {
+  clearance.check_route(hall, body, [Leg { from, to: top }])
+  clearance.check_point(hall, body, top, :to_travel)
 }
 
 // The hoist counts twice, since the load will have to come down again.
