@@ -1,88 +1,82 @@
 # Exhibition hall overhead crane
 
-A simulated bridge crane that carries sculptures across a hall full of booths. Planners send it a map of heights over TCP, and then jog it or give it a destination. It chooses a lifting height and a route, and splits each change of speed into two pushes, half a swing apart, so that the load ends up hanging still.
+This program simulates a bridge crane that carries heavy sculptures across a hall full of booths, before an art fair opens. Planners connect to it over TCP, map the walls, the people and the sculptures, and say where each sculpture should go. The crane chooses a lifting height and a route, and times its moves so that the load ends up hanging still.
 
-## Running it
-Build it with `stet build`, and start it:
+It's proved that the crane accepts only moves that keep the load and its swing allowance clear of what's mapped, that it brakes at a STOP, and that it never lifts too much or lets go in the air. The canceling of the swing, the finding of routes and the timing of commands on the network are only tested. [What's proved](#whats-proved) has the details. Read the [limits](#limits) before you rely on it.
 
+## Map a hall and carry a sculpture
+Build the server, and start it:
+
+    stet build
     tmp/main --listen 127.0.0.1:9000
 
-`--length`, `--width` and `--height` give the hall's size in mm (60000, 40000 and 9000 by default), and `--capacity` gives the heaviest load in kg (5000). The hook starts at the top, in the middle. The crane runs in real time and saves nothing. There's no sign-in, so listen only where every caller may drive it.
+The hall is 60 m long, 40 m wide and 9 m high, and the crane lifts up to 5,000 kg. The hook starts at the top, in the middle. Lengths in commands are millimeters from a corner of the floor.
 
-Here's a session, with any line-based client. After each move, send POLL until it says `state=idle`.
+In another terminal, paste this into bash. It maps a wall that's 2.5 m high, a crew at work behind it, and a bull that weighs 900 kg. Then it has the bull carried 10 m, to the other side of them.
 
-    > OBSTACLE wall 34000 0 34100 40000 2500
-    OK
-    > OCCUPIED crew 36000 18000 37000 21000
-    OK
-    > SCULPTURE bull 30000 20000 600 1800 900
-    OK
-    > LIFT bull
-    OK
-    > GOTO 40000 20000
-    OK z=4500 seconds=40.5 route=35099,21901;37901,21901;40000,20000
-    > LOWER
-    OK
+    exec 3<>/dev/tcp/127.0.0.1/9000
+    echo 'OBSTACLE wall 34000 0 34100 40000 2500' >&3
+    echo 'OCCUPIED crew 36000 18000 37000 21000' >&3
+    echo 'SCULPTURE bull 30000 20000 600 1800 900' >&3
+    echo 'CARRY bull 40000 20000' >&3
+    head -n 4 <&3
 
-One command does all of that, for up to 20 sculptures. This takes the bull back:
+Each command gets one reply:
 
-    > CARRY bull 30000 20000
-    OK seconds=53.8 load=bull z=4500 route=37901,21901;35099,21901;30000,20000
+    OK
+    OK
+    OK
+    OK seconds=77.0 load=bull z=4500 route=35099,21901;37901,21901;40000,20000
+
+The last one says that the job will take 77 seconds, and that the bull will travel with the hook 4.5 m up, over the wall and around the crew. The crane runs in real time, and refuses other moves as `busy` until it's done. So wait, and then ask where it is:
+
+    sleep 80
+    echo 'POLL' >&3
+    head -n 1 <&3
+
+It has set the bull down, and the empty hook rests on top of it:
+
+    OK state=idle x=40000 y=20000 z=1800 sway_x=0 sway_y=0 clearance=0 nearest=bull load=(none) kg=0 halt=none
+
+Any client that sends lines will do. For another hall, start the server with `--length` and `--width` (1000 to 1000000 mm), `--height` (2000 to 50000 mm) and `--capacity` (1 to 1000000 kg). It exits with 2 for a bad option, and with 1 for any other failure, such as a port that's in use.
 
 ## The protocol
-A command is one line of words, and gets one line back: `OK …` or `ERR reason`. Lengths are whole millimeters from a corner of the floor, from 0 to 1000000. A name has up to 64 letters, digits, `-` and `_`. A refused command changes nothing, except that a refused JOG counts as holding (see below). A line has up to 256 bytes, or 5,120 for a CARRY or a PLAN. One that isn't a command gets `ERR bad_command` and closes the connection.
+A command is one line of words, and gets one line back, which is `OK …` or `ERR reason`. Commands are in capitals, and a line may end in CR LF or have extra spaces. Lengths are whole millimeters, from 0 to 1000000. A name has up to 64 letters, digits, `-` and `_`. A line has up to 256 bytes, or 5,120 for a CARRY or a PLAN.
 
-A connection may be silent between commands for 12 hours, whether or not it has sent one yet, and keeps its place even if the server is full. It's closed after that, or after a minute of silence in the middle of a line.
+A line that isn't a command gets `ERR bad_command` and closes the connection. Any other refusal changes nothing, except that a refused JOG still counts as held.
 
-**A full server refuses newcomers, even a spotter with a STOP,** so connect spotters before the crane moves. They get `ERR server_full`. The server has places for nearly three quarters as many connections as it may open files (`ulimit -Hn`): 704 for 1,024 files, and 3,008 for 4,096. It may have fewer if its memory is limited, and one address on the Internet gets only some of them. A client that died without hanging up holds its place for the 12 hours.
-
+### Commands
 | Command | What it does |
 |-|-|
 | `OBSTACLE name x1 y1 x2 y2 height` | Maps a wall or a booth, by two opposite corners. |
 | `OCCUPIED name x1 y1 x2 y2` | Maps an area with people in it, which nothing passes over. The reply is `OK too_close` if the load, or the empty hook, is within 300 mm of it, or will be before it comes to rest. That's measured with no sway, and a slanting leg may warn 1 mm early. |
-| `SCULPTURE name x y radius height kg` | Maps a sculpture that stands on the floor. It's an obstacle until it's lifted. |
-| `REMAP …` | Followed by a whole OBSTACLE, OCCUPIED or SCULPTURE command, gives the thing of that name those numbers in place of its old ones, in one step. It works while the crane is moving or snagged, and on a full map. The crane brakes if the thing is now in its way, and people get `OK too_close` as for OCCUPIED. The load on the hook has to be set down first. |
+| `SCULPTURE name x y radius height kg` | Maps a sculpture that stands on the floor. It's an obstacle until it's lifted. Its radius is at most 25000, and mustn't reach outside the range of lengths. It weighs from 1 to 1000000 kg. |
+| `REMAP …` | Followed by a whole OBSTACLE, OCCUPIED or SCULPTURE command, gives the thing of that name those numbers, in one step. It works while the crane is moving or snagged, and on a full map. People get `OK too_close` as for OCCUPIED. The load on the hook has to be set down first. |
 | `REMOVE name` | Takes something off the map. |
-| `GOTO x y` | Rises if it has to, and travels there. The reply has the hook's height, the time that it will take, and the end of each leg. |
-| `JOG +x` | Moves slowly along `+x`, `-x`, `+y`, `-y`, `+z` or `-z`. It lasts from 490 to 500 ms, so repeat it sooner than that to keep going. It stops short of anything in its way. |
+| `CARRY name x y …` | Takes each of 1 to 20 different sculptures to its spot (see [Lists](#lists)). |
+| `PLAN name x y …` | Gets the reply that CARRY would get, and changes nothing. |
+| `GOTO x y` | Rises if it has to, and travels there. The reply has the hook's height, the time that it will take and the end of each leg, as in `OK z=8000 seconds=14.5 route=40000,20000`. |
 | `LIFT name` | Lowers the hook, and lifts the sculpture 200 mm. The hook has to be within 100 mm of its center. |
 | `LOWER` | Sets the load on the floor, and puts it back on the map. |
-| `CARRY name x y …` | Takes each of 1 to 20 different sculptures to its spot (see Lists). |
-| `PLAN name x y …` | Gets the reply that CARRY would get, and changes nothing. |
-| `STOP` | Stops the hoist at once, and the trolley in half a swing plus a second. If a jog is held, it locks jogging. |
-| `SNAG kg` | Simulates something that pulls the hook down, or bears it up if `kg` is negative. `SNAG 0` frees it. |
-| `RESET` | Lets the crane move again after a snag, if it was sent after that was last freed. Otherwise it gets `ERR snagged`. If it ends a snag while a jog is held, it locks jogging. With no snag, it gets `OK`. |
+| `JOG +x` | Moves slowly along `+x`, `-x`, `+y`, `-y`, `+z` or `-z`. It lasts from 490 to 500 ms, so repeat it sooner than that to keep going. It stops short of anything in its way. |
+| `STOP` | Stops the hoist at once, and the trolley in half a swing plus a second. |
+| `SNAG kg` | Simulates something that pulls the hook down by up to 1000000 kg, or bears it up if `kg` is negative. `SNAG 0` frees it. |
+| `RESET` | Lets the crane move again after a snag, if it was sent after that was last freed. Otherwise it gets `ERR snagged`. With no snag, it gets `OK`. |
 | `POLL` | Reports on the crane. |
 
+The crane brakes if something is mapped or remapped in its way. But a sculpture never blocks or brakes the empty hook on its way straight up, in a `JOG +z` or in the rise that begins a GOTO or a carry. So the hook can always leave a sculpture that was remapped around it. Obstacles and people still block it, and the travel after a rise has to be clear as usual.
+
+### Polls
     OK state=traveling x=34867 y=21814 z=4500 sway_x=164 sway_y=61 clearance=387 nearest=wall load=bull kg=900 halt=none
 
 - `state` is `idle`, `hoisting`, `traveling`, `settling` (waiting for a swing to die down), `braking` or `snagged`.
-- `x`, `y` and `z` are where the hook would be with no sway, and `sway_x` and `sway_y` are how far the load's middle has swung from there. The load hangs in line with the rope, so its foot swings (rope + height) / (rope + height / 2) times as far, where rope is the hall's height less `z`. The foot stays within the 300 mm allowance, and a load that's over 2 m tall may travel more slowly for that.
-- `clearance` is the distance from the load, or the empty hook, to `nearest`, which is a name, `(floor)` or `(wall)`. It goes by the sway of the load's middle too, so a tall load's foot can be nearer than that.
+- `x`, `y` and `z` are where the hook would be with no sway, and `sway_x` and `sway_y` are how far the load's middle has swung from there. The load hangs in line with the rope, so its foot swings (rope + height) / (rope + height / 2) times as far, where rope is the hall's height less `z`.
+- `clearance` is the distance from the load, or the empty hook, to `nearest`, which is a name, `(floor)` or `(wall)`. It goes by the sway of the load's middle, so a tall load's foot can be nearer than that.
 - `load` is a name or `(none)`, and `kg` is what the load cell reads.
 - `halt` says why the latest move was cut short: `stopped`, `jog_timeout`, `blocked` (something was mapped in its way), `snag`, `lift_refused` (the map changed while the hook came down, or a list's sculpture did) or `none`.
-- From when a list is accepted until the crane is at rest, the poll ends with `carry=NAME left=N`: the current sculpture, and how many come after it.
+- From when a list is accepted until the crane is at rest, the poll ends with `carry=NAME left=N`, which are the current sculpture and how many come after it.
 
-A client may send commands without waiting, and they're carried out in order. So they wait while a GOTO, CARRY or PLAN before them is planned, which can take seconds for each route. A STOP ends any planning. One that's in the first 64 KB behind its own client's command does so within about 10 ms, and then waits only for the other commands before it. A JOG's 500 ms count from when it arrived.
-
-A move that reached the server before someone else's STOP never starts after it. It's halted by that STOP, or gets `ERR interrupted`. Likewise a RESET that came before someone else freed the snag gets `ERR snagged`. **Where the server can't tell which came first, it refuses,** so send the command again. The limits are these:
-- On a quiet server, a client that has read its replies is never refused on that ground 100 ms or more after the STOP, or the freeing, was answered. It can take longer on a busy server, or for a client that's behind.
-- Nothing is refused for following its own client's STOP or `SNAG 0`.
-- A command has reached the server once its whole line is on the server's machine, even if its connection hasn't been accepted yet. One that was still on its way, or held back on its client's machine, may count as sent after the STOP.
-
-**A client may hang up at any time.** Every whole line that has reached the server is still carried out, in order, up to any bad line. A client that has read nothing for a minute, while the server waits to write, is cut off in the same way. A hang-up can still lose:
-- the replies, so the client never learns that a command was refused, or that people are `too_close`, or that the server was full and read nothing.
-- a last line with no end of line.
-- what hadn't yet reached the server. A client's machine throws away what it has still to send if the socket is closed with replies unread, or a reply arrives after that. That can be the end of a large upload, a small write that it was holding back (turn on `TCP_NODELAY`), or a packet that the network lost. A server on a system other than Linux may drop unread input then too.
-
-To be sure of a STOP, wait for its `OK`.
-
-**Send STOP and JOG on connections of their own,** and read their replies. The server doesn't see past the first 64 KB that are waiting on a connection. A STOP there waits its turn, and a JOG there isn't held, so the jog lock (below) can end, or never begin, though the operator never let go. A STOP also waits while its client is behind on its replies, until that reads them, hangs up or is cut off.
-
-After a STOP or a snag, the operator has to let go before jogging again. A jog is *held* while the latest JOG is less than 500 ms old, whoever sent it, in whatever direction, and even if it was refused. A STOP that arrives then locks jogging, and so does a RESET that ends a snag. Every JOG then gets `ERR stopped` and moves nothing. The lock ends once 500 ms pass with no JOG, and nothing else ends it. It doesn't affect GOTO, LIFT, LOWER or CARRY.
-
-**A sculpture never blocks or brakes the empty hook on its way straight up,** in a `JOG +z` or in the rise that begins a GOTO or a carry. So the hook can always leave a sculpture that was remapped around it. Obstacles and people still block it, and the travel after a rise has to be clear as usual.
-
+### Refusals
 | `ERR` | Why |
 |-|-|
 | `blocked name` | The load would come within its 300 mm swing allowance of that thing, or travel less than 200 mm above it. |
@@ -97,6 +91,7 @@ After a STOP or a snag, the operator has to let go before jogging again. A jog i
 | `name_taken`, `unknown_name`, `map_full` | The map holds 2,000 things, each with its own name. |
 | `wrong_kind` | A REMAP can't turn an obstacle, an occupied area or a sculpture into one of the others. |
 | `server_full` | There are too many connections. |
+| `bad_command` | The line isn't a command, or a number or a name in it is out of range. |
 
 ### Lists
 One carry goes as a GOTO to the sculpture's center, a LIFT, a GOTO to its spot and a LOWER would, with no pause between them. A sculpture that already stands exactly on its spot is dropped from the list, unchecked. A load that's on the hook goes first, from where it hangs. Next always comes the first one left that can be carried, with the hook and the map as the earlier carries will leave them, and no other order is tried. So after a halt, the same line finishes the job.
@@ -112,81 +107,72 @@ A list is one move, so the crane is never idle between its steps, and other move
 - A sculpture that's no longer mapped with the place, size and weight that it was planned for is never lifted. Earlier carries finish, and the list ends with `halt=lift_refused` by the time that the hook reaches it.
 - `halt=none` speaks for what the crane did. A list doesn't check again on a sculpture that it has set down or dropped.
 
+### The jog lock
+After a STOP or a snag, the operator has to let go before jogging again. A jog is *held* while the latest JOG is less than 500 ms old, whoever sent it, in whatever direction, and even if it was refused. A STOP that arrives then locks jogging, and so does a RESET that ends a snag. Every JOG then gets `ERR stopped` and moves nothing. The lock ends once 500 ms pass with no JOG, and nothing else ends it. It doesn't affect GOTO, LIFT, LOWER or CARRY.
+
+## Fine points of timing
+**Commands wait their turn.** A client may send commands without waiting for replies, and they're carried out in order. So they wait while a GOTO, CARRY or PLAN before them is planned, though other clients are served meanwhile. A JOG's 500 ms count from when it arrived. Anyone's STOP ends all planning. One that's waiting behind its own client's command does so within about 10 ms, and then waits only for the other commands before it.
+
+**A STOP counts against whatever came before it.** A move that reached the server before someone else's STOP is halted by that STOP, or gets `ERR interrupted`. Likewise a RESET that came before someone else freed the snag gets `ERR snagged`. A command has reached the server once its whole line is on the server's machine, even if its connection hasn't been accepted yet.
+
+**Where the server can't tell which came first, it refuses,** so send the command again. On a quiet server, a client that has read its replies is never refused on that ground 100 ms or more after the STOP, or the freeing, was answered. It can take longer on a busy server, or for a client that's behind. Nothing is refused for following its own client's STOP or `SNAG 0`.
+
+**A client may hang up at any time.** Every whole line that has reached the server is still carried out, in order, up to any bad line. A client that has read nothing for a minute, while the server waits to write, is cut off in the same way.
+
+**A connection may be silent** between commands for 12 hours, whether or not it has sent one yet, and keeps its place even if the server is full. It's closed after that, or after a minute of silence in the middle of a line.
+
+## Limits
+**The crane and the map**
+- A load within 300 mm of people can't back away, rise or be set down until their area is moved or removed.
+- Only people get `too_close`. A wall that's mapped too late gets `OK`, and the braking hook may pass through it. Braking takes a few seconds, so the load can also enter an area that's mapped just ahead of it.
+- Tilt isn't simulated, so a wide load's rim can dip by more than the 200 mm below it.
+- A restart forgets the map, people too, and begins with an empty hook. No command reads the map back.
+- There's no sign-in, so any client may drive the crane, or change another's things. Listen only where you trust every caller.
+- A list can take minutes to plan on a hard map. On maps that were built to be hard, one sculpture took up to 14 s, and 20 took 232 s.
+
+**Getting a STOP through.** Connect spotters before the crane moves, send STOP and JOG on connections of their own, and wait for a STOP's `OK`. These are the reasons:
+- A blank line or a lower-case `stop` closes the connection, and stops nothing.
+- A full server refuses newcomers with `ERR server_full`, even a spotter with a STOP. It has places for nearly three quarters as many connections as it may open files (`ulimit -Hn`), such as 704 for 1,024. It may have fewer if its memory is limited, and one address on the Internet gets only some of them. A client that died without hanging up holds its place for the 12 hours.
+- The server doesn't see past the first 64 KB that are waiting on a connection. A STOP beyond those waits its turn. A JOG there isn't held, so the jog lock can end, or never begin, though the operator never let go.
+- A STOP waits while its own client is behind on its replies, until that reads them, hangs up or is cut off.
+- A move that was still on its way at a STOP, or held back on its client's machine, may count as sent after it. So may a RESET at a freeing.
+- A client that hangs up loses its replies. It never learns that a command was refused, that people are `too_close`, or that the server was full and read nothing.
+- A hang-up also loses a last line with no end of line, and whatever hadn't yet reached the server. A client's machine throws away what it has still to send if the socket is closed with replies unread, or a reply arrives after that. That can be the end of a large upload, a small write that it was holding back (turn on `TCP_NODELAY`), or a packet that the network lost. A server on a system other than Linux may drop unread input then too.
+
 ## What's proved
-Up to "The server", these are about the controller, which is the part that drives the crane. They hold for any order in which commands reach it. Its times are counted in ticks of 10 ms, apart from the jog lock's.
+These hold for any order in which commands reach the controller, which is the part that drives the crane. It counts time in ticks of 10 ms. A load *has room* if, with no sway, it has 1 m of rope, its 300 mm swing allowance free on each side, and 200 mm below it while it travels or is jogged down. Sculptures don't count for an empty hook that's going straight up. `stet prove --list-claims` gives the exact claims.
 
-A load is *clear*, or *has room*, if it has at least 1 m of rope, its 300 mm swing allowance free on each side, and 200 mm below it while it travels or is jogged down. That's measured with no sway. That the sway stays within the allowance is only tested. For an empty hook that's going straight up, sculptures don't count.
-
-**Clearance**
-- Every move that's accepted keeps the load clear, at every point on the way, and the hook stays on its route. If something is then mapped in its way, the crane brakes, though it may not stop in time.
-- So the load, or the empty hook, never moves to within 300 mm of people, unless it's braking for something that was mapped in its way. Even then it stays inside the hall.
-- People count as too close just when the load is within 300 mm of them, or will be before it next stops. A slanting leg may count them 1 mm early. Once the crane is braking, nothing changes its path or where it will stop.
-- A jog down is headed for a place with 200 mm free under the load, whenever a thing was mapped, or else it's braking.
-- Each leg's two pushes are half a swing apart, to within a tick, for the rope and the load as they are.
-- The speed that's chosen for a leg isn't lowered for a load's height up to 2 m, and by no more than half for a taller one.
-
-**Loads and the map**
-- Mapping a thing adds just that thing, and removing one takes off just that one. Apart from those, the map changes only when a thing is remapped, or a sculpture is lifted or set down.
-- A new thing is refused as `name_taken` just when its name is on the map or the hook, and otherwise only as `map_full`, when those come to 2,000.
-- Remapping is accepted just when the map has a thing of that name and kind, whatever the crane is doing and however full the map is. It replaces just that thing, so the map has the same names as before, each once. One that's refused changes nothing at all.
-- The hook never holds a sculpture whose mapped weight is over the capacity. A LIFT is accepted only with the hook above the sculpture and within 100 mm of its center, and it takes hold only with the hook on its center.
-- A load is let go of only on the floor. It goes back on the map under the hook, with the name, size and weight that it was lifted with.
-- A move that ends with `halt=none` has done its job: the hook is exactly at the end of the route, the sculpture is on the hook, or the load has been let go of.
-
-**Lists**
-- A list that's accepted has a carry to its spot for each listed sculpture that isn't there, and none for anything that isn't listed. One that's refused, or has no carries, changes nothing.
-- It takes hold only of the current carry's sculpture, mapped with the place, size and weight that were planned, and only if its whole route is clear and its spot has room on the map as it is then.
-- While the hook is on its way to a sculpture, that route and spot are clear too, or else the crane is braking.
-- A list gets past a carry only by setting that sculpture on its spot, and ends with `halt=none` only once it's past them all. It doesn't move that sculpture again, or ever move anything that it has no carry for. A client can still remove or remap any of them.
-- A list that's cut short ends when the crane is at rest, with a halt, and nothing of it is kept.
-
-**Stopping**
-- A jog is braking once 500 ms have passed since its last command, and at rest within 8.6 s of that command. Only a JOG that's carried out keeps it going, and not any other command, or a JOG that's refused or waiting.
-- After a STOP the crane is idle or braking, and a route or a list that was planned from the crane as it was before is refused.
-- Braking holds the hoist at once, and brings the trolley to rest in half a swing plus a second, which is 8.1 s on the longest rope. No command puts that off or resumes the move, and nothing is lifted or let go of meanwhile.
-- A crane that's idle stays where it is until a GOTO, JOG, LIFT, LOWER or CARRY is accepted.
-- A STOP locks jogging just when a jog is held, and so does a RESET that ends a snag. Nothing else locks it, and only 500 ms with no JOG unlock it. While it's locked no jog runs, and every JOG is refused as `stopped`, or as `snagged` if there's a snag.
-- Every JOG counts as holding, and a refused one changes nothing else.
-
-**Snags**
-- A snag is suspected just when the load cell is off the load's weight by more than 5 kg plus 5%, or reads over the capacity. That's at once for a SNAG, and by the next tick if lifting or letting go changed the weight.
-- From then on the hook's height doesn't change, and any move that's left is braking, until a RESET. A RESET is refused just while the load cell still reads that way, or if the crane is snagged and the RESET's stamp (see below) is from before the snag was last freed. Apart from the jog lock, it changes nothing else.
-
-**Safe moves are accepted** by a crane that's idle and not snagged:
-- a JOG that isn't too late, unless jogging is locked, just when the load has room to move 1 mm that way. It sets off in that direction, and is otherwise refused as `blocked` or `out_of_reach`. The same JOG keeps a running jog going.
-- among those JOGs, a `JOG +z` with the empty hook below the top, and no obstacle or people within 300 mm of it, whatever sculptures there are. No sculpture that's mapped or remapped brakes it.
-- a LOWER, just when there's a load, with room from where it is down to the floor.
-- a LIFT with an empty hook, if the sculpture is light enough and under the hook, and there's room to reach it and raise it.
-- a route from the planner, if it has room all the way, and since its planning began there has been no STOP, and the hook and the load are as they were.
-
-A slanting leg needs 1 mm more room than the allowance.
-
-**Crashes**
-- The controller never panics in a tick, a JOG, a LIFT or a LOWER, or when it remaps a thing or accepts a route. Its other commands aren't proved not to, and their rules are proved for when they don't.
-- That the legs of a route join up, and the carries of a list, is checked on every call, and not proved.
-
-**The server**
-- Only a JOG whose turn has come jogs the crane. Only a CARRY begins a list, and never a PLAN. Only a RESET ends a snag.
-- Only a REMAP remaps a thing, and never by removing and adding it.
-- Each STOP that's carried out reaches the controller.
-- The server gives each command a *stamp*, which is its estimate of when that arrived. That those are right is only tested. No move starts if a STOP has been carried out since its stamp, and a JOG's 500 ms and a RESET go by their stamps too.
+- **Room.** In every move that's accepted, the load has room all the way. If something is then mapped in its way, the crane brakes, though it may not stop in time. The controller judges people too close just as OCCUPIED says.
+- **Safe moves are accepted.** If the load has room for it, with 1 mm to spare on a slant, an idle crane that isn't snagged accepts a LOWER, a LIFT of a sculpture that's light enough and under the empty hook, a JOG that isn't late or locked, and a route whose planning no STOP or other move overtook.
+- **Loads.** The hook never holds a sculpture whose mapped weight is over the capacity, and takes hold only on its center. A load is let go of only on the floor, and goes back on the map with its name, size and weight. A move that ends with `halt=none` has done its job.
+- **The map.** Mapping, remapping or removing a thing changes no other, and no name is ever on the map twice. Otherwise the map changes only when a sculpture is lifted or set down.
+- **Lists.** A list lifts a sculpture only if that's mapped as it was planned for, and will have room all the way to its spot. It moves nothing that isn't listed, and ends with `halt=none` only once it has set down each sculpture that wasn't on its spot. One that's refused changes nothing, and a PLAN never begins one.
+- **Stopping.** The crane brakes at a STOP, and a jog brakes once no JOG has been carried out for 500 ms. Braking holds the hoist at once, and stops the trolley in half a swing plus a second, which is at most 8.1 s. Nothing puts that off or resumes the move, and an idle crane stays where it is until a move is accepted.
+- **The jog lock** begins and ends just as described, for the JOGs that the controller is told of, and no jog runs while it's locked.
+- **Snags.** A snag is suspected just when the load cell is off the load's weight by more than 5 kg plus 5%, or reads over the capacity. The crane then brakes, and the hook keeps its height until a RESET, which is refused while the cell still reads that way.
+- **The swing's timing.** Each change of the trolley's speed is two pushes, half a swing apart to within a tick.
+- **Late commands.** The server gives each command a *stamp*, which is its estimate of when that arrived. No move starts if a STOP has been carried out since its stamp, and no RESET ends a snag that was freed since its stamp.
+- **Crashes.** The controller never panics in a tick, a JOG, a LIFT, a LOWER or a REMAP, or when it accepts a route. The rules for its other commands are proved for when they don't panic. That a list's legs and carries join up is checked on every call, and not proved.
 
 ## What's only tested
-- That the swing cancels, and that the load's foot stays inside its allowance, for loads and halls of any height and with a swing left from before. The load's middle is compared with an exact pendulum, which sways under 205 mm during a move and under 5 mm after it.
-- That a move that isn't halted comes to an end, when its reply said, and that a jog goes as far as there's room.
-- That the reply to OCCUPIED or REMAP OCCUPIED passes on the controller's warning, and that no other reply has one.
-- That clients who race with a REMAP always find the thing on the map, and whether a refused one gets `wrong_kind` or `loaded`.
-- That a GOTO or a carry finds its way out of a sculpture that's around the empty hook.
-- That the crane brakes only for cause, and not, say, for a thing that's mapped behind it, or remapped as it was.
-- That the planner finds a route when there is one, that the route ends where it was asked to, and its choice of height. It picks the quickest of up to eight tries, which may not be the quickest of all.
-- A list's order, routes, time and refusals, and that one that can be carried is accepted. Those are compared with trying the four commands by hand. Also that a PLAN gets the reply that a CARRY would, which halt a list ends with, and that what's only in the way of a later carry stops nothing yet.
-- The numbers in a poll, the protocol, how long a connection may be silent, and that each command reaches the controller, and its change is kept.
-- That the stamps are right: that nothing that reached the server before a STOP or a freeing counts as after it, and the limit of 100 ms. That's tried with new, idle, planning and lagging clients, on a quiet and a busy server.
-- That a client's lines are carried out after it hangs up.
-- That a STOP ends the planning, doesn't wait for its own client's GOTO, and counts against clients that have only just connected.
-- That the server counts a JOG as holding when it's refused, or is waiting behind other commands or unread replies, and that GOTO, LIFT, LOWER and CARRY reach the controller while jogging is locked.
-
-A route across a full map can take seconds to plan, and the slowest that was tried took 14 s for a list of one sculpture. A list has two routes for each sculpture, and more if some are tried and refused, and 20 sculptures across an easier full map took from 20 to 45 s. Other clients are served meanwhile.
+- The swing cancels, and the load's foot stays inside its allowance, for loads and halls of any height and with a swing left from before. An exact pendulum sways under 205 mm during a move, and under 5 mm after it.
+- A move that isn't halted ends when its reply said, and a jog goes as far as there's room. The crane brakes only for cause, and not for a thing that's mapped behind it or remapped as it was.
+- The planner finds a route when there is one, and that ends where it was asked to. It picks the quickest of up to eight tries, which may not be the quickest of all.
+- A list's order, routes, time, refusals and halts are as described, and a PLAN gets a CARRY's reply.
+- Lines are parsed and replies worded as described, `too_close` is passed on, a poll's numbers are right, and each command's change is kept, even when clients race.
+- The stamps are right, and so are all the fine points of timing. A JOG counts as held while it waits, or if a STOP has overtaken it.
 
 ## The code
-In src/, `crane` is the controller, and `job` is the route that it's following. `carry` has the rules for a list, which the controller follows as two jobs for each sculpture. `jog_lock` keeps a held jog from undoing a STOP or a snag. `clearance` and `rigging` have the rules for moving and lifting, over `hall` and `geometry`. `motion` shapes one leg and sets its speed, and `pendulum` simulates the swing. `planner`, `detour` and `jog` propose routes, and `sequencer` proposes lists, which the controller checks. `talk`, `protocol`, `status` and `replies` face the clients, `backlog` keeps track of the commands that are waiting on a connection, and `door` of the clients that are waiting to be accepted. Those two give each command its `stamp`.
+NOTES.md has the rules that must always hold. To check a change, run `stet prove --thorough`, and then `stet test --thorough --scripts`.
+
+| In src/ | What's there |
+|-|-|
+| `crane` | The controller's state and claims. Its methods are in crane/, by topic. |
+| `job`, `carry`, `jog_lock` | The route that's being followed, the rules for a list, and the jog lock. |
+| `clearance`, `rigging` | The rules for moving and lifting, over `hall` and `geometry`. |
+| `motion`, `pendulum` | How one leg is shaped, and the simulated swing. |
+| `planner`, `detour`, `jog`, `sequencer` | They propose routes and lists, which the controller checks. `planning` runs the planner on another thread. |
+| `talk` | One connection's loop. `protocol` reads a line, `commands` carries it out on the `shared_crane`, `wording` and `status` word the reply, and `replies` sends it. |
+| `stamp` | How a command that waits is kept from undoing a STOP, with `door` and `backlog`. Read this before you change those, or `talk`. |
+
+A module's tests are beside it. Those in src/scenes/ run the whole server on a simulated network and clock, and the scripts in test/ try the built server on real sockets.

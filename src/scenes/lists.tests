@@ -9,6 +9,19 @@ import ../planning { Planning }
 
 // ## Carrying
 
+test "the README's example runs as it's shown" with scenarios {
+  with_server(() => {
+    wall = "OBSTACLE wall 34000 0 34100 40000 2500"
+    crew = "OCCUPIED crew 36000 18000 37000 21000"
+    expect ask("a", "{wall}\n{crew}\n{the_bull}\nCARRY bull 40000 20000")
+      == "OK\nOK\nOK\nOK seconds=77.0 load=bull z=4500 route=35099,21901;37901,21901;40000,20000"
+    wait(80s)
+    expect ask("a", "POLL")
+      == "OK state=idle x=40000 y=20000 z=1800 sway_x=0 sway_y=0 clearance=0 nearest=bull"
+        + " load=(none) kg=0 halt=none"
+  })
+}
+
 test "a PLAN changes nothing, and a CARRY is one move that ends when both said" with scenarios {
   with_server(() => {
     ask_all([
