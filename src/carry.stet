@@ -183,6 +183,7 @@ pub fn check_against_map(left: [Order], carries: [Carry], hall: Hall) {
 
   var later = copy hall
   for i, carry in carries {
+    // Only the first carry is checked against the map as it is now.
     invariant if i == 0 { later == hall } else { carries[0].has_way(hall) }
 
     carry.check_way(later) catch refusal { fail LoadRefusal { name: carry.load.name, refusal } }

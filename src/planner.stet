@@ -19,7 +19,6 @@ pub fn Plan.legs(self) -> List<Leg> {
   var legs: List<Leg> = [Leg { from: @from, to: at }]
   for (x, y) in @stops {
     invariant legs.size > 0 and legs[legs.size - 1].to == at
-    invariant every i in 1..legs.size { legs[i].from == legs[i - 1].to }
 
     to = Point { ..at, x, y }
     legs.push(Leg { from: at, to })

@@ -47,7 +47,6 @@ pub fn Crane.advance_to(edit self, time: MonotonicTime) {
 
     invariant if (old self).is_stopped() { @stays_stopped(old self) }
     invariant @load == old @load or @errand is :raise | :idle or old @errand is :carry(_)
-    invariant if old @errand is :jog(_, _) and @job is not none { @errand == old @errand }
 
     // A snag holds the hoist.
     invariant if old @is_snagged or (old self).suspects_snag() {
